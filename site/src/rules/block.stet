@@ -1,0 +1,45 @@
+// A neighbor, laid out on the ground so that rays can be aimed at it.
+import ./compass { Point, toward }
+import ./site { Building }
+import ./sun { Ray }
+
+// `across` is the direction of the block's width, and `back` is that of its depth.
+pub data Block { building: Building, center: Point, across: Point, back: Point }
+
+pub fn Block.new(building: Building) -> Block {
+  direction = toward(F64(building.bearing))
+  back = toward(F64(building.rotation))
+  center = direction * (building.distance + reach(building, direction))
+  Block { building, center, across: back.turned_right(), back }
+}
+
+// How far it is from the middle of a building to its wall, in this direction.
+fn reach(building: Building, direction: Point) -> F64 {
+  back = toward(F64(building.rotation))
+  to_side = building.width / 2.0 / direction.along(back.turned_right()).abs()
+  to_back = building.depth / 2.0 / direction.along(back).abs()
+  min(to_side, to_back)
+}
+
+// The corners of the footprint, clockwise on a map.
+pub fn Block.corners(self) -> List<Point> {
+  (right, back) = (@across * (@building.width / 2.0), @back * (@building.depth / 2.0))
+  [@center + back - right, @center + back + right, @center - back + right, @center - back - right]
+}
+
+// How far up the window's wall this block's shadow reaches, if the sun is in its direction at all.
+// A ray only rises, so it's lowest where it first passes over the footprint.
+pub fn Block.shadow_top(self, ray: Ray) -> F64? {
+  (enters_width, leaves_width) = @crossing(ray, @across, @building.width)
+  (enters_depth, leaves_depth) = @crossing(ray, @back, @building.depth)
+  (enters, leaves) = (max(enters_width, enters_depth), min(leaves_width, leaves_depth))
+  if 0.0 < enters <= leaves { @building.height - enters * ray.up } else { none }
+}
+
+// How far a ray has gone when it passes each of two opposite walls. If it's parallel to them, these
+// are infinite, and their signs still say whether it runs between them.
+fn Block.crossing(self, ray: Ray, axis: Point, thickness: F64) -> (F64, F64) {
+  (middle, speed) = (@center.along(axis), ray.level.along(axis))
+  (one, other) = ((middle - thickness / 2.0) / speed, (middle + thickness / 2.0) / speed)
+  (min(one, other), max(one, other))
+}

@@ -1,0 +1,93 @@
+// Compares the rules with a slow model that's worked out another way. It uses the textbook's angles
+// where the rules use vectors, and it meets a building one wall at a time.
+import random
+import ./calendar { Day, minutes_in_day }
+import ./outlook { Light, Outlook }
+import ./site { Balcony, Building, Floor, Site }
+import ./sun
+
+fn sin(degrees: F64) -> F64 { degrees.to_radians().sin() }
+fn cos(degrees: F64) -> F64 { degrees.to_radians().cos() }
+fn tan(degrees: F64) -> F64 { degrees.to_radians().tan() }
+
+fn altitude_and_azimuth(latitude: F64, day: Day, minute: Int) -> (F64, F64) {
+  (tilt, hour) = (sun.declination(day), (F64(minute) + 0.5) * 0.25 - 180.0)
+  altitude = (sin(latitude) * sin(tilt) + cos(latitude) * cos(tilt) * cos(hour)).asin()
+  from_south = sin(hour).atan2(cos(hour) * sin(latitude) - tan(tilt) * cos(latitude))
+  (altitude.to_degrees(), from_south.to_degrees() + 180.0)
+}
+
+// How far along the ground it is to a building, looking toward `azimuth`. The map is turned so that
+// the building is square to it.
+fn distance_to(building: Building, azimuth: F64) -> F64? {
+  (half_x, half_y) = (building.width / 2.0, building.depth / 2.0)
+  (bearing, look) = (F64(building.bearing - building.rotation), azimuth - F64(building.rotation))
+  inside = 1.0 / max(sin(bearing).abs() / half_x, cos(bearing).abs() / half_y)
+  (x, y) =
+    (sin(bearing) * (building.distance + inside), cos(bearing) * (building.distance + inside))
+
+  var hits = List<F64>()
+  for side in [-1.0, 1.0] {
+    to_end = (x + side * half_x) / sin(look)
+    if to_end > 0.0 and (to_end * cos(look) - y).abs() <= half_y { hits.push(to_end) }
+    to_face = (y + side * half_y) / cos(look)
+    if to_face > 0.0 and (to_face * sin(look) - x).abs() <= half_x { hits.push(to_face) }
+  }
+
+  hits.min()
+}
+
+fn modeled_light(site: Site, floor: Floor, day: Day, minute: Int) -> Light {
+  (altitude, azimuth) = altitude_and_azimuth(site.latitude, day, minute)
+  aside = (azimuth - F64(site.facing) + 180.0).floor_mod(360.0) - 180.0
+  if altitude <= 0.0 { return :night }
+  if aside.abs() >= 90.0 { return :blocked(:wall) }
+
+  to_edge = min(site.balcony.depth / cos(aside), site.balcony.width / 2.0 / sin(aside).abs())
+  if to_edge * tan(altitude) > site.floor_height - 1.2 { return :blocked(:balcony) }
+
+  eye = site.floor_height * F64(floor - 1) + 1.2
+  for i in List.filled_by(site.buildings.size, i => i).sorted_by(i => site.buildings[i].distance) {
+    distance = distance_to(site.buildings[i], azimuth) else continue
+    if eye + distance * tan(altitude) < site.buildings[i].height { return :blocked(:building(i)) }
+  }
+
+  :sunny
+}
+
+// A crowded site of believable sizes, where generated values would mostly be extremes.
+pub fn crowded_site(seed: u32) -> Site {
+  var rng = random.new(seed)
+  Site {
+    latitude: rng.float() * 160.0 - 80.0,
+    facing: rng.below(360),
+    floors: 1 + rng.below(25),
+    floor_height: 2.5 + rng.float() * 2.0,
+    balcony: Balcony { depth: rng.float() * 3.0, width: 1.0 + rng.float() * 9.0 },
+    buildings: List.filled_by(rng.below(8), _ => Building {
+      name: "",
+      bearing: rng.below(360),
+      distance: 1.0 + rng.float() * 90.0,
+      width: 5.0 + rng.float() * 70.0,
+      depth: 5.0 + rng.float() * 30.0,
+      height: 5.0 + rng.float() * 120.0,
+      rotation: rng.below(360),
+    }),
+  }
+}
+
+fn expect_agreement(site: Site, floor: Floor, day: Day) {
+  outlook = Outlook(site)
+  for minute in 0..minutes_in_day {
+    expect outlook.light_at(floor, day, minute) == modeled_light(site, floor, day, minute)
+  }
+}
+
+test "every minute agrees with the model on a crowded site" (seed: u32, day: Day) {
+  site = crowded_site(seed)
+  expect_agreement(site, site.floors, day)
+}
+
+test "every minute agrees with the model on any site" (site: Site, floor: Floor, day: Day) {
+  expect_agreement(site, floor, day)
+}

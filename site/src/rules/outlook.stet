@@ -1,0 +1,113 @@
+// Decides, for any minute, whether the sun reaches the window, and if not, what's in the way.
+import ./block { Block }
+import ./calendar { Day, Minute }
+import ./compass { Point, toward }
+import ./site { Balcony, Floor, Site, most_floors, window_height }
+import ./sun { Latitude, Ray }
+
+// A building is known by its position in the site's list.
+pub type Obstacle = wall | balcony | building(Int)
+pub type Light = night | sunny | blocked(Obstacle)
+
+// A site, with its geometry worked out. `outward` points straight out of the window.
+pub data Outlook {
+  latitude: Latitude,
+  outward: Point,
+  floors: Floor,
+  floor_height: F64,
+  balcony: Balcony,
+  blocks: List<Block>,
+}
+
+pub fn Outlook.new(site: Site) -> Outlook {
+  Outlook {
+    latitude: site.latitude,
+    outward: toward(F64(site.facing)),
+    floors: site.floors,
+    floor_height: site.floor_height,
+    balcony: site.balcony,
+    blocks: site.buildings.map(building => Block(building)),
+  }
+}
+
+pub fn Outlook.ray_at(self, day: Day, minute: Minute) -> Ray {
+  sun.track(@latitude, day).ray(minute)
+}
+
+pub fn Outlook.light_at(self, floor: Floor, day: Day, minute: Minute) -> Light {
+  @light(floor, @ray_at(day, minute))
+}
+
+// If several things are in the way, the nearest is the one that's named.
+pub fn Outlook.light(self, floor: Floor, ray: Ray) -> Light {
+  claim (result == :night) == not (ray.up > 0.0)
+
+  // Sun behind the window's own wall never counts, and the wall is blamed for nothing else.
+  spec is_in_front = ray.level.east * @outward.east + ray.level.north * @outward.north > 0.0
+  claim if result == :sunny { is_in_front }
+  claim (result == :blocked(:wall)) == (ray.up > 0.0 and not is_in_front)
+
+  // A minute is sunny just when nothing is in the way, and whatever is blamed is in the way.
+  claim (result == :sunny) == (@is_open(ray) and not @blocks.any(it => @hides(it, floor, ray)))
+  claim if result == :blocked(:balcony) { @is_under_balcony(ray) }
+  claim if result is :blocked(:building(i)) {
+    0 <= i < @blocks.size and @hides(@blocks[i], floor, ray)
+  }
+
+  if not ray.is_daylight() { return :night }
+  if @is_behind_wall(ray) { return :blocked(:wall) }
+  if @is_under_balcony(ray) { return :blocked(:balcony) }
+  nearest = @nearest_hiding(floor, ray) else return :sunny
+  :blocked(:building(nearest))
+}
+
+// The sun reaches this floor and all above it. It's none if no height would help.
+pub fn Outlook.lowest_sunny_floor(self, ray: Ray) -> Int? {
+  claim if result is some(lowest) { lowest >= 1 }
+  claim every floor: Floor {
+    (@light(floor, ray) == :sunny) == (result is some(lowest) and lowest <= floor)
+  }
+
+  if not @is_open(ray) { return none }
+  var lowest = 1
+  for block in @blocks { lowest = max(lowest, @floor_above(block, ray)) }
+  lowest
+}
+
+// Whether the sun would reach the window if there were no neighbors.
+fn Outlook.is_open(self, ray: Ray) -> Bool {
+  ray.is_daylight() and not @is_behind_wall(ray) and not @is_under_balcony(ray)
+}
+
+fn Outlook.is_behind_wall(self, ray: Ray) -> Bool { not (ray.level.along(@outward) > 0.0) }
+
+// How far the overhang is above the middle of the window.
+pub fn Outlook.headroom(self) -> F64 { @floor_height - window_height }
+
+// A ray that misses this slab is moving away from those of the higher floors too.
+fn Outlook.is_under_balcony(self, ray: Ray) -> Bool {
+  at_ceiling = ray.level * (@headroom() / ray.up)
+  at_ceiling.along(@outward) < @balcony.depth
+    and at_ceiling.along(@outward.turned_right()).abs() < @balcony.width / 2.0
+}
+
+fn Outlook.nearest_hiding(self, floor: Floor, ray: Ray) -> Int? {
+  var nearest: Int? = none
+  for i, block in @blocks {
+    if not @hides(block, floor, ray) { continue }
+    if nearest is some(n) and @blocks[n].building.distance <= block.building.distance { continue }
+    nearest = i
+  }
+
+  nearest
+}
+
+fn Outlook.hides(self, block: Block, floor: Floor, ray: Ray) -> Bool {
+  floor < @floor_above(block, ray)
+}
+
+// The lowest floor whose window is out of this block's shadow, or one more than any site can have.
+fn Outlook.floor_above(self, block: Block, ray: Ray) -> Int {
+  top = block.shadow_top(ray) else return 1
+  1 + ((top - window_height) / @floor_height).ceil().to_int_clamped(0, most_floors)
+}

@@ -1,0 +1,28 @@
+// Sites for the tests of the rules.
+import ./calendar { Month }
+import ./site { Balcony, Building, Site }
+
+pub const midsummer = Month.june.day(20)
+pub const midwinter = Month.december.day(21)
+
+// A window that faces south in London, with nothing in front of it.
+pub const open_site = Site {
+  latitude: 51.5,
+  facing: 180,
+  floors: 30,
+  floor_height: 3.0,
+  balcony: Balcony { depth: 0.0, width: 4.0 },
+  buildings: [],
+}
+
+// From that window, this spans 11.3° on each side of south.
+pub const tower = Building {
+  name: "Tower",
+  bearing: 180,
+  distance: 50.0,
+  width: 20.0,
+  depth: 20.0,
+  height: 60.0,
+}
+
+pub const shaded_site = Site { ..open_site, buildings: [tower] }
