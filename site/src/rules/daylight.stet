@@ -1,0 +1,125 @@
+// One day at one window, as periods of sun and shade, and as totals.
+import ./calendar { Day, minutes_in_day }
+import ./outlook { Light, Obstacle, Outlook }
+import ./site { Floor }
+import ./sun
+
+// The minutes from `from`, up to but not including `to`.
+pub data Period { from: Int, to: Int, light: Light }
+
+pub fn Period.length(self) -> Int { @to - @from }
+
+// The totals are in minutes.
+pub data Daylight { periods: List<Period>, total: Int, sunny: Int, blocked: Map<Obstacle, Int> }
+
+pub fn Daylight.new(outlook: Outlook, floor: Floor, day: Day) -> Daylight {
+  spec lights = lights_through(outlook, floor, day)
+
+  // Each minute is in one period, which says what the light is then.
+  claim every minute in 0..minutes_in_day {
+    result.periods.count(period => period.from <= minute < period.to) == 1
+  }
+
+  claim every period in result.periods {
+    0 <= period.from < period.to <= minutes_in_day
+      and every minute in period.from..period.to { lights[minute] == period.light }
+  }
+
+  // Each daylight minute is counted once, as sunny or against the obstacle that blocks it.
+  claim result.total == minutes_in_day - lights.count(light => light == :night)
+  claim result.sunny == lights.count(light => light == :sunny)
+  claim every obstacle: Obstacle {
+    (result.blocked.get(obstacle) else 0) == lights.count(light => light == :blocked(obstacle))
+  }
+
+  claim result.sunny + result.blocked.values().sum() == result.total
+
+  add_up(runs(lights_through(outlook, floor, day)))
+}
+
+pub fn Daylight.sunny_periods(self) -> List<Period> {
+  @periods.filter(period => period.light == :sunny)
+}
+
+fn lights_through(outlook: Outlook, floor: Floor, day: Day) -> List<Light> {
+  claim result.size == minutes_in_day
+  claim every minute in 0..minutes_in_day { result[minute] == outlook.light_at(floor, day, minute) }
+
+  track = sun.track(outlook.latitude, day)
+  List.filled_by(minutes_in_day, minute => outlook.light(floor, track.ray(minute)))
+}
+
+spec fn minutes_of(periods: [Period], light: Light) -> Int {
+  periods.sum(period => if period.light == light { period.to - period.from } else { 0 })
+}
+
+// Joins neighboring minutes that have the same light.
+fn runs(lights: [Light]) -> List<Period> {
+  claim every minute in 0..lights.size {
+    result.count(period => period.from <= minute < period.to) == 1
+  }
+
+  claim every period in result {
+    0 <= period.from < period.to <= lights.size
+      and every minute in period.from..period.to { lights[minute] == period.light }
+  }
+
+  claim every light: Light { minutes_of(result, light) == lights.count(it => it == light) }
+  claim result.sum(period => period.to - period.from) == lights.size
+
+  var periods = List<Period>(), from = 0
+  for at, light in lights {
+    invariant 0 <= from <= at and (at < lights.size or from == at)
+    invariant every minute in from..at { lights[minute] == lights[at] }
+    invariant every minute in 0..lights.size {
+      periods.count(period => period.from <= minute < period.to)
+        == (if minute < from { 1 } else { 0 })
+    }
+
+    invariant every other: Light {
+      minutes_of(periods, other) + (if from < at and lights[at] == other { at - from } else { 0 })
+        == lights[..at].count(it => it == other)
+    }
+
+    invariant periods.sum(period => period.to - period.from) == from
+
+    if at + 1 == lights.size or lights[at + 1] != light {
+      periods.push(Period { from, to: at + 1, light })
+      from = at + 1
+    }
+  }
+
+  periods
+}
+
+fn add_up(periods: List<Period>) -> Daylight {
+  claim result.periods == periods
+  claim result.total == periods.sum(period => period.to - period.from) - minutes_of(periods, :night)
+  claim result.sunny == minutes_of(periods, :sunny)
+  claim every obstacle: Obstacle {
+    (result.blocked.get(obstacle) else 0) == minutes_of(periods, :blocked(obstacle))
+  }
+
+  claim result.sunny + result.blocked.values().sum() == result.total
+
+  var total = 0, sunny = 0, blocked = Map<Obstacle, Int>()
+  for at, period in periods {
+    invariant total == periods[..at].sum(it => it.to - it.from) - minutes_of(periods[..at], :night)
+    invariant sunny == minutes_of(periods[..at], :sunny)
+    invariant every obstacle: Obstacle {
+      (blocked.get(obstacle) else 0) == minutes_of(periods[..at], :blocked(obstacle))
+    }
+
+    invariant sunny + blocked.values().sum() == total
+
+    match period.light {
+      :night => continue
+      :sunny => sunny += period.length()
+      :blocked(obstacle) => blocked.get_or_insert(obstacle, 0) += period.length()
+    }
+
+    total += period.length()
+  }
+
+  Daylight { periods, total, sunny, blocked }
+}
