@@ -1,0 +1,116 @@
+// Which floors meet the buyer's wish, and the lowest of them.
+import ./calendar { Day, Span }
+import ./floors { SunByFloor, sun_minutes }
+import ./outlook { Outlook }
+import ./site { Floor }
+import ./wish { Wish }
+
+// How one floor fares. `least` is the minutes of sun on its darkest day of the season.
+pub data Rating { floor: Floor, least: Int, darkest_day: Day, days_short: Int }
+
+// `ratings` begins with floor 1. From `clear_floor` up, no neighbor takes any of the wished-for
+// sun, though the building may not be that tall.
+pub data Advice { ratings: List<Rating>, lowest_floor: Floor?, clear_floor: Int }
+
+spec fn meets(outlook: Outlook, floor: Floor, wish: Wish) -> Bool {
+  every day: Day {
+    if wish.span(outlook.latitude).has(day) {
+      sun_minutes(outlook, floor, day, wish.hours) >= wish.minutes
+    }
+  }
+}
+
+pub fn Advice.new(outlook: Outlook, wish: Wish) -> Advice {
+  // A floor is recommended only if it exists, and meets the wish on every day of the season.
+  claim if result.lowest_floor is some(lowest) {
+    lowest <= outlook.floors and meets(outlook, lowest, wish)
+  }
+
+  // Nobody is sent higher than they need to go, or turned away when a floor would do, and nobody
+  // who buys above the recommended floor is let down.
+  claim every floor in 1..=outlook.floors {
+    meets(outlook, floor, wish) == (result.lowest_floor is some(lowest) and lowest <= floor)
+  }
+
+  claim result.ratings.size == outlook.floors
+  claim every i, rating in result.ratings {
+    rating.floor == i + 1 and is_true(rating, outlook, wish)
+  }
+
+  season = survey(outlook, wish)
+  var ratings = List<Rating>(), lowest_floor: Floor? = none
+  for floor in 1..=outlook.floors {
+    invariant ratings.size == floor - 1
+    invariant every i, rating in ratings {
+      rating.floor == i + 1 and is_true(rating, outlook, wish)
+    }
+
+    invariant if lowest_floor is some(lowest) { lowest < floor and meets(outlook, lowest, wish) }
+    invariant every below in 1..floor {
+      meets(outlook, below, wish) == (lowest_floor is some(lowest) and lowest <= below)
+    }
+
+    rating = rate(season, floor, wish.minutes)
+    prove is_true(rating, outlook, wish)
+    if lowest_floor is some(lowest) {
+      proof higher_floors_meet_it(outlook, wish, lowest, floor)
+    }
+
+    if lowest_floor is none and rating.days_short == 0 { lowest_floor = floor }
+    ratings.push(rating)
+  }
+
+  Advice { ratings, lowest_floor, clear_floor: season.map(it => it.clear_floor).max() else 1 }
+}
+
+spec fn is_true(rating: Rating, outlook: Outlook, wish: Wish) -> Bool {
+  (rating.days_short == 0) == meets(outlook, rating.floor, wish)
+    and wish.span(outlook.latitude).has(rating.darkest_day)
+    and rating.least == sun_minutes(outlook, rating.floor, rating.darkest_day, wish.hours)
+    and every day: Day {
+      if wish.span(outlook.latitude).has(day) {
+        rating.least <= sun_minutes(outlook, rating.floor, day, wish.hours)
+      }
+    }
+}
+
+proof fn higher_floors_meet_it(outlook: Outlook, wish: Wish, lower: Floor, higher: Floor) {
+  require lower <= higher and meets(outlook, lower, wish)
+  claim meets(outlook, higher, wish)
+
+  prove every day: Day {
+    sun_minutes(outlook, lower, day, wish.hours) <= sun_minutes(outlook, higher, day, wish.hours)
+  } by {
+    floors.higher_is_never_darker(outlook, lower, higher, day, wish.hours)
+  }
+}
+
+fn survey(outlook: Outlook, wish: Wish) -> List<SunByFloor> {
+  claim every day: Day {
+    wish.span(outlook.latitude).has(day) == result.any(it => it.day == day)
+  }
+
+  claim every it in result {
+    it.minutes.size == outlook.floors + 1 and every floor in 1..=outlook.floors {
+      it.minutes[floor] == sun_minutes(outlook, floor, it.day, wish.hours)
+    }
+  }
+
+  wish.span(outlook.latitude).days().map(day => SunByFloor(outlook, day, wish.hours))
+}
+
+fn rate(season: [SunByFloor], floor: Floor, wished: Int) -> Rating {
+  require season.all(it => floor < it.minutes.size)
+  claim result.floor == floor
+  claim season.any(it => it.day == result.darkest_day and it.minutes[floor] == result.least)
+  claim season.all(it => result.least <= it.minutes[floor])
+  claim (result.days_short == 0) == (result.least >= wished)
+
+  darkest = season.min_by(it => it.minutes[floor]) else panic("a season has at least one day")
+  Rating {
+    floor,
+    least: darkest.minutes[floor],
+    darkest_day: darkest.day,
+    days_short: season.count(it => it.minutes[floor] < wished),
+  }
+}

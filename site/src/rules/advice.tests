@@ -1,0 +1,73 @@
+import ./calendar { Month }
+import ./model { crowded_site }
+import ./samples { midwinter, open_site, shaded_site }
+import ./site { Site }
+import ./wish { Amount, Hours, all_day }
+
+const shortest_day = Span { first: midwinter, last: midwinter }
+
+fn winter(minutes: Amount) -> Wish {
+  Wish { minutes, hours: all_day, season: :winter, dates: shortest_day }
+}
+
+test "exactly the wished-for sun is enough, and a minute less isn't" {
+  // At midwinter the day is 456 minutes long, and the tower takes 96 of them from the low floors.
+  outlook = Outlook(shaded_site)
+  expect Advice(outlook, winter(360)).lowest_floor == 1
+  expect Advice(outlook, winter(361)).lowest_floor == 17
+  expect Advice(outlook, winter(456)).lowest_floor == 17
+  expect Advice(outlook, winter(457)).lowest_floor is none
+}
+
+test "a floor that the building doesn't have isn't recommended" {
+  advice = Advice(Outlook(Site { ..shaded_site, floors: 16 }), winter(400))
+  expect advice.lowest_floor is none and advice.clear_floor == 17
+  expect Advice(Outlook(Site { ..shaded_site, floors: 17 }), winter(400)).lowest_floor == 17
+}
+
+test "only sun in the chosen hours counts" {
+  lunch = Wish { ..winter(60), hours: Hours { from: 11 * 60 + 30, to: 12 * 60 + 30 } }
+  expect Advice(Outlook(shaded_site), lunch).lowest_floor == 17
+  expect Advice(Outlook(open_site), lunch).lowest_floor == 1
+  expect Advice(Outlook(open_site), Wish { ..lunch, minutes: 61 }).lowest_floor is none
+}
+
+test "one dark day at either end of the season rules a floor out" {
+  // At 70° north, the sun stays down while it's more than 20° south of the equator.
+  outlook = Outlook(Site { ..open_site, latitude: 70.0 })
+  (last_light, first_light) = (Month.november.day(20), Month.january.day(21))
+  wish = Wish { ..winter(1), season: :dates, dates: Span { first: first_light, last: last_light } }
+  expect Advice(outlook, wish).lowest_floor == 1
+
+  dates =
+    each(Span { ..wish.dates, first: first_light - 1 }, Span { ..wish.dates, last: last_light + 1 })
+  advice = Advice(outlook, Wish { ..wish, dates })
+  expect advice.lowest_floor is none and advice.ratings[0].days_short == 1
+}
+
+test "each rating agrees with counting that floor's minutes" (
+  seed: u32,
+  first: Day,
+  hours: Hours,
+  minutes: Amount,
+) {
+  outlook = Outlook(crowded_site(seed))
+  dates = Span { first, last: (first + 2) % 366 }
+  advice = Advice(outlook, Wish { minutes, hours, season: :dates, dates })
+  for rating in advice.ratings {
+    days = dates.days().map(day => {
+      List.filled_by(
+        hours.to - hours.from,
+        i => outlook.light_at(rating.floor, day, hours.from + i),
+      )
+    })
+
+    sun = days.map(lights => lights.count(light => light == :sunny))
+    expect rating.least == sun.min()
+    expect rating.darkest_day == dates.days()[sun.find(rating.least) else panic("it's there")]
+    expect rating.days_short == sun.count(it => it < minutes)
+
+    is_shaded = days.any(lights => lights.any(light => light is :blocked(:building(_))))
+    expect is_shaded == (rating.floor < advice.clear_floor)
+  }
+}

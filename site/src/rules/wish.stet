@@ -1,0 +1,48 @@
+// What the buyer asks for: so much sun a day, between certain hours, all through a season.
+import ./calendar { Month, Span, Time, minutes_in_day }
+import ./sun { Latitude }
+
+pub table Season | label: Str {
+  winter         | "Winter"
+  spring         | "Spring"
+  summer         | "Summer"
+  autumn         | "Autumn"
+  year           | "All year"
+  dates          | "Chosen dates"
+}
+
+// The minutes from `from`, up to but not including `to`.
+pub data Hours { from: Time, to: Time } where from < to
+
+pub const all_day = Hours { from: 0, to: minutes_in_day }
+
+pub type Amount = Int where 1 <= it <= minutes_in_day
+
+// `dates` is only used if the season is `:dates`.
+pub data Wish { minutes: Amount, hours: Hours, season: Season, dates: Span }
+
+// A season is three whole months, and comes half a year later south of the equator.
+pub fn Wish.span(self, latitude: Latitude) -> Span {
+  match (@season, latitude >= 0.0) {
+    (:winter, true) | (:summer, false) => months(:december, :february)
+    (:spring, true) | (:autumn, false) => months(:march, :may)
+    (:summer, true) | (:winter, false) => months(:june, :august)
+    (:autumn, true) | (:spring, false) => months(:september, :november)
+    (:year, _) => months(:january, :december)
+    (:dates, _) => @dates
+  }
+}
+
+fn months(first: Month, last: Month) -> Span { Span { first: first.first, last: last.last } }
+
+test "winter is December to February in the north, and June to August in the south" {
+  wish = Wish { minutes: 60, hours: all_day, season: :winter, dates: Span { first: 3, last: 4 } }
+  expect wish.span(51.5) == Span { first: 335, last: 59 }
+  expect wish.span(-33.9) == Span { first: 152, last: 243 }
+  expect Wish { ..wish, season: :spring }.span(51.5) == Span { first: 60, last: 151 }
+  expect Wish { ..wish, season: :spring }.span(-33.9) == Span { first: 244, last: 334 }
+  expect Wish { ..wish, season: :summer }.span(51.5) == wish.span(-33.9)
+  expect Wish { ..wish, season: :autumn }.span(-33.9) == Span { first: 60, last: 151 }
+  expect Wish { ..wish, season: :year }.span(-33.9).days().size == 366
+  expect Wish { ..wish, season: :dates }.span(-33.9) == wish.dates
+}
