@@ -1,0 +1,39 @@
+import ../rules/calendar { Day, minutes_in_day }
+import ../rules/model { crowded_site }
+import ../rules/outlook { Light }
+import ../rules/samples { shaded_site }
+import ./shapes { encloses, spots_of }
+
+test "a tower is drawn at the angles that it spans" {
+  // From floor 1, its near wall is 50 m away, 10 m to each side, and rises 58.8 m.
+  spots = spots_of(in_sight(Outlook(shaded_site), 1.2)[0].walls[0].outline)
+  expect spots.map(it => it.x).min() == panorama.x_of(-11.3099).round_to(1)
+  expect spots.map(it => it.x).max() == panorama.x_of(11.3099).round_to(1)
+  expect spots.map(it => it.y).min() == panorama.y_of(49.62).round_to(1)
+}
+
+test "the sun is drawn behind whatever is said to block it" (seed: u32, day: Day) {
+  site = crowded_site(seed)
+  outlook = Outlook(site)
+  var painted = List<(Light, List<Spot>)>()
+  for tower in in_sight(outlook, site.elevation(site.floors)) {
+    for wall in tower.walls {
+      painted.push((:blocked(:building(tower.index)), spots_of(wall.outline)))
+    }
+  }
+
+  painted.push((:blocked(:balcony), spots_of(panorama.overhang(outlook))))
+
+  for minute in 0..minutes_in_day by 7 {
+    ray = outlook.ray_at(day, minute)
+    light = outlook.light(site.floors, ray)
+    if light is :night | :blocked(:wall) { continue }
+
+    // An outline is made of straight pieces, so look a fifth of a degree around the sun.
+    sun = panorama.sun_spot(outlook, ray)
+    expect [(0.0, 0.0), (-1.0, -1.0), (-1.0, 1.0), (1.0, -1.0), (1.0, 1.0)].any(((dx, dy)) => {
+      on_top = painted.last_where(it => encloses(it.1, Spot { x: sun.x + dx, y: sun.y + dy }))
+      (on_top?.0 else :sunny) == light
+    })
+  }
+}

@@ -1,0 +1,62 @@
+// Everything that's entered for one buyer.
+import ./calendar { Month, Span }
+import ./site { Balcony, Building, Floor, Site }
+import ./wish { Wish, all_day }
+
+pub data Study { site: Site, floor: Floor, wish: Wish } where floor <= site.floors
+
+// What the page opens with: a tower in Toronto, with a view a little west of south.
+pub const example = Study {
+  site: Site {
+    latitude: 43.7,
+    facing: 195,
+    floors: 32,
+    floor_height: 3.0,
+    balcony: Balcony { depth: 1.5, width: 6.0 },
+    buildings: [
+      Building {
+        name: "Harbor Tower",
+        bearing: 168,
+        distance: 62.0,
+        width: 30.0,
+        depth: 26.0,
+        height: 112.0,
+        rotation: 15,
+      },
+      Building {
+        name: "The Maltings",
+        bearing: 212,
+        distance: 55.0,
+        width: 44.0,
+        depth: 20.0,
+        height: 64.0,
+        rotation: 15,
+      },
+      Building {
+        name: "Quay House",
+        bearing: 128,
+        distance: 48.0,
+        width: 28.0,
+        depth: 24.0,
+        height: 42.0,
+        rotation: 15,
+      },
+      Building {
+        name: "Beacon Point",
+        bearing: 254,
+        distance: 84.0,
+        width: 26.0,
+        depth: 26.0,
+        height: 88.0,
+        rotation: 15,
+      },
+    ],
+  },
+  floor: 9,
+  wish: Wish {
+    minutes: 240,
+    hours: all_day,
+    season: :winter,
+    dates: Span { first: Month.november.first, last: Month.march.last },
+  },
+}

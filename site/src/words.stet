@@ -1,0 +1,47 @@
+// How the page writes times, dates, directions and names.
+import ./rules/calendar { Day, date_of, month_of }
+import ./rules/compass { Bearing }
+import ./rules/outlook { Light, Obstacle }
+import ./rules/site { Site }
+
+pub fn clock(time: Int) -> Text { "{(time / 60).zero_pad(2)}:{(time % 60).zero_pad(2)}" }
+
+pub fn date(day: Day) -> Text { "{date_of(day)} {month_of(day).label}" }
+pub fn short_date(day: Day) -> Text { "{date_of(day)} {month_of(day).label.first_bytes(3)}" }
+
+const points: List<Text> = [
+  "N", "NNE", "NE", "ENE", "E", "ESE", "SE", "SSE", "S", "SSW", "SW", "WSW", "W", "WNW", "NW",
+  "NNW",
+]
+
+pub fn compass_point(bearing: Bearing) -> Text { points[(bearing * 16 + 180) / 360 % 16] }
+
+pub fn building_name(site: Site, index: Int) -> Text {
+  name = site.buildings[index].name.trim()
+  if name.is_empty() { "Building {index + 1}" } else { name }
+}
+
+pub fn light_now(site: Site, light: Light) -> Text {
+  match light {
+    :night => "The sun is down"
+    :sunny => "Sun on the window"
+    :blocked(:wall) => "Behind the window’s own wall"
+    :blocked(:balcony) => "Behind the balcony overhang"
+    :blocked(:building(index)) => "Behind {building_name(site, index)}"
+  }
+}
+
+// The style sheet gives each of these a color, through `data-tone`.
+pub fn tone(light: Light) -> Text {
+  match light {
+    :night => "night"
+    :sunny => "sunny"
+    :blocked(:wall) => "wall"
+    :blocked(:balcony) => "balcony"
+    :blocked(:building(index)) => "building-{index}"
+  }
+}
+
+expect clock(65) == "01:05" and clock(1440) == "24:00"
+expect date(59) == "29 February" and short_date(365) == "31 Dec"
+expect compass_point(11) == "N" and compass_point(12) == "NNE" and compass_point(349) == "N"
