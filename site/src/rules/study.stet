@@ -12,7 +12,7 @@ pub const example = Study {
     facing: 195,
     floors: 32,
     floor_height: 3.0,
-    balcony: Balcony { depth: 1.5, width: 6.0 },
+    balcony: Balcony { depth: 1.2, width: 4.0 },
     buildings: [
       Building {
         name: "Harbor Tower",
@@ -52,7 +52,7 @@ pub const example = Study {
       },
     ],
   },
-  floor: 9,
+  floor: 12,
   wish: Wish {
     minutes: 240,
     hours: all_day,

@@ -1,22 +1,49 @@
-.skyline { display: block; width: 100%; font-size: 15px; user-select: none; }
-.ground { fill: #8d9a8c; }
-.face, .overhang, .own-wall { fill: var(--tone); }
-.roof { fill: color-mix(in oklab, var(--tone), white 35%); }
-.windows { fill: white; opacity: 0.22; }
-.shade { fill: #101830; }
+.skyline {
+  --ink: color-mix(in oklab, #3a3328, white calc(var(--darkness) * var(--darkness) * 100%));
+  display: block;
+  width: 100%;
+  font-size: 16px;
+  cursor: grab;
+  touch-action: pan-y;
+  user-select: none;
+}
 
-.name {
+/* Everything solid dims as night falls, while the neighbors' windows light up. */
+.face, .overhang, .own-wall { fill: color-mix(in oklab, var(--tone), #141a30 calc(var(--darkness) * 65%)); }
+.roof { fill: color-mix(in oklab, var(--tone) 60%, white calc(40% - var(--darkness) * 40%)); }
+.windows { fill: color-mix(in oklab, #ffffff38, #ffd98a calc(var(--darkness) * 60%)); }
+.shade { fill: #101830; }
+.overhang { opacity: 0.62; }
+.overhang-edge { stroke: rgb(255 255 255 / 0.55); stroke-width: 1.5; }
+.slat { stroke: rgb(20 26 48 / 0.2); stroke-width: 3; }
+.overhang-name { fill: white; }
+.wall-name { fill: var(--ink); text-anchor: middle; }
+
+.month-lines, .hour-lines, .sunny-path, .shaded-path { fill: none; stroke: white; stroke-linejoin: round; }
+.month-lines { opacity: 0.42; }
+.hour-lines { opacity: 0.42; stroke-dasharray: 2 4; }
+.sunny-path { stroke: var(--sun); stroke-width: 7; filter: drop-shadow(0 1px 1px rgb(90 50 0 / 0.6)); }
+.shaded-path { stroke-width: 2.5; stroke-dasharray: 5 5; }
+.hour-dot { fill: white; }
+
+.sun { fill: #fff6d0; stroke: var(--sun); stroke-width: 4; }
+.sun.hidden-sun { fill: rgb(20 26 48 / 0.4); stroke: white; stroke-width: 2.5; }
+
+.name, .hour, .path-name {
   fill: white;
-  stroke: rgb(20 30 55 / 0.65);
-  stroke-width: 3.5px;
+  stroke: rgb(20 30 55 / 0.6);
+  stroke-width: 0.2em;
   stroke-linejoin: round;
   paint-order: stroke;
-  font-weight: 600;
   text-anchor: middle;
 }
 
+.name { font-weight: 600; }
+.hour { font-size: 0.9em; }
+.path-name { font-size: 0.85em; font-style: italic; stroke-opacity: 0.6; }
+
 .scales text { dominant-baseline: middle; }
-.scales path { stroke: #5a5142; }
-.altitude { fill: #4a4236; font-size: 0.9em; text-anchor: end; }
-.sill { fill: #2a2f42; }
+.scales path { stroke: var(--ink); }
+.altitude { fill: var(--ink); font-size: 0.85em; text-anchor: end; }
+.sill { fill: #232940; }
 .bearing { fill: #f3ecdc; font-weight: 600; text-anchor: middle; }

@@ -2,6 +2,9 @@
 import ../drawing/panorama { height, width, x_of, y_of }
 import ../drawing/towers { Tower }
 import ../rules/compass { toward }
+import ../drawing/path { Spot }
+import ../drawing/sky { Color, Sky }
+import ./surface { Surface }
 import ../state
 import ../words
 
@@ -9,26 +12,90 @@ const horizon = y_of(0.0)
 
 pub view Skyline() {
   live in_sight = towers.in_sight(state.outlook, state.site.elevation(state.floor))
+  live colors = sky.for_altitude(state.ray.altitude())
+  live sun = panorama.sun_spot(state.outlook, state.ray)
 
-  <svg
+  <Surface
     class="skyline"
-    viewBox="0 0 {width} {height}"
+    width={width}
+    height={height}
     role="img"
-    aria-label="The skyline from floor {state.floor}"
+    aria-label="The skyline from floor {state.floor}, with the sun’s path on {words.date(state.day)}"
+    style.--darkness={@colors.darkness}
+    on.point={state.set_minute(sky.nearest_minute(state.outlook, state.day, value) else return)}
   >
-    <rect fill="#9cc7ea" width={width} height={height}/>
-    <rect class="ground" y={horizon} width={width} height={height - horizon}/>
+    <Backdrop colors={@colors} sun={@sun}/>
     for tower in @in_sight { <Neighbor tower={tower}/> }
-    <path class="overhang" data-tone="balcony" d={panorama.overhang(state.outlook)}/>
+    if state.site.balcony.depth > 0.0 { <Overhang/> }
     <OwnWall x={0.0}/>
     <OwnWall x={x_of(90.0)}/>
+    <Guides/>
+    <DayPath/>
+    if state.light != :night {
+      <circle class="sun" class.hidden-sun={state.light != :sunny} cx={@sun.x} cy={@sun.y} r="13"/>
+    }
     for tower in @in_sight {
       <text class="name" x={tower.label.x} y={(tower.label.y - 9.0).clamp(20.0, height - 40.0)}>
         {words.building_name(state.site, tower.index)}
       </text>
     }
     <Scales/>
-  </svg>
+  </Surface>
+}
+
+// The sun's glow is behind the neighbors, so that they can be seen to cover it.
+view Backdrop(colors: Sky, sun: Spot) {
+  live grass = Color { red: 70.0, green: 84.0, blue: 44.0 } * (1.0 - 0.8 * colors.darkness)
+
+  <defs>
+    <linearGradient id="sky" x2="0" y2="1">
+      <Stop at={0.1} color={colors.top}/><Stop at={1.0} color={colors.horizon}/>
+    </linearGradient>
+    <linearGradient id="ground" x2="0" y2="1">
+      <Stop at={0.0} color={colors.horizon * 0.6 + @grass * 0.5}/>
+      <Stop at={1.0} color={colors.horizon * 0.2 + @grass}/>
+    </linearGradient>
+    <radialGradient id="glow">
+      <stop offset="0.1" stop-color="#fff8dc"/>
+      <stop offset="0.3" stop-color="#ffe9a8" stop-opacity="0.5"/>
+      <stop offset="1" stop-color="#ffe9a8" stop-opacity="0"/>
+    </radialGradient>
+    <clipPath id="above-horizon"><rect width={width} height={horizon}/></clipPath>
+  </defs>
+  <rect fill="url(#sky)" width={width} height={horizon + 1.0}/>
+  <circle class="glow" fill="url(#glow)" cx={sun.x} cy={sun.y} r="110"/>
+  <rect fill="url(#ground)" y={horizon} width={width} height={height - horizon}/>
+}
+
+view Stop(at: F64, color: Color) {
+  <stop
+    offset={at}
+    stop-color="rgb({color.red.round()} {color.green.round()} {color.blue.round()})"
+  />
+}
+
+view Guides() {
+  <g clip-path="url(#above-horizon)">
+    <path class="month-lines" d={sky.month_lines(state.outlook)}/>
+    <path class="hour-lines" d={sky.hour_lines(state.outlook)}/>
+  </g>
+  for mark in sky.path_names(state.outlook) {
+    <text class="path-name" x={mark.spot.x} y={mark.spot.y - 10.0}>{mark.text}</text>
+  }
+}
+
+view DayPath() {
+  for period in state.daylight.periods key period.from {
+    if period.light == :night { continue }
+    <path
+      class={if period.light == :sunny { "sunny-path" } else { "shaded-path" }}
+      d={sky.period_line(state.outlook, state.day, period)}
+    />
+  }
+  for mark in sky.hour_marks(state.outlook, state.day) {
+    <circle class="hour-dot" cx={mark.spot.x} cy={mark.spot.y} r="3"/>
+    <text class="hour" x={mark.spot.x} y={mark.spot.y + 22.0}>{mark.text}</text>
+  }
 }
 
 view Neighbor(tower: Tower) {
@@ -42,8 +109,27 @@ view Neighbor(tower: Tower) {
   </g>
 }
 
+// This is drawn as if it were tinted glass, to show what it costs.
+view Overhang() {
+  live outline = panorama.overhang(state.outlook)
+
+  <pattern
+    id="slats"
+    width="9"
+    height="9"
+    patternUnits="userSpaceOnUse"
+    patternTransform="rotate(45)"
+  >
+    <path class="slat" d="M0,0V9"/>
+  </pattern>
+  <path class="overhang" data-tone="balcony" d={@outline}/>
+  <path class="overhang-edge" fill="url(#slats)" d={@outline}/>
+  <text class="overhang-name" x={x_of(-87.0)} y="30">"Balcony overhang"</text>
+}
+
 view OwnWall(x: F64) {
   <rect class="own-wall" data-tone="wall" x={x} width={x_of(-90.0)} height={height}/>
+  <text class="wall-name" x={x + x_of(-90.0) / 2.0} y="30">"Wall"</text>
 }
 
 view Scales() {

@@ -1,4 +1,5 @@
-import test_tabs { css, open_tab }
+import test_tabs { BrowserTab, css, open_tab }
+import ../drawing/shapes { number }
 
 with test_tabs
 
@@ -7,4 +8,28 @@ test "the skyline names the neighbors, and the directions from left to right" {
   expect tab.texts(css(".skyline .name"))
     == ["Beacon Point", "Harbor Tower", "The Maltings", "Quay House"]
   expect tab.texts(css(".skyline .bearing")) == ["SE", "S", "SW", "W"]
+}
+
+fn sun_at(tab: BrowserTab) -> (F64, F64) {
+  (number(tab.attribute(css(".sun"), "cx")), number(tab.attribute(css(".sun"), "cy")))
+}
+
+test "dragging along the path moves the sun, until the pointer is let go" {
+  tab = open_tab("/")
+
+  // South is 15° left of straight ahead, and the noon sun is 90° - 43.7° - 23.4° high.
+  (x, y) = (x_of(-15.0), y_of(22.86))
+  tab.point_at(css(".skyline"), x_of(60.0), y_of(10.0))
+  tab.pointer_down()
+  expect sun_at(tab).0 > x_of(30.0)
+  tab.point_at(css(".skyline"), x, y)
+  tab.pointer_up()
+  tab.point_at(css(".skyline"), 10.0, 10.0)
+  expect sun_at(tab).0.is_near(x, 2.0) and sun_at(tab).1.is_near(y, 0.2)
+  expect tab.count(css(".hidden-sun")) == 1
+}
+
+test "the hours are marked from sunrise to sunset" {
+  expect open_tab("/").texts(css(".skyline .hour"))
+    == ["8", "9", "10", "11", "12", "13", "14", "15", "16"]
 }
