@@ -23,3 +23,24 @@
 [data-tone="building-7"] { --tone: #6b4f3f; }
 [data-tone="building-8"] { --tone: #38594a; }
 [data-tone="building-9"] { --tone: #565a6b; }
+
+body { background: light-dark(#f6f1e7, #14161f); }
+
+.panel {
+  min-width: 0;
+  padding: 1.1rem;
+  border: 1px solid light-dark(#e6ddcc, #2b2f40);
+  border-radius: 14px;
+  background: light-dark(#fffdf9, #1c1f2c);
+}
+
+.panel > header {
+  display: flex;
+  flex-wrap: wrap;
+  align-items: center;
+  justify-content: space-between;
+  gap: 0.6rem 1rem;
+  margin-bottom: 1rem;
+}
+
+.panel h2 { margin: 0; font-size: 1.4rem; }

@@ -1,9 +1,22 @@
 // The page's layout. The rules are in rules/, and what has been entered is in state.stet.
+import icons { Icon }
+import ./views/day { DayReport }
 import ./views/skyline { Skyline }
+import ./views/timeline { Timeline }
 
 view Page() {
-  <main>
-    <h1>"Sunlight on the Balcony"</h1>
-    <Skyline/>
-  </main>
+  <div class="page">
+    <header class="masthead">
+      <h1><Icon name={icons.sun}/>"Sunlight on the Balcony"</h1>
+    </header>
+    <main>
+      <section class="panel outlook" aria-label="The view from the window">
+        <div class="window">
+          <Skyline/>
+          <Timeline/>
+        </div>
+      </section>
+      <DayReport/>
+    </main>
+  </div>
 }

@@ -1,5 +1,5 @@
 // What has been entered, and all that follows from it.
-import ./rules/calendar { Day, Minute, Month }
+import ./rules/calendar { Day, Minute, Month, days_in_year, minutes_in_day }
 import ./rules/daylight { Daylight }
 import ./rules/outlook { Outlook }
 import ./rules/study { example }
@@ -18,4 +18,32 @@ pub live daylight = Daylight(@outlook, @floor, @day)
 pub live ray = @outlook.ray_at(@day, @minute)
 pub live light = @outlook.light(@floor, @ray)
 
-pub fn set_minute(new_minute: Int) { @minute = new_minute.clamp(0, calendar.minutes_in_day - 1) }
+pub fn set_day(new_day: Int) { @day = new_day.clamp(0, days_in_year - 1) }
+
+pub fn set_minute(new_minute: Int) {
+  play.stop()
+  @minute = new_minute.clamp(0, minutes_in_day - 1)
+}
+
+const minutes_a_second = 75.0
+
+// Runs the day to sunset. It starts over from sunrise if the sun is down, or about to be.
+pub action play() {
+  skip if running
+
+  (sunrise, sunset) = @daylight.sunrise_and_sunset() else return
+  var time = F64(if sunrise <= @minute < sunset - 1 { @minute } else { sunrise })
+  var last_frame = await Window.next_frame()
+  loop {
+    now = await Window.next_frame()
+
+    // A hidden tab gets no frames, so limit the gap. The date may have changed meanwhile, too.
+    time += min(now - last_frame, 100.0) / 1000.0 * minutes_a_second
+    last_frame = now
+    (_, end) = @daylight.sunrise_and_sunset() else return
+    @minute = time.to_int_clamped(0, end - 1)
+    if @minute == end - 1 { return }
+  }
+}
+
+pub fn pause() { play.stop() }

@@ -6,6 +6,14 @@ import ./rules/site { Site }
 
 pub fn clock(time: Int) -> Text { "{(time / 60).zero_pad(2)}:{(time % 60).zero_pad(2)}" }
 
+pub fn duration(minutes: Int) -> Text {
+  match (minutes / 60, minutes % 60) {
+    (0, rest) => "{rest} min"
+    (hours, 0) => "{hours} h"
+    (hours, rest) => "{hours} h {rest} min"
+  }
+}
+
 pub fn date(day: Day) -> Text { "{date_of(day)} {month_of(day).label}" }
 pub fn short_date(day: Day) -> Text { "{date_of(day)} {month_of(day).label.first_bytes(3)}" }
 
@@ -19,6 +27,14 @@ pub fn compass_point(bearing: Bearing) -> Text { points[(bearing * 16 + 180) / 3
 pub fn building_name(site: Site, index: Int) -> Text {
   name = site.buildings[index].name.trim()
   if name.is_empty() { "Building {index + 1}" } else { name }
+}
+
+pub fn obstacle_name(site: Site, obstacle: Obstacle) -> Text {
+  match obstacle {
+    :wall => "Own wall"
+    :balcony => "Balcony overhang"
+    :building(index) => building_name(site, index)
+  }
 }
 
 pub fn light_now(site: Site, light: Light) -> Text {
@@ -45,3 +61,4 @@ pub fn tone(light: Light) -> Text {
 expect clock(65) == "01:05" and clock(1440) == "24:00"
 expect date(59) == "29 February" and short_date(365) == "31 Dec"
 expect compass_point(11) == "N" and compass_point(12) == "NNE" and compass_point(349) == "N"
+expect duration(0) == "0 min" and duration(120) == "2 h" and duration(61) == "1 h 1 min"

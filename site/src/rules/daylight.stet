@@ -41,6 +41,13 @@ pub fn Daylight.sunny_periods(self) -> List<Period> {
   @periods.filter(period => period.light == :sunny)
 }
 
+// The first minute of daylight, and the minute after the last. A polar night has neither.
+pub fn Daylight.sunrise_and_sunset(self) -> (Int, Int)? {
+  first = try @periods.first_where(period => period.light != :night)
+  last = try @periods.last_where(period => period.light != :night)
+  (first.from, last.to)
+}
+
 fn lights_through(outlook: Outlook, floor: Floor, day: Day) -> List<Light> {
   claim result.size == minutes_in_day
   claim every minute in 0..minutes_in_day { result[minute] == outlook.light_at(floor, day, minute) }

@@ -1,0 +1,46 @@
+// The day's periods as a strip under the skyline, which is also the slider for the time.
+import icons { Icon }
+import ../rules/calendar { minutes_in_day }
+import ../state
+import ../words
+
+pub view Timeline() {
+  <div class="timeline">
+    <button
+      class="icon"
+      aria-label={if state.play.running { "Pause" } else { "Play the day" }}
+      disabled={state.daylight.total == 0}
+      on.click={if state.play.running { state.pause() } else { state.play() }}
+    >
+      <Icon name={if state.play.running { icons.pause } else { icons.play }}/>
+    </button>
+    <p class="now">
+      <strong>"{words.short_date(state.day)}, {words.clock(state.minute)}"</strong>
+      <span>{words.light_now(state.site, state.light)}</span>
+    </p>
+    <div class="strip">
+      <svg viewBox="0 0 {minutes_in_day} 1" preserveAspectRatio="none" aria-hidden="true">
+        for period in state.daylight.periods key period.from {
+          <rect
+            data-tone={words.tone(period.light)}
+            x={period.from}
+            width={period.length()}
+            height="1"
+          />
+        }
+      </svg>
+      <input
+        type="range"
+        aria-label="Solar time"
+        aria-valuetext={words.clock(state.minute)}
+        min="0"
+        max={minutes_in_day - 1}
+        value={Int(state.minute)}
+        on.input={state.set_minute(value)}
+      />
+      <div class="hours" aria-hidden="true">
+        for hour in 0..=24 by 3 { <span>"{hour}"</span> }
+      </div>
+    </div>
+  </div>
+}

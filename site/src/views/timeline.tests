@@ -1,0 +1,45 @@
+import test_tabs { css, open_tab, wait }
+
+with test_tabs
+
+test "the slider says what the sun is behind, to the minute" {
+  tab = open_tab("/")
+  (minute, expected) = each(
+    (457, "The sun is down"),
+    (458, "Behind Quay House"),
+    (607, "Sun on the window"),
+    (608, "Behind Harbor Tower"),
+  )
+  tab.type("Solar time", "{minute}")
+  expect tab.texts(css(".now span")) == [expected]
+}
+
+test "the strip draws each period where it falls" {
+  tab = open_tab("/")
+  expect tab.attribute(css(".strip [data-tone=building-1]"), "x") == "768"
+  expect tab.attribute(css(".strip [data-tone=building-1]"), "width") == "194"
+}
+
+test "playing stops at sunset, and starts again from sunrise" {
+  tab = open_tab("/")
+  tab.set_frame_rate(10)
+  tab.click("Play the day")
+  wait(5s)
+  expect tab.texts(css(".now strong")) == ["21 Dec, 16:21"]
+  tab.click("Play the day")
+  wait(500ms)
+  tab.click("Pause")
+  paused_at = tab.value("Solar time")
+  expect 458 < (paused_at.to_int() else 0) < 520
+  wait(1s)
+  expect tab.value("Solar time") == paused_at
+}
+
+test "moving the slider takes over from playing" {
+  tab = open_tab("/")
+  tab.click("Play the day")
+  wait(200ms)
+  tab.type("Solar time", "600")
+  wait(1s)
+  expect tab.texts(css(".now strong")) == ["21 Dec, 10:00"] and tab.is_visible("Play the day")
+}
