@@ -6,7 +6,18 @@
   --font-heading: "Iowan Old Style", "Palatino Linotype", Palatino, Georgia, "Liberation Serif", serif;
   --font-size: 15px;
   --sun: #ffc53d;
+  --page: #f6f1e7;
+  --panel: #fffdf9;
+  --well: #f1ebdf;
+  --line: #e6ddcc;
+  --dull: #bdb5a6;
 }
+
+@media screen and (prefers-color-scheme: dark) {
+  :root { --page: #14161f; --panel: #1f2231; --well: #2a2e41; --line: #31364a; --dull: #5d6175; }
+}
+
+h2 { font-family: var(--font-heading); font-weight: 700; letter-spacing: -0.01em; }
 
 /* Each kind of light has one color, in every picture and list. Only the sun's is bright. */
 [data-tone="sunny"] { --tone: var(--sun); }
@@ -24,14 +35,14 @@
 [data-tone="building-8"] { --tone: #38594a; }
 [data-tone="building-9"] { --tone: #565a6b; }
 
-body { background: light-dark(#f6f1e7, #14161f); }
+body { background: var(--page); }
 
 .panel {
   min-width: 0;
   padding: 1.1rem;
-  border: 1px solid light-dark(#e6ddcc, #2b2f40);
+  border: 1px solid var(--line);
   border-radius: 14px;
-  background: light-dark(#fffdf9, #1c1f2c);
+  background: var(--panel);
 }
 
 .panel > header {

@@ -8,3 +8,5 @@ main { display: grid; grid-template-columns: minmax(0, 1fr); gap: 1rem; }
 
 .window { display: grid; gap: 0.9rem; align-content: start; }
 .window > :global(svg) { border-radius: 8px; }
+
+.outlook { display: grid; grid-template-columns: minmax(0, 1fr) 10.5rem; gap: 1.1rem; }

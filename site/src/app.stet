@@ -1,6 +1,8 @@
 // The page's layout. The rules are in rules/, and what has been entered is in state.stet.
 import icons { Icon }
 import ./views/day { DayReport }
+import ./views/ladder { Ladder }
+import ./views/verdict { Verdict }
 import ./views/skyline { Skyline }
 import ./views/timeline { Timeline }
 
@@ -10,11 +12,13 @@ view Page() {
       <h1><Icon name={icons.sun}/>"Sunlight on the Balcony"</h1>
     </header>
     <main>
+      <Verdict/>
       <section class="panel outlook" aria-label="The view from the window">
         <div class="window">
           <Skyline/>
           <Timeline/>
         </div>
+        <Ladder/>
       </section>
       <DayReport/>
     </main>

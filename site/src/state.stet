@@ -1,4 +1,5 @@
 // What has been entered, and all that follows from it.
+import ./rules/advice { Advice }
 import ./rules/calendar { Day, Minute, Month, days_in_year, minutes_in_day }
 import ./rules/daylight { Daylight }
 import ./rules/outlook { Outlook }
@@ -12,11 +13,16 @@ pub var minute: Minute = 12 * 60 + 30
 
 pub live site = @study.site
 pub live floor = @study.floor
+pub live wish = @study.wish
+pub live span = @wish.span(@site.latitude)
 
 pub live outlook = Outlook(@site)
+pub live advice = Advice(@outlook, @wish)
 pub live daylight = Daylight(@outlook, @floor, @day)
 pub live ray = @outlook.ray_at(@day, @minute)
 pub live light = @outlook.light(@floor, @ray)
+
+pub fn set_floor(new_floor: Int) { @study.floor = new_floor.clamp(1, @study.site.floors) }
 
 pub fn set_day(new_day: Int) { @day = new_day.clamp(0, days_in_year - 1) }
 

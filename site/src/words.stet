@@ -1,8 +1,9 @@
 // How the page writes times, dates, directions and names.
-import ./rules/calendar { Day, date_of, month_of }
+import ./rules/calendar { Day, Span, date_of, days_in_year, month_of }
 import ./rules/compass { Bearing }
 import ./rules/outlook { Light, Obstacle }
 import ./rules/site { Site }
+import ./rules/wish { Wish, all_day }
 
 pub fn clock(time: Int) -> Text { "{(time / 60).zero_pad(2)}:{(time % 60).zero_pad(2)}" }
 
@@ -16,6 +17,24 @@ pub fn duration(minutes: Int) -> Text {
 
 pub fn date(day: Day) -> Text { "{date_of(day)} {month_of(day).label}" }
 pub fn short_date(day: Day) -> Text { "{date_of(day)} {month_of(day).label.first_bytes(3)}" }
+
+pub fn wish_sentence(wish: Wish, span: Span) -> Text {
+  hours = if wish.hours == all_day {
+    ""
+  } else {
+    " between {clock(wish.hours.from)} and {clock(wish.hours.to)}"
+  }
+
+  days = if span.first == span.last {
+    "on {date(span.first)}"
+  } else if span.days().size == days_in_year {
+    "on every day of the year"
+  } else {
+    "on every day from {date(span.first)} to {date(span.last)}"
+  }
+
+  "At least {duration(wish.minutes)} of direct sun{hours}, {days}."
+}
 
 const points: List<Text> = [
   "N", "NNE", "NE", "ENE", "E", "ESE", "SE", "SSE", "S", "SSW", "SW", "WSW", "W", "WNW", "NW",

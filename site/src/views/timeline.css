@@ -33,6 +33,7 @@
   border: 2px solid #1b2238;
   border-radius: 5px;
   background: white;
+  box-shadow: none;
   appearance: none;
 }
 

@@ -1,0 +1,47 @@
+import test_tabs { css, open_tab }
+import ../drawing/shapes { number }
+
+with test_tabs
+
+test "each floor has a bar as long as its darkest day, in gold if that's enough" {
+  tab = open_tab("/")
+  expect tab.count(css(".floors .short")) == 15 and tab.count(css(".floors .enough")) == 17
+
+  // Floor 1 gets 101 minutes, and floor 32 gets 524. The wish is for 240.
+  (bottom, top) = (css(".floors rect:nth-of-type(1)"), css(".floors rect:nth-of-type(32)"))
+  minute = number(tab.attribute(top, "width")) / 524.0
+  expect number(tab.attribute(bottom, "width")).is_near(101.0 * minute, 0.01)
+  expect tab.attribute(bottom, "y") == "31.1" and tab.attribute(top, "y") == "0.1"
+  wished = (tab.attribute(css(".wished"), "d") else "").cut(',').0
+  expect number(wished.strip_prefix("M")).is_near(240.0 * minute, 0.01)
+}
+
+test "the keys move between floors, and stop at the ends" {
+  tab = open_tab("/")
+  tab.press_in("Floor", "up")
+  expect tab.texts(css(".stepper strong")) == ["Floor 13"]
+  tab.press("end")
+  tab.press("up")
+  expect tab.texts(css(".stepper strong")) == ["Floor 32"] and tab.is_disabled("Up a floor")
+}
+
+test "pressing a bar chooses its floor, and dragging past the street stops at floor 1" {
+  tab = open_tab("/")
+  tab.resize(1280, 1000)
+  tab.point_at(css(".floors"), 50.0, 4.5)
+  tab.pointer_down()
+  expect tab.texts(css(".stepper strong")) == ["Floor 28"]
+  tab.point_at(css(".floors"), 50.0, 35.0)
+  tab.pointer_up()
+  expect tab.texts(css(".stepper strong")) == ["Floor 1"]
+}
+
+test "a tap chooses a floor, but a touch that turns into a scroll doesn't" {
+  tab = open_tab("/")
+  tab.finger_down(css(".floors"), 50.0, 4.5)
+  tab.cancel_touch()
+  expect tab.texts(css(".stepper strong")) == ["Floor 12"]
+  tab.finger_down(css(".floors"), 50.0, 4.5)
+  tab.finger_up()
+  expect tab.texts(css(".stepper strong")) == ["Floor 28"]
+}

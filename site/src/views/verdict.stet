@@ -1,0 +1,77 @@
+// The answer to the buyer's question.
+import ../rules/advice { Rating }
+import ../state
+import ../words
+
+pub view Verdict() {
+  <section class="verdict" aria-label="The answer">
+    <div class="answer">
+      <h2 aria-live="polite">
+        match state.advice.lowest_floor {
+          none => "No floor meets the wish"
+          some(1) => { <em>"Every floor"</em> " meets the wish" }
+          some(floor) => {
+            <em>"Floor {floor}"</em> " is the lowest that meets the wish"
+          }
+        }
+      </h2>
+      <p id="wish">{words.wish_sentence(state.wish, state.span)}</p>
+    </div>
+    // The button keeps its room when it's hidden, so that nothing moves while a floor is dragged.
+    if state.advice.lowest_floor is some(lowest) {
+      <button class="go" disabled={lowest == state.floor} on.click={state.set_floor(lowest)}>
+        "Go to floor {lowest}"
+      </button>
+    }
+    <ul>
+      <ThisFloor rating={state.advice.ratings[state.floor - 1]}/>
+      <Clearance/>
+    </ul>
+  </section>
+}
+
+view ThisFloor(rating: Rating) {
+  live days = state.span.days().size
+
+  <li id="this-floor" class={if rating.days_short == 0 { "met" } else { "short" }}>
+    <strong>
+      if rating.days_short == 0 {
+        "Floor {rating.floor} meets it."
+      } else {
+        "Floor {rating.floor} falls short on {rating.days_short} of {@days.with_noun("day", "days")}."
+      }
+    </strong>
+    " Its darkest day is "
+    <button class="link" on.click={state.set_day(rating.darkest_day)}>
+      {words.date(rating.darkest_day)}
+    </button>
+    ", with {words.duration(rating.least)}."
+  </li>
+}
+
+view Clearance() {
+  live clear = state.advice.clear_floor
+  live top = state.advice.ratings[state.site.floors - 1]
+
+  <li id="clearance">
+    <strong>
+      if @clear == 1 {
+        "Every floor clears the neighbors."
+      } else if @clear <= @top.floor {
+        <button class="link" on.click={state.set_floor(@clear)}>"Floor {@clear}"</button>
+        " clears the neighbors."
+      } else {
+        "No floor clears the neighbors."
+      }
+    </strong>
+    if state.advice.lowest_floor is none {
+      " The most that any floor gets every day is {words.duration(@top.least)}."
+    } else if @clear == 1 {
+      " They take none of this sun."
+    } else if @clear <= @top.floor {
+      " From there up, they take none of this sun."
+    } else {
+      " They take some of this sun even from the top."
+    }
+  </li>
+}
