@@ -5,6 +5,7 @@ import ./views/ladder { Ladder }
 import ./views/verdict { Verdict }
 import ./views/skyline { Skyline }
 import ./views/timeline { Timeline }
+import ./views/year_chart { YearChart }
 
 view Page() {
   <div class="page">
@@ -21,6 +22,7 @@ view Page() {
         <Ladder/>
       </section>
       <DayReport/>
+      <YearChart/>
     </main>
   </div>
 }

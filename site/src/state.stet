@@ -4,6 +4,7 @@ import ./rules/calendar { Day, Minute, Month, days_in_year, minutes_in_day }
 import ./rules/daylight { Daylight }
 import ./rules/outlook { Outlook }
 import ./rules/study { example }
+import ./rules/year { Year }
 
 var study = example
 
@@ -18,6 +19,7 @@ pub live span = @wish.span(@site.latitude)
 
 pub live outlook = Outlook(@site)
 pub live advice = Advice(@outlook, @wish)
+pub live year = Year(@outlook, @floor)
 pub live daylight = Daylight(@outlook, @floor, @day)
 pub live ray = @outlook.ray_at(@day, @minute)
 pub live light = @outlook.light(@floor, @ray)

@@ -15,6 +15,8 @@ pub fn duration(minutes: Int) -> Text {
   }
 }
 
+pub fn whole_hours(minutes: Int) -> Text { "{((minutes + 30) / 60).with_commas()} h" }
+
 pub fn date(day: Day) -> Text { "{date_of(day)} {month_of(day).label}" }
 pub fn short_date(day: Day) -> Text { "{date_of(day)} {month_of(day).label.first_bytes(3)}" }
 
