@@ -3,6 +3,7 @@ import icons { Icon }
 import ./views/day { DayReport }
 import ./views/ladder { Ladder }
 import ./views/verdict { Verdict }
+import ./views/months { Months }
 import ./views/skyline { Skyline }
 import ./views/timeline { Timeline }
 import ./views/year_chart { YearChart }
@@ -23,6 +24,7 @@ view Page() {
       </section>
       <DayReport/>
       <YearChart/>
+      <Months/>
     </main>
   </div>
 }
