@@ -55,3 +55,6 @@ body { background: var(--page); }
 }
 
 .panel h2 { margin: 0; font-size: 1.4rem; }
+
+.fields { display: grid; gap: 0.45rem; }
+.hint { margin: 0.2rem 0 0; color: var(--muted-foreground); font-size: 0.8rem; line-height: 1.35; }

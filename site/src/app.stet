@@ -1,5 +1,6 @@
 // The page's layout. The rules are in rules/, and what has been entered is in state.stet.
 import icons { Icon }
+import ./views/apartment_form { ApartmentForm }
 import ./views/day { DayReport }
 import ./views/ladder { Ladder }
 import ./views/verdict { Verdict }
@@ -22,6 +23,7 @@ view Page() {
         </div>
         <Ladder/>
       </section>
+      <aside class="panel" aria-label="The site and the wish"><ApartmentForm/></aside>
       <DayReport/>
       <YearChart/>
       <Months/>

@@ -3,6 +3,7 @@ import ./rules/advice { Advice }
 import ./rules/calendar { Day, Minute, Month, days_in_year, minutes_in_day }
 import ./rules/daylight { Daylight }
 import ./rules/outlook { Outlook }
+import ./rules/site { Site }
 import ./rules/study { example }
 import ./rules/year { Year }
 
@@ -23,6 +24,12 @@ pub live year = Year(@outlook, @floor)
 pub live daylight = Daylight(@outlook, @floor, @day)
 pub live ray = @outlook.ray_at(@day, @minute)
 pub live light = @outlook.light(@floor, @ray)
+
+pub fn change_site(change: fn(edit Site)) {
+  var changed = copy @site
+  change(edit changed)
+  @study = @study.with_site(changed)
+}
 
 pub fn set_floor(new_floor: Int) { @study.floor = new_floor.clamp(1, @study.site.floors) }
 

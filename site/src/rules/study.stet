@@ -5,6 +5,11 @@ import ./wish { Wish, all_day }
 
 pub data Study { site: Site, floor: Floor, wish: Wish } where floor <= site.floors
 
+// If the building gets shorter than the chosen floor, its top floor is chosen.
+pub fn Study.with_site(self, site: Site) -> Study {
+  Study { site, floor: min(@floor, site.floors), wish: @wish }
+}
+
 // What the page opens with: a tower in Toronto, with a view a little west of south.
 pub const example = Study {
   site: Site {

@@ -39,7 +39,7 @@ pub view Ladder() {
         preserveAspectRatio="none"
         role="slider"
         tabindex="0"
-        aria-label="Floor"
+        aria-label="Choose a floor"
         aria-orientation="vertical"
         aria-valuemin="1"
         aria-valuemax={@floors}

@@ -18,7 +18,7 @@ test "each floor has a bar as long as its darkest day, in gold if that's enough"
 
 test "the keys move between floors, and stop at the ends" {
   tab = open_tab("/")
-  tab.press_in("Floor", "up")
+  tab.press_in("Choose a floor", "up")
   expect tab.texts(css(".stepper strong")) == ["Floor 13"]
   tab.press("end")
   tab.press("up")
