@@ -1,7 +1,7 @@
 // The page's layout. The rules are in rules/, and what has been entered is in state.stet.
 import icons { Icon }
-import ./views/apartment_form { ApartmentForm }
 import ./views/day { DayReport }
+import ./views/entries { Entries }
 import ./views/ladder { Ladder }
 import ./views/verdict { Verdict }
 import ./views/months { Months }
@@ -23,7 +23,7 @@ view Page() {
         </div>
         <Ladder/>
       </section>
-      <aside class="panel" aria-label="The site and the wish"><ApartmentForm/></aside>
+      <aside class="panel" aria-label="The site and the wish"><Entries/></aside>
       <DayReport/>
       <YearChart/>
       <Months/>

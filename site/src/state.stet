@@ -5,6 +5,7 @@ import ./rules/daylight { Daylight }
 import ./rules/outlook { Outlook }
 import ./rules/site { Site }
 import ./rules/study { example }
+import ./rules/wish { Wish }
 import ./rules/year { Year }
 
 var study = example
@@ -30,6 +31,8 @@ pub fn change_site(change: fn(edit Site)) {
   change(edit changed)
   @study = @study.with_site(changed)
 }
+
+pub fn change_wish(change: fn(edit Wish)) { change(edit @study.wish) }
 
 pub fn set_floor(new_floor: Int) { @study.floor = new_floor.clamp(1, @study.site.floors) }
 

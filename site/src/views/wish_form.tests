@@ -1,0 +1,71 @@
+// The figures were worked out by a separate program, and not copied from the page.
+import test_tabs { BrowserTab, css, open_tab, role }
+import ./steps { enter }
+
+with test_tabs
+
+fn open_wish() -> BrowserTab {
+  tab = open_tab("/")
+  tab.click("Buyer’s wish")
+  tab
+}
+
+fn answer(tab: BrowserTab) -> List<Text> { tab.texts(css(".verdict h2, #wish")) }
+
+test "a smaller wish is met on a lower floor" {
+  tab = open_wish()
+  enter(tab, "Sun each day", "2.5")
+  expect answer(tab) == [
+    "Floor 12 is the lowest that meets the wish",
+    "At least 2 h 30 min of direct sun, on every day from 1 December to 29 February.",
+  ]
+  enter(tab, "Sun each day", "1.5")
+  expect answer(tab)[0] == "Every floor meets the wish"
+}
+
+test "no floor is recommended for summer, when the balcony is what's in the way" {
+  tab = open_wish()
+  tab.click("Summer")
+  expect answer(tab) == [
+    "No floor meets the wish",
+    "At least 4 h of direct sun, on every day from 1 June to 31 August.",
+  ]
+  expect tab.has_text(css("#clearance"), "The most that any floor gets every day is 2 h 1 min.")
+  expect tab.count(css(".go")) == 0 and tab.count(css(".floors .enough")) == 0
+}
+
+test "changing one date keeps the season's other one" {
+  tab = open_wish()
+  tab.type("First day, month", "February")
+  expect answer(tab) == [
+    "Floor 13 is the lowest that meets the wish",
+    "At least 4 h of direct sun, on every day from 1 February to 29 February.",
+  ]
+  expect tab.texts(css("#this-floor strong")) == ["Floor 12 falls short on 3 of 29 days."]
+  expect tab.attribute("Winter", "aria-pressed") == "false"
+
+  tab.type("Last day, day", "1")
+  expect answer(tab)[1] == "At least 4 h of direct sun, on 1 February."
+}
+
+test "a wish for afternoon sun counts only that, and is boxed on the chart" {
+  tab = open_wish()
+  enter(tab, "Sun each day", "2")
+  tab.type("Earliest time", "780")
+  expect answer(tab) == [
+    "Floor 18 is the lowest that meets the wish",
+    "At least 2 h of direct sun between 13:00 and 24:00, on every day from 1 December to 29 February.",
+  ]
+  expect tab.attribute(css(".wished-hours[x='335']"), "y") == "780"
+  expect tab.count(css(".wished-amount")) == 0
+}
+
+test "hours that are too short are pointed out, and they can't shrink to nothing" {
+  tab = open_wish()
+  tab.type("Earliest time", "720")
+  tab.type("Latest time", "780")
+  expect tab.texts(role(:alert)) == ["4 h of sun can’t fit in those hours."]
+  tab.type("Latest time", "720")
+  expect tab.texts(css("output")) == ["from 12:00 to 13:00"]
+  expect tab.value("Latest time") == "780"
+}
