@@ -1,5 +1,6 @@
 // The page's layout. The rules are in rules/, and what has been entered is in state.stet.
 import icons { Icon }
+import widgets/toasts
 import ./views/day { DayReport }
 import ./views/entries { Entries }
 import ./views/ladder { Ladder }
@@ -28,5 +29,6 @@ view Page() {
       <YearChart/>
       <Months/>
     </main>
+    <toasts.ToastList/>
   </div>
 }

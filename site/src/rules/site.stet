@@ -44,3 +44,26 @@ pub data Site {
 
 // How far above the street the middle of the window is.
 pub fn Site.elevation(self, floor: Floor) -> F64 { F64(floor - 1) * @floor_height + window_height }
+
+// A building to start from. It stands in the emptiest part of the view, and its name isn't in use.
+pub fn Site.new_building(self) -> Building {
+  var number = @buildings.size + 1
+  while @buildings.any(it => it.name == "Building {number}") { number += 1 }
+
+  in_view = [0, -25, 25, -50, 50, -75, 75].map(aside => (@facing + aside).floor_mod(360))
+  bearing = in_view.min_by(it => -@gap_around(it)) else @facing
+  Building {
+    name: "Building {number}",
+    bearing,
+    distance: 60.0,
+    width: 24.0,
+    depth: 20.0,
+    height: 50.0,
+    rotation: @facing % 180,
+  }
+}
+
+// How many degrees it is from this bearing to the closest building's.
+fn Site.gap_around(self, bearing: Int) -> Int {
+  @buildings.map(it => ((it.bearing - bearing + 180).floor_mod(360) - 180).abs()).min() else 180
+}

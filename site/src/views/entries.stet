@@ -1,28 +1,24 @@
 // The panel that holds all the fields.
 import widgets/tabs
+import ../editing { Topic }
 import ./apartment_form { ApartmentForm }
+import ./neighbors_form { NeighborsForm }
 import ./wish_form { WishForm }
 
-table Topic | label: Str {
-  apartment | "Apartment"
-  wish      | "Buyer’s wish"
-}
-
 pub view Entries() {
-  var topic = Topic.apartment
-
   <tabs.Tabs
     id="entries"
     aria-label="What to enter"
     items={Topic.all}
-    selected={@topic}
-    on.select={@topic = value}
+    selected={editing.topic}
+    on.select={editing.open(value)}
   >
     view label(tab) { {tab.label} }
   </tabs.Tabs>
   <tabs.Panel id="entries">
-    match @topic {
+    match editing.topic {
       :apartment => <ApartmentForm/>
+      :neighbors => <NeighborsForm/>
       :wish => <WishForm/>
     }
   </tabs.Panel>

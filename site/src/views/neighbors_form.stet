@@ -1,0 +1,114 @@
+// The list of neighbors, and the fields for one of them.
+import icons { Icon }
+import ../editing
+import ../rules/compass { nearest_bearing }
+import ../rules/site { Building, most_buildings }
+import ../state
+import ../words
+import ./fields { Limits, NumberField, bearings }
+
+const distances = Limits { low: 1.0, high: 1000.0, slider: (5.0, 250.0) }
+const heights = Limits { low: 1.0, high: 1000.0, slider: (3.0, 250.0) }
+const sides = Limits { low: 1.0, high: 1000.0, slider: (5.0, 120.0) }
+const rotations = Limits { ..bearings, slider: (0.0, 179.0) }
+
+pub view NeighborsForm() {
+  <div class="fields">
+    <div class="neighbors" role="group" aria-label="Neighbors">
+      for index in 0..state.site.buildings.size {
+        <button
+          class="small"
+          data-tone={words.tone(:blocked(:building(index)))}
+          aria-pressed={editing.selected == index}
+          on.click={editing.select(index)}
+        >
+          <span>{words.building_name(state.site, index)}</span>
+        </button>
+      }
+      <button
+        class="small"
+        id="add-neighbor"
+        aria-label="Add a neighbor"
+        disabled={editing.is_full}
+        on.click={editing.add_building()}
+      >
+        <Icon name={icons.plus}/>
+        if editing.is_full { "{most_buildings} at most" } else { "Add" }
+      </button>
+    </div>
+    if editing.selected is some(index) and state.site.buildings.get(index) is some(building) {
+      <BuildingFields key={index} index={index} building={building}/>
+    } else {
+      <p class="hint">"The view is open. Add each building that stands in front of the window."</p>
+    }
+  </div>
+}
+
+view BuildingFields(index: Int, building: Building) {
+  // The next neighbor's button takes this one's place, so a double click mustn't count twice.
+  fn remove(event: PointerEvent) {
+    if event.click_count <= 1 { editing.remove_building(index) }
+  }
+
+  <div class="name">
+    <input
+      aria-label="Name"
+      placeholder="Name"
+      maxlength="40"
+      value={building.name}
+      on.input={editing.change_building(index, it => it.name = copy value)}
+    />
+    <button
+      class="icon ghost"
+      aria-label="Remove {words.building_name(state.site, index)}"
+      on.click={remove(event)}
+    >
+      <Icon name={icons.trash}/>
+    </button>
+  </div>
+  <NumberField
+    label="Direction"
+    number={F64(building.bearing)}
+    unit="° {words.compass_point(building.bearing)}"
+    limits={bearings}
+    on.change={editing.change_building(index, it => it.bearing = nearest_bearing(value))}
+  />
+  <NumberField
+    label="Distance"
+    number={building.distance}
+    unit="m"
+    limits={distances}
+    on.change={editing.change_building(index, it => it.distance = value)}
+  />
+  <NumberField
+    label="Height"
+    number={building.height}
+    unit="m"
+    limits={heights}
+    on.change={editing.change_building(index, it => it.height = value)}
+  />
+  <NumberField
+    label="Width"
+    number={building.width}
+    unit="m"
+    limits={sides}
+    on.change={editing.change_building(index, it => it.width = value)}
+  />
+  <NumberField
+    label="Depth"
+    number={building.depth}
+    unit="m"
+    limits={sides}
+    on.change={editing.change_building(index, it => it.depth = value)}
+  />
+  <NumberField
+    label="Rotation"
+    number={F64(building.rotation)}
+    unit="°"
+    limits={rotations}
+    on.change={editing.change_building(index, it => it.rotation = nearest_bearing(value))}
+  />
+  <p class="hint">
+    "Aim from the window at the building’s middle, and measure to its wall. Height is from the street."
+  </p>
+}
