@@ -1,5 +1,5 @@
 // A neighbor, laid out on the ground so that rays can be aimed at it.
-import ./compass { Point, toward }
+import ./compass { Point, nearest_bearing, toward }
 import ./site { Building }
 import ./sun { Ray }
 
@@ -11,6 +11,13 @@ pub fn Block.new(building: Building) -> Block {
   back = toward(F64(building.rotation))
   center = direction * (building.distance + reach(building, direction))
   Block { building, center, across: back.turned_right(), back }
+}
+
+// The same building with its middle at this point, to the nearest degree and meter.
+pub fn moved_to(building: Building, center: Point) -> Building {
+  bearing = nearest_bearing(center.degrees())
+  distance = center.length() - reach(building, toward(F64(bearing)))
+  Building { ..building, bearing, distance: distance.round().clamp(1.0, 1000.0) }
 }
 
 // How far it is from the middle of a building to its wall, in this direction.
@@ -25,6 +32,13 @@ fn reach(building: Building, direction: Point) -> F64 {
 pub fn Block.corners(self) -> List<Point> {
   (right, back) = (@across * (@building.width / 2.0), @back * (@building.depth / 2.0))
   [@center + back - right, @center + back + right, @center - back + right, @center - back - right]
+}
+
+// Whether a point is on the footprint, or no more than `margin` meters outside it.
+pub fn Block.is_within(self, margin: F64, point: Point) -> Bool {
+  offset = point - @center
+  offset.along(@across).abs() <= @building.width / 2.0 + margin
+    and offset.along(@back).abs() <= @building.depth / 2.0 + margin
 }
 
 // How far up the window's wall this block's shadow reaches, if the sun is in its direction at all.

@@ -6,6 +6,8 @@ pub type Bearing = Int where 0 <= it < 360
 pub data Point { east: F64, north: F64 }
 pub Point is vector
 
+pub const window = Point { east: 0.0, north: 0.0 }
+
 // The point that's one unit away, at this many degrees clockwise from north.
 pub fn toward(degrees: F64) -> Point {
   Point { east: degrees.to_radians().sin(), north: degrees.to_radians().cos() }

@@ -1,11 +1,13 @@
-// The panel that holds all the fields.
+// The panel that holds the plan and all the fields.
 import widgets/tabs
 import ../editing { Topic }
 import ./apartment_form { ApartmentForm }
 import ./neighbors_form { NeighborsForm }
+import ./plan { Plan }
 import ./wish_form { WishForm }
 
 pub view Entries() {
+  <Plan/>
   <tabs.Tabs
     id="entries"
     aria-label="What to enter"

@@ -1,26 +1,41 @@
 // A picture that can be pressed and dragged on.
 import ../drawing/path { Spot }
 
-// `on.point` gets the pointer's place in the picture's own units, for as long as it's held down.
-pub view Surface(width: F64, height: F64, children: view(), on.point: Spot, ...svg) {
+// The handlers get the pointer's place in the picture's own units. `on.grab` comes first, then
+// `on.point` for as long as the pointer is down, and then `on.release`, however the press ends.
+pub view Surface(
+  width: F64,
+  height: F64,
+  children: view(),
+  on.grab: Spot,
+  on.point: Spot,
+  on.release,
+  ...svg,
+) {
   var held_pointer: Int? = none
 
+  fn spot(event: PointerEvent) -> Spot {
+    Spot { x: event.x / event.width * width, y: event.y / event.height * height }
+  }
+
   fn press(event: PointerEvent) {
-    if event.button != 0 { return }
+    is_second_finger = event.touch and @held_pointer is not none
+    if event.button != 0 or is_second_finger { return }
     @held_pointer = event.id
+    on.grab(spot(event))
 
     // A finger may only be starting to scroll the page, so it counts once it moves or lifts.
     if not event.touch { follow(event) }
   }
 
   fn follow(event: PointerEvent) {
-    if @held_pointer != event.id { return }
-    on.point(Spot { x: event.x / event.width * width, y: event.y / event.height * height })
+    if @held_pointer == event.id { on.point(spot(event)) }
   }
 
-  fn lift(event: PointerEvent) {
-    if event.touch { follow(event) }
+  fn release(event: PointerEvent) {
+    if @held_pointer != event.id { return }
     @held_pointer = none
+    on.release()
   }
 
   <svg
@@ -28,8 +43,12 @@ pub view Surface(width: F64, height: F64, children: view(), on.point: Spot, ...s
     viewBox="0 0 {width} {height}"
     on.pointerdown={press(event)}
     on.pointermove={follow(event)}
-    on.pointerup={lift(event)}
-    on.pointercancel={@held_pointer = none}
+    on.pointerup={
+      if event.touch { follow(event) }
+      release(event)
+    }
+    on.pointercancel={release(event)}
+    on.lostpointercapture={release(event)}
   >
     children()
   </svg>

@@ -1,0 +1,53 @@
+// The site from above, with north at the top.
+import ../rules/block { Block }
+import ../rules/compass { Point }
+import ../rules/sun { Ray }
+import ./path { Spot }
+
+pub const width = 340.0
+pub const height = 240.0
+
+// Which part of the ground is shown. `scale` is in units of the picture for each meter.
+pub data Frame { middle: Point, scale: F64 }
+
+// Fits the neighbors in, with room around the window for its own building and its arrow.
+pub fn Frame.around(blocks: [Block]) -> Frame {
+  corners = blocks.flat_map(block => block.corners())
+  room = max(corners.map(corner => corner.length()).max() else 0.0, 60.0) * 0.3
+  points = corners + [Point { east: room, north: room }, Point { east: -room, north: -room }]
+  (easts, norths) = (points.map(it => it.east).sorted(), points.map(it => it.north).sorted())
+  low = Point { east: easts[0], north: norths[0] }
+  high = Point { east: easts[points.size - 1], north: norths[points.size - 1] }
+  scale = min((width - 50.0) / (high.east - low.east), (height - 50.0) / (high.north - low.north))
+  Frame { middle: (low + high) / 2.0, scale: min(scale, 2.0) }
+}
+
+pub fn Frame.spot(self, point: Point) -> Spot {
+  offset = (point - @middle) * @scale
+  Spot { x: width / 2.0 + offset.east, y: height / 2.0 - offset.north }
+}
+
+pub fn Frame.point(self, spot: Spot) -> Point {
+  @middle + Point { east: spot.x - width / 2.0, north: height / 2.0 - spot.y } / @scale
+}
+
+pub fn Frame.outline(self, corners: [Point]) -> Text { path.polygon(corners.map(it => @spot(it))) }
+
+// A round number of meters that makes a scale bar of a handy length.
+pub fn Frame.bar_meters(self) -> F64 {
+  [10.0, 20.0, 50.0, 100.0, 200.0, 500.0].first_where(meters => meters * @scale >= 35.0) else 1000.0
+}
+
+// A block's shadow at the window's height, so that it covers the window just when it hides the sun.
+// It's in pieces, one swept out by each wall that faces away from the sun.
+pub fn shadow(block: Block, ray: Ray, elevation: F64) -> List<List<Point>> {
+  rise = block.building.height - elevation
+  if not ray.is_daylight() or rise <= 0.0 { return [] }
+
+  sweep = ray.level * -min(rise / ray.up, 20_000.0)
+  corners = block.corners()
+  List
+    .filled_by(4, i => (corners[i], corners[(i + 1) % 4]))
+    .filter(((a, b)) => (b - a).turned_right().along(sweep) < 0.0)
+    .map(((a, b)) => [a, b, b + sweep, a + sweep].list())
+}

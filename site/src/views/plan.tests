@@ -1,0 +1,81 @@
+import test_tabs { BrowserTab, css, open_tab }
+import ../rules/compass { toward }
+import ../rules/outlook { Outlook }
+import ../rules/study { example }
+
+with test_tabs
+
+const blocks = Outlook(example.site).blocks
+const first_frame = Frame.around(blocks)
+
+fn point_at(tab: BrowserTab, point: Point) {
+  spot = first_frame.spot(point)
+  tab.point_at(css(".plan"), spot.x, spot.y)
+}
+
+test "a press on a neighbor opens its fields, and doesn't move it" {
+  tab = open_tab("/")
+  point_at(tab, blocks[1].center + Point { east: 9.0, north: 0.0 })
+  tab.pointer_down()
+  point_at(tab, blocks[1].center + Point { east: 11.0, north: 0.0 })
+  tab.pointer_up()
+  expect ["Name", "Direction", "Distance"].map(it => tab.value(it)) == ["The Maltings", "212", "55"]
+}
+
+test "a dragged neighbor lands where it's dropped, and stays there" {
+  tab = open_tab("/")
+  point_at(tab, blocks[0].center)
+  tab.pointer_down()
+  point_at(tab, toward(100.0) * 90.0)
+
+  // Its back wall faces this way, 13 m from its middle.
+  point_at(tab, toward(195.0) * 53.0)
+  tab.pointer_up()
+  point_at(tab, toward(100.0) * 40.0)
+  expect (tab.value("Direction"), tab.value("Distance")) == ("195", "40")
+}
+
+test "a neighbor that's dropped on the window stops a meter short of it" {
+  tab = open_tab("/")
+  point_at(tab, blocks[0].center)
+  tab.pointer_down()
+  point_at(tab, window)
+  tab.pointer_up()
+  expect tab.value("Distance") == "1"
+}
+
+test "the arrow turns the window" {
+  tab = open_tab("/")
+  point_at(tab, toward(195.0) * (arrow_length / first_frame.scale))
+  tab.pointer_down()
+  point_at(tab, toward(90.0) * 70.0)
+  tab.pointer_up()
+  expect tab.value("Window faces") == "90"
+  expect tab.texts(css(".skyline .bearing")) == ["N", "NE", "E", "SE", "S"]
+}
+
+test "after a touch is interrupted, the next one doesn't carry the neighbor off" {
+  tab = open_tab("/")
+  spot = first_frame.spot(blocks[0].center)
+  tab.finger_down(css(".plan"), spot.x, spot.y)
+  tab.cancel_touch()
+  tab.finger_down(css(".plan"), 20.0, 60.0)
+  tab.finger_move(css(".plan"), 60.0, 60.0)
+  tab.finger_up()
+  expect (tab.value("Direction"), tab.value("Distance")) == ("168", "62")
+}
+
+test "a second finger doesn't take over a drag, or end it" {
+  tab = open_tab("/")
+  (from, other, to) = (
+    first_frame.spot(blocks[0].center),
+    first_frame.spot(blocks[3].center),
+    first_frame.spot(toward(195.0) * 53.0),
+  )
+  tab.finger_down(css(".plan"), from.x, from.y)
+  tab.finger_down(css(".plan"), other.x, other.y, finger: 2)
+  tab.finger_up(finger: 2)
+  tab.finger_move(css(".plan"), to.x, to.y)
+  tab.finger_up()
+  expect (tab.value("Name"), tab.value("Distance")) == ("Harbor Tower", "40")
+}
