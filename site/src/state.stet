@@ -1,14 +1,16 @@
 // What has been entered, and all that follows from it.
+import storage
 import ./rules/advice { Advice }
 import ./rules/calendar { Day, Minute, Month, days_in_year, minutes_in_day }
 import ./rules/daylight { Daylight }
 import ./rules/outlook { Outlook }
 import ./rules/site { Site }
-import ./rules/study { example }
+import ./rules/study { Study, example }
 import ./rules/wish { Wish }
 import ./rules/year { Year }
 
-var study = example
+live saved = storage.slot("study", example)
+pub live study = @saved.value
 
 // The moment that's being looked at.
 pub var day: Day = Month.december.day(21)
@@ -26,15 +28,23 @@ pub live daylight = Daylight(@outlook, @floor, @day)
 pub live ray = @outlook.ray_at(@day, @minute)
 pub live light = @outlook.light(@floor, @ray)
 
+pub fn set_study(new_study: Study) { @saved.set(new_study) }
+
 pub fn change_site(change: fn(edit Site)) {
   var changed = copy @site
   change(edit changed)
-  @study = @study.with_site(changed)
+  set_study(@study.with_site(changed))
 }
 
-pub fn change_wish(change: fn(edit Wish)) { change(edit @study.wish) }
+pub fn change_wish(change: fn(edit Wish)) {
+  var changed = copy @wish
+  change(edit changed)
+  set_study(Study { ..@study, wish: changed })
+}
 
-pub fn set_floor(new_floor: Int) { @study.floor = new_floor.clamp(1, @study.site.floors) }
+pub fn set_floor(new_floor: Int) {
+  set_study(Study { ..@study, floor: new_floor.clamp(1, @site.floors) })
+}
 
 pub fn set_day(new_day: Int) { @day = new_day.clamp(0, days_in_year - 1) }
 

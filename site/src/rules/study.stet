@@ -1,9 +1,11 @@
 // Everything that's entered for one buyer.
+import json { Json }
 import ./calendar { Month, Span }
 import ./site { Balcony, Building, Floor, Site }
 import ./wish { Wish, all_day }
 
 pub data Study { site: Site, floor: Floor, wish: Wish } where floor <= site.floors
+pub Study is Json
 
 // If the building gets shorter than the chosen floor, its top floor is chosen.
 pub fn Study.with_site(self, site: Site) -> Study {

@@ -1,0 +1,52 @@
+// Passing a study on as a link, and starting again.
+import codec
+import json
+import router
+import widgets/toasts
+import ./rules/study { Study, example }
+import ./state
+
+// The study goes in the fragment, which a browser doesn't send to whoever hosts the page.
+const prefix = "study="
+
+pub action copy_link() {
+  skip if running
+
+  page = Window.address().cut('#').0
+  link = "{page}#{prefix}{codec.base64_url(json.encode(state.study))}"
+  if await Clipboard.write(link) {
+    toasts.show("Copied a link to this apartment and wish.", kind: :success)
+  } else {
+    toasts.show("This browser wouldn’t copy the link.", kind: :error)
+  }
+}
+
+fn decode(text: Str) -> Study? {
+  json.try_decode<Study>(try (try codec.from_base64(text)).utf8())
+}
+
+task open_link {
+  restart on router.fragment()
+
+  fragment = router.fragment()
+  encoded = fragment.strip_prefix(prefix) else return
+  if decode(encoded) is some(study) {
+    replace_study(study, "Opened the apartment in the link.")
+  } else {
+    toasts.show("That link is damaged, so it wasn’t opened.", kind: :error, duration: 0s)
+  }
+
+  // If the link stayed in the address, a reload would throw away any changes.
+  router.replace("/")
+}
+
+pub fn start_over() { replace_study(example, "Went back to the example.") }
+
+action replace_study(study: Study, notice: Text) {
+  overlap if running
+
+  before = copy state.study
+  if study == before { return }
+  state.set_study(study)
+  if await toasts.show_with_button(notice, "Undo") { state.set_study(before) }
+}

@@ -1,0 +1,77 @@
+import test_tabs { BrowserTab, css, open_tab, role }
+import ./views/steps { enter }
+
+with test_tabs
+
+fn link_to(study_json: Str) -> Text { "/#study={codec.base64_url(study_json)}" }
+
+test "what's entered is still there after a reload, and in another tab" {
+  (tab, other) = (open_tab("/"), open_tab("/"))
+  enter(tab, "Latitude", "55")
+  enter(other, "Floor", "20")
+  tab.reload()
+  expect (tab.value("Latitude"), tab.value("Floor")) == ("55", "20")
+}
+
+test "a neighbor that's being edited can be removed in another tab" {
+  (tab, other) = (open_tab("/"), open_tab("/"))
+  for it in [tab, other] {
+    it.click(role(:tab, "Neighbors"))
+    it.click(role(:button, "Beacon Point"))
+  }
+
+  other.click("Remove Beacon Point")
+  expect tab.value("Name") == "Quay House"
+}
+
+test "a copied link shows the same answer on the buyer's phone, and their changes last" {
+  tab = open_tab("/")
+  tab.click(role(:tab, "Neighbors"))
+  tab.type("Name", "Tour Élan & #2")
+  enter(tab, "Height", "40")
+  tab.click("Copy link")
+  fragment = (tab.copied() else "").cut('#').1 else panic("no link was copied")
+
+  phone = open_tab("/#{fragment}", browser: "phone")
+  expect phone.texts(css(".verdict, .skyline .name")) == tab.texts(css(".verdict, .skyline .name"))
+  expect phone.is_visible("Tour Élan & #2")
+  enter(phone, "Floor", "3")
+  phone.reload()
+  expect phone.value("Floor") == "3"
+}
+
+test "opening a link can be undone" {
+  tab = open_tab("/")
+  enter(tab, "Floor", "5")
+  tab.visit(link_to(json.encode(Study { ..example, floor: 25 })))
+  expect tab.value("Floor") == "25"
+  tab.click("Undo")
+  expect tab.value("Floor") == "5"
+}
+
+test "a link that's cut short, or has a floor above the roof, is refused" {
+  whole = json.encode(example)
+  tab = open_tab(
+    each(link_to(whole).first_bytes(90), link_to(whole.replace(`"floor":12`, `"floor":33`)))
+  )
+  expect tab.is_visible("That link is damaged, so it wasn’t opened.")
+  expect tab.value("Floor") == "12"
+}
+
+test "starting over can be undone, even if it's pressed twice" {
+  tab = open_tab("/")
+  enter(tab, "Floor", "5")
+  tab.click("Start over")
+  tab.click("Start over")
+  expect tab.value("Floor") == "12"
+  tab.click("Undo")
+  expect tab.value("Floor") == "5"
+}
+
+test "the page still works when nothing can be saved" {
+  tab = open_tab("/")
+  tab.set_storage_full(true)
+  tab.click("Up a floor")
+  tab.click("Up a floor")
+  expect tab.value("Floor") == "14"
+}
