@@ -1,6 +1,6 @@
 @import "stet/look";
 
-@palette { color: #d98a06; gray: warm; buttons: ink }
+@palette { color: #d98a06; gray: neutral; buttons: ink }
 
 :root {
   --font-heading: "Iowan Old Style", "Palatino Linotype", Palatino, Georgia, "Liberation Serif", serif;
@@ -11,17 +11,25 @@
   --well: #f1ebdf;
   --line: #e6ddcc;
   --dull: #bdb5a6;
+  --night: #1b2238;
 }
 
 @media screen and (prefers-color-scheme: dark) {
-  :root { --page: #14161f; --panel: #1f2231; --well: #2a2e41; --line: #31364a; --dull: #5d6175; }
+  :root {
+    --page: #14161f;
+    --panel: #1f2231;
+    --well: #2f3449;
+    --line: #31364a;
+    --dull: #5d6175;
+    --night: #0b0e1b;
+  }
 }
 
 h2 { font-family: var(--font-heading); font-weight: 700; letter-spacing: -0.01em; }
 
 /* Each kind of light has one color, in every picture and list. Only the sun's is bright. */
 [data-tone="sunny"] { --tone: var(--sun); }
-[data-tone="night"] { --tone: #1b2238; }
+[data-tone="night"] { --tone: var(--night); }
 [data-tone="wall"] { --tone: #cfc6b6; }
 [data-tone="balcony"] { --tone: #8f8478; }
 [data-tone="building-0"] { --tone: #4a6d9e; }
@@ -38,6 +46,7 @@ h2 { font-family: var(--font-heading); font-weight: 700; letter-spacing: -0.01em
 body { background: var(--page); }
 
 .panel {
+  --background: var(--panel);
   min-width: 0;
   padding: 1.1rem;
   border: 1px solid var(--line);
@@ -58,3 +67,9 @@ body { background: var(--page); }
 
 .fields { display: grid; gap: 0.45rem; }
 .hint { margin: 0.2rem 0 0; color: var(--muted-foreground); font-size: 0.8rem; line-height: 1.35; }
+[role="tabpanel"] > .fields { margin-top: 0.75rem; }
+
+@media screen and (max-width: 40rem) {
+  .panel { padding: 0.75rem; }
+  .panel h2 { font-size: 1.25rem; }
+}

@@ -1,15 +1,17 @@
 .page { max-width: 96rem; margin-inline: auto; padding: 0 1.25rem 2rem; }
 
-.masthead { display: flex; align-items: center; justify-content: space-between; gap: 1rem; padding-block: 0.75rem; }
-h1 { display: flex; align-items: center; gap: 0.5rem; margin: 0; font-size: 1.3rem; }
+.masthead { display: flex; align-items: center; gap: 0 1.25rem; padding-block: 0.6rem; }
+.masthead p { display: none; margin: 0; color: var(--muted-foreground); }
+h1 { display: flex; align-items: center; gap: 0.5rem; margin: 0; font-size: 1.35rem; }
 h1 :global(svg) { color: #e29a0b; }
+.tools { display: flex; margin-left: auto; }
 
 main { display: grid; grid-template-columns: minmax(0, 1fr); gap: 1rem; }
 
-.window { display: grid; gap: 0.9rem; align-content: start; }
-.window > :global(svg) { border-radius: 8px; }
-
 .outlook { display: grid; grid-template-columns: minmax(0, 1fr) 10.5rem; gap: 1.1rem; }
+.window { display: grid; grid-template-columns: minmax(0, 1fr); gap: 0.9rem; align-content: start; container-type: inline-size; }
+
+aside { display: grid; grid-template-columns: repeat(auto-fit, minmax(min(19rem, 100%), 1fr)); align-items: start; gap: 0.5rem 1.5rem; }
 
 /* On a wide screen the fields stay beside whatever result is being looked at. */
 @media screen and (min-width: 66rem) {
@@ -19,9 +21,27 @@ main { display: grid; grid-template-columns: minmax(0, 1fr); gap: 1rem; }
   aside {
     position: sticky;
     top: 0.75rem;
-    grid-area: 1 / 1 / span 5;
+    grid-area: 1 / 1 / span 6;
     align-self: start;
     max-height: calc(100dvh - 1.5rem);
     overflow-y: auto;
   }
+}
+
+@media screen and (min-width: 76rem) {
+  .masthead p { display: block; }
+}
+
+@media screen and (max-width: 40rem) {
+  .page { padding-inline: 0.5rem; }
+  .masthead { gap: 0; }
+  h1 { font-size: 1.1rem; }
+  .tools button { padding-inline: 0.6rem; }
+  .outlook { grid-template-columns: minmax(0, 1fr); }
+}
+
+@media print {
+  .page { padding: 0; print-color-adjust: exact; }
+  .tools, aside { display: none; }
+  main > :global(section) { break-inside: avoid; }
 }

@@ -2,28 +2,19 @@
 import icons { Icon }
 import widgets/toasts
 import ./sharing
+import ./views/assumptions { Assumptions }
 import ./views/day { DayReport }
 import ./views/entries { Entries }
 import ./views/ladder { Ladder }
-import ./views/verdict { Verdict }
 import ./views/months { Months }
 import ./views/skyline { Skyline }
 import ./views/timeline { Timeline }
+import ./views/verdict { Verdict }
 import ./views/year_chart { YearChart }
 
 view Page() {
   <div class="page">
-    <header class="masthead">
-      <h1><Icon name={icons.sun}/>"Sunlight on the Balcony"</h1>
-      <div class="tools">
-        <button class="ghost" aria-label="Copy link" on.click={sharing.copy_link()}>
-          <Icon name={icons.link}/><span>"Copy link"</span>
-        </button>
-        <button class="ghost" aria-label="Start over" on.click={sharing.start_over()}>
-          <Icon name={icons.rotate_ccw}/><span>"Start over"</span>
-        </button>
-      </div>
-    </header>
+    <Masthead/>
     <main>
       <Verdict/>
       <section class="panel outlook" aria-label="The view from the window">
@@ -37,7 +28,29 @@ view Page() {
       <DayReport/>
       <YearChart/>
       <Months/>
+      <Assumptions/>
     </main>
     <toasts.ToastList/>
   </div>
+}
+
+view Masthead() {
+  <header class="masthead">
+    <h1><Icon name={icons.sun}/>"Sunlight on the Balcony"</h1>
+    <p>"Will it get winter sun? Enter the apartment, its neighbors and the buyer’s wish."</p>
+    <div class="tools">
+      <Tool label="Copy link" on.click={sharing.copy_link()}><Icon name={icons.link}/></Tool>
+      <Tool label="Print" on.click={Window.print()}><Icon name={icons.printer}/></Tool>
+      <Tool label="Start over" on.click={sharing.start_over()}>
+        <Icon name={icons.rotate_ccw}/>
+      </Tool>
+    </div>
+  </header>
+}
+
+// A phone has room for just the icon.
+view Tool(label: Str, children: view(), ...button) {
+  <button ... class="ghost" aria-label={label}>
+    children()<span class="wide-only">{label}</span>
+  </button>
 }

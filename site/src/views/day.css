@@ -22,3 +22,5 @@ ul { margin: 0; padding: 0; list-style: none; }
 .obstacle { overflow-wrap: anywhere; }
 .bar { height: 0.75rem; border-radius: 3px; background: var(--tone); }
 .number { text-align: end; }
+
+@media print { .controls { display: none; } }

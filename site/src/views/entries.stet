@@ -8,20 +8,22 @@ import ./wish_form { WishForm }
 
 pub view Entries() {
   <Plan/>
-  <tabs.Tabs
-    id="entries"
-    aria-label="What to enter"
-    items={Topic.all}
-    selected={editing.topic}
-    on.select={editing.open(value)}
-  >
-    view label(tab) { {tab.label} }
-  </tabs.Tabs>
-  <tabs.Panel id="entries">
-    match editing.topic {
-      :apartment => <ApartmentForm/>
-      :neighbors => <NeighborsForm/>
-      :wish => <WishForm/>
-    }
-  </tabs.Panel>
+  <div>
+    <tabs.Tabs
+      id="entries"
+      aria-label="What to enter"
+      items={Topic.all}
+      selected={editing.topic}
+      on.select={editing.open(value)}
+    >
+      view label(tab) { {tab.label} }
+    </tabs.Tabs>
+    <tabs.Panel id="entries">
+      match editing.topic {
+        :apartment => <ApartmentForm/>
+        :neighbors => <NeighborsForm/>
+        :wish => <WishForm/>
+      }
+    </tabs.Panel>
+  </div>
 }

@@ -60,7 +60,7 @@ pub view NumberField(label: Str, number: F64, unit: Str = "", limits: Limits, on
         value={number}
         on.change={enter(value)}
       />
-      {unit}
+      <span class.degrees={unit.starts_with("°")}>{unit}</span>
     </span>
     if @refused is some(typed) {
       kind = if limits.is_whole { "a whole number" } else { "a number" }

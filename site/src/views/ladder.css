@@ -37,3 +37,5 @@
 .chosen { background: var(--foreground); color: var(--background); font-weight: 700; }
 
 p { margin: 0; color: var(--muted-foreground); font-size: 0.8rem; line-height: 1.3; }
+
+@media print { .stepper button { visibility: hidden; } }

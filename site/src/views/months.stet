@@ -35,7 +35,7 @@ pub view Months() {
 
   <section class="panel" id="months">
     <header><h2>"Direct sun on floor {state.floor}, month by month"</h2></header>
-    <data_table.Table table={@table} label="Direct sun by month">
+    <data_table.Table table={@table} label="Direct sun by month" cards={false}>
       view cell(row, field) {
         match field {
           "month" => "{row.month.label}"

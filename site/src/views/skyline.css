@@ -2,6 +2,7 @@
   --ink: color-mix(in oklab, #3a3328, white calc(var(--darkness) * var(--darkness) * 100%));
   display: block;
   width: 100%;
+  border-radius: 8px;
   font-size: 16px;
   cursor: grab;
   touch-action: pan-y;
@@ -47,3 +48,13 @@
 .altitude { fill: var(--ink); font-size: 0.85em; text-anchor: end; }
 .sill { fill: #232940; }
 .bearing { fill: #f3ecdc; font-weight: 600; text-anchor: middle; }
+
+/* The lettering shrinks with the picture, so a small one gets larger letters and fewer of them. */
+@container (max-width: 44rem) {
+  .skyline { font-size: 20px; }
+}
+
+@container (max-width: 30rem) {
+  .skyline { font-size: 28px; }
+  .hour, .path-name, .wall-name { display: none; }
+}

@@ -9,6 +9,7 @@ import ../state
 import ../words
 
 const horizon = y_of(0.0)
+const sill_height = 28.0
 
 pub view Skyline() {
   live in_sight = towers.in_sight(state.outlook, state.site.elevation(state.floor))
@@ -34,11 +35,7 @@ pub view Skyline() {
     if state.light != :night {
       <circle class="sun" class.hidden-sun={state.light != :sunny} cx={@sun.x} cy={@sun.y} r="13"/>
     }
-    for tower in @in_sight {
-      <text class="name" x={tower.label.x} y={(tower.label.y - 9.0).clamp(20.0, height - 40.0)}>
-        {words.building_name(state.site, tower.index)}
-      </text>
-    }
+    for tower in @in_sight { <Name tower={tower}/> }
     <Scales/>
   </Surface>
 }
@@ -109,6 +106,15 @@ view Neighbor(tower: Tower) {
   </g>
 }
 
+// From a high floor, a low neighbor is below the picture, and its name points down to it.
+view Name(tower: Tower) {
+  live name = words.building_name(state.site, tower.index)
+
+  <text class="name" x={tower.label.x} y={(tower.label.y - 9.0).clamp(20.0, height - 40.0)}>
+    if tower.label.y > height - sill_height { "{@name} ↓" } else { "{@name}" }
+  </text>
+}
+
 // This is drawn as if it were tinted glass, to show what it costs.
 view Overhang() {
   live outline = panorama.overhang(state.outlook)
@@ -139,7 +145,7 @@ view Scales() {
       <path d="M{x_of(-90.0) - 8.0},{y}h8"/>
       <text class="altitude" x={x_of(-90.0) - 12.0} y={y}>"{altitude}°"</text>
     }
-    <rect class="sill" y={height - 28.0} width={width} height="28"/>
+    <rect class="sill" y={height - sill_height} width={width} height={sill_height}/>
     for bearing in 0..360 by 45 {
       aside = panorama.aside(state.outlook, toward(F64(bearing)))
       if aside.abs() > 100.0 { continue }

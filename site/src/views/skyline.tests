@@ -33,3 +33,10 @@ test "the hours are marked from sunrise to sunset" {
   expect open_tab("/").texts(css(".skyline .hour"))
     == ["8", "9", "10", "11", "12", "13", "14", "15", "16"]
 }
+
+test "a neighbor that has sunk below the picture is pointed to" {
+  tab = open_tab("/")
+  tab.type("Floor slider", "30")
+  expect tab.texts(css(".skyline .name"))
+    == ["Beacon Point", "Harbor Tower", "The Maltings ↓", "Quay House ↓"]
+}

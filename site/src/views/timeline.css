@@ -48,3 +48,5 @@
 
 .hours { display: flex; justify-content: space-between; margin: 0.25rem -1em 0; color: var(--muted-foreground); font-size: 0.75rem; }
 .hours span { width: 2em; text-align: center; }
+
+@media print { .timeline button { display: none; } }

@@ -34,3 +34,5 @@ strong { display: block; color: #f6f1e7; }
 .short strong { color: #ffb4a1; }
 .met strong { color: #a9e5b5; }
 .link { color: inherit; font: inherit; text-decoration: underline; text-underline-offset: 0.2em; }
+
+@media print { .go { display: none; } }

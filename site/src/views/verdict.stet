@@ -1,5 +1,6 @@
 // The answer to the buyer's question.
 import ../rules/advice { Rating }
+import ../rules/wish { all_day }
 import ../state
 import ../words
 
@@ -45,7 +46,8 @@ view ThisFloor(rating: Rating) {
     <button class="link" on.click={state.set_day(rating.darkest_day)}>
       {words.date(rating.darkest_day)}
     </button>
-    ", with {words.duration(rating.least)}."
+    ", with {words.duration(rating.least)}"
+    if state.wish.hours == all_day { "." } else { " in those hours." }
   </li>
 }
 

@@ -56,6 +56,9 @@ test "a wish for afternoon sun counts only that, and is boxed on the chart" {
     "Floor 18 is the lowest that meets the wish",
     "At least 2 h of direct sun between 13:00 and 24:00, on every day from 1 December to 29 February.",
   ]
+  expect tab.texts(css("#this-floor")) == [
+    "Floor 12 falls short on 81 of 91 days. Its darkest day is 18 December, with 20 min in those hours.",
+  ]
   expect tab.attribute(css(".wished-hours[x='335']"), "y") == "780"
   expect tab.count(css(".wished-amount")) == 0
 }

@@ -1,0 +1,47 @@
+// What a buyer should know before relying on the figures.
+import ../rules/site { window_height }
+import ../state
+import ../words
+
+pub view Assumptions() {
+  <section class="panel" id="assumptions">
+    <header><h2>"What these figures assume"</h2></header>
+    <ul>
+      <li>
+        <strong>"Clear skies. "</strong>
+        "This is the most sun that the window could get. Clouds, trees, hills and reflections are left out."
+      </li>
+      <li>
+        <strong>"Solar time. "</strong>
+        "The sun is highest at 12:00. Local clocks can differ from that by an hour or two."
+      </li>
+      <li>
+        <strong>"The middle of the window. "</strong>
+        "A minute is sunny if the middle of the sun can be seen from there, {window_height} m above the floor."
+      </li>
+      <li>
+        <strong>"Boxes on level ground. "</strong>
+        "If several things hide the sun at once, the minute is counted against the nearest."
+      </li>
+    </ul>
+    <Measurements/>
+  </section>
+}
+
+// A printout has no fields, so this says what was entered.
+view Measurements() {
+  live site = state.site
+
+  <div class="measurements">
+    <p>
+      "Latitude {@site.latitude}°. Floor {state.floor} of {@site.floors}, at {@site.floor_height} m each. "
+      "The window faces {@site.facing}°, under an overhang {@site.balcony.depth} m deep and {@site.balcony.width} m wide."
+    </p>
+    for index, it in @site.buildings key index {
+      <p>
+        "{words.building_name(@site, index)}: {it.distance} m away at {it.bearing}°, {it.height} m high, "
+        "{it.width} m wide and {it.depth} m deep, rotated {it.rotation}°."
+      </p>
+    }
+  </div>
+}

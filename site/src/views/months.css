@@ -1,0 +1,2 @@
+#months :global(tr) { --row-background: var(--panel); }
+#months :global(td) { white-space: nowrap; }
