@@ -1,6 +1,6 @@
 // Which floors meet the buyer's wish, and the lowest of them.
 import ./calendar { Day, Span }
-import ./floors { SunByFloor, sun_minutes }
+import ./floors { SunByFloor, is_clear, sun_minutes }
 import ./outlook { Outlook }
 import ./site { Floor }
 import ./wish { Wish }
@@ -20,6 +20,12 @@ spec fn meets(outlook: Outlook, floor: Floor, wish: Wish) -> Bool {
   }
 }
 
+spec fn clears(outlook: Outlook, floor: Floor, wish: Wish) -> Bool {
+  every day: Day {
+    if wish.span(outlook.latitude).has(day) { is_clear(outlook, floor, day, wish.hours) }
+  }
+}
+
 pub fn Advice.new(outlook: Outlook, wish: Wish) -> Advice {
   // A floor is recommended only if it exists, and meets the wish on every day of the season.
   claim if result.lowest_floor is some(lowest) {
@@ -30,6 +36,11 @@ pub fn Advice.new(outlook: Outlook, wish: Wish) -> Advice {
   // who buys above the recommended floor is let down.
   claim every floor in 1..=outlook.floors {
     meets(outlook, floor, wish) == (result.lowest_floor is some(lowest) and lowest <= floor)
+  }
+
+  // A floor is said to clear the neighbors just when they take none of its sun all season.
+  claim every floor: Floor {
+    (result.clear_floor <= floor) == clears(outlook, floor, wish)
   }
 
   claim result.ratings.size == outlook.floors
@@ -93,6 +104,12 @@ fn survey(outlook: Outlook, wish: Wish) -> List<SunByFloor> {
   claim every it in result {
     it.minutes.size == outlook.floors + 1 and every floor in 1..=outlook.floors {
       it.minutes[floor] == sun_minutes(outlook, floor, it.day, wish.hours)
+    }
+  }
+
+  claim every it in result {
+    every floor: Floor {
+      (it.clear_floor <= floor) == is_clear(outlook, floor, it.day, wish.hours)
     }
   }
 

@@ -14,6 +14,15 @@ spec fn is_sunny(outlook: Outlook, floor: Floor, day: Day, minute: Int) -> Bool 
   0 <= minute < minutes_in_day and outlook.light_at(floor, day, minute) == :sunny
 }
 
+// Whether no neighbor takes any of the sun in these hours.
+pub spec fn is_clear(outlook: Outlook, floor: Floor, day: Day, hours: Hours) -> Bool {
+  every minute in hours.from..hours.to { not is_shaded(outlook, floor, day, minute) }
+}
+
+spec fn is_shaded(outlook: Outlook, floor: Floor, day: Day, minute: Int) -> Bool {
+  0 <= minute < minutes_in_day and outlook.light_at(floor, day, minute) is :blocked(:building(_))
+}
+
 pub proof fn higher_is_never_darker(
   outlook: Outlook,
   lower: Floor,
@@ -34,6 +43,10 @@ pub fn SunByFloor.new(outlook: Outlook, day: Day, hours: Hours) -> SunByFloor {
     result.minutes[floor] == sun_minutes(outlook, floor, day, hours)
   }
 
+  claim every floor: Floor {
+    (result.clear_floor <= floor) == is_clear(outlook, floor, day, hours)
+  }
+
   lowest = lowest_sunny_floors(outlook, day, hours)
   SunByFloor { day, minutes: count_up_to(lowest, outlook.floors), clear_floor: lowest.max() else 1 }
 }
@@ -45,12 +58,21 @@ fn lowest_sunny_floors(outlook: Outlook, day: Day, hours: Hours) -> List<Int> {
     result.count(lowest => lowest <= floor) == sun_minutes(outlook, floor, day, hours)
   }
 
+  claim every floor: Floor {
+    result.all(lowest => lowest <= floor) == is_clear(outlook, floor, day, hours)
+  }
+
   track = sun.track(outlook.latitude, day)
   var found = List<Int>()
   for minute in hours.from..hours.to {
     invariant every floor: Floor {
       found.count(lowest => lowest <= floor)
         == range_list(hours.from, minute).count(it => is_sunny(outlook, floor, day, it))
+    }
+
+    invariant every floor: Floor {
+      found.all(lowest => lowest <= floor)
+        == every it in hours.from..minute { not is_shaded(outlook, floor, day, it) }
     }
 
     if outlook.lowest_sunny_floor(track.ray(minute)) is some(lowest) { found.push(lowest) }

@@ -68,6 +68,10 @@ pub fn Outlook.lowest_sunny_floor(self, ray: Ray) -> Int? {
     (@light(floor, ray) == :sunny) == (result is some(lowest) and lowest <= floor)
   }
 
+  claim every floor: Floor {
+    (@light(floor, ray) is :blocked(:building(_))) == (result is some(lowest) and floor < lowest)
+  }
+
   if not @is_open(ray) { return none }
   var lowest = 1
   for block in @blocks { lowest = max(lowest, @floor_above(block, ray)) }
