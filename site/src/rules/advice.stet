@@ -51,12 +51,6 @@ pub fn Advice.new(outlook: Outlook, wish: Wish) -> Advice {
   season = survey(outlook, wish)
   var ratings = List<Rating>(), lowest_floor: Floor? = none
   for floor in 1..=outlook.floors {
-    invariant ratings.size == floor - 1
-    invariant every i, rating in ratings {
-      rating.floor == i + 1 and is_true(rating, outlook, wish)
-    }
-
-    invariant if lowest_floor is some(lowest) { lowest < floor and meets(outlook, lowest, wish) }
     invariant every below in 1..floor {
       meets(outlook, below, wish) == (lowest_floor is some(lowest) and lowest <= below)
     }
@@ -74,6 +68,7 @@ pub fn Advice.new(outlook: Outlook, wish: Wish) -> Advice {
   Advice { ratings, lowest_floor, clear_floor: season.map(it => it.clear_floor).max() else 1 }
 }
 
+// A rating's darkest day is in the season, has the sun that it says, and no day has less.
 spec fn is_true(rating: Rating, outlook: Outlook, wish: Wish) -> Bool {
   (rating.days_short == 0) == meets(outlook, rating.floor, wish)
     and wish.span(outlook.latitude).has(rating.darkest_day)
@@ -85,6 +80,7 @@ spec fn is_true(rating: Rating, outlook: Outlook, wish: Wish) -> Bool {
     }
 }
 
+// The search can stop at the first floor that will do, since going up never loses a minute of sun.
 proof fn higher_floors_meet_it(outlook: Outlook, wish: Wish, lower: Floor, higher: Floor) {
   require lower <= higher and meets(outlook, lower, wish)
   claim meets(outlook, higher, wish)

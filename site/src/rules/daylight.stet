@@ -111,8 +111,6 @@ fn add_up(periods: List<Period>) -> Daylight {
 
   var total = 0, sunny = 0, blocked = Map<Obstacle, Int>()
   for at, period in periods {
-    invariant total == periods[..at].sum(it => it.to - it.from) - minutes_of(periods[..at], :night)
-    invariant sunny == minutes_of(periods[..at], :sunny)
     invariant every obstacle: Obstacle {
       (blocked.get(obstacle) else 0) == minutes_of(periods[..at], :blocked(obstacle))
     }

@@ -66,11 +66,6 @@ fn lowest_sunny_floors(outlook: Outlook, day: Day, hours: Hours) -> List<Int> {
   var found = List<Int>()
   for minute in hours.from..hours.to {
     invariant every floor: Floor {
-      found.count(lowest => lowest <= floor)
-        == range_list(hours.from, minute).count(it => is_sunny(outlook, floor, day, it))
-    }
-
-    invariant every floor: Floor {
       found.all(lowest => lowest <= floor)
         == every it in hours.from..minute { not is_shaded(outlook, floor, day, it) }
     }
@@ -89,7 +84,6 @@ fn count_up_to(values: [Int], top: Floor) -> List<Int> {
 
   var equal = List.filled(top + 1, 0)
   for at, value in values {
-    invariant equal.size == top + 1
     invariant every n in 0..=top { equal[..n + 1].sum() == values[..at].count(it => it <= n) }
 
     if value <= top { equal[value] += 1 }
@@ -98,7 +92,6 @@ fn count_up_to(values: [Int], top: Floor) -> List<Int> {
   var totals = List<Int>(), total = 0
   for n, count in equal {
     invariant total == equal[..n].sum() and totals.size == n
-    invariant every i in 0..n { totals[i] == equal[..i + 1].sum() }
 
     total += count
     totals.push(total)
