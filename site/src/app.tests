@@ -1,4 +1,5 @@
 import test_tabs { css, open_tab, role }
+import ./views/steps { enter }
 
 with test_tabs
 
@@ -26,4 +27,31 @@ test "a printout says what was entered, in place of the fields" {
 test "clicking and typing at random breaks nothing" {
   set_time_limit(120s)
   open_tab("/").run_random_steps(60)
+}
+
+test "every field takes the ends of its range, and the page still draws" {
+  set_time_limit(120s)
+  tab = open_tab("/")
+  is_high = each(false, true)
+  for (topic, label, low, high) in [
+    ("Neighbors", "Distance", "1", "1000"),
+    ("Neighbors", "Height", "1", "1000"),
+    ("Neighbors", "Width", "1", "1000"),
+    ("Neighbors", "Depth", "1", "1000"),
+    ("Buyer’s wish", "Sun each day", "0.1", "24"),
+    ("Apartment", "Top floor", "1", "120"),
+    ("Apartment", "Floor", "1", "120"),
+    ("Apartment", "Floor to floor", "2", "8"),
+    ("Apartment", "Overhang depth", "0", "10"),
+    ("Apartment", "Overhang width", "1", "100"),
+    ("Apartment", "Latitude", "-90", "90"),
+  ] {
+    text = if is_high { high } else { low }
+    tab.click(role(:tab, topic))
+    enter(tab, label, text)
+    expect tab.value(label) == text and tab.count(role(:alert)) == 0
+  }
+
+  expect tab.count(css("[d*=NaN], [d*=inf], [d*=Inf]")) == 0
+  expect tab.texts(css(".verdict h2")) == ["No floor meets the wish"]
 }

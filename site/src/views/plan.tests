@@ -1,4 +1,5 @@
 import test_tabs { BrowserTab, css, open_tab }
+import ../drawing/shapes { spots_of }
 import ../rules/compass { toward }
 import ../rules/outlook { Outlook }
 import ../rules/study { example }
@@ -78,4 +79,16 @@ test "a second finger doesn't take over a drag, or end it" {
   tab.finger_move(css(".plan"), to.x, to.y)
   tab.finger_up()
   expect (tab.value("Name"), tab.value("Distance")) == ("Harbor Tower", "40")
+}
+
+test "the sun's ray points at the sun, and shadows are cast by what's higher than the window" {
+  tab = open_tab("/")
+  tab.type("Solar time", "720")
+  ray = spots_of(tab.attribute(css(".sun-ray.blocked"), "d") else "")
+  expect ray[1].x.is_near(ray[0].x, 1.0) and ray[1].y > ray[0].y
+
+  // Each tower has two walls that face away from the sun. Only Harbor Tower is above floor 32.
+  expect (tab.attribute(css(".shadows"), "d") else "").count("Z") == 8
+  tab.type("Floor slider", "32")
+  expect (tab.attribute(css(".shadows"), "d") else "").count("Z") == 2
 }

@@ -1,5 +1,5 @@
 import test_tabs { BrowserTab, css, open_tab }
-import ../drawing/shapes { number }
+import ../drawing/shapes { number, spots_of }
 
 with test_tabs
 
@@ -39,4 +39,14 @@ test "a neighbor that has sunk below the picture is pointed to" {
   tab.type("Floor slider", "30")
   expect tab.texts(css(".skyline .name"))
     == ["Beacon Point", "Harbor Tower", "The Maltings ↓", "Quay House ↓"]
+}
+
+test "the gold of the path runs from where the sun comes out to where it goes in" {
+  tab = open_tab("/")
+  gold = spots_of(tab.attribute(css(".path-name + .shaded-path + .sunny-path"), "d") else "")
+  for (minute, spot) in [(520, gold[0]), (607, gold[gold.size - 1])] {
+    tab.type("Solar time", "{minute}")
+    expect sun_at(tab).0.is_near(spot.x, 0.1) and sun_at(tab).1.is_near(spot.y, 0.1)
+    expect tab.count(css(".hidden-sun")) == 0
+  }
 }
