@@ -39,3 +39,9 @@ test "pressing a period moves the sun to its middle" {
   tab.click("08:40–10:08 1 h 28 min")
   expect tab.texts(css(".now strong")) == ["21 Dec, 09:24"]
 }
+
+test "a share's bar is its part of the daylight" {
+  // That's 194 of 524 minutes.
+  style = open_tab("/").attribute(css("[data-tone=building-1] > .bar"), "style") else ""
+  expect style.contains("37.02")
+}

@@ -45,3 +45,9 @@ test "a tap chooses a floor, but a touch that turns into a scroll doesn't" {
   tab.finger_up()
   expect tab.texts(css(".stepper strong")) == ["Floor 28"]
 }
+
+test "the chosen floor and the recommended one are numbered, with the top and the bottom" {
+  tab = open_tab("/")
+  expect tab.texts(css(".floor-number")) == ["12", "16", "32", "1"]
+  expect tab.texts(css(".floor-number.lowest")) == ["16"]
+}

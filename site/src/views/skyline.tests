@@ -50,3 +50,21 @@ test "the gold of the path runs from where the sun comes out to where it goes in
     expect tab.count(css(".hidden-sun")) == 0
   }
 }
+
+test "the overhang is drawn as low as it reaches, and not at all if there's none" {
+  tab = open_tab("/")
+
+  // Its corners are 1.8 m up, 1.2 m out and 2 m to each side, which is 37.66° high.
+  edge = spots_of(tab.attribute(css(".overhang"), "d") else "")
+  expect (edge.map(spot => spot.y).max() else 0.0).is_near(y_of(37.66), 0.1)
+  tab.type("Overhang depth slider", "0")
+  expect tab.count(css(".overhang")) == 0
+}
+
+test "the solstices' and equinoxes' names sit just above their noon suns" {
+  tab = open_tab("/")
+  for (name, altitude) in [("21 Dec", 22.86), ("21 Mar & Sep", 46.85), ("21 Jun", 69.74)] {
+    y = number(tab.attribute(css(".path-name", text: name), "y"))
+    expect y.is_near(y_of(altitude) - 10.0, 0.5)
+  }
+}

@@ -40,3 +40,12 @@ test "the year's totals are those of the floor that's shown" {
   expect tab.texts(css("#year h2")) == ["1,659 h of sun a year on floor 12"]
   expect tab.has_text(css("#year header"), "Out of 4,408 h of daylight.")
 }
+
+test "the axes' labels are level with what they measure" {
+  tab = open_tab("/")
+
+  // The chart runs from 04:00 down to 20:00, and the graph from 16 h down to 0 h.
+  for label in ["08:00", "12 h"] {
+    expect (tab.attribute(css(".tick", text: label), "style") else "").contains("25%")
+  }
+}
