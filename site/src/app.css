@@ -9,9 +9,21 @@ h1 :global(svg) { color: #e29a0b; }
 main { display: grid; grid-template-columns: minmax(0, 1fr); gap: 1rem; }
 
 .outlook { display: grid; grid-template-columns: minmax(0, 1fr) 10.5rem; gap: 1.1rem; }
-.window { display: grid; grid-template-columns: minmax(0, 1fr); gap: 0.9rem; align-content: start; container-type: inline-size; }
 
-aside { display: grid; grid-template-columns: repeat(auto-fit, minmax(min(19rem, 100%), 1fr)); align-items: start; gap: 0.5rem 1.5rem; }
+.window {
+  display: grid;
+  grid-template-columns: minmax(0, 1fr);
+  gap: 0.9rem;
+  align-content: start;
+  container-type: inline-size;
+}
+
+aside {
+  display: grid;
+  grid-template-columns: repeat(auto-fit, minmax(min(19rem, 100%), 1fr));
+  align-items: start;
+  gap: 0.5rem 1.5rem;
+}
 
 /* On a wide screen the fields stay beside whatever result is being looked at. */
 @media screen and (min-width: 66rem) {

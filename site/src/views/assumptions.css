@@ -1,4 +1,12 @@
-ul { display: grid; grid-template-columns: repeat(auto-fit, minmax(min(21rem, 100%), 1fr)); gap: 0.75rem 1.5rem; margin: 0; padding: 0; list-style: none; }
+ul {
+  display: grid;
+  grid-template-columns: repeat(auto-fit, minmax(min(21rem, 100%), 1fr));
+  gap: 0.75rem 1.5rem;
+  margin: 0;
+  padding: 0;
+  list-style: none;
+}
+
 li { margin: 0; color: var(--muted-foreground); font-size: 0.9rem; }
 strong { display: block; color: var(--foreground); }
 

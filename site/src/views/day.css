@@ -1,5 +1,16 @@
-.halves { display: grid; grid-template-columns: repeat(auto-fit, minmax(min(18rem, 100%), 1fr)); gap: 1rem 2.5rem; }
-h3 { margin: 0 0 0.6rem; color: var(--muted-foreground); font: 600 0.9rem var(--font-sans); letter-spacing: 0; }
+.halves {
+  display: grid;
+  grid-template-columns: repeat(auto-fit, minmax(min(18rem, 100%), 1fr));
+  gap: 1rem 2.5rem;
+}
+
+h3 {
+  margin: 0 0 0.6rem;
+  color: var(--muted-foreground);
+  font: 600 0.9rem var(--font-sans);
+  letter-spacing: 0;
+}
+
 ul { margin: 0; padding: 0; list-style: none; }
 
 .periods { display: grid; gap: 0.375rem; }
@@ -18,7 +29,15 @@ ul { margin: 0; padding: 0; list-style: none; }
 .periods button:hover { background: color-mix(in oklab, var(--sun) 40%, transparent); }
 
 .shares { display: grid; grid-template-columns: fit-content(45%) 1fr auto; gap: 0.4rem 0.75rem; }
-.shares li { display: grid; grid-column: 1 / -1; grid-template-columns: subgrid; align-items: center; margin: 0; }
+
+.shares li {
+  display: grid;
+  grid-column: 1 / -1;
+  grid-template-columns: subgrid;
+  align-items: center;
+  margin: 0;
+}
+
 .obstacle { overflow-wrap: anywhere; }
 .bar { height: 0.75rem; border-radius: 3px; background: var(--tone); }
 .number { text-align: end; }

@@ -1,7 +1,13 @@
 .day-field { display: flex; gap: 0.375rem; }
 .day-field select { width: auto; min-width: 0; }
 
-.number-field { display: grid; grid-template-columns: 6.9rem minmax(0, 1fr) 5.9rem; align-items: center; gap: 0.15rem 0.5rem; }
+.number-field {
+  display: grid;
+  grid-template-columns: 6.9rem minmax(0, 1fr) 5.9rem;
+  align-items: center;
+  gap: 0.15rem 0.5rem;
+}
+
 .number-field > span:first-child { font-size: 0.9rem; line-height: 1.15; }
 .number-field [type="range"] { width: 100%; min-width: 0; margin: 0; }
 .number-field .input { gap: 0; padding-inline: 0.45rem; font-size: 0.85rem; white-space: nowrap; }

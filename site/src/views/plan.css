@@ -1,4 +1,11 @@
-.plan { display: block; width: 100%; border-radius: 8px; font-size: 10.5px; touch-action: none; user-select: none; }
+.plan {
+  display: block;
+  width: 100%;
+  border-radius: 8px;
+  font-size: 10.5px;
+  touch-action: none;
+  user-select: none;
+}
 
 .ground { fill: #f5e9c8; transition: fill 0.2s; }
 .ground.night { fill: #b3b6c4; }
@@ -19,7 +26,18 @@
 .pane.lit { fill: var(--sun); }
 
 text { pointer-events: none; }
-.label { fill: white; stroke: rgb(20 30 55 / 0.75); stroke-width: 2.5; stroke-linejoin: round; paint-order: stroke; font-weight: 600; text-anchor: middle; dominant-baseline: middle; }
+
+.label {
+  fill: white;
+  stroke: rgb(20 30 55 / 0.75);
+  stroke-width: 2.5;
+  stroke-linejoin: round;
+  paint-order: stroke;
+  font-weight: 600;
+  text-anchor: middle;
+  dominant-baseline: middle;
+}
+
 .mark { fill: none; stroke: #453e33; stroke-width: 1.2; }
 .note { fill: #453e33; }
 .tip { text-anchor: end; }

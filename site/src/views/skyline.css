@@ -10,7 +10,10 @@
 }
 
 /* Everything solid dims as night falls, while the neighbors' windows light up. */
-.face, .overhang, .own-wall { fill: color-mix(in oklab, var(--tone), #141a30 calc(var(--darkness) * 65%)); }
+.face, .overhang, .own-wall {
+  fill: color-mix(in oklab, var(--tone), #141a30 calc(var(--darkness) * 65%));
+}
+
 .roof { fill: color-mix(in oklab, var(--tone) 60%, white calc(40% - var(--darkness) * 40%)); }
 .windows { fill: color-mix(in oklab, #ffffff38, #ffd98a calc(var(--darkness) * 60%)); }
 .shade { fill: #101830; }
@@ -20,10 +23,21 @@
 .overhang-name { fill: white; }
 .wall-name { fill: var(--ink); text-anchor: middle; }
 
-.month-lines, .hour-lines, .sunny-path, .shaded-path { fill: none; stroke: white; stroke-linejoin: round; }
+.month-lines, .hour-lines, .sunny-path, .shaded-path {
+  fill: none;
+  stroke: white;
+  stroke-linejoin: round;
+}
+
 .month-lines { opacity: 0.42; }
 .hour-lines { opacity: 0.42; stroke-dasharray: 2 4; }
-.sunny-path { stroke: var(--sun); stroke-width: 7; filter: drop-shadow(0 1px 1px rgb(90 50 0 / 0.6)); }
+
+.sunny-path {
+  stroke: var(--sun);
+  stroke-width: 7;
+  filter: drop-shadow(0 1px 1px rgb(90 50 0 / 0.6));
+}
+
 .shaded-path { stroke-width: 2.5; stroke-dasharray: 5 5; }
 .hour-dot { fill: white; }
 

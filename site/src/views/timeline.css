@@ -3,7 +3,14 @@
 
 .now { display: grid; flex: 0 0 13rem; min-width: 0; margin: 0; line-height: 1.3; }
 .now strong { font-variant-numeric: tabular-nums; }
-.now span { overflow: hidden; color: var(--muted-foreground); font-size: 0.9em; text-overflow: ellipsis; white-space: nowrap; }
+
+.now span {
+  overflow: hidden;
+  color: var(--muted-foreground);
+  font-size: 0.9em;
+  text-overflow: ellipsis;
+  white-space: nowrap;
+}
 
 .strip { position: relative; flex: 1 1 16rem; margin-inline: 0.4rem; }
 .strip svg { display: block; width: 100%; height: 1.4rem; border-radius: 4px; }
@@ -46,7 +53,14 @@
   background: white;
 }
 
-.hours { display: flex; justify-content: space-between; margin: 0.25rem -1em 0; color: var(--muted-foreground); font-size: 0.75rem; }
+.hours {
+  display: flex;
+  justify-content: space-between;
+  margin: 0.25rem -1em 0;
+  color: var(--muted-foreground);
+  font-size: 0.75rem;
+}
+
 .hours span { width: 2em; text-align: center; }
 
 @media print { .timeline button { display: none; } }

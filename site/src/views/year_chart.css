@@ -1,15 +1,48 @@
 #year { --axis: 2.75rem; }
 header p { margin: 0; }
-h3 { margin: 1rem 0 0.6rem var(--axis); color: var(--muted-foreground); font: 600 0.9rem var(--font-sans); letter-spacing: 0; }
 
-.legend { display: flex; flex-wrap: wrap; gap: 0.25rem 1.1rem; margin: 0 0 0.75rem var(--axis); padding: 0; font-size: 0.85rem; }
+h3 {
+  margin: 1rem 0 0.6rem var(--axis);
+  color: var(--muted-foreground);
+  font: 600 0.9rem var(--font-sans);
+  letter-spacing: 0;
+}
+
+.legend {
+  display: flex;
+  flex-wrap: wrap;
+  gap: 0.25rem 1.1rem;
+  margin: 0 0 0.75rem var(--axis);
+  padding: 0;
+  font-size: 0.85rem;
+}
+
 .legend li { display: flex; align-items: center; gap: 0.4rem; margin: 0; overflow-wrap: anywhere; }
-.legend li::before { flex: none; box-sizing: border-box; width: 0.85rem; height: 0.85rem; border-radius: 3px; background: var(--tone); content: ""; }
+
+.legend li::before {
+  flex: none;
+  box-sizing: border-box;
+  width: 0.85rem;
+  height: 0.85rem;
+  border-radius: 3px;
+  background: var(--tone);
+  content: "";
+}
+
 .legend .wish-key::before { border: 1.5px dashed var(--foreground); background: none; }
 
 .plot { position: relative; height: 7.5rem; margin-left: var(--axis); }
 .plot.tall { height: 21rem; }
-.chart { display: block; width: 100%; height: 100%; border-radius: 6px; cursor: crosshair; touch-action: pan-y; }
+
+.chart {
+  display: block;
+  width: 100%;
+  height: 100%;
+  border-radius: 6px;
+  cursor: crosshair;
+  touch-action: pan-y;
+}
+
 .chart * { vector-effect: non-scaling-stroke; }
 
 .tick, .months { color: var(--muted-foreground); font-size: 0.75rem; user-select: none; }
