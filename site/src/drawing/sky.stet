@@ -69,19 +69,22 @@ pub fn hour_marks(outlook: Outlook, day: Day) -> List<Mark> {
   })
 }
 
-// Names for the solstices' and the equinoxes' paths, each at the highest place that's in sight.
-pub fn path_names(outlook: Outlook) -> List<Mark> {
+// Names for the solstices' and the equinoxes' paths, each at the highest place that's in sight
+// and away from the other labels.
+pub fn path_names(outlook: Outlook, other_labels: [Spot]) -> List<Mark> {
   [(Month.december, "21 Dec"), (Month.march, "21 Mar & Sep"), (Month.june, "21 Jun")].filter_map(
     ((month, text)) => {
       spots = List.filled_by(144, i => visible_sun(outlook, month.day(21), i * 10))
-      roomy = spots.filter_map(spot => spot).filter(spot => has_room(spot))
+      roomy = spots.filter_map(spot => spot).filter(spot => has_room(spot, other_labels))
       Mark { text, spot: try roomy.min_by(spot => spot.y) }
     }
   )
 }
 
-fn has_room(spot: Spot) -> Bool {
-  panorama.x_of(-78.0) < spot.x < panorama.x_of(78.0) and spot.y > panorama.y_of(82.0)
+fn has_room(spot: Spot, other_labels: [Spot]) -> Bool {
+  panorama.x_of(-78.0) < spot.x < panorama.x_of(78.0)
+    and spot.y > panorama.y_of(82.0)
+    and other_labels.all(it => (it.x - spot.x).abs() > 130.0 or (it.y - spot.y).abs() > 21.0)
 }
 
 fn visible_sun(outlook: Outlook, day: Day, minute: Minute) -> Spot? {

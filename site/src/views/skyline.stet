@@ -31,6 +31,9 @@ pub view Skyline() {
     <OwnWall x={0.0}/>
     <OwnWall x={x_of(90.0)}/>
     <Guides/>
+    for mark in sky.path_names(state.outlook, @in_sight.map(tower => tower.label)) {
+      <text class="path-name" x={mark.spot.x} y={mark.spot.y - 10.0}>{mark.text}</text>
+    }
     <DayPath/>
     if state.light != :night {
       <circle class="sun" class.hidden-sun={state.light != :sunny} cx={@sun.x} cy={@sun.y} r="13"/>
@@ -76,9 +79,6 @@ view Guides() {
     <path class="month-lines" d={sky.month_lines(state.outlook)}/>
     <path class="hour-lines" d={sky.hour_lines(state.outlook)}/>
   </g>
-  for mark in sky.path_names(state.outlook) {
-    <text class="path-name" x={mark.spot.x} y={mark.spot.y - 10.0}>{mark.text}</text>
-  }
 }
 
 view DayPath() {

@@ -68,3 +68,10 @@ test "the solstices' and equinoxes' names sit just above their noon suns" {
     expect y.is_near(y_of(altitude) - 10.0, 0.5)
   }
 }
+
+test "a path's name moves out of the way of a neighbor's" {
+  tab = open_tab("/")
+  tab.click("Go to floor 16")
+  names = tab.bounding_boxes(css(".skyline .name"))
+  expect not tab.bounding_boxes(css(".path-name")).any(box => names.any(it => it.overlaps(box)))
+}
