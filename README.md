@@ -64,7 +64,8 @@ The proofs take the geometry as given. These are only tested:
 - If several things hide the sun, the minute goes to the wall, then the overhang, then the neighbor
   whose entered distance is least.
 - A season is three whole months, such as December to February, and is half a year later south of
-  the equator. Any other run of dates can be chosen. A wish's sun needn't come in one stretch.
+  the equator. Latitude 0 counts as north. Any other run of dates can be chosen. A wish's sun
+  needn't come in one stretch.
 - Tabs of one browser share what's entered. Opening a link replaces it, and offers Undo.
 
 ## The code

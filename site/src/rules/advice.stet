@@ -14,7 +14,7 @@ pub data Advice { ratings: List<Rating>, lowest_floor: Floor?, clear_floor: Int 
 
 spec fn meets(outlook: Outlook, floor: Floor, wish: Wish) -> Bool {
   every day: Day {
-    if wish.span(outlook.latitude).has(day) {
+    if wish.covers(outlook.latitude, day) {
       sun_minutes(outlook, floor, day, wish.hours) >= wish.minutes
     }
   }
@@ -22,7 +22,7 @@ spec fn meets(outlook: Outlook, floor: Floor, wish: Wish) -> Bool {
 
 spec fn clears(outlook: Outlook, floor: Floor, wish: Wish) -> Bool {
   every day: Day {
-    if wish.span(outlook.latitude).has(day) { is_clear(outlook, floor, day, wish.hours) }
+    if wish.covers(outlook.latitude, day) { is_clear(outlook, floor, day, wish.hours) }
   }
 }
 
@@ -71,10 +71,10 @@ pub fn Advice.new(outlook: Outlook, wish: Wish) -> Advice {
 // A rating's darkest day is in the season, has the sun that it says, and no day has less.
 spec fn is_true(rating: Rating, outlook: Outlook, wish: Wish) -> Bool {
   (rating.days_short == 0) == meets(outlook, rating.floor, wish)
-    and wish.span(outlook.latitude).has(rating.darkest_day)
+    and wish.covers(outlook.latitude, rating.darkest_day)
     and rating.least == sun_minutes(outlook, rating.floor, rating.darkest_day, wish.hours)
     and every day: Day {
-      if wish.span(outlook.latitude).has(day) {
+      if wish.covers(outlook.latitude, day) {
         rating.least <= sun_minutes(outlook, rating.floor, day, wish.hours)
       }
     }
@@ -94,7 +94,7 @@ proof fn higher_floors_meet_it(outlook: Outlook, wish: Wish, lower: Floor, highe
 
 fn survey(outlook: Outlook, wish: Wish) -> List<SunByFloor> {
   claim every day: Day {
-    wish.span(outlook.latitude).has(day) == result.any(it => it.day == day)
+    wish.covers(outlook.latitude, day) == result.any(it => it.day == day)
   }
 
   claim every it in result {

@@ -29,12 +29,23 @@ pub table Month | label: Str  | first: Day | last: Day {
   december      | "December"  | 335        | 365
 }
 
-pub fn Month.length(self) -> Int { @last - @first + 1 }
+pub fn Month.length(self) -> Int {
+  claim result == match self {
+    :february => 29
+    :april | :june | :september | :november => 30
+    else => 31
+  }
+
+  @last - @first + 1
+}
 
 // A date that's past the end of the month, such as 31 April, becomes the month's last day.
 pub fn Month.day(self, date: Int) -> Day { (@first + date - 1).clamp(@first, @last) }
 
 pub fn month_of(day: Day) -> Month {
+  // Each day is in just one month.
+  claim every month: Month { (result == month) == (month.first <= day <= month.last) }
+
   Month.all.first_where(month => day <= month.last) else panic("December ends the year")
 }
 
@@ -44,6 +55,11 @@ pub fn date_of(day: Day) -> Int { day - month_of(day).first + 1 }
 pub data Span { first: Day, last: Day }
 
 pub fn Span.has(self, day: Int) -> Bool {
+  // Counting on from the first day, this one comes no later than the last.
+  claim if 0 <= day < days_in_year {
+    result == ((day - @first).floor_mod(days_in_year) <= (@last - @first).floor_mod(days_in_year))
+  }
+
   if @first <= @last { @first <= day <= @last } else { day >= @first or day <= @last }
 }
 

@@ -1,5 +1,5 @@
 // What the buyer asks for: so much sun a day, between certain hours, all through a season.
-import ./calendar { Month, Span, Time, minutes_in_day }
+import ./calendar { Day, Month, Span, Time, minutes_in_day, month_of }
 import ./sun { Latitude }
 
 pub table Season | label: Str {
@@ -21,8 +21,26 @@ pub type Amount = Int where 1 <= it <= minutes_in_day
 // `dates` is only used if the season is `:dates`.
 pub data Wish { minutes: Amount, hours: Hours, season: Season, dates: Span }
 
+// The plain meaning of the days that a wish is about. The equator itself has the north's seasons.
+pub spec fn Wish.covers(self, latitude: Latitude, day: Day) -> Bool {
+  (north, south) = match month_of(day) {
+    :december | :january | :february => (Season.winter, Season.summer)
+    :march | :april | :may => (Season.spring, Season.autumn)
+    :june | :july | :august => (Season.summer, Season.winter)
+    :september | :october | :november => (Season.autumn, Season.spring)
+  }
+
+  match @season {
+    :year => true
+    :dates => @dates.has(day)
+    else => @season == if latitude < 0.0 { south } else { north }
+  }
+}
+
 // A season is three whole months, and comes half a year later south of the equator.
 pub fn Wish.span(self, latitude: Latitude) -> Span {
+  claim every day: Day { result.has(day) == @covers(latitude, day) }
+
   match (@season, latitude >= 0.0) {
     (:winter, true) | (:summer, false) => months(:december, :february)
     (:spring, true) | (:autumn, false) => months(:march, :may)
@@ -35,6 +53,13 @@ pub fn Wish.span(self, latitude: Latitude) -> Span {
 
 fn months(first: Month, last: Month) -> Span { Span { first: first.first, last: last.last } }
 
+// No day falls between two seasons, where it could be dark without any wish noticing.
+pub proof fn each_day_is_in_one_season(wish: Wish, latitude: Latitude, day: Day) {
+  claim [Season.winter, :spring, :summer, :autumn].count(
+    season => Wish { ..wish, season }.span(latitude).has(day)
+  ) == 1
+}
+
 test "winter is December to February in the north, and June to August in the south" {
   wish = Wish { minutes: 60, hours: all_day, season: :winter, dates: Span { first: 3, last: 4 } }
   expect wish.span(51.5) == Span { first: 335, last: 59 }
@@ -45,4 +70,10 @@ test "winter is December to February in the north, and June to August in the sou
   expect Wish { ..wish, season: :autumn }.span(-33.9) == Span { first: 60, last: 151 }
   expect Wish { ..wish, season: :year }.span(-33.9).days().size == 366
   expect Wish { ..wish, season: :dates }.span(-33.9) == wish.dates
+}
+
+test "autumn is September to November in the north, which includes the equator" {
+  wish = Wish { minutes: 60, hours: all_day, season: :autumn, dates: Span { first: 3, last: 4 } }
+  expect wish.span(each(90.0, 0.1, 0.0, -0.0)) == Span { first: 244, last: 334 }
+  expect wish.span(each(-0.1, -90.0)) == Span { first: 60, last: 151 }
 }
