@@ -1,5 +1,5 @@
 // Which floors meet the buyer's wish, and the lowest of them.
-import ./calendar { Day, Span }
+import ./calendar { Day, Span, days_in_year }
 import ./floors { SunByFloor, is_clear, sun_minutes }
 import ./outlook { Outlook }
 import ./site { Floor }
@@ -18,6 +18,16 @@ spec fn meets(outlook: Outlook, floor: Floor, wish: Wish) -> Bool {
       sun_minutes(outlook, floor, day, wish.hours) >= wish.minutes
     }
   }
+}
+
+spec fn days_short(outlook: Outlook, floor: Floor, wish: Wish) -> Int {
+  range_list(0, days_in_year).count(day => falls_short(outlook, floor, wish, day))
+}
+
+spec fn falls_short(outlook: Outlook, floor: Floor, wish: Wish, day: Int) -> Bool {
+  0 <= day < days_in_year
+    and wish.covers(outlook.latitude, day)
+    and sun_minutes(outlook, floor, day, wish.hours) < wish.minutes
 }
 
 spec fn clears(outlook: Outlook, floor: Floor, wish: Wish) -> Bool {
@@ -48,6 +58,14 @@ pub fn Advice.new(outlook: Outlook, wish: Wish) -> Advice {
     rating.floor == i + 1 and is_true(rating, outlook, wish)
   }
 
+  // Each day of the season on which a floor falls short is counted, and only once.
+  claim every rating in result.ratings {
+    rating.days_short == days_short(outlook, rating.floor, wish)
+  }
+
+  // The top floor's darkest day is the most that any floor gets every day.
+  claim every rating in result.ratings { rating.least <= result.ratings[outlook.floors - 1].least }
+
   season = survey(outlook, wish)
   var ratings = List<Rating>(), lowest_floor: Floor? = none
   for floor in 1..=outlook.floors {
@@ -57,12 +75,23 @@ pub fn Advice.new(outlook: Outlook, wish: Wish) -> Advice {
 
     rating = rate(season, floor, wish.minutes)
     prove is_true(rating, outlook, wish)
+    prove rating.days_short == days_short(outlook, floor, wish) by {
+      prove rating.days_short
+        == season.map(it => it.day).count(day => falls_short(outlook, floor, wish, day))
+      short_days_are_in_the_span(outlook, floor, wish, days_in_year)
+    }
+
     if lowest_floor is some(lowest) {
       proof higher_floors_meet_it(outlook, wish, lowest, floor)
     }
 
     if lowest_floor is none and rating.days_short == 0 { lowest_floor = floor }
     ratings.push(rating)
+  }
+
+  spec top = ratings[outlook.floors - 1]
+  prove every rating in ratings { rating.least <= top.least } by {
+    floors.higher_is_never_darker(outlook, rating.floor, top.floor, top.darkest_day, wish.hours)
   }
 
   Advice { ratings, lowest_floor, clear_floor: season.map(it => it.clear_floor).max() else 1 }
@@ -109,7 +138,21 @@ fn survey(outlook: Outlook, wish: Wish) -> List<SunByFloor> {
     }
   }
 
+  claim result.map(it => it.day) == wish.span(outlook.latitude).days()
+
   wish.span(outlook.latitude).days().map(day => SunByFloor(outlook, day, wish.hours))
+}
+
+proof fn short_days_are_in_the_span(outlook: Outlook, floor: Floor, wish: Wish, end: Int) {
+  require 0 <= end <= days_in_year
+
+  spec span = wish.span(outlook.latitude)
+  claim range_list(0, end)
+      .filter(day => span.has(day))
+      .count(day => falls_short(outlook, floor, wish, day))
+    == range_list(0, end).count(day => falls_short(outlook, floor, wish, day))
+
+  if end > 0 { short_days_are_in_the_span(outlook, floor, wish, end - 1) }
 }
 
 fn rate(season: [SunByFloor], floor: Floor, wished: Int) -> Rating {
@@ -117,6 +160,7 @@ fn rate(season: [SunByFloor], floor: Floor, wished: Int) -> Rating {
   claim result.floor == floor
   claim season.any(it => it.day == result.darkest_day and it.minutes[floor] == result.least)
   claim season.all(it => result.least <= it.minutes[floor])
+  claim result.days_short == season.count(it => it.minutes[floor] < wished)
   claim (result.days_short == 0) == (result.least >= wished)
 
   darkest = season.min_by(it => it.minutes[floor]) else panic("a season has at least one day")

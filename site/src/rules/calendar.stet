@@ -65,10 +65,19 @@ pub fn Span.has(self, day: Int) -> Bool {
 
 pub fn Span.days(self) -> List<Day> {
   claim every day: Day { result.has(day) == @has(day) }
+  claim result == range_list(0, days_in_year).filter(day => @has(day))
+  claim result.size == (@last - @first).floor_mod(days_in_year) + 1
   claim not result.is_empty()
 
   var days = List<Day>()
   for day in 0..days_in_year {
+    invariant days.size
+      == if @first <= @last {
+        max(min(day, @last + 1) - @first, 0)
+      } else {
+        min(day, @last + 1) + max(day - @first, 0)
+      }
+
     if @has(day) { days.push(day) }
   }
 
