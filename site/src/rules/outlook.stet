@@ -2,7 +2,7 @@
 import ./block { Block }
 import ./calendar { Day, Minute }
 import ./compass { Point, toward }
-import ./site { Balcony, Floor, Site, most_floors, window_height }
+import ./site { Balcony, Floor, FloorHeight, Site, most_floors, window_height }
 import ./sun { Latitude, Ray }
 
 // A building is known by its position in the site's list.
@@ -14,12 +14,24 @@ pub data Outlook {
   latitude: Latitude,
   outward: Point,
   floors: Floor,
-  floor_height: F64,
+  floor_height: FloorHeight,
   balcony: Balcony,
   blocks: List<Block>,
 }
 
 pub fn Outlook.new(site: Site) -> Outlook {
+  // The other claims speak of an Outlook. These make them claims about what was entered.
+  claim result.latitude == site.latitude
+  claim result.floors == site.floors and result.floor_height == site.floor_height
+  claim result.balcony == site.balcony
+  claim identical(result.outward, toward(F64(site.facing)))
+
+  // No neighbor is left out, changed or moved in the list.
+  claim result.blocks.size == site.buildings.size
+  claim every i, building in site.buildings {
+    result.blocks[i].building == building and identical(result.blocks[i], Block(building))
+  }
+
   Outlook {
     latitude: site.latitude,
     outward: toward(F64(site.facing)),
@@ -52,6 +64,14 @@ pub fn Outlook.light(self, floor: Floor, ray: Ray) -> Light {
   claim if result == :blocked(:balcony) { @is_under_balcony(ray) }
   claim if result is :blocked(:building(i)) {
     0 <= i < @blocks.size and @hides(@blocks[i], floor, ray)
+  }
+
+  // The overhang is blamed before any neighbor, and a neighbor before any that's farther away.
+  claim if ray.up > 0.0 and is_in_front and @is_under_balcony(ray) { result == :blocked(:balcony) }
+  claim if result is :blocked(:building(i)) {
+    every other in @blocks {
+      if @hides(other, floor, ray) { @blocks[i].building.distance <= other.building.distance }
+    }
   }
 
   if not ray.is_daylight() { return :night }
@@ -113,5 +133,28 @@ fn Outlook.hides(self, block: Block, floor: Floor, ray: Ray) -> Bool {
 // The lowest floor whose window is out of this block's shadow, or one more than any site can have.
 fn Outlook.floor_above(self, block: Block, ray: Ray) -> Int {
   top = block.shadow_top(ray) else return 1
-  1 + ((top - window_height) / @floor_height).ceil().to_int_clamped(0, most_floors)
+  1 + floors_below(top, @floor_height)
+}
+
+// How a height compares with the middle of a floor's window. Rounding may decide the last
+// millimeter.
+pub spec fn is_well_above(height: F64, floor: Floor, floor_height: F64) -> Bool {
+  height > F64(floor - 1) * floor_height + 1.2 + 0.001
+}
+
+pub spec fn is_well_below(height: F64, floor: Floor, floor_height: F64) -> Bool {
+  height < F64(floor - 1) * floor_height + 1.2 - 0.001
+}
+
+// How many floors have the middle of their window below this height.
+fn floors_below(top: F64, floor_height: FloorHeight) -> Int {
+  claim every floor: Floor {
+    if is_well_above(top, floor, floor_height) { floor <= result }
+  }
+
+  claim every floor: Floor {
+    if is_well_below(top, floor, floor_height) { floor > result }
+  }
+
+  ((top - window_height) / floor_height).ceil().to_int_clamped(0, most_floors)
 }

@@ -9,6 +9,9 @@ pub Study is Json
 
 // If the building gets shorter than the chosen floor, its top floor is chosen.
 pub fn Study.with_site(self, site: Site) -> Study {
+  claim result.site == site and result.wish == @wish
+  claim result.floor == if @floor <= site.floors { @floor } else { site.floors }
+
   Study { site, floor: min(@floor, site.floors), wish: @wish }
 }
 

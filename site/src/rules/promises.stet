@@ -1,0 +1,42 @@
+// The brief's rules from end to end, in terms of what was entered. Nothing here runs.
+import ./advice { Advice }
+import ./block { Block }
+import ./calendar { Day, Minute }
+import ./compass { toward }
+import ./floors { sun_minutes }
+import ./outlook { Outlook, is_well_above, is_well_below }
+import ./site { Floor, Site }
+import ./sun
+import ./wish { Wish }
+
+// A buyer is never promised sun that's down, behind the wall, or behind any entered neighbor.
+pub proof fn sun_is_really_in_sight(site: Site, floor: Floor, day: Day, minute: Minute) {
+  require Outlook(site).light_at(floor, day, minute) == :sunny
+
+  spec ray = sun.track(site.latitude, day).ray(minute)
+  claim ray.up > 0.0 and ray.level.along(toward(F64(site.facing))) > 0.0
+  claim every building in site.buildings {
+    if Block(building).shadow_top(ray) is some(top) {
+      not is_well_above(top, floor, site.floor_height)
+    }
+  }
+}
+
+// A neighbor that's named is the one at that place in the list, and its shadow reaches the window.
+pub proof fn blame_is_deserved(site: Site, floor: Floor, day: Day, minute: Minute) {
+  spec ray = sun.track(site.latitude, day).ray(minute)
+  claim if Outlook(site).light_at(floor, day, minute) is :blocked(:building(i)) {
+    0 <= i < site.buildings.size
+      and Block(site.buildings[i]).shadow_top(ray) is some(top)
+      and not is_well_below(top, floor, site.floor_height)
+  }
+}
+
+// A buyer who takes the recommended floor, or one above it, has their sun on every day.
+pub proof fn advice_holds_all_season(site: Site, wish: Wish, floor: Floor, day: Day) {
+  require floor <= site.floors and wish.covers(site.latitude, day)
+  claim if Advice(Outlook(site), wish) returns advice and advice.lowest_floor is some(lowest) {
+    lowest <= site.floors
+      and (floor < lowest or sun_minutes(Outlook(site), floor, day, wish.hours) >= wish.minutes)
+  }
+}
