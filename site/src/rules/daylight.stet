@@ -10,7 +10,17 @@ pub data Period { from: Int, to: Int, light: Light }
 pub fn Period.length(self) -> Int { @to - @from }
 
 // The totals are in minutes.
-pub data Daylight { periods: List<Period>, total: Int, sunny: Int, blocked: Map<Obstacle, Int> }
+pub type Daylight {
+  pub readonly periods: List<Period>,
+  pub readonly total: Int,
+  pub readonly sunny: Int,
+  pub readonly blocked: Map<Obstacle, Int>,
+}
+  // The sunny minutes and those of each obstacle add up to the daylight.
+  claim @sunny >= 0 and @sunny + @blocked.values().sum() == @total
+
+  // An obstacle is only listed if it takes some sun.
+  claim every _, minutes in @blocked { minutes > 0 }
 
 pub fn Daylight.new(outlook: Outlook, floor: Floor, day: Day) -> Daylight {
   spec lights = lights_through(outlook, floor, day)
@@ -31,8 +41,6 @@ pub fn Daylight.new(outlook: Outlook, floor: Floor, day: Day) -> Daylight {
   claim every obstacle: Obstacle {
     (result.blocked.get(obstacle) else 0) == lights.count(light => light == :blocked(obstacle))
   }
-
-  claim result.sunny + result.blocked.values().sum() == result.total
 
   add_up(runs(lights_through(outlook, floor, day)))
 }
@@ -100,14 +108,13 @@ fn runs(lights: [Light]) -> List<Period> {
 }
 
 fn add_up(periods: List<Period>) -> Daylight {
+  proved require every period in periods { period.from < period.to }
   claim result.periods == periods
   claim result.total == periods.sum(period => period.to - period.from) - minutes_of(periods, :night)
   claim result.sunny == minutes_of(periods, :sunny)
   claim every obstacle: Obstacle {
     (result.blocked.get(obstacle) else 0) == minutes_of(periods, :blocked(obstacle))
   }
-
-  claim result.sunny + result.blocked.values().sum() == result.total
 
   var total = 0, sunny = 0, blocked = Map<Obstacle, Int>()
   for at, period in periods {

@@ -7,7 +7,8 @@ import ./floors { sun_minutes }
 import ./outlook { Outlook, is_well_above, is_well_below }
 import ./site { Floor, Site }
 import ./sun
-import ./wish { Wish }
+import ./wish { Wish, all_day }
+import ./year { Year }
 
 // A buyer is never promised sun that's down, behind the wall, or behind any entered neighbor.
 pub proof fn sun_is_really_in_sight(site: Site, floor: Floor, day: Day, minute: Minute) {
@@ -38,5 +39,15 @@ pub proof fn advice_holds_all_season(site: Site, wish: Wish, floor: Floor, day: 
   claim if Advice(Outlook(site), wish) returns advice and advice.lowest_floor is some(lowest) {
     lowest <= site.floors
       and (floor < lowest or sun_minutes(Outlook(site), floor, day, wish.hours) >= wish.minutes)
+  }
+}
+
+// The year's charts and totals count the same minutes as the advice does, on the chosen floor.
+pub proof fn year_is_the_chosen_floors(site: Site, floor: Floor) {
+  spec outlook = Outlook(site)
+  claim if Year(outlook, floor) returns year {
+    every day: Day {
+      year.days[day].sunny == sun_minutes(outlook, floor, day, all_day)
+    }
   }
 }
