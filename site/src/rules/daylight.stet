@@ -17,10 +17,20 @@ pub type Daylight {
   pub readonly blocked: Map<Obstacle, Int>,
 }
   // The sunny minutes and those of each obstacle add up to the daylight.
+  claim @sunny == minutes_of(@periods, :sunny)
   claim @sunny >= 0 and @sunny + @blocked.values().sum() == @total
 
   // An obstacle is only listed if it takes some sun.
   claim every _, minutes in @blocked { minutes > 0 }
+
+  // The periods are in order, and no stretch of the same light is listed as two.
+  claim are_in_order(@periods)
+
+spec fn are_in_order(periods: [Period]) -> Bool {
+  every i in 1..periods.size {
+    periods[i - 1].to == periods[i].from and periods[i - 1].light != periods[i].light
+  }
+}
 
 pub fn Daylight.new(outlook: Outlook, floor: Floor, day: Day) -> Daylight {
   spec lights = lights_through(outlook, floor, day)
@@ -46,6 +56,12 @@ pub fn Daylight.new(outlook: Outlook, floor: Floor, day: Day) -> Daylight {
 }
 
 pub fn Daylight.sunny_periods(self) -> List<Period> {
+  claim every period: Period {
+    result.has(period) == (@periods.has(period) and period.light == :sunny)
+  }
+
+  claim result.sum(period => period.to - period.from) == @sunny
+
   @periods.filter(period => period.light == :sunny)
 }
 
@@ -81,6 +97,7 @@ fn runs(lights: [Light]) -> List<Period> {
 
   claim every light: Light { minutes_of(result, light) == lights.count(it => it == light) }
   claim result.sum(period => period.to - period.from) == lights.size
+  claim are_in_order(result)
 
   var periods = List<Period>(), from = 0
   for at, light in lights {
@@ -97,6 +114,10 @@ fn runs(lights: [Light]) -> List<Period> {
     }
 
     invariant periods.sum(period => period.to - period.from) == from
+    invariant are_in_order(periods)
+    invariant if periods.last() is some(last) {
+      last.to == from and (at == lights.size or last.light != lights[at])
+    }
 
     if at + 1 == lights.size or lights[at + 1] != light {
       periods.push(Period { from, to: at + 1, light })
@@ -109,9 +130,9 @@ fn runs(lights: [Light]) -> List<Period> {
 
 fn add_up(periods: List<Period>) -> Daylight {
   proved require every period in periods { period.from < period.to }
+  proved require are_in_order(periods)
   claim result.periods == periods
   claim result.total == periods.sum(period => period.to - period.from) - minutes_of(periods, :night)
-  claim result.sunny == minutes_of(periods, :sunny)
   claim every obstacle: Obstacle {
     (result.blocked.get(obstacle) else 0) == minutes_of(periods, :blocked(obstacle))
   }
