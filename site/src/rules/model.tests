@@ -1,7 +1,9 @@
 // Compares the rules with a slow model that's worked out another way. It uses the textbook's angles
-// where the rules use vectors, and it meets a building one wall at a time.
+// where the rules use vectors, it meets a building one wall at a time, and it finds the sun from
+// the Earth's orbit.
 import random
-import ./calendar { Day, minutes_in_day }
+import time
+import ./calendar { Day, days_in_year, minutes_in_day }
 import ./outlook { Light, Outlook }
 import ./site { Balcony, Building, Floor, Site }
 import ./sun
@@ -10,8 +12,34 @@ fn sin(degrees: F64) -> F64 { degrees.to_radians().sin() }
 fn cos(degrees: F64) -> F64 { degrees.to_radians().cos() }
 fn tan(degrees: F64) -> F64 { degrees.to_radians().tan() }
 
-fn altitude_and_azimuth(latitude: F64, day: Day, minute: Int) -> (F64, F64) {
-  (tilt, hour) = (sun.declination(day), (F64(minute) + 0.5) * 0.25 - 180.0)
+// The sun's declination at noon in Greenwich, by Kepler's equation and JPL's elements for the
+// Earth's orbit. It shares no formula or constant with the rules' short series.
+fn orbit_declination(day: Day) -> F64 {
+  epoch = time.parse("2000-01-01T12:00:00Z") else panic("that's a moment")
+  new_year = time.parse("2028-01-01T12:00:00Z") else panic("that's a moment")
+  centuries = (F64((new_year - epoch).ms()) / 86_400_000.0 + F64(day)) / 36_525.0
+  eccentricity = 0.01671123 - 0.00004392 * centuries
+  perihelion = 102.93768193 + 0.32327364 * centuries
+  mean_anomaly = 100.46457166 + 35_999.37244981 * centuries - perihelion
+
+  var anomaly = mean_anomaly
+  for _ in 0..10 {
+    anomaly = mean_anomaly + eccentricity.to_degrees() * sin(anomaly)
+  }
+
+  across = (1.0 - eccentricity * eccentricity).sqrt() * sin(anomaly)
+  earth = perihelion + across.atan2(cos(anomaly) - eccentricity).to_degrees()
+
+  (precession, aberration) = (1.396971 * centuries, 0.00569)
+  obliquity = 23.439291 - 0.0130042 * centuries
+  (sin(obliquity) * sin(earth + 180.0 + precession - aberration)).asin().to_degrees()
+}
+
+// How far apart the two declinations may be, in degrees. The sun is half a degree wide.
+const leeway = 0.002
+
+fn altitude_and_azimuth(latitude: F64, tilt: F64, minute: Int) -> (F64, F64) {
+  hour = (F64(minute) + 0.5) * 0.25 - 180.0
   altitude = (sin(latitude) * sin(tilt) + cos(latitude) * cos(tilt) * cos(hour)).asin()
   from_south = sin(hour).atan2(cos(hour) * sin(latitude) - tan(tilt) * cos(latitude))
   (altitude.to_degrees(), from_south.to_degrees() + 180.0)
@@ -37,8 +65,9 @@ fn distance_to(building: Building, azimuth: F64) -> F64? {
   hits.min()
 }
 
-fn modeled_light(site: Site, floor: Floor, day: Day, minute: Int) -> Light {
-  (altitude, azimuth) = altitude_and_azimuth(site.latitude, day, minute)
+// `tilt` is the sun's declination.
+fn modeled_light(site: Site, floor: Floor, tilt: F64, minute: Int) -> Light {
+  (altitude, azimuth) = altitude_and_azimuth(site.latitude, tilt, minute)
   aside = (azimuth - F64(site.facing) + 180.0).floor_mod(360.0) - 180.0
   if altitude <= 0.0 { return :night }
   if aside.abs() >= 90.0 { return :blocked(:wall) }
@@ -53,6 +82,13 @@ fn modeled_light(site: Site, floor: Floor, day: Day, minute: Int) -> Light {
   }
 
   :sunny
+}
+
+// The light at each minute of a day. So that figures can be compared exactly, this uses the rules'
+// declination, which a test below checks against the orbit's on every day.
+pub fn modeled_day(site: Site, floor: Floor, day: Day) -> List<Light> {
+  tilt = sun.declination(day)
+  List.filled_by(minutes_in_day, minute => modeled_light(site, floor, tilt, minute))
 }
 
 // A crowded site of believable sizes, where generated values would mostly be extremes.
@@ -78,8 +114,8 @@ pub fn crowded_site(seed: u32) -> Site {
 
 fn expect_agreement(site: Site, floor: Floor, day: Day) {
   outlook = Outlook(site)
-  for minute in 0..minutes_in_day {
-    expect outlook.light_at(floor, day, minute) == modeled_light(site, floor, day, minute)
+  for minute, light in modeled_day(site, floor, day) {
+    expect outlook.light_at(floor, day, minute) == light
   }
 }
 
@@ -90,4 +126,22 @@ test "every minute agrees with the model on a crowded site" (seed: u32, day: Day
 
 test "every minute agrees with the model on any site" (site: Site, floor: Floor, day: Day) {
   expect_agreement(site, floor, day)
+}
+
+test "the declination agrees with the Earth's orbit on every day" {
+  for day in 0..days_in_year {
+    expect sun.declination(day).is_near(orbit_declination(day), leeway)
+  }
+}
+
+test "every minute agrees with the model under its own sun, unless that's on an edge" (
+  seed: u32,
+  day: Day,
+) {
+  site = crowded_site(seed)
+  (outlook, tilt) = (Outlook(site), orbit_declination(day))
+  for minute in 0..minutes_in_day {
+    lights = [-leeway, 0.0, leeway].map(it => modeled_light(site, site.floors, tilt + it, minute))
+    expect lights.has(outlook.light_at(site.floors, day, minute))
+  }
 }
