@@ -4,8 +4,13 @@ import json
 import test_tabs { BrowserTab, css, open_blank_tab }
 import ./drawing/shapes { number }
 import ./rules/calendar { Day }
-import ./rules/reckoning { Fare, close_study, date_in_2028, fare, season_days }
-import ./rules/study { Study }
+import ./rules/model { modeled_day }
+import ./rules/outlook { Light }
+import ./rules/reckoning {
+  Fare, close_study, date_in_2028, daylight_minutes, days_in_month, fare, season_days, stretches,
+  sunny_minutes,
+}
+import ./rules/study { Study, example }
 
 with test_tabs
 
@@ -21,6 +26,34 @@ fn date(day: Day) -> Text {
 fn duration(minutes: Int) -> Text {
   if minutes < 60 { return "{minutes} min" }
   "{minutes / 60} h {minutes % 60} min".replace(" 0 min", "")
+}
+
+fn whole_hours(minutes: Int) -> Text {
+  "{(F64(minutes) / 60.0).round().to_int_clamped().with_commas()} h"
+}
+
+fn clocks(from: Int, to: Int) -> Text {
+  [from, to].map(time => "{(time / 60).zero_pad(2)}:{(time % 60).zero_pad(2)}").join("–")
+}
+
+// Something that can take the sun, with its name on the page and its color's.
+data Shade { light: Light, name: Text, tone: Text }
+
+fn shades(study: Study) -> List<Shade> {
+  var all: List<Shade> = [
+    Shade { light: :blocked(:wall), name: "Own wall", tone: "wall" },
+    Shade { light: :blocked(:balcony), name: "Balcony overhang", tone: "balcony" },
+  ]
+  for i, building in study.site.buildings {
+    name = if building.name == "" { "Building {i + 1}" } else { building.name }
+    all.push(Shade { light: :blocked(:building(i)), name, tone: "building-{i}" })
+  }
+
+  all
+}
+
+fn outline(tab: BrowserTab, selector: Str) -> Text {
+  if tab.count(css(selector)) == 0 { "" } else { tab.attribute(css(selector), "d") else "" }
 }
 
 fn open_study(study: Study) -> BrowserTab {
@@ -74,8 +107,109 @@ fn expect_bars(tab: BrowserTab, study: Study, fares: [Fare]) {
   }
 }
 
-test "the answer for a generated study is the model's" {
+fn expect_year(tab: BrowserTab, study: Study) {
+  year = List.filled_by(366, day => modeled_day(study.site, study.floor, day))
+  expect tab.texts(css("#year header > *")) == [
+    "{whole_hours(year.sum(day => sunny_minutes(day)))} of sun a year on floor {study.floor}",
+    "Out of {whole_hours(year.sum(day => daylight_minutes(day)))} of daylight. Press a chart to choose a day.",
+  ]
+  expect_chart(tab, study, year)
+  expect_graph(tab, ".sunlight", year.map(day => sunny_minutes(day)))
+  expect_graph(tab, ".daylight", year.map(day => daylight_minutes(day)))
+  expect tab.texts(css("#months h2")) == ["Direct sun on floor {study.floor}, month by month"]
+  for month in 1..=12 {
+    expect_month(tab, study, month, days_in_month(month).map(day => year[day]))
+  }
+}
+
+fn expect_chart(tab: BrowserTab, study: Study, year: [List<Light>]) {
+  // The chart leaves out the hours that are always dark, and has to show all the others.
+  height = number((tab.attribute(css(".shading"), "viewBox") else "").cut_last(' ').1)
+  shift = tab.attribute(css(".shading > g"), "transform") else ""
+  top = -number(shift.cut(' ').1?.strip_suffix(")"))
+
+  for it in shades(study) + [Shade { light: :sunny, name: "Direct sun", tone: "sunny" }] {
+    var expected = ""
+    for day, lights in year {
+      for (from, to) in stretches(lights, it.light) {
+        expected.add("M{day},{from}h1V{to}h-1Z")
+        expect top <= F64(from) and F64(to) <= top + height
+      }
+    }
+
+    expect outline(tab, ".region[data-tone={it.tone}]") == expected
+    expect tab.texts(css(".legend [data-tone={it.tone}]"))
+      == if expected == "" { [] } else { [it.name] }
+  }
+}
+
+// A graph begins at its baseline, and then has a step for each day.
+fn expect_graph(tab: BrowserTab, selector: Str, minutes: [Int]) {
+  steps = outline(tab, selector).split('V').list()
+  baseline = number(steps[0].strip_prefix("M0,"))
+  expect minutes.all(it => F64(it) <= baseline)
+  expect steps[1..steps.size - 1].map(step => baseline - number(step.strip_suffix("h1")))
+    == minutes.map(it => F64(it))
+}
+
+fn expect_month(tab: BrowserTab, study: Study, month: Int, days: [List<Light>]) {
+  sun = days.map(day => sunny_minutes(day))
+  row = tab.texts(css("#months tbody tr:nth-child({month}) > *"))
+  expect row[..5] == [
+    month_names[month - 1],
+    duration((F64(sun.sum()) / F64(sun.size)).round().to_int_clamped()),
+    duration(sun.min() else 0),
+    duration(sun.max() else 0),
+    whole_hours(sun.sum()),
+  ]
+
+  // If two obstacles take as much, either may be named.
+  losses =
+    shades(study).map(it => (it.name, days.sum(day => day.count(light => light == it.light))))
+  most = losses.map(it => it.1).max() else 0
+  expect if most == 0 { row[5] == "Nothing" } else { losses.has((row[5], most)) }
+}
+
+fn expect_day(tab: BrowserTab, study: Study, day: Day) {
+  tab.type("Date, month", month_names[Int(date_in_2028(day).month) - 1])
+  tab.type("Date, day", "{date_in_2028(day).day}")
+  lights = modeled_day(study.site, study.floor, day)
+  expect tab.texts(css("#day h2")) == ["{duration(sunny_minutes(lights))} of sun on {date(day)}"]
+  expect tab.texts(css(".periods li"))
+    == stretches(lights, :sunny).map(((from, to)) => "{clocks(from, to)} {duration(to - from)}")
+
+  sunrise = lights.find_where(light => light != :night) else {
+    expect tab.is_visible("The sun doesn’t rise on this day, at this latitude.")
+    return
+  }
+
+  sunset = 1 + (lights.find_last_where(light => light != :night) else sunrise)
+  expect tab.texts(css("#daylight"))
+    == ["{duration(daylight_minutes(lights))} of daylight, {clocks(sunrise, sunset)}"]
+
+  var shares: List<Text> = ["Direct sun {duration(sunny_minutes(lights))}"]
+  for it in shades(study) {
+    minutes = lights.count(light => light == it.light)
+    if minutes > 0 { shares.push("{it.name} {duration(minutes)}") }
+  }
+
+  expect tab.texts(css(".shares li")).sorted() == shares.sorted()
+}
+
+fn expect_figures(tab: BrowserTab, study: Study) {
+  expect_advice(tab, study)
+  expect_year(tab, study)
+  for day in [0, 59, 172, 280, 365] { expect_day(tab, study, day) }
+}
+
+test "a generated study's figures are the model's" {
   set_time_limit(120s)
   study = close_study(u32(each(0..12)))
-  expect_advice(open_study(study), study)
+  expect_figures(open_study(study), study)
+}
+
+test "the example's figures are the model's, on its own floor and on the top one" {
+  set_time_limit(120s)
+  study = Study { ..example, floor: each(12, 32) }
+  expect_figures(open_study(study), study)
 }

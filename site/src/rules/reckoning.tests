@@ -53,6 +53,19 @@ pub fn fare(study: Study, floor: Floor) -> Fare {
 }
 
 pub fn sunny_minutes(lights: [Light]) -> Int { lights.count(light => light == :sunny) }
+pub fn daylight_minutes(lights: [Light]) -> Int { lights.count(light => light != :night) }
+
+// Where each unbroken stretch of this light begins, and the minute after it.
+pub fn stretches(lights: [Light], light: Light) -> List<(Int, Int)> {
+  var found = List<(Int, Int)>(), from = 0
+  for minute, it in lights {
+    if it != light { continue }
+    if minute == 0 or lights[minute - 1] != light { from = minute }
+    if lights.get(minute + 1) != light { found.push((from, minute + 1)) }
+  }
+
+  found
+}
 
 // A site where the floor matters. Its window looks roughly toward the noon sun, past neighbors that
 // are about as tall as its own building.
