@@ -1,16 +1,19 @@
 // Reads the page's figures back on sites other than the example, and compares them with the
 // model's.
 import json
-import test_tabs { BrowserTab, css, open_blank_tab }
+import test_tabs { BrowserTab, css, open_blank_tab, open_tab, role }
 import ./drawing/shapes { number }
-import ./rules/calendar { Day }
+import ./rules/calendar { Day, Span }
 import ./rules/model { modeled_day }
 import ./rules/outlook { Light }
 import ./rules/reckoning {
   Fare, close_study, date_in_2028, daylight_minutes, days_in_month, fare, season_days, stretches,
   sunny_minutes,
 }
+import ./rules/site { Balcony, Building, Site }
 import ./rules/study { Study, example }
+import ./rules/wish { Hours, Wish, all_day }
+import ./views/steps { enter }
 
 with test_tabs
 
@@ -32,9 +35,7 @@ fn whole_hours(minutes: Int) -> Text {
   "{(F64(minutes) / 60.0).round().to_int_clamped().with_commas()} h"
 }
 
-fn clocks(from: Int, to: Int) -> Text {
-  [from, to].map(time => "{(time / 60).zero_pad(2)}:{(time % 60).zero_pad(2)}").join("–")
-}
+fn clock(time: Int) -> Text { "{(time / 60).zero_pad(2)}:{(time % 60).zero_pad(2)}" }
 
 // Something that can take the sun, with its name on the page and its color's.
 data Shade { light: Light, name: Text, tone: Text }
@@ -72,15 +73,28 @@ fn expect_advice(tab: BrowserTab, study: Study) {
   }
 
   expect tab.texts(css(".verdict h2")) == [headline]
+  expect tab.texts(css("#wish")) == [wish_sentence(study)]
   expect tab.texts(css("#this-floor")) == [this_floor(study, fares[study.floor - 1])]
   expect tab.texts(css("#clearance")) == [clearance(fares)]
   expect_bars(tab, study, fares)
 }
 
+fn wish_sentence(study: Study) -> Text {
+  (days, hours) = (season_days(study), study.wish.hours)
+  times = if hours == all_day { "" } else { " between {clock(hours.from)} and {clock(hours.to)}" }
+  dates = match days.size {
+    1 => date(days[0])
+    366 => "every day of the year"
+    else => "every day from {date(days[0])} to {date(days[days.size - 1])}"
+  }
+
+  "At least {duration(study.wish.minutes)} of direct sun{times}, on {dates}."
+}
+
 fn this_floor(study: Study, it: Fare) -> Text {
   days = season_days(study).size.with_noun("day", "days")
   outcome = if it.days_short == 0 { "meets it" } else { "falls short on {it.days_short} of {days}" }
-  hours = if study.wish.hours.to - study.wish.hours.from < 1440 { " in those hours" } else { "" }
+  hours = if study.wish.hours == all_day { "" } else { " in those hours" }
   "Floor {study.floor} {outcome}. Its darkest day is {date(it.darkest_day)}, with {duration(it.least)}{hours}."
 }
 
@@ -175,8 +189,8 @@ fn expect_day(tab: BrowserTab, study: Study, day: Day) {
   tab.type("Date, day", "{date_in_2028(day).day}")
   lights = modeled_day(study.site, study.floor, day)
   expect tab.texts(css("#day h2")) == ["{duration(sunny_minutes(lights))} of sun on {date(day)}"]
-  expect tab.texts(css(".periods li"))
-    == stretches(lights, :sunny).map(((from, to)) => "{clocks(from, to)} {duration(to - from)}")
+  expect tab.texts(css(".periods li")) == stretches(lights, :sunny)
+    .map(((from, to)) => "{clock(from)}–{clock(to)} {duration(to - from)}")
 
   sunrise = lights.find_where(light => light != :night) else {
     expect tab.is_visible("The sun doesn’t rise on this day, at this latitude.")
@@ -185,7 +199,7 @@ fn expect_day(tab: BrowserTab, study: Study, day: Day) {
 
   sunset = 1 + (lights.find_last_where(light => light != :night) else sunrise)
   expect tab.texts(css("#daylight"))
-    == ["{duration(daylight_minutes(lights))} of daylight, {clocks(sunrise, sunset)}"]
+    == ["{duration(daylight_minutes(lights))} of daylight, {clock(sunrise)}–{clock(sunset)}"]
 
   var shares: List<Text> = ["Direct sun {duration(sunny_minutes(lights))}"]
   for it in shades(study) {
@@ -211,5 +225,131 @@ test "a generated study's figures are the model's" {
 test "the example's figures are the model's, on its own floor and on the top one" {
   set_time_limit(120s)
   study = Study { ..example, floor: each(12, 32) }
+  expect_figures(open_study(study), study)
+}
+
+// Replaces the example a field at a time, as an agent would.
+fn type_study(tab: BrowserTab, study: Study) {
+  tab.click(role(:tab, "Neighbors"))
+  for building in example.site.buildings { tab.click("Remove {building.name}") }
+  for building in study.site.buildings {
+    tab.click("Add a neighbor")
+    tab.type("Name", building.name)
+    enter(tab, "Direction", "{building.bearing}")
+    enter(tab, "Distance", "{building.distance}")
+    enter(tab, "Height", "{building.height}")
+    enter(tab, "Width", "{building.width}")
+    enter(tab, "Depth", "{building.depth}")
+    enter(tab, "Rotation", "{building.rotation}")
+  }
+
+  // The season is chosen before the latitude, which has to move it to the right half of the year.
+  tab.click(role(:tab, "Buyer’s wish"))
+  enter(tab, "Sun each day", "{F64(study.wish.minutes) / 60.0}")
+  tab.type("Earliest time", "{study.wish.hours.from}")
+  tab.type("Latest time", "{study.wish.hours.to}")
+  tab.click(study.wish.season.label)
+
+  tab.click(role(:tab, "Apartment"))
+  enter(tab, "Latitude", "{study.site.latitude}")
+  enter(tab, "Window faces", "{study.site.facing}")
+  enter(tab, "Top floor", "{study.site.floors}")
+  enter(tab, "Floor", "{study.floor}")
+  enter(tab, "Floor to floor", "{study.site.floor_height}")
+  enter(tab, "Overhang depth", "{study.site.balcony.depth}")
+  enter(tab, "Overhang width", "{study.site.balcony.width}")
+}
+
+const sydney = Study {
+  site: Site {
+    latitude: -33.87,
+    facing: 20,
+    floors: 41,
+    floor_height: 3.15,
+    balcony: Balcony { depth: 1.35, width: 5.5 },
+    buildings: [
+      Building {
+        name: "Spire",
+        bearing: 352,
+        distance: 38.5,
+        width: 31.0,
+        depth: 22.0,
+        height: 141.0,
+        rotation: 20,
+      },
+      Building {
+        name: "Wharf",
+        bearing: 47,
+        distance: 24.0,
+        width: 52.0,
+        depth: 16.5,
+        height: 96.0,
+        rotation: 125,
+      },
+    ],
+  },
+  floor: 27,
+  wish: Wish { ..example.wish, minutes: 165, hours: Hours { from: 9 * 60, to: 15 * 60 + 30 } },
+}
+
+const equator = Study {
+  site: Site {
+    ..sydney.site,
+    latitude: 0.0,
+    facing: 95,
+    floors: 18,
+    buildings: [
+      Building {
+        name: "Slab",
+        bearing: 105,
+        distance: 21.0,
+        width: 70.0,
+        depth: 14.0,
+        height: 48.0,
+        rotation: 100,
+      },
+    ],
+  },
+  floor: 13,
+  wish: Wish { ..example.wish, minutes: 150, season: :autumn },
+}
+
+// It has the midnight sun in June, and no sun at all around New Year.
+const arctic = Study {
+  site: Site { ..sydney.site, latitude: 69.65, facing: 340, floors: 9 },
+  floor: 9,
+  wish: Wish { ..example.wish, minutes: 90, season: :summer },
+}
+
+test "a study that's typed into the fields gets the model's figures" {
+  set_time_limit(120s)
+  (tab, study) = (open_tab("/"), each(sydney, equator, arctic))
+  type_study(tab, study)
+  expect tab.stored(:local, "study") == json.encode(study)
+  expect_figures(tab, study)
+}
+
+test "the tallest building with the most neighbors gets the model's figures" {
+  set_time_limit(120s)
+  buildings = List.filled_by(10, i => Building {
+    name: "",
+    bearing: 108 + 16 * i,
+    distance: 240.0 - 9.0 * F64(i),
+    width: 40.0,
+    depth: 30.0,
+    height: 400.0 + 8.0 * F64(i),
+  })
+
+  study = Study {
+    site: Site { ..example.site, facing: 180, floors: 120, floor_height: 3.5, buildings },
+    floor: 117,
+    wish: Wish {
+      minutes: 300,
+      hours: all_day,
+      season: :dates,
+      dates: Span { first: 364, last: 1 },
+    },
+  }
+
   expect_figures(open_study(study), study)
 }

@@ -6,7 +6,7 @@ import ./rules/daylight { Daylight }
 import ./rules/outlook { Outlook }
 import ./rules/site { Site }
 import ./rules/study { Study, example }
-import ./rules/wish { Wish }
+import ./rules/wish { Wish, all_day }
 import ./rules/year { Year }
 
 live saved = storage.slot("study", example)
@@ -27,6 +27,16 @@ pub live year = Year(@outlook, @floor)
 pub live daylight = Daylight(@outlook, @floor, @day)
 pub live ray = @outlook.ray_at(@day, @minute)
 pub live light = @outlook.light(@floor, @ray)
+
+// No proof reaches these live values. So after each event of each page test, check that the day,
+// the year, the moment and the advice are all about the site and the floor that were entered.
+tested claim @daylight == Daylight(Outlook(@study.site), @study.floor, @day)
+tested claim @year.days[@day] == @daylight
+tested claim @daylight.periods.any(it => it.from <= @minute < it.to and it.light == @light)
+tested claim if @study.wish.hours == all_day and @span.has(@day) {
+  @advice.ratings[@study.floor - 1].least <= @daylight.sunny
+    and (@daylight.sunny >= @study.wish.minutes or not (@advice.lowest_floor is some(lowest) and lowest <= @study.floor))
+}
 
 pub fn set_study(new_study: Study) { @saved.set(new_study) }
 
