@@ -24,6 +24,15 @@ test "a printout says what was entered, in place of the fields" {
   ]
 }
 
+test "a printout follows the entries" {
+  tab = open_tab("/")
+  enter(tab, "Latitude", "-12.5")
+  enter(tab, "Floor", "27")
+  enter(tab, "Floor to floor", "3.4")
+  tab.set_printing(true)
+  expect tab.has_text(css(".measurements"), "Latitude -12.5°. Floor 27 of 32, at 3.4 m each.")
+}
+
 test "clicking and typing at random breaks nothing" {
   set_time_limit(120s)
   open_tab("/").run_random_steps(60)

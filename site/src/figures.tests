@@ -2,10 +2,12 @@
 // model's.
 import json
 import test_tabs { BrowserTab, css, open_blank_tab, open_tab, role }
+import ./drawing/map
 import ./drawing/shapes { number }
+import ./drawing/towers
 import ./rules/calendar { Day, Span }
 import ./rules/model { modeled_day }
-import ./rules/outlook { Light }
+import ./rules/outlook { Light, Outlook }
 import ./rules/reckoning {
   Fare, close_study, date_in_2028, daylight_minutes, days_in_month, fare, season_days, stretches,
   sunny_minutes,
@@ -198,6 +200,7 @@ fn expect_day(tab: BrowserTab, study: Study, day: Day) {
   }
 
   sunset = 1 + (lights.find_last_where(light => light != :night) else sunrise)
+  expect tab.texts(css("#day h3"))[0] == "Sunny periods on floor {study.floor}"
   expect tab.texts(css("#daylight"))
     == ["{duration(daylight_minutes(lights))} of daylight, {clock(sunrise)}–{clock(sunset)}"]
 
@@ -210,7 +213,23 @@ fn expect_day(tab: BrowserTab, study: Study, day: Day) {
   expect tab.texts(css(".shares li")).sorted() == shares.sorted()
 }
 
+// The shapes themselves are tested in drawing/. This checks that they're drawn for this floor.
+fn expect_viewpoint(tab: BrowserTab, study: Study) {
+  (outlook, eye) = (Outlook(study.site), study.site.floor_height * F64(study.floor - 1) + 1.2)
+  expect tab.has_text(css(".fields .hint"), "this window is {eye.to_fixed(1)} m up.")
+  for tower in towers.in_sight(outlook, eye) {
+    expect outline(tab, ".neighbor[data-tone=building-{tower.index}] .roof + .face")
+      == tower.walls[0].outline
+  }
+
+  // The page opens at 12:30 on 21 December.
+  (frame, ray) = (map.Frame.around(outlook.blocks), outlook.ray_at(355, 750))
+  pieces = outlook.blocks.flat_map(block => map.shadow(block, ray, eye))
+  expect outline(tab, ".shadows") == pieces.map(piece => frame.outline(piece)).join("")
+}
+
 fn expect_figures(tab: BrowserTab, study: Study) {
+  expect_viewpoint(tab, study)
   expect_advice(tab, study)
   expect_year(tab, study)
   for day in [0, 59, 172, 280, 365] { expect_day(tab, study, day) }

@@ -33,9 +33,11 @@ pub live light = @outlook.light(@floor, @ray)
 tested claim @daylight == Daylight(Outlook(@study.site), @study.floor, @day)
 tested claim @year.days[@day] == @daylight
 tested claim @daylight.periods.any(it => it.from <= @minute < it.to and it.light == @light)
+
 tested claim if @study.wish.hours == all_day and @span.has(@day) {
   @advice.ratings[@study.floor - 1].least <= @daylight.sunny
-    and (@daylight.sunny >= @study.wish.minutes or not (@advice.lowest_floor is some(lowest) and lowest <= @study.floor))
+    and (@daylight.sunny >= @study.wish.minutes
+      or not (@advice.lowest_floor is some(lowest) and lowest <= @study.floor))
 }
 
 pub fn set_study(new_study: Study) { @saved.set(new_study) }

@@ -45,6 +45,12 @@ fn altitude_and_azimuth(latitude: F64, tilt: F64, minute: Int) -> (F64, F64) {
   (altitude.to_degrees(), from_south.to_degrees() + 180.0)
 }
 
+// The sun's altitude, and its angle to the right of straight ahead.
+pub fn modeled_sun(site: Site, day: Day, minute: Int) -> (F64, F64) {
+  (altitude, azimuth) = altitude_and_azimuth(site.latitude, sun.declination(day), minute)
+  (altitude, (azimuth - F64(site.facing) + 180.0).floor_mod(360.0) - 180.0)
+}
+
 // How far along the ground it is to a building, looking toward `azimuth`. The map is turned so that
 // the building is square to it.
 fn distance_to(building: Building, azimuth: F64) -> F64? {

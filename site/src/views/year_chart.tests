@@ -24,6 +24,13 @@ test "the graph has each day's sun, with the wish drawn across the winter" {
   expect outline(tab, ".wished-amount:nth-last-of-type(2)") == "M335,720H366"
 }
 
+test "the wish's box covers each day of the winter, on both sides of New Year" {
+  tab = open_tab("/")
+  expect tab.count(css(".wished-hours")) == 2
+  expect tab.attribute(css(".wished-hours[x='0']"), "width") == "60"
+  expect tab.attribute(css(".wished-hours[x='335']"), "width") == "31"
+}
+
 test "pressing the chart chooses that date and time" {
   tab = open_tab("/")
 
