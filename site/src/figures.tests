@@ -77,7 +77,7 @@ fn expect_advice(tab: BrowserTab, study: Study) {
   expect tab.texts(css(".verdict h2")) == [headline]
   expect tab.texts(css("#wish")) == [wish_sentence(study)]
   expect tab.texts(css("#this-floor")) == [this_floor(study, fares[study.floor - 1])]
-  expect tab.texts(css("#clearance")) == [clearance(fares)]
+  expect tab.texts(css("#clearance")) == [clearance(study, fares)]
   expect_bars(tab, study, fares)
 }
 
@@ -93,14 +93,17 @@ fn wish_sentence(study: Study) -> Text {
   "At least {duration(study.wish.minutes)} of direct sun{times}, on {dates}."
 }
 
+fn wished_sun(study: Study, minutes: Int) -> Text {
+  duration(minutes) + (if study.wish.hours == all_day { "" } else { " in those hours" })
+}
+
 fn this_floor(study: Study, it: Fare) -> Text {
   days = season_days(study).size.with_noun("day", "days")
   outcome = if it.days_short == 0 { "meets it" } else { "falls short on {it.days_short} of {days}" }
-  hours = if study.wish.hours == all_day { "" } else { " in those hours" }
-  "Floor {study.floor} {outcome}. Its darkest day is {date(it.darkest_day)}, with {duration(it.least)}{hours}."
+  "Floor {study.floor} {outcome}. Its darkest day is {date(it.darkest_day)}, with {wished_sun(study, it.least)}."
 }
 
-fn clearance(fares: [Fare]) -> Text {
+fn clearance(study: Study, fares: [Fare]) -> Text {
   (who, loss) = match fares.find_where(it => it.is_clear) {
     none => ("No floor", "They take some of this sun even from the top.")
     some(0) => ("Every floor", "They take none of this sun.")
@@ -108,7 +111,7 @@ fn clearance(fares: [Fare]) -> Text {
   }
 
   if fares.any(it => it.days_short == 0) { return "{who} clears the neighbors. {loss}" }
-  best = duration(fares.map(it => it.least).max() else 0)
+  best = wished_sun(study, fares.map(it => it.least).max() else 0)
   "{who} clears the neighbors. The most that any floor gets every day is {best}."
 }
 

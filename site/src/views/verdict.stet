@@ -31,6 +31,11 @@ pub view Verdict() {
   </section>
 }
 
+// A rating only counts the sun in the wish's hours, and the floor may get more outside them.
+fn least_sun(rating: Rating) -> Text {
+  words.duration(rating.least) + (if state.wish.hours == all_day { "" } else { " in those hours" })
+}
+
 view ThisFloor(rating: Rating) {
   live days = state.span.days().size
 
@@ -46,8 +51,7 @@ view ThisFloor(rating: Rating) {
     <button class="link" on.click={state.set_day(rating.darkest_day)}>
       {words.date(rating.darkest_day)}
     </button>
-    ", with {words.duration(rating.least)}"
-    if state.wish.hours == all_day { "." } else { " in those hours." }
+    ", with {least_sun(rating)}."
   </li>
 }
 
@@ -67,7 +71,7 @@ view Clearance() {
       }
     </strong>
     if state.advice.lowest_floor is none {
-      " The most that any floor gets every day is {words.duration(@top.least)}."
+      " The most that any floor gets every day is {least_sun(@top)}."
     } else if @clear == 1 {
       " They take none of this sun."
     } else if @clear <= @top.floor {

@@ -63,6 +63,14 @@ test "a wish for afternoon sun counts only that, and is boxed on the chart" {
   expect tab.count(css(".wished-amount")) == 0
 }
 
+test "when no floor will do, the most that any gets is said to be within the wish's hours" {
+  // The top floor has 8 h 44 min of sun at midwinter, but the sun sets at 16:22.
+  tab = open_wish()
+  tab.type("Earliest time", "780")
+  expect answer(tab)[0] == "No floor meets the wish"
+  expect tab.has_text(css("#clearance"), "any floor gets every day is 3 h 22 min in those hours.")
+}
+
 test "hours that are too short are pointed out, and they can't shrink to nothing" {
   tab = open_wish()
   tab.type("Earliest time", "720")
