@@ -20,6 +20,7 @@ spec fn meets(outlook: Outlook, floor: Floor, wish: Wish) -> Bool {
   }
 }
 
+// The plain meaning of "falls short on 65 days", counted through the whole year.
 spec fn days_short(outlook: Outlook, floor: Floor, wish: Wish) -> Int {
   range_list(0, days_in_year).count(day => falls_short(outlook, floor, wish, day))
 }
@@ -69,6 +70,7 @@ pub fn Advice.new(outlook: Outlook, wish: Wish) -> Advice {
   season = survey(outlook, wish)
   var ratings = List<Rating>(), lowest_floor: Floor? = none
   for floor in 1..=outlook.floors {
+    // The answer is already right for the floors below this one.
     invariant every below in 1..floor {
       meets(outlook, below, wish) == (lowest_floor is some(lowest) and lowest <= below)
     }
@@ -117,6 +119,7 @@ proof fn higher_floors_meet_it(outlook: Outlook, wish: Wish, lower: Floor, highe
   prove every day: Day {
     sun_minutes(outlook, lower, day, wish.hours) <= sun_minutes(outlook, higher, day, wish.hours)
   } by {
+    // Each day by itself is no darker on the higher floor.
     floors.higher_is_never_darker(outlook, lower, higher, day, wish.hours)
   }
 }
@@ -143,6 +146,7 @@ fn survey(outlook: Outlook, wish: Wish) -> List<SunByFloor> {
   wish.span(outlook.latitude).days().map(day => SunByFloor(outlook, day, wish.hours))
 }
 
+// Counting a floor's short days among the span's is the same as counting them in the whole year.
 proof fn short_days_are_in_the_span(outlook: Outlook, floor: Floor, wish: Wish, end: Int) {
   require 0 <= end <= days_in_year
 

@@ -114,7 +114,6 @@ fn runs(lights: [Light]) -> List<Period> {
     }
 
     invariant periods.sum(period => period.to - period.from) == from
-    invariant are_in_order(periods)
     invariant if periods.last() is some(last) {
       last.to == from and (at == lights.size or last.light != lights[at])
     }

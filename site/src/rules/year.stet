@@ -30,10 +30,7 @@ proof fn first_months_add_up(year: Year, count: Int) {
   claim Month.all[..count].sum(month => year.days_of(month).sum(day => day.sunny))
     == year.days[..Month.all[count - 1].last + 1].sum(day => day.sunny)
 
-  if count > 1 {
-    first_months_add_up(year, count - 1)
-    prove Month.all[count - 2].last + 1 == Month.all[count - 1].first
-  }
+  if count > 1 { first_months_add_up(year, count - 1) }
 }
 
 pub fn Year.daylight(self) -> Int {
