@@ -28,30 +28,52 @@ buyer.
 
 ## The rules
 
-These are proved, for the functions that the page gets its figures from.
+These are proved, for the functions that the page gets its figures from. They speak of the latitude,
+direction, floors, overhang and neighbors of the site that's entered, with no neighbor left out.
 
-1. **Each daylight minute is counted once.** A day's periods cover every minute once, and say what
-   the light is then. The sunny minutes and those of each obstacle add up to the daylight. An
-   obstacle is only blamed if it's found to be in the way, and a minute is sunny just when none is.
+1. **Each daylight minute is counted once.** A day's periods cover every minute once, in order, and
+   say what the light is then. The sunny minutes and those of each obstacle add up to the daylight.
+   A minute is sunny just when nothing is found to be in the way. If something is, the wall is named
+   first, then the overhang, and then the neighbor whose entered distance is least. A neighbor is in
+   the way if its shadow reaches above the middle of that floor's window, give or take a millimeter.
 2. **Sun behind the window's own wall never counts.** Every daylight minute whose sun isn't in front
    of the wall is put down to the wall, and no other is.
 3. **A floor is recommended only if it meets the wish on every day of the season.** It's a floor
    that the building has, none below it meets the wish, and all above it do. If none is recommended,
    none meets it. No day of the season has less sun than the one that's called a floor's darkest.
-4. **A floor is said to clear the neighbors** just when no minute of the season, within the wish's
+   Both numbers in "falls short on 65 of 91 days" are exact.
+4. **A season has every day of its three months, and no other,** on either side of the equator. Each
+   day of the year is in one of the four.
+5. **A floor is said to clear the neighbors** just when no minute of the season, within the wish's
    hours, is lost to one.
+6. **The year is the chosen floor's.** Each of its days has that floor's periods and totals for that
+   date, and counts sunny minutes as the recommendation does. A month's total, average, darkest and
+   sunniest day and main obstacle are those of its own days, and the months add up to the year.
 
-The proofs take the geometry as given. These are only tested:
+### Where the proofs stop
 
-- Where the sun is, against almanac figures and the sunrise equation.
-- Which way the wall faces, whether a building or the overhang is in the way, and which building is
-  the nearest. A second model, worked out with different mathematics, has to agree on every minute
-  of a day on generated sites. It shares the formula for the sun's declination.
-- Which dates a season has, the count of days on which a floor falls short, and the totals for
-  months and the year.
-- All that's drawn and written. The example's figures are compared with those of a separate program,
-  which isn't kept here. On generated sites, the skyline's outlines and the plan's shadows have to
-  agree with the count.
+They say nothing about a call that panics, and they take the geometry as given. These are only
+tested:
+
+- **Where the sun is.** It's compared with almanac figures and the sunrise equation, and on all 366
+  days its declination has to be within 0.002° of one that's worked out from the Earth's orbit.
+- **Which way the wall faces, where a neighbor stands, how high its shadow reaches, and whether the
+  overhang is in the way.** A second model, worked out with different mathematics, has to agree on
+  every minute of a day on generated sites. Given the program's declination, it agrees exactly. With
+  its own, it agrees except where those 0.002° would change the answer.
+- **That the page gives the rules what was entered.** Studies are typed into the fields and read
+  back. After each event of each page test, the claims in `state.stet` check that the day is that of
+  the entered site and floor, and that the year, the moment and the advice agree with it.
+- **All that's written,** including a day's date, sunrise and sunset. The answer, the floors' bars,
+  five days, the year's chart and graphs and all twelve months are compared with the second model,
+  given the program's declination. That's done for the example, for twelve generated studies that
+  have every kind of season in each hemisphere, for Sydney, the equator and the Arctic, and for 120
+  floors with ten neighbors. Other tests' figures are from a program that isn't kept here.
+- **All that's drawn.** On generated sites, the skyline's outlines and the plan's shadows have to
+  agree with the count, and the months' paths and the hours' marks with the second model.
+
+The limits on each entry are checked at run time, as it's typed, or read from a link or from the
+browser's storage.
 
 ## What the brief left open
 
@@ -70,8 +92,11 @@ The proofs take the geometry as given. These are only tested:
 
 ## The code
 
-In site/src, `rules/` has the rules and their claims, `drawing/` turns them into shapes, and `views/`
-has the markup. `state.stet` holds what's entered and all that follows from it.
+In site/src, `rules/` has the rules and their claims, `drawing/` turns them into shapes, and
+`views/` has the markup. `state.stet` holds what's entered and all that follows from it.
+`rules/promises.stet` states the main rules from end to end. The second model is
+`rules/model.tests`, `rules/reckoning.tests` adds up its minutes, and `figures.tests` compares the
+page with them.
 
 The page uses Stet's look, icons, tabs, toasts, range slider and data table. It leaves out
 extra/zoomable, since the plan fits itself to the site and a drag there moves a building, and
