@@ -1,5 +1,5 @@
 import ./calendar { noon }
-import ./samples { midsummer, midwinter, open_site, shaded_site, tower }
+import ./samples { midsummer, midwinter, open_site, shaded_site, slab, tower }
 import ./site { Building }
 
 test "a south wall has the midsummer sun behind it early and late" {
@@ -40,6 +40,11 @@ test "of two buildings in the way, the nearer is named, in whichever order they'
   expect far_first.light_at(1, midwinter, noon) == :blocked(:building(1))
   expect far_last.light_at(1, midwinter, noon) == :blocked(:building(0))
   expect far_last.light_at(30, midwinter, noon) == :blocked(:building(1))
+}
+
+test "a tower that's hidden behind a long slab isn't named for the slab's shade" {
+  outlook = Outlook(Site { ..open_site, buildings: [tower, slab] })
+  expect outlook.light_at(1, midwinter, noon) == :blocked(:building(1))
 }
 
 test "a building behind the window casts no shadow on it" {

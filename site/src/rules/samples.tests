@@ -26,3 +26,14 @@ pub const tower = Building {
 }
 
 pub const shaded_site = Site { ..open_site, buildings: [tower] }
+
+// This runs right across the view, 45 m away, and hides all of the tower. Its middle is off to the
+// left, so its entered distance is the greater.
+pub const slab = Building {
+  name: "Slab",
+  bearing: 130,
+  distance: 70.0,
+  width: 200.0,
+  depth: 4.0,
+  height: 70.0,
+}

@@ -1,5 +1,9 @@
-import test_tabs { BrowserTab, css, open_tab }
+import json
+import test_tabs { BrowserTab, css, open_blank_tab, open_tab }
 import ../drawing/shapes { number, spots_of }
+import ../rules/samples { open_site, slab, tower }
+import ../rules/site { Site }
+import ../rules/study { Study, example }
 
 with test_tabs
 
@@ -8,6 +12,15 @@ test "the skyline names the neighbors, and the directions from left to right" {
   expect tab.texts(css(".skyline .name"))
     == ["Beacon Point", "Harbor Tower", "The Maltings", "Quay House"]
   expect tab.texts(css(".skyline .bearing")) == ["SE", "S", "SW", "W"]
+}
+
+test "a tower that's hidden behind a long slab is painted over" {
+  tab = open_blank_tab()
+  site = Site { ..open_site, buildings: [tower, slab] }
+  tab.store(:local, "study", json.encode(Study { ..example, site }))
+  tab.visit("/")
+  expect tab.count(css("[data-tone=building-0] ~ .neighbor[data-tone=building-1]")) > 0
+  expect tab.count(css("[data-tone=building-1] ~ .neighbor[data-tone=building-0]")) == 0
 }
 
 fn sun_at(tab: BrowserTab) -> (F64, F64) {
