@@ -1,5 +1,5 @@
 import ../rules/calendar { Day, minutes_in_day }
-import ../rules/model { crowded_site }
+import ../rules/model { crowded_site, flush_site, modeled_day }
 import ../rules/outlook { Light }
 import ../rules/samples { shaded_site }
 import ./shapes { encloses, spots_of }
@@ -12,8 +12,8 @@ test "a tower is drawn at the angles that it spans" {
   expect spots.map(it => it.y).min() == panorama.y_of(49.62).round_to(1)
 }
 
-test "the sun is drawn behind whatever is said to block it" (seed: u32, day: Day) {
-  site = crowded_site(seed)
+test "the sun is drawn behind the first thing that its ray meets" (seed: u32, day: Day) {
+  site = each(crowded_site(seed), flush_site(seed))
   outlook = Outlook(site)
   var painted = List<(Light, List<Spot>)>()
   for tower in in_sight(outlook, site.elevation(site.floors)) {
@@ -24,9 +24,9 @@ test "the sun is drawn behind whatever is said to block it" (seed: u32, day: Day
 
   painted.push((:blocked(:balcony), spots_of(panorama.overhang(outlook))))
 
+  lights = modeled_day(site, site.floors, day)
   for minute in 0..minutes_in_day by 7 {
-    ray = outlook.ray_at(day, minute)
-    light = outlook.light(site.floors, ray)
+    (ray, light) = (outlook.ray_at(day, minute), lights[minute])
     if light is :night | :blocked(:wall) { continue }
 
     // An outline is made of straight pieces, so look a fifth of a degree around the sun.

@@ -44,10 +44,15 @@ pub fn Block.is_within(self, margin: F64, point: Point) -> Bool {
 // How far up the window's wall this block's shadow reaches, if the sun is in its direction at all.
 // A ray only rises, so it's lowest where it first passes over the footprint.
 pub fn Block.shadow_top(self, ray: Ray) -> F64? {
+  @building.height - (try @distance_along(ray)) * ray.up
+}
+
+// How far a ray has gone when it first passes over the footprint, if it ever does.
+pub fn Block.distance_along(self, ray: Ray) -> F64? {
   (enters_width, leaves_width) = @crossing(ray, @across, @building.width)
   (enters_depth, leaves_depth) = @crossing(ray, @back, @building.depth)
   (enters, leaves) = (max(enters_width, enters_depth), min(leaves_width, leaves_depth))
-  if 0.0 < enters <= leaves { @building.height - enters * ray.up } else { none }
+  if 0.0 < enters <= leaves { enters } else { none }
 }
 
 // How far a ray has gone when it passes each of two opposite walls. If it's parallel to them, these

@@ -82,12 +82,16 @@ fn modeled_light(site: Site, floor: Floor, tilt: F64, minute: Int) -> Light {
   if to_edge * tan(altitude) > site.floor_height - 1.2 { return :blocked(:balcony) }
 
   eye = site.floor_height * F64(floor - 1) + 1.2
-  for i in List.filled_by(site.buildings.size, i => i).sorted_by(i => site.buildings[i].distance) {
-    distance = distance_to(site.buildings[i], azimuth) else continue
-    if eye + distance * tan(altitude) < site.buildings[i].height { return :blocked(:building(i)) }
+  var hits = List<(Int, F64)>()
+  for i, building in site.buildings {
+    distance = distance_to(building, azimuth) else continue
+    if eye + distance * tan(altitude) < building.height { hits.push((i, distance / cos(altitude))) }
   }
 
-  :sunny
+  // The wall that can be seen is named. Of walls that are flush, that's the first in the list.
+  least = hits.map(hit => hit.1).min() else return :sunny
+  seen = hits.first_where(hit => hit.1 <= least + 0.000001) else panic("the least is there")
+  :blocked(:building(seen.0))
 }
 
 // The light at each minute of a day. So that figures can be compared exactly, this uses the rules'
@@ -118,6 +122,19 @@ pub fn crowded_site(seed: u32) -> Site {
   }
 }
 
+// A crowded site on which each building has a narrower and taller one, flush with its near wall.
+pub fn flush_site(seed: u32) -> Site {
+  site = crowded_site(seed)
+  podiums =
+    site.buildings[..min(site.buildings.size, 3)].map(it => Building { ..it, rotation: it.bearing })
+
+  towers = podiums.map(it => {
+    Building { ..it, width: it.width / 2.0, depth: it.depth / 3.0, height: it.height * 2.0 }
+  })
+
+  Site { ..site, buildings: if seed % 2 == 0 { podiums + towers } else { towers + podiums } }
+}
+
 fn expect_agreement(site: Site, floor: Floor, day: Day) {
   outlook = Outlook(site)
   for minute, light in modeled_day(site, floor, day) {
@@ -126,7 +143,7 @@ fn expect_agreement(site: Site, floor: Floor, day: Day) {
 }
 
 test "every minute agrees with the model on a crowded site" (seed: u32, day: Day) {
-  site = crowded_site(seed)
+  site = each(crowded_site(seed), flush_site(seed))
   expect_agreement(site, site.floors, day)
 }
 

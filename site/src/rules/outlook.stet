@@ -66,11 +66,11 @@ pub fn Outlook.light(self, floor: Floor, ray: Ray) -> Light {
     0 <= i < @blocks.size and @hides(@blocks[i], floor, ray)
   }
 
-  // The overhang is blamed before any neighbor, and a neighbor before any that's farther away.
+  // The overhang is blamed before any neighbor, and a neighbor before any that the ray meets later.
   claim if ray.up > 0.0 and is_in_front and @is_under_balcony(ray) { result == :blocked(:balcony) }
   claim if result is :blocked(:building(i)) {
     every other in @blocks {
-      if @hides(other, floor, ray) { @blocks[i].building.distance <= other.building.distance }
+      if @hides(other, floor, ray) { not is_well_before(other, @blocks[i], ray) }
     }
   }
 
@@ -79,6 +79,13 @@ pub fn Outlook.light(self, floor: Floor, ray: Ray) -> Light {
   if @is_under_balcony(ray) { return :blocked(:balcony) }
   nearest = @nearest_hiding(floor, ray) else return :sunny
   :blocked(:building(nearest))
+}
+
+// Whether a ray meets one block before another, by more than a millimeter.
+spec fn is_well_before(block: Block, other: Block, ray: Ray) -> Bool {
+  block.distance_along(ray) is some(near)
+    and other.distance_along(ray) is some(far)
+    and near < far - 0.001
 }
 
 // The sun reaches this floor and all above it. It's none if no height would help.
