@@ -34,8 +34,9 @@ direction, floors, overhang and neighbors of the site that's entered, with no ne
 1. **Each daylight minute is counted once.** A day's periods cover every minute once, in order, and
    say what the light is then. The sunny minutes and those of each obstacle add up to the daylight.
    A minute is sunny just when nothing is found to be in the way. If something is, the wall is named
-   first, then the overhang, and then the neighbor whose entered distance is least. A neighbor is in
-   the way if its shadow reaches above the middle of that floor's window, give or take a millimeter.
+   first, then the overhang, and then the first of the neighbors that's met on the way to the sun.
+   A neighbor is in the way if its shadow reaches above the middle of that floor's window, give or
+   take a millimeter.
 2. **Sun behind the window's own wall never counts.** Every daylight minute whose sun isn't in front
    of the wall is put down to the wall, and no other is.
 3. **A floor is recommended only if it meets the wish on every day of the season.** It's a floor
@@ -57,10 +58,11 @@ tested:
 
 - **Where the sun is.** It's compared with almanac figures and the sunrise equation, and on all 366
   days its declination has to be within 0.002° of one that's worked out from the Earth's orbit.
-- **Which way the wall faces, where a neighbor stands, how high its shadow reaches, and whether the
-  overhang is in the way.** A second model, worked out with different mathematics, has to agree on
-  every minute of a day on generated sites. Given the program's declination, it agrees exactly. With
-  its own, it agrees except where those 0.002° would change the answer.
+- **Which way the wall faces, where a neighbor stands, how far off it is toward the sun, how high
+  its shadow reaches, and whether the overhang is in the way.** A second model, worked out with
+  different mathematics, has to agree on every minute of a day on generated sites. Given the
+  program's declination, it agrees exactly. With its own, it agrees except where those 0.002° would
+  change the answer.
 - **That the page gives the rules what was entered.** Studies are typed into the fields and read
   back. After each event of each page test, the claims in `state.stet` check that the day is that of
   the entered site and floor, and that the year, the moment and the advice agree with it.
@@ -69,8 +71,8 @@ tested:
   given the program's declination. That's done for the example, for twelve generated studies that
   have every kind of season in each hemisphere, for Sydney, the equator and the Arctic, and for 120
   floors with ten neighbors. Other tests' figures are from a program that isn't kept here.
-- **All that's drawn.** On generated sites, the skyline's outlines and the plan's shadows have to
-  agree with the count, and the months' paths and the hours' marks with the second model.
+- **All that's drawn.** On generated sites, the plan's shadows have to agree with the count, and
+  the skyline's outlines, the months' paths and the hours' marks with the second model.
 
 The limits on each entry are checked at run time, as it's typed, or read from a link or from the
 browser's storage.
@@ -84,7 +86,7 @@ browser's storage.
 - Times are solar. The calendar is that of 2028, so that a winter includes 29 February.
 - Floor 1 is at street level. Every floor has the same height and overhang, the top one included.
 - If several things hide the sun, the minute goes to the wall, then the overhang, then the neighbor
-  whose entered distance is least.
+  whose wall is nearest in that direction. Of two walls that are flush, it goes to the first listed.
 - A season is three whole months, such as December to February, and is half a year later south of
   the equator. Latitude 0 counts as north. Any other run of dates can be chosen. A wish's sun
   needn't come in one stretch.

@@ -220,9 +220,9 @@ fn expect_day(tab: BrowserTab, study: Study, day: Day) {
 fn expect_viewpoint(tab: BrowserTab, study: Study) {
   (outlook, eye) = (Outlook(study.site), study.site.floor_height * F64(study.floor - 1) + 1.2)
   expect tab.has_text(css(".fields .hint"), "this window is {eye.to_fixed(1)} m up.")
-  for tower in towers.in_sight(outlook, eye) {
-    expect outline(tab, ".neighbor[data-tone=building-{tower.index}] .roof + .face")
-      == tower.walls[0].outline
+  for i, wall in towers.walls(outlook, eye) {
+    group = ".neighbor:nth-of-type({i + 1})[data-tone=building-{wall.index}]"
+    expect outline(tab, "{group} > .{if wall.is_roof { "roof" } else { "face" }}") == wall.outline
   }
 
   // The page opens at 12:30 on 21 December.

@@ -1,7 +1,7 @@
 // The view from the window as a flat picture. Across it is the angle from straight ahead, and up it
 // is the angle above the horizon, so upright edges stay straight and rooflines curve.
-import ../rules/compass { Point }
-import ../rules/outlook { Outlook }
+import ../rules/compass { Point, toward }
+import ../rules/outlook { Outlook, flush_gap }
 import ../rules/sun { Ray }
 import ./path { Spot }
 
@@ -61,6 +61,19 @@ pub fn face_between(outlook: Outlook, left: Point, right: Point) -> Face? {
 pub fn Face.spot(self, angle: F64, rise: F64) -> Spot {
   altitude = (rise * (angle - @normal).to_radians().cos()).atan2(@distance).to_degrees()
   Spot { x: x_of(angle), y: y_of(altitude) }
+}
+
+// How far it is along the ground to the face, at this angle.
+pub fn Face.distance_at(self, angle: F64) -> F64 {
+  @distance / (angle - @normal).to_radians().cos()
+}
+
+// The angle at which two faces' planes meet, if that's inside both of the faces.
+pub fn Face.crossing(self, other: Face) -> F64? {
+  gap = toward(other.normal) * @distance - toward(@normal) * other.distance
+  if gap.length() < flush_gap { return none }
+  angle = (-gap.north / gap.east).atan().to_degrees()
+  if max(@left, other.left) < angle < min(@right, other.right) { angle } else { none }
 }
 
 // A level line across the face, from left to right, with a point at least every degree.

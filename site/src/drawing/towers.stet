@@ -1,39 +1,86 @@
 // The neighbors, as they look in the panorama from one height.
 import ../rules/compass
-import ../rules/outlook { Outlook }
+import ../rules/outlook { Outlook, flush_gap }
 import ./panorama { Face }
 import ./path { Spot }
 
-// `shade` is from 0 to 1, and sets apart two walls that meet at a corner.
-pub data Wall { outline: Text, windows: Text, shade: F64 }
+// Where a neighbor's name goes. `index` is its position in the site's list.
+pub data Tower { key index: Int, label: Spot }
 
-// `index` is the building's position in the site's list.
-pub data Tower { key index: Int, walls: List<Wall>, roof: Text, label: Spot }
-
-// Those that are in sight, farthest first, which is the order to paint them in.
 pub fn in_sight(outlook: Outlook, elevation: F64) -> List<Tower> {
-  indexes = List.filled_by(outlook.blocks.size, i => i)
-  nearest_first = indexes.sorted_by(i => outlook.blocks[i].building.distance)
-  nearest_first.reversed().filter_map(i => tower(outlook, i, elevation))
+  List.filled_by(outlook.blocks.size, i => tower(outlook, i, elevation)).filter_map(it => it)
 }
 
 fn tower(outlook: Outlook, index: Int, elevation: F64) -> Tower? {
   block = outlook.blocks[index]
-  (bottom, top) = (-elevation, block.building.height - elevation)
   near = faces(outlook, block.corners().reversed())
   left = try near.map(face => face.left).min()
   right = try near.map(face => face.right).max()
   middle = (left + right) / 2.0
   labeled = try near.min_by(face => max(face.left - middle, middle - face.right))
+  Tower { index, label: labeled.spot(middle, block.building.height - elevation) }
+}
 
-  // From above, the roof is whatever shows of the far walls over the near ones.
-  far = if top < 0.0 { faces(outlook, block.corners()) } else { [] }
-  Tower {
-    index,
-    walls: near.map(face => wall(face, bottom, top)),
-    roof: far.map(face => face.outline(bottom, top)).join(""),
-    label: labeled.spot(middle, top),
+// From above, a roof is whatever shows of the far walls over the near ones. `shade` is from 0 to 1,
+// and sets apart two walls that meet at a corner.
+pub data Wall { index: Int, is_roof: Bool, outline: Text, windows: Text, shade: F64 }
+
+// The part of a neighbor's face `whole` that's painted at one go.
+data Piece { index: Int, is_roof: Bool, whole: Face, face: Face }
+
+// The neighbors' walls, in the order to paint them in. Whole buildings have no such order, since
+// two that overlap can each be in front of the other somewhere.
+pub fn walls(outlook: Outlook, elevation: F64) -> List<Wall> {
+  var pieces = List<Piece>()
+  for index, block in outlook.blocks {
+    for face in faces(outlook, block.corners().reversed()) {
+      pieces.push(Piece { index, is_roof: false, whole: face, face })
+    }
+
+    if block.building.height >= elevation { continue }
+    for face in faces(outlook, block.corners()) {
+      pieces.push(Piece { index, is_roof: true, whole: face, face })
+    }
   }
+
+  back_to_front(pieces.flat_map(piece => cut_at_crossings(piece, pieces))).map(piece => {
+    wall(piece, -elevation, outlook.blocks[piece.index].building.height - elevation)
+  })
+}
+
+fn cut_at_crossings(piece: Piece, all: [Piece]) -> List<Piece> {
+  others = all.filter(other => other.index != piece.index)
+  cuts = others.filter_map(other => piece.face.crossing(other.face)).sorted()
+  edges = [piece.face.left] + cuts + [piece.face.right]
+  List.filled_by(cuts.size + 1, i => {
+    Piece { ..piece, face: Face { ..piece.face, left: edges[i], right: edges[i + 1] } }
+  })
+}
+
+// No two of the pieces cross, so the next is one that covers none of those that are left. Three
+// that are all but flush can cover each other in a ring, and then any of them will do.
+fn back_to_front(pieces: [Piece]) -> List<Piece> {
+  var left = pieces.map(piece => (piece, pieces.count(other => covers(piece, other))))
+  var painted = List<Piece>()
+  while List.filled_by(left.size, i => i).min_by(i => left[i].1) is some(at) {
+    (next, _) = left.remove(at)
+    for edit it in left {
+      if covers(it.0, next) { it.1 -= 1 }
+    }
+
+    painted.push(next)
+  }
+
+  painted
+}
+
+// Whether one piece is in front of another, where they're in the same direction.
+fn covers(piece: Piece, other: Piece) -> Bool {
+  (left, right) = (max(piece.face.left, other.face.left), min(piece.face.right, other.face.right))
+  if right - left < 0.000001 { return false }
+  middle = (left + right) / 2.0
+  gap = other.face.distance_at(middle) - piece.face.distance_at(middle)
+  if gap.abs() <= flush_gap { piece.index < other.index } else { gap > 0.0 }
 }
 
 fn faces(outlook: Outlook, corners: [compass.Point]) -> List<Face> {
@@ -42,22 +89,29 @@ fn faces(outlook: Outlook, corners: [compass.Point]) -> List<Face> {
     .filter_map(face => face)
 }
 
-fn wall(face: Face, bottom: F64, top: F64) -> Wall {
-  shade = (((face.left + face.right) / 2.0 - face.normal) / 90.0).abs()
-  Wall { outline: face.outline(bottom, top), windows: windows(face, bottom, top), shade }
+fn wall(piece: Piece, bottom: F64, top: F64) -> Wall {
+  Wall {
+    index: piece.index,
+    is_roof: piece.is_roof,
+    outline: piece.face.outline(bottom, top),
+    windows: if piece.is_roof { "" } else { windows(piece, bottom, top) },
+    shade: (((piece.whole.left + piece.whole.right) / 2.0 - piece.whole.normal) / 90.0).abs(),
+  }
 }
 
 // The windows are only there to give a sense of scale, so a huge wall gets fewer than it would
 // have.
-fn windows(face: Face, bottom: F64, top: F64) -> Text {
+fn windows(piece: Piece, bottom: F64, top: F64) -> Text {
+  face = piece.whole
   columns = (face.length() / 3.5).to_int_clamped(1, 16)
   rows = ((top - bottom) / 3.2).to_int_clamped(1, 36)
   storey = (top - bottom) / F64(rows)
 
   var text = ""
   for column in 0..columns {
-    left = face.angle_at((F64(column) + 0.2) / F64(columns))
-    right = face.angle_at((F64(column) + 0.8) / F64(columns))
+    left = max(face.angle_at((F64(column) + 0.2) / F64(columns)), piece.face.left)
+    right = min(face.angle_at((F64(column) + 0.8) / F64(columns)), piece.face.right)
+    if right <= left { continue }
     if right - left > 8.0 { continue }  // So close up, its straight edges would look wrong.
     for row in 0..rows {
       (sill, head) = (bottom + (F64(row) + 0.2) * storey, bottom + (F64(row) + 0.7) * storey)

@@ -2,11 +2,12 @@ import ../rules/calendar { Day, minutes_in_day }
 import ../rules/model { crowded_site, flush_site, modeled_day }
 import ../rules/outlook { Light }
 import ../rules/samples { shaded_site }
+import ../rules/site { Floor, Site }
 import ./shapes { encloses, spots_of }
 
 test "a tower is drawn at the angles that it spans" {
   // From floor 1, its near wall is 50 m away, 10 m to each side, and rises 58.8 m.
-  spots = spots_of(in_sight(Outlook(shaded_site), 1.2)[0].walls[0].outline)
+  spots = spots_of(walls(Outlook(shaded_site), 1.2)[0].outline)
   expect spots.map(it => it.x).min() == panorama.x_of(-11.3099).round_to(1)
   expect spots.map(it => it.x).max() == panorama.x_of(11.3099).round_to(1)
   expect spots.map(it => it.y).min() == panorama.y_of(49.62).round_to(1)
@@ -16,10 +17,8 @@ test "the sun is drawn behind the first thing that its ray meets" (seed: u32, da
   site = each(crowded_site(seed), flush_site(seed))
   outlook = Outlook(site)
   var painted = List<(Light, List<Spot>)>()
-  for tower in in_sight(outlook, site.elevation(site.floors)) {
-    for wall in tower.walls {
-      painted.push((:blocked(:building(tower.index)), spots_of(wall.outline)))
-    }
+  for wall in walls(outlook, site.elevation(site.floors)) {
+    painted.push((:blocked(:building(wall.index)), spots_of(wall.outline)))
   }
 
   painted.push((:blocked(:balcony), spots_of(panorama.overhang(outlook))))
@@ -35,5 +34,13 @@ test "the sun is drawn behind the first thing that its ray meets" (seed: u32, da
       on_top = painted.last_where(it => encloses(it.1, Spot { x: sun.x + dx, y: sun.y + dy }))
       (on_top?.0 else :sunny) == light
     })
+  }
+}
+
+test "any site's walls can be put in order, and none is lost" (site: Site, floor: Floor) {
+  (outlook, elevation) = (Outlook(site), site.elevation(floor))
+  painted = walls(outlook, elevation)
+  for tower in in_sight(outlook, elevation) {
+    expect painted.any(wall => wall.index == tower.index and not wall.is_roof)
   }
 }

@@ -81,11 +81,11 @@ pub fn Outlook.light(self, floor: Floor, ray: Ray) -> Light {
   :blocked(:building(nearest))
 }
 
-// Whether a ray meets one block before another, by more than a millimeter.
+// Whether a ray meets one block before another, by more than a thousandth of a millimeter.
 spec fn is_well_before(block: Block, other: Block, ray: Ray) -> Bool {
   block.distance_along(ray) is some(near)
     and other.distance_along(ray) is some(far)
-    and near < far - 0.001
+    and near < far - 0.000001
 }
 
 // The sun reaches this floor and all above it. It's none if no height would help.
@@ -122,12 +122,33 @@ fn Outlook.is_under_balcony(self, ray: Ray) -> Bool {
     and at_ceiling.along(@outward.turned_right()).abs() < @balcony.width / 2.0
 }
 
+// Walls that are this close are flush, and the first in the list counts as the nearer. Otherwise
+// rounding would choose between a tower and its podium afresh each minute.
+pub const flush_gap = 0.000001
+
 fn Outlook.nearest_hiding(self, floor: Floor, ray: Ray) -> Int? {
-  var nearest: Int? = none
+  claim (result is none) == not @blocks.any(it => @hides(it, floor, ray))
+  claim if result is some(i) {
+    0 <= i < @blocks.size and @hides(@blocks[i], floor, ray) and every other in @blocks {
+      if @hides(other, floor, ray) { not is_well_before(other, @blocks[i], ray) }
+    }
+  }
+
+  var nearest: Int? = none, to_beat = 0.0
   for i, block in @blocks {
+    invariant if nearest is some(n) {
+      0 <= n < i and @blocks[n].distance_along(ray) is some(it) and to_beat == it - flush_gap
+    }
+
+    invariant every other in @blocks[..i] {
+      if @hides(other, floor, ray) and other.distance_along(ray) is some(it) {
+        nearest is not none and it >= to_beat
+      }
+    }
+
     if not @hides(block, floor, ray) { continue }
-    if nearest is some(n) and @blocks[n].building.distance <= block.building.distance { continue }
-    nearest = i
+    distance = block.distance_along(ray) else panic("a block that hides the sun is on its ray")
+    if nearest is none or distance < to_beat { (nearest, to_beat) = (i, distance - flush_gap) }
   }
 
   nearest

@@ -1,6 +1,6 @@
 // The view from the window, with the sun's paths across it.
 import ../drawing/panorama { height, width, x_of, y_of }
-import ../drawing/towers { Tower }
+import ../drawing/towers { Tower, Wall }
 import ../rules/compass { toward }
 import ../drawing/path { Spot }
 import ../drawing/sky { Color, Sky }
@@ -12,7 +12,9 @@ const horizon = y_of(0.0)
 const sill_height = 28.0
 
 pub view Skyline() {
-  live in_sight = towers.in_sight(state.outlook, state.site.elevation(state.floor))
+  live elevation = state.site.elevation(state.floor)
+  live in_sight = towers.in_sight(state.outlook, @elevation)
+  live walls = towers.walls(state.outlook, @elevation)
   live colors = sky.for_altitude(state.ray.altitude())
   live sun = panorama.sun_spot(state.outlook, state.ray)
 
@@ -26,7 +28,7 @@ pub view Skyline() {
     on.point={state.set_minute(sky.nearest_minute(state.outlook, state.day, value) else return)}
   >
     <Backdrop colors={@colors} sun={@sun}/>
-    for tower in @in_sight { <Neighbor tower={tower}/> }
+    for i, wall in @walls key i { <NeighborWall wall={wall}/> }
     if state.site.balcony.depth > 0.0 { <Overhang/> }
     <OwnWall x={0.0}/>
     <OwnWall x={x_of(90.0)}/>
@@ -95,10 +97,11 @@ view DayPath() {
   }
 }
 
-view Neighbor(tower: Tower) {
-  <g class="neighbor" data-tone={words.tone(:blocked(:building(tower.index)))}>
-    <path class="roof" d={tower.roof}/>
-    for i, wall in tower.walls key i {
+view NeighborWall(wall: Wall) {
+  <g class="neighbor" data-tone={words.tone(:blocked(:building(wall.index)))}>
+    if wall.is_roof {
+      <path class="roof" d={wall.outline}/>
+    } else {
       <path class="face" d={wall.outline}/>
       <path class="windows" d={wall.windows}/>
       <path class="shade" d={wall.outline} opacity={wall.shade * 0.45}/>

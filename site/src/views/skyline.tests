@@ -10,7 +10,7 @@ with test_tabs
 test "the skyline names the neighbors, and the directions from left to right" {
   tab = open_tab("/")
   expect tab.texts(css(".skyline .name"))
-    == ["Beacon Point", "Harbor Tower", "The Maltings", "Quay House"]
+    == ["Harbor Tower", "The Maltings", "Quay House", "Beacon Point"]
   expect tab.texts(css(".skyline .bearing")) == ["SE", "S", "SW", "W"]
 }
 
@@ -51,7 +51,7 @@ test "a neighbor that has sunk below the picture is pointed to" {
   tab = open_tab("/")
   tab.type("Floor slider", "30")
   expect tab.texts(css(".skyline .name"))
-    == ["Beacon Point", "Harbor Tower", "The Maltings ↓", "Quay House ↓"]
+    == ["Harbor Tower", "The Maltings ↓", "Quay House ↓", "Beacon Point"]
 }
 
 test "the gold of the path runs from where the sun comes out to where it goes in" {
