@@ -5,6 +5,8 @@ with test_tabs
 
 fn link_to(study_json: Str) -> Text { "/#study={codec.base64_url(study_json)}" }
 
+const oldest_undo = css("[data-kind]:last-child button", text: "Undo")
+
 test "what's entered is still there after a reload, and in another tab" {
   (tab, other) = (open_tab("/"), open_tab("/"))
   enter(tab, "Latitude", "55")
@@ -66,6 +68,26 @@ test "starting over can be undone, even if it's pressed twice" {
   expect tab.value("Floor") == "12"
   tab.click("Undo")
   expect tab.value("Floor") == "5"
+}
+
+test "undoing a fresh start doesn't lose what has been entered since" {
+  tab = open_tab("/")
+  enter(tab, "Floor", "5")
+  tab.click("Start over")
+  enter(tab, "Latitude", "55")
+  tab.click("Undo")
+  expect (tab.value("Floor"), tab.value("Latitude")) == ("5", "43.7")
+  tab.click("Undo")
+  expect (tab.value("Floor"), tab.value("Latitude")) == ("12", "55")
+}
+
+test "after a fresh start, undoing an earlier removal doesn't put a neighbor there twice" {
+  tab = open_tab("/")
+  tab.click(role(:tab, "Neighbors"))
+  tab.click("Remove Harbor Tower")
+  tab.click("Start over")
+  if tab.is_visible("Removed Harbor Tower.") { tab.click(oldest_undo) }
+  expect tab.stored(:local, "study") == json.encode(example)
 }
 
 test "the page still works when nothing can be saved" {
