@@ -1,0 +1,68 @@
+// Presses each Undo late, after each kind of change in the same tab or in another.
+import codec
+import json
+import test_tabs { BrowserTab, css, open_blank_tab, open_tab, role }
+import ./rules/samples { open_site, slab, tower }
+import ./rules/site { Site }
+import ./rules/study { Study, example }
+import ./views/steps { enter }
+
+with test_tabs
+
+type Step = remove | start_over | open_link | measure
+
+const own = Study { ..example, site: Site { ..open_site, buildings: [tower, slab] } }
+const linked = Study { ..example, site: Site { ..open_site, latitude: 60.0, buildings: [slab] } }
+
+const newest_undo = css("[data-kind]:first-child button", text: "Undo")
+const oldest_undo = css("[data-kind]:last-child button", text: "Undo")
+
+fn perform(tab: BrowserTab, step: Step) {
+  tab.click(role(:tab, "Neighbors"))
+  match step {
+    :remove => tab.click("Remove {tab.value("Name")}")
+    :start_over => tab.click("Start over")
+    :open_link => tab.visit("/#study={codec.base64_url(json.encode(linked))}")
+    :measure => enter(tab, "Height", "77")
+  }
+}
+
+fn entered(tab: BrowserTab) -> Study {
+  json.try_decode<Study>(tab.stored(:local, "study") else "") else panic("a study is saved")
+}
+
+// Returns the tab that took the first step, and whether the second was taken there too.
+fn take_steps(first: Step, second: Step) -> (BrowserTab, Bool) {
+  (tab, is_same_tab) = (open_blank_tab(), each(true, false))
+  tab.store(:local, "study", json.encode(own))
+  tab.visit("/")
+  perform(tab, first)
+  perform(if is_same_tab { tab } else { open_tab("/") }, second)
+  (tab, is_same_tab)
+}
+
+test "a removed neighbor only ever comes back to its own site" {
+  set_time_limit(120s)
+  second = each(Step.all)
+  (tab, is_same_tab) = take_steps(:remove, second)
+  before = entered(tab)
+  is_offered = tab.is_visible("Removed Tower.")
+  if is_offered { tab.click(oldest_undo) }
+
+  if second is :start_over | :open_link {
+    expect entered(tab) == before
+  } else if is_same_tab or is_offered {
+    expect entered(tab).site == Site { ..before.site, buildings: [tower] + before.site.buildings }
+  }
+}
+
+test "undoing a fresh start or a link brings the entries back, and loses no newer ones" {
+  set_time_limit(120s)
+  (tab, _) = take_steps(each(Step.start_over, Step.open_link), each(Step.all))
+  before = entered(tab)
+  tab.click(oldest_undo)
+  expect entered(tab) == own
+  if before == example or before == linked { return }
+  tab.click(newest_undo)
+  expect entered(tab) == before
+}
