@@ -91,6 +91,9 @@ browser's storage.
   the equator. Latitude 0 counts as north. Any other run of dates can be chosen. A wish's sun
   needn't come in one stretch.
 - Tabs of one browser share what's entered. Opening a link replaces it, and offers Undo.
+- Removing a neighbor and **Start over** offer Undo too. An Undo that would replace newer entries
+  can itself be undone. A removal can't be undone after a link, a fresh start or a change in another
+  tab, since the site may then be a different one.
 
 ## The code
 

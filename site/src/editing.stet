@@ -44,6 +44,13 @@ pub action remove_building(index: Int) {
   if await toasts.show_with_button("Removed {name}.", "Undo") { insert(index, removed) }
 }
 
+// A removed neighbor belongs to its own site, so it can't be put back into another.
+task withdraw_undo {
+  restart on state.replacements
+
+  remove_building.stop()
+}
+
 fn insert(index: Int, building: Building) {
   if @is_full {
     return toasts.show("There’s only room for {most_buildings} neighbors.", kind: :error)

@@ -45,8 +45,15 @@ pub fn start_over() { replace_study(example, "Went back to the example.") }
 action replace_study(study: Study, notice: Text) {
   overlap if running
 
-  before = copy state.study
-  if study == before { return }
-  state.set_study(study)
-  if await toasts.show_with_button(notice, "Undo") { state.set_study(before) }
+  var set_aside = copy state.study, text = copy notice
+  if study == set_aside { return }
+  state.replace_study(study)
+  while await toasts.show_with_button(text, "Undo") {
+    current = copy state.study
+    state.replace_study(set_aside)
+
+    // The example or the link can be opened again, but newer entries need an Undo of their own.
+    if current == study or current == set_aside { return }
+    (set_aside, text) = (current, "Put back the earlier entries.")
+  }
 }

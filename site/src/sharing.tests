@@ -90,6 +90,16 @@ test "after a fresh start, undoing an earlier removal doesn't put a neighbor the
   expect tab.stored(:local, "study") == json.encode(example)
 }
 
+test "a fresh start withdraws the Undo of every removal" {
+  tab = open_tab("/")
+  tab.click(role(:tab, "Neighbors"))
+  tab.click("Remove Harbor Tower")
+  tab.click("Remove The Maltings")
+  expect tab.count("Undo") == 2
+  tab.click("Start over")
+  expect tab.texts(css("[data-kind] > :first-child")) == ["Went back to the example."]
+}
+
 test "the page still works when nothing can be saved" {
   tab = open_tab("/")
   tab.set_storage_full(true)

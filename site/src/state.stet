@@ -9,8 +9,13 @@ import ./rules/study { Study, example }
 import ./rules/wish { Wish, all_day }
 import ./rules/year { Year }
 
-live saved = storage.slot("study", example)
+live saved = storage.slot("study", example, on.outside_change: note_replacement())
 pub live study = @saved.value
+
+// Goes up each time that the study may have become another one, here or in another tab.
+pub var replacements = 0
+
+fn note_replacement() { @replacements += 1 }
 
 // The moment that's being looked at.
 pub var day: Day = Month.december.day(21)
@@ -40,7 +45,12 @@ tested claim if @study.wish.hours == all_day and @span.has(@day) {
       or not (@advice.lowest_floor is some(lowest) and lowest <= @study.floor))
 }
 
-pub fn set_study(new_study: Study) { @saved.set(new_study) }
+fn set_study(new_study: Study) { @saved.set(new_study) }
+
+pub fn replace_study(new_study: Study) {
+  note_replacement()
+  set_study(new_study)
+}
 
 pub fn change_site(change: fn(edit Site)) {
   var changed = copy @site
