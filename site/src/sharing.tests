@@ -51,6 +51,13 @@ test "opening a link can be undone" {
   expect tab.value("Floor") == "5"
 }
 
+test "a look at a link in another tab doesn't lose what the agent has entered" {
+  tab = open_tab("/")
+  enter(tab, "Latitude", "55")
+  open_tab(link_to(json.encode(Study { ..example, floor: 25 }))).close()
+  expect tab.value("Latitude") == "55"
+}
+
 test "a link that's cut short, or has a floor above the roof, is refused" {
   whole = json.encode(example)
   tab = open_tab(
