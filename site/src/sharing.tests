@@ -1,4 +1,4 @@
-import test_tabs { BrowserTab, css, open_tab, role }
+import test_tabs { BrowserTab, css, open_blank_tab, open_tab, role, wait }
 import ./views/steps { enter }
 
 with test_tabs
@@ -56,6 +56,28 @@ test "a look at a link in another tab doesn't lose what the agent has entered" {
   enter(tab, "Latitude", "55")
   open_tab(link_to(json.encode(Study { ..example, floor: 25 }))).close()
   expect tab.value("Latitude") == "55"
+}
+
+type Neglect = waiting | hiding | reloading | going_back | escaping | closing
+
+test "a link replaces no entries by itself, however it's opened and left" {
+  set_time_limit(120s)
+  entries = json.encode(Study { ..example, floor: 5 })
+  (tab, witness) = (open_blank_tab(), open_blank_tab())
+  tab.store(:local, "study", entries)
+  if each(true, false) { tab.visit("/") }
+  tab.visit(link_to(json.encode(Study { ..example, floor: 25 })))
+  match each(Neglect.all) {
+    :waiting => {}
+    :hiding => tab.hide()
+    :reloading => tab.reload()
+    :going_back => tab.back()
+    :escaping => tab.press("escape")
+    :closing => tab.close()
+  }
+
+  wait(1m)
+  expect witness.stored(:local, "study") == entries
 }
 
 test "a link that's cut short, or has a floor above the roof, is refused" {
