@@ -90,7 +90,8 @@ browser's storage.
 - A season is three whole months, such as December to February, and is half a year later south of
   the equator. Latitude 0 counts as north. Any other run of dates can be chosen. A wish's sun
   needn't come in one stretch.
-- Tabs of one browser share what's entered. Opening a link replaces it, and offers Undo.
+- A browser keeps one study, which its tabs share. A link asks before it replaces anything but the
+  example, and then offers Undo.
 - Removing a neighbor and **Start over** offer Undo too. An Undo that would replace newer entries
   can itself be undone. A removal can't be undone after a link, a fresh start or a change in another
   tab, since the site may then be a different one.
@@ -103,6 +104,6 @@ In site/src, `rules/` has the rules and their claims, `drawing/` turns them into
 `rules/model.tests`, `rules/reckoning.tests` adds up its minutes, and `figures.tests` compares the
 page with them.
 
-The page uses Stet's look, icons, tabs, toasts, range slider and data table. It leaves out
+The page uses Stet's look, icons, tabs, dialog, toasts, range slider and data table. It leaves out
 extra/zoomable, since the plan fits itself to the site and a drag there moves a building, and
 extra/undo, since each change that loses something has Undo on its toast.

@@ -1,5 +1,6 @@
 // The page's layout. The rules are in rules/, and what has been entered is in state.stet.
 import icons { Icon }
+import widgets/dialog
 import widgets/toasts
 import ./sharing
 import ./views/assumptions { Assumptions }
@@ -30,6 +31,7 @@ view Page() {
       <Months/>
       <Assumptions/>
     </main>
+    <dialog.ConfirmDialog/>
     <toasts.ToastList/>
   </div>
 }

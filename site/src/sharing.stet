@@ -2,6 +2,7 @@
 import codec
 import json
 import router
+import widgets/dialog
 import widgets/toasts
 import ./rules/study { Study, example }
 import ./state
@@ -31,13 +32,28 @@ task open_link {
   fragment = router.fragment()
   encoded = fragment.strip_prefix(prefix) else return
   if decode(encoded) is some(study) {
-    replace_study(study, "Opened the apartment in the link.")
+    if await may_replace_with(study) { replace_study(study, "Opened the apartment in the link.") }
   } else {
     toasts.show("That link is damaged, so it wasn’t opened.", kind: :error, duration: 0s)
   }
 
   // If the link stayed in the address, a reload would throw away any changes.
   router.replace("/")
+}
+
+// An Undo isn't enough, since it goes with the link's tab, which may never have been looked at.
+fn may_replace_with(study: Study) -> Bool {
+  if state.study == example or state.study == study { return true }
+
+  // A change of address declines any open question, so let the one that brought the link finish.
+  await sleep(0s)
+  await dialog.confirm(
+    "Open the apartment in this link?",
+    detail: "It will replace the one that’s entered in this browser, in every tab.",
+    accept: "Open the link",
+    decline: "Keep what’s entered",
+    is_destructive: true,
+  )
 }
 
 pub fn start_over() { replace_study(example, "Went back to the example.") }

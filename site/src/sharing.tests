@@ -46,9 +46,19 @@ test "opening a link can be undone" {
   tab = open_tab("/")
   enter(tab, "Floor", "5")
   tab.visit(link_to(json.encode(Study { ..example, floor: 25 })))
+  tab.click("Open the link")
   expect tab.value("Floor") == "25"
   tab.click("Undo")
   expect tab.value("Floor") == "5"
+}
+
+test "a link that's turned down isn't offered again" {
+  tab = open_tab("/")
+  enter(tab, "Floor", "5")
+  tab.visit(link_to(json.encode(Study { ..example, floor: 25 })))
+  tab.click("Keep what’s entered")
+  tab.reload()
+  expect tab.value("Floor") == "5" and not tab.is_visible("Open the link")
 }
 
 test "a look at a link in another tab doesn't lose what the agent has entered" {
@@ -65,13 +75,15 @@ test "a link replaces no entries by itself, however it's opened and left" {
   entries = json.encode(Study { ..example, floor: 5 })
   (tab, witness) = (open_blank_tab(), open_blank_tab())
   tab.store(:local, "study", entries)
-  if each(true, false) { tab.visit("/") }
+  (was_open, neglect) = (each(true, false), each(Neglect.all))
+  if was_open { tab.visit("/") }
   tab.visit(link_to(json.encode(Study { ..example, floor: 25 })))
-  match each(Neglect.all) {
+  expect tab.is_visible("Open the apartment in this link?")
+  match neglect {
     :waiting => {}
     :hiding => tab.hide()
     :reloading => tab.reload()
-    :going_back => tab.back()
+    :going_back => if was_open { tab.back() }
     :escaping => tab.press("escape")
     :closing => tab.close()
   }

@@ -22,7 +22,11 @@ fn perform(tab: BrowserTab, step: Step) {
   match step {
     :remove => tab.click("Remove {tab.value("Name")}")
     :start_over => tab.click("Start over")
-    :open_link => tab.visit("/#study={codec.base64_url(json.encode(linked))}")
+    :open_link => {
+      has_entries = entered(tab) != example and entered(tab) != linked
+      tab.visit("/#study={codec.base64_url(json.encode(linked))}")
+      if has_entries { tab.click("Open the link") }
+    }
     :measure => enter(tab, "Height", "77")
   }
 }
