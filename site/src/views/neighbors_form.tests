@@ -40,7 +40,7 @@ test "shade is always put down to a name, even if that's left blank" {
   tab = open_neighbors()
   tab.type("Name", "The Spike")
   expect tab.texts(css(".shares [data-tone=building-0]")) == ["The Spike 1 h 57 min"]
-  tab.type("Name", " ")
+  tab.type("Name", each(" ", "\u{a0}", "\u{3000}"))
   expect tab.texts(css(".shares [data-tone=building-0]")) == ["Building 1 1 h 57 min"]
 }
 
