@@ -1,4 +1,5 @@
 // How the page writes times, dates, directions and names.
+import unicode
 import ./rules/calendar { Day, Span, date_of, days_in_year, month_of }
 import ./rules/compass { Bearing }
 import ./rules/outlook { Light, Obstacle }
@@ -46,7 +47,7 @@ const points: List<Text> = [
 pub fn compass_point(bearing: Bearing) -> Text { points[(bearing * 16 + 180) / 360 % 16] }
 
 pub fn building_name(site: Site, index: Int) -> Text {
-  name = site.buildings[index].name.trim()
+  name = unicode.trim(site.buildings[index].name)
   if name.is_empty() { "Building {index + 1}" } else { name }
 }
 
