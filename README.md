@@ -36,7 +36,7 @@ direction, floors, overhang and neighbors of the site that's entered, with no ne
    A minute is sunny just when nothing is found to be in the way. If something is, the wall is named
    first, then the overhang, and then the first of the neighbors that's met on the way to the sun.
    A neighbor is in the way if its shadow reaches above the middle of that floor's window, give or
-   take a millimeter.
+   take a millimeter. One whose roof is lower than that is never named.
 2. **Sun behind the window's own wall never counts.** Every daylight minute whose sun isn't in front
    of the wall is put down to the wall, and no other is.
 3. **A floor is recommended only if it meets the wish on every day of the season.** It's a floor
@@ -50,6 +50,8 @@ direction, floors, overhang and neighbors of the site that's entered, with no ne
 6. **The year is the chosen floor's.** Each of its days has that floor's periods and totals for that
    date, and counts sunny minutes as the recommendation does. A month's total, average, darkest and
    sunniest day and main obstacle are those of its own days, and the months add up to the year.
+
+It's also proved that moving a neighbor changes only its direction and distance.
 
 ### Where the proofs stop
 

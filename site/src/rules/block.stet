@@ -15,6 +15,8 @@ pub fn Block.new(building: Building) -> Block {
 
 // The same building with its middle at this point, to the nearest degree and meter.
 pub fn moved_to(building: Building, center: Point) -> Building {
+  claim result == Building { ..building, bearing: result.bearing, distance: result.distance }
+
   bearing = nearest_bearing(center.degrees())
   distance = center.length() - reach(building, toward(F64(bearing)))
   Building { ..building, bearing, distance: distance.round().clamp(1.0, 1000.0) }
@@ -44,6 +46,8 @@ pub fn Block.is_within(self, margin: F64, point: Point) -> Bool {
 // How far up the window's wall this block's shadow reaches, if the sun is in its direction at all.
 // A ray only rises, so it's lowest where it first passes over the footprint.
 pub fn Block.shadow_top(self, ray: Ray) -> F64? {
+  claim if ray.is_daylight() and result is some(top) { top <= @building.height }
+
   @building.height - (try @distance_along(ray)) * ray.up
 }
 

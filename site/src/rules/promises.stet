@@ -33,6 +33,14 @@ pub proof fn blame_is_deserved(site: Site, floor: Floor, day: Day, minute: Minut
   }
 }
 
+// Nobody is sent up a floor on account of a neighbor whose roof is already below their window.
+pub proof fn a_lower_neighbor_takes_no_sun(site: Site, floor: Floor, day: Day, minute: Minute) {
+  claim if Outlook(site).light_at(floor, day, minute) is :blocked(:building(i)) {
+    0 <= i < site.buildings.size
+      and not is_well_below(site.buildings[i].height, floor, site.floor_height)
+  }
+}
+
 // A buyer who takes the recommended floor, or one above it, has their sun on every day.
 pub proof fn advice_holds_all_season(site: Site, wish: Wish, floor: Floor, day: Day) {
   require floor <= site.floors and wish.covers(site.latitude, day)

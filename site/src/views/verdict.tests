@@ -1,5 +1,6 @@
 // The figures for the example were worked out by a separate program, and not copied from the page.
 import test_tabs { css, open_tab }
+import ./steps { enter }
 
 with test_tabs
 
@@ -30,4 +31,14 @@ test "the floor that clears the neighbors loses nothing to them" {
   tab = open_tab("/")
   tab.click("Floor 30")
   expect tab.texts(css(".shares li")) == ["Direct sun 8 h 44 min"]
+}
+
+test "the top floor can be the one that clears the neighbors" {
+  tab = open_tab("/")
+  (top, expected) = each(
+    ("30", "Floor 30 clears the neighbors. From there up, they take none of this sun."),
+    ("29", "No floor clears the neighbors. They take some of this sun even from the top."),
+  )
+  enter(tab, "Top floor", top)
+  expect tab.texts(css("#clearance")) == [expected]
 }

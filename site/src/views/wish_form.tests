@@ -23,6 +23,13 @@ test "a smaller wish is met on a lower floor" {
   expect answer(tab)[0] == "Every floor meets the wish"
 }
 
+test "a wish isn't a minute less than what was typed" {
+  // As floats, 4.1 × 60 is just under 246.
+  tab = open_wish()
+  enter(tab, "Sun each day", "4.1")
+  expect tab.has_text(css("#wish"), "At least 4 h 6 min of")
+}
+
 test "no floor is recommended for summer, when the balcony is what's in the way" {
   tab = open_wish()
   tab.click("Summer")
@@ -46,6 +53,12 @@ test "changing one date keeps the season's other one" {
 
   tab.type("Last day, day", "1")
   expect answer(tab)[1] == "At least 4 h of direct sun, on 1 February."
+}
+
+test "changing the last day keeps the season's first" {
+  tab = open_wish()
+  tab.type("Last day, month", "January")
+  expect tab.has_text(css("#wish"), "from 1 December to 29 January.")
 }
 
 test "a wish for afternoon sun counts only that, and is boxed on the chart" {
