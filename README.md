@@ -11,6 +11,26 @@ It runs in the browser, with no server.
 
 It's written in Stet, whose pages are experimental. It has only been tried in Chromium.
 
+## Questions for the owner
+
+1. **Should a floor have to meet the wish in every year?** The figures are for 2028, and each day
+   has the sun's declination at noon in Greenwich. The page says neither. For the example in 2028 to
+   2031, at Toronto's longitude, a day's sun is up to 51 minutes different where it skims a roof, and
+   a floor's darkest day in autumn has up to 6 minutes less. Its darkest winter days are the same.
+   The alternative is to count the worst of four years, which could recommend a higher floor.
+2. **Does the top floor have an overhang?** It's given one, like the rest. In the example that leaves
+   it 2 h 1 min on 21 June, where open sky would give 8 h 40 min. So the page can say that no floor
+   meets a wish when a penthouse would. The alternative is a switch for it.
+3. **Should sun that grazes the wall count?** It does, since the window has no reveal and the balcony
+   has no side screens. A recessed window gets less than the page says. The alternative is a field
+   for the recess.
+4. **Should a drag on the plan have Undo?** It overwrites a neighbor's direction and distance, as a
+   slider does, and on a phone a swipe that starts on a neighbor drags it.
+5. **May two neighbors have the same name?** They may, and then only their colors tell them apart,
+   which the table of months doesn't show. The alternative is to number them.
+6. **Should the page say when its saved study can't be read?** It shows the example without a word.
+   That takes storage that was edited by hand, or written by another version.
+
 ## Using it
 
 The page opens with an example. Replace its figures under three tabs, and the answers follow.
@@ -60,6 +80,7 @@ tested:
 
 - **Where the sun is.** It's compared with almanac figures and the sunrise equation, and on all 366
   days its declination has to be within 0.002° of one that's worked out from the Earth's orbit.
+  Both are for noon in Greenwich in 2028, and are kept for the whole day.
 - **Which way the wall faces, where a neighbor stands, how far off it is toward the sun, how high
   its shadow reaches, and whether the overhang is in the way.** A second model, worked out with
   different mathematics, has to agree on every minute of a day on generated sites. Given the
@@ -75,6 +96,8 @@ tested:
   floors with ten neighbors. Other tests' figures are from a program that isn't kept here.
 - **All that's drawn.** On generated sites, the plan's shadows have to agree with the count, and
   the skyline's outlines, the months' paths and the hours' marks with the second model.
+
+Undo, and the question that a link asks, are only tested.
 
 The limits on each entry are checked at run time, as it's typed, or read from a link or from the
 browser's storage.
@@ -108,4 +131,4 @@ page with them.
 
 The page uses Stet's look, icons, tabs, dialog, toasts, range slider and data table. It leaves out
 extra/zoomable, since the plan fits itself to the site and a drag there moves a building, and
-extra/undo, since each change that loses something has Undo on its toast.
+extra/undo, since removing a neighbor, starting over and opening a link have Undo on their toasts.
