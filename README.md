@@ -11,31 +11,12 @@ It runs in the browser, with no server.
 
 It's written in Stet, whose pages are experimental. It has only been tried in Chromium.
 
-## Questions for the owner
-
-1. **Should a floor have to meet the wish in every year?** The figures are for 2028, and each day
-   has the sun's declination at noon in Greenwich. The page says neither. For the example in 2028 to
-   2031, at Toronto's longitude, a day's sun is up to 51 minutes different where it skims a roof, and
-   a floor's darkest day in autumn has up to 6 minutes less. Its darkest winter days are the same.
-   The alternative is to count the worst of four years, which could recommend a higher floor.
-2. **Does the top floor have an overhang?** It's given one, like the rest. In the example that leaves
-   it 2 h 1 min on 21 June, where open sky would give 8 h 40 min. So the page can say that no floor
-   meets a wish when a penthouse would. The alternative is a switch for it.
-3. **Should sun that grazes the wall count?** It does, since the window has no reveal and the balcony
-   has no side screens. A recessed window gets less than the page says. The alternative is a field
-   for the recess.
-4. **Should a drag on the plan have Undo?** It overwrites a neighbor's direction and distance, as a
-   slider does, and on a phone a swipe that starts on a neighbor drags it.
-5. **May two neighbors have the same name?** They may, and then only their colors tell them apart,
-   which the table of months doesn't show. The alternative is to number them.
-6. **Should the page say when its saved study can't be read?** It shows the example without a word.
-   That takes storage that was edited by hand, or written by another version.
-
 ## Using it
 
 The page opens with an example. Replace its figures under three tabs, and the answers follow.
 
-- **Apartment** has the latitude, the window's direction, the floor and the balcony overhang.
+- **Apartment** has the latitude, the window's direction, the floor and the balcony overhang, with a
+  switch for whether the top floor has one.
 - **Neighbors** has up to ten buildings. They can also be dragged on the plan, as can the arrow that
   turns the window. The plan's shadows are those at the window's height.
 - **Buyer's wish** has the hours of sun a day, the season, and which times of day count.
@@ -107,16 +88,27 @@ browser's storage.
 - The sky is clear, the ground is level, and the neighbors are boxes. Lengths are in meters.
 - A minute is sunny if, halfway through it, the middle of the sun can be seen from the middle of the
   window, 1.2 m above the floor. There's no refraction, so a day is some minutes shorter than in an
-  almanac. The window has no reveal, and the balcony has no railing or side screens.
-- Times are solar. The calendar is that of 2028, so that a winter includes 29 February.
-- Floor 1 is at street level. Every floor has the same height and overhang, the top one included.
+  almanac. Sun that grazes the wall counts, and the page says that a recessed window, or a balcony
+  with side screens, gets less.
+- Times are solar. The figures are for 2028, so that a winter includes 29 February. The page says
+  so, and that other years differ a little.
+- Floor 1 is at street level. Every floor has the same height and overhang, except that the top one
+  has open sky if **Top floor has an overhang** is off. It's on in links and saved studies from
+  before there was a switch.
+- The floor that clears the neighbors is the lowest that loses none of the wish's sun to them. An
+  open top floor can lose sun to a tower that the overhangs hide from lower floors, and the page
+  then says that it doesn't clear them.
 - If several things hide the sun, the minute goes to the wall, then the overhang, then the neighbor
   whose wall is nearest in that direction. Of two walls that are flush, it goes to the first listed.
 - A season is three whole months, such as December to February, and is half a year later south of
   the equator. Latitude 0 counts as north. Any other run of dates can be chosen. A wish's sun
   needn't come in one stretch.
-- A browser keeps one study, which its tabs share. A link asks before it replaces anything but the
-  example, and then offers Undo.
+- Neighbors with the same name are shown with their places in the list, as in "Harbor Tower (2)". No
+  two obstacles are shown under the same name.
+- A browser keeps one study, which its tabs share. If that can't be read, the page says so, and shows
+  the example. A link asks before it replaces anything but the example, and then offers Undo.
+- A drag on the plan that changes something offers Undo. That puts back just what the drag changed,
+  and keeps whatever has been entered since.
 - Removing a neighbor and **Start over** offer Undo too. An Undo that would replace newer entries
   can itself be undone. A removal can't be undone after a link, a fresh start or a change in another
   tab, since the site may then be a different one.
