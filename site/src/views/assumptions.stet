@@ -16,8 +16,16 @@ pub view Assumptions() {
         "The sun is highest at 12:00. Local clocks can differ from that by an hour or two."
       </li>
       <li>
+        <strong>"The year 2028. "</strong>
+        "The figures are for that year. Other years differ a little, most where the sun skims a roof."
+      </li>
+      <li>
         <strong>"The middle of the window. "</strong>
         "A minute is sunny if the middle of the sun can be seen from there, {window_height} m above the floor."
+      </li>
+      <li>
+        <strong>"A window that’s flush with the wall. "</strong>
+        "Sun that grazes the wall counts. A recessed window, or a balcony with side screens, gets less."
       </li>
       <li>
         <strong>"Boxes on level ground. "</strong>
