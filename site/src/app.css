@@ -5,6 +5,7 @@
 h1 { display: flex; align-items: center; gap: 0.5rem; margin: 0; font-size: 1.35rem; }
 h1 :global(svg) { color: #e29a0b; }
 .tools { display: flex; margin-left: auto; }
+.alert { margin: 0 0 1rem; }
 
 main { display: grid; grid-template-columns: minmax(0, 1fr); gap: 1rem; }
 

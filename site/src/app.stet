@@ -3,6 +3,7 @@ import icons { Icon }
 import widgets/dialog
 import widgets/toasts
 import ./sharing
+import ./state
 import ./views/assumptions { Assumptions }
 import ./views/day { DayReport }
 import ./views/entries { Entries }
@@ -16,6 +17,11 @@ import ./views/year_chart { YearChart }
 view Page() {
   <div class="page">
     <Masthead/>
+    if state.is_unreadable {
+      <p class="alert warning" role="alert">
+        "The study that was saved in this browser couldn’t be read, so this is the example."
+      </p>
+    }
     <main>
       <Verdict/>
       <section class="panel outlook" aria-label="The view from the window">

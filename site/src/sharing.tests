@@ -148,3 +148,37 @@ test "the page still works when nothing can be saved" {
   tab.click("Up a floor")
   expect tab.value("Floor") == "14"
 }
+
+const unreadable =
+  "The study that was saved in this browser couldn’t be read, so this is the example."
+
+fn open_saved(text: Str) -> BrowserTab {
+  tab = open_blank_tab()
+  tab.store(:local, "study", text)
+  tab.visit("/")
+  tab
+}
+
+test "a saved study that can't be read is reported, and the example is shown" {
+  whole = json.encode(Study { ..example, floor: 5 })
+  tab = open_saved(each(whole.first_bytes(90), "", whole.replace(`"floor":5`, `"floor":33`)))
+  expect tab.texts(role(:alert)) == [unreadable]
+  expect tab.value("Floor") == "12"
+}
+
+test "a first visit has no such report, and nor does a study that can be read" {
+  expect open_tab("/").count(role(:alert)) == 0
+  expect open_saved(json.encode(Study { ..example, floor: 5 })).count(role(:alert)) == 0
+}
+
+test "the report goes once the page shows something other than the example" {
+  tab = open_saved(json.encode(example).first_bytes(90))
+  tab.set_storage_full(each(false, true))
+  if each(false, true) {
+    tab.click("Up a floor")
+  } else {
+    tab.visit(link_to(json.encode(Study { ..example, floor: 13 })))
+  }
+
+  expect tab.value("Floor") == "13" and not tab.is_visible(unreadable)
+}

@@ -12,6 +12,10 @@ import ./rules/year { Year }
 live saved = storage.slot("study", example, on.outside_change: note_replacement())
 pub live study = @saved.value
 
+// Whether the example is standing in for a saved study that can't be read. If nothing can be saved,
+// that study is still there after the entries have changed.
+pub live is_unreadable = @saved.is_unreadable and @study == example
+
 // Goes up each time that the study may have become another one, here or in another tab.
 pub var replacements = 0
 
