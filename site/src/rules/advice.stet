@@ -8,9 +8,15 @@ import ./wish { Wish }
 // How one floor fares. `least` is the minutes of sun on its darkest day of the season.
 pub data Rating { floor: Floor, least: Int, darkest_day: Day, days_short: Int }
 
-// `ratings` begins with floor 1. From `clear_floor` up, no neighbor takes any of the wished-for
-// sun, though the building may not be that tall.
-pub data Advice { ratings: List<Rating>, lowest_floor: Floor?, clear_floor: Int }
+// `ratings` begins with floor 1. `clear_floor` is the lowest where no neighbor takes any of the
+// wished-for sun, though the building may not be that tall. Those above it are clear too, except
+// perhaps a top floor that has no overhang.
+pub data Advice {
+  ratings: List<Rating>,
+  lowest_floor: Floor?,
+  clear_floor: Int,
+  is_top_clear: Bool,
+}
 
 spec fn meets(outlook: Outlook, floor: Floor, wish: Wish) -> Bool {
   every day: Day {
@@ -50,8 +56,11 @@ pub fn Advice.new(outlook: Outlook, wish: Wish) -> Advice {
   }
 
   // A floor is said to clear the neighbors just when they take none of its sun all season.
+  claim result.is_top_clear == clears(outlook, outlook.floors, wish)
   claim every floor: Floor {
-    (result.clear_floor <= floor) == clears(outlook, floor, wish)
+    if outlook.has_overhang(floor) or result.clear_floor >= outlook.floors {
+      (result.clear_floor <= floor) == clears(outlook, floor, wish)
+    }
   }
 
   claim result.ratings.size == outlook.floors
@@ -96,7 +105,14 @@ pub fn Advice.new(outlook: Outlook, wish: Wish) -> Advice {
     floors.higher_is_never_darker(outlook, rating.floor, top.floor, top.darkest_day, wish.hours)
   }
 
-  Advice { ratings, lowest_floor, clear_floor: season.map(it => it.clear_floor).max() else 1 }
+  clear_floor = season.map(it => it.clear_floor).max() else 1
+  clear_top_floor = season.map(it => it.clear_top_floor).max() else 1
+  Advice {
+    ratings,
+    lowest_floor,
+    clear_floor: if clear_floor < outlook.floors { clear_floor } else { clear_top_floor },
+    is_top_clear: clear_top_floor <= outlook.floors,
+  }
 }
 
 // A rating's darkest day is in the season, has the sun that it says, and no day has less.
@@ -135,12 +151,7 @@ fn survey(outlook: Outlook, wish: Wish) -> List<SunByFloor> {
     }
   }
 
-  claim every it in result {
-    every floor: Floor {
-      (it.clear_floor <= floor) == is_clear(outlook, floor, it.day, wish.hours)
-    }
-  }
-
+  claim every it in result { it.tells_clear_floors(outlook, wish.hours) }
   claim result.map(it => it.day) == wish.span(outlook.latitude).days()
 
   wish.span(outlook.latitude).days().map(day => SunByFloor(outlook, day, wish.hours))

@@ -1,6 +1,6 @@
 import ./calendar { Month }
-import ./model { crowded_site }
-import ./samples { midwinter, open_site, shaded_site }
+import ./model { crowded_site, with_open_top }
+import ./samples { midwinter, open_site, shaded_site, spire_site }
 import ./site { Site }
 import ./wish { Amount, Hours, all_day }
 
@@ -45,13 +45,26 @@ test "one dark day at either end of the season rules a floor out" {
   expect advice.lowest_floor is none and advice.ratings[0].days_short == 1
 }
 
+test "an open top floor can lose sun to a tower that the overhangs hide from lower floors" {
+  summer = Wish { ..winter(240), season: :summer }
+  covered = Advice(Outlook(spire_site), summer)
+  expect covered.lowest_floor is none and covered.clear_floor == 1 and covered.is_top_clear
+
+  open = Advice(Outlook(with_open_top(spire_site)), summer)
+  expect open.lowest_floor == 10 and open.clear_floor == 1 and not open.is_top_clear
+
+  // A bungalow has no lower floor to be clear.
+  bungalow = Advice(Outlook(with_open_top(Site { ..spire_site, floors: 1 })), summer)
+  expect bungalow.clear_floor > 1 and not bungalow.is_top_clear
+}
+
 test "each rating agrees with counting that floor's minutes" (
   seed: u32,
   first: Day,
   hours: Hours,
   minutes: Amount,
 ) {
-  outlook = Outlook(crowded_site(seed))
+  outlook = Outlook(each(crowded_site(seed), with_open_top(crowded_site(seed))))
   dates = Span { first, last: (first + 2) % 366 }
   advice = Advice(outlook, Wish { minutes, hours, season: :dates, dates })
   for rating in advice.ratings {
@@ -68,6 +81,9 @@ test "each rating agrees with counting that floor's minutes" (
     expect rating.days_short == sun.count(it => it < minutes)
 
     is_shaded = days.any(lights => lights.any(light => light is :blocked(:building(_))))
-    expect is_shaded == (rating.floor < advice.clear_floor)
+    if rating.floor == outlook.floors { expect is_shaded != advice.is_top_clear }
+    if outlook.has_overhang(rating.floor) or advice.clear_floor >= outlook.floors {
+      expect is_shaded == (rating.floor < advice.clear_floor)
+    }
   }
 }

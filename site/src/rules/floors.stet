@@ -34,8 +34,21 @@ pub proof fn higher_is_never_darker(
   claim sun_minutes(outlook, lower, day, hours) <= sun_minutes(outlook, higher, day, hours)
 }
 
-// `minutes` is indexed by floor. From `clear_floor` up, no neighbor takes any of the sun.
-pub data SunByFloor { day: Day, minutes: List<Int>, clear_floor: Int }
+// `minutes` is indexed by floor. From `clear_floor` up, no neighbor takes any sun from a floor that
+// has an overhang. A top floor that has none sees more of the sky, and may have to be higher to be
+// clear, so `clear_top_floor` is how high the top one has to be.
+pub data SunByFloor { day: Day, minutes: List<Int>, clear_floor: Int, clear_top_floor: Int }
+
+pub spec fn SunByFloor.tells_clear_floors(self, outlook: Outlook, hours: Hours) -> Bool {
+  @clear_floor <= @clear_top_floor and every floor: Floor {
+    (if outlook.has_overhang(floor) {
+      (@clear_floor <= floor) == is_clear(outlook, floor, @day, hours)
+    })
+      and (if floor >= outlook.floors {
+        (@clear_top_floor <= floor) == is_clear(outlook, floor, @day, hours)
+      })
+  }
+}
 
 pub fn SunByFloor.new(outlook: Outlook, day: Day, hours: Hours) -> SunByFloor {
   claim result.day == day and result.minutes.size == outlook.floors + 1
@@ -43,37 +56,39 @@ pub fn SunByFloor.new(outlook: Outlook, day: Day, hours: Hours) -> SunByFloor {
     result.minutes[floor] == sun_minutes(outlook, floor, day, hours)
   }
 
-  claim every floor: Floor {
-    (result.clear_floor <= floor) == is_clear(outlook, floor, day, hours)
-  }
+  claim result.tells_clear_floors(outlook, hours)
 
-  lowest = lowest_sunny_floors(outlook, day, hours)
-  SunByFloor { day, minutes: count_up_to(lowest, outlook.floors), clear_floor: lowest.max() else 1 }
-}
-
-// The lowest sunny floor at each minute that has one.
-fn lowest_sunny_floors(outlook: Outlook, day: Day, hours: Hours) -> List<Int> {
-  claim every lowest in result { lowest >= 1 }
-  claim every floor: Floor {
-    result.count(lowest => lowest <= floor) == sun_minutes(outlook, floor, day, hours)
-  }
-
-  claim every floor: Floor {
-    result.all(lowest => lowest <= floor) == is_clear(outlook, floor, day, hours)
-  }
-
+  // `found` has the lowest sunny floor at each minute that has one.
   track = sun.track(outlook.latitude, day)
-  var found = List<Int>()
+  var found = List<Int>(), clear_floor = 1, clear_top_floor = 1
   for minute in hours.from..hours.to {
     invariant every floor: Floor {
-      found.all(lowest => lowest <= floor)
-        == every it in hours.from..minute { not is_shaded(outlook, floor, day, it) }
+      found.count(lowest => lowest <= floor)
+        == range_list(hours.from, minute).count(it => is_sunny(outlook, floor, day, it))
     }
 
-    if outlook.lowest_sunny_floor(track.ray(minute)) is some(lowest) { found.push(lowest) }
+    invariant every floor: Floor {
+      if outlook.has_overhang(floor) {
+        (clear_floor <= floor)
+          == every it in hours.from..minute { not is_shaded(outlook, floor, day, it) }
+      }
+    }
+
+    invariant every floor: Floor {
+      if floor >= outlook.floors {
+        (clear_top_floor <= floor)
+          == every it in hours.from..minute { not is_shaded(outlook, floor, day, it) }
+      }
+    }
+
+    ray = track.ray(minute)
+    lowest = outlook.lowest_sunny_floor(ray) else continue
+    found.push(lowest)
+    clear_top_floor = max(clear_top_floor, lowest)
+    if not outlook.is_under_balcony(ray) { clear_floor = max(clear_floor, lowest) }
   }
 
-  found
+  SunByFloor { day, minutes: count_up_to(found, outlook.floors), clear_floor, clear_top_floor }
 }
 
 // For each number up to `top`, how many of the values are no greater than it.

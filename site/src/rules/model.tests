@@ -79,7 +79,10 @@ fn modeled_light(site: Site, floor: Floor, tilt: F64, minute: Int) -> Light {
   if aside.abs() >= 90.0 { return :blocked(:wall) }
 
   to_edge = min(site.balcony.depth / cos(aside), site.balcony.width / 2.0 / sin(aside).abs())
-  if to_edge * tan(altitude) > site.floor_height - 1.2 { return :blocked(:balcony) }
+  has_open_sky = floor >= site.floors and not site.balcony.is_over_top_floor
+  if not has_open_sky and to_edge * tan(altitude) > site.floor_height - 1.2 {
+    return :blocked(:balcony)
+  }
 
   eye = site.floor_height * F64(floor - 1) + 1.2
   var hits = List<(Int, F64)>()
@@ -135,6 +138,10 @@ pub fn flush_site(seed: u32) -> Site {
   Site { ..site, buildings: if seed % 2 == 0 { podiums + towers } else { towers + podiums } }
 }
 
+pub fn with_open_top(site: Site) -> Site {
+  Site { ..site, balcony: Balcony { ..site.balcony, is_over_top_floor: false } }
+}
+
 fn expect_agreement(site: Site, floor: Floor, day: Day) {
   outlook = Outlook(site)
   for minute, light in modeled_day(site, floor, day) {
@@ -145,6 +152,14 @@ fn expect_agreement(site: Site, floor: Floor, day: Day) {
 test "every minute agrees with the model on a crowded site" (seed: u32, day: Day) {
   site = each(crowded_site(seed), flush_site(seed))
   expect_agreement(site, site.floors, day)
+}
+
+test "every minute agrees with the model on an open top floor, and on the one below" (
+  seed: u32,
+  day: Day,
+) {
+  site = with_open_top(crowded_site(seed))
+  expect_agreement(site, each(site.floors, max(site.floors - 1, 1)), day)
 }
 
 test "every minute agrees with the model on any site" (site: Site, floor: Floor, day: Day) {

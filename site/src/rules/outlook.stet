@@ -42,6 +42,10 @@ pub fn Outlook.new(site: Site) -> Outlook {
   }
 }
 
+pub fn Outlook.has_overhang(self, floor: Floor) -> Bool {
+  floor < @floors or @balcony.is_over_top_floor
+}
+
 pub fn Outlook.ray_at(self, day: Day, minute: Minute) -> Ray {
   sun.track(@latitude, day).ray(minute)
 }
@@ -60,14 +64,16 @@ pub fn Outlook.light(self, floor: Floor, ray: Ray) -> Light {
   claim (result == :blocked(:wall)) == (ray.up > 0.0 and not is_in_front)
 
   // A minute is sunny just when nothing is in the way, and whatever is blamed is in the way.
-  claim (result == :sunny) == (@is_open(ray) and not @blocks.any(it => @hides(it, floor, ray)))
-  claim if result == :blocked(:balcony) { @is_under_balcony(ray) }
+  spec is_covered = @has_overhang(floor) and @is_under_balcony(ray)
+  claim (result == :sunny)
+    == (@faces(ray) and not is_covered and not @blocks.any(it => @hides(it, floor, ray)))
+  claim if result == :blocked(:balcony) { is_covered }
   claim if result is :blocked(:building(i)) {
     0 <= i < @blocks.size and @hides(@blocks[i], floor, ray)
   }
 
   // The overhang is blamed before any neighbor, and a neighbor before any that the ray meets later.
-  claim if ray.up > 0.0 and is_in_front and @is_under_balcony(ray) { result == :blocked(:balcony) }
+  claim if ray.up > 0.0 and is_in_front and is_covered { result == :blocked(:balcony) }
   claim if result is :blocked(:building(i)) {
     every other in @blocks {
       if @hides(other, floor, ray) { not is_well_before(other, @blocks[i], ray) }
@@ -76,7 +82,7 @@ pub fn Outlook.light(self, floor: Floor, ray: Ray) -> Light {
 
   if not ray.is_daylight() { return :night }
   if @is_behind_wall(ray) { return :blocked(:wall) }
-  if @is_under_balcony(ray) { return :blocked(:balcony) }
+  if @has_overhang(floor) and @is_under_balcony(ray) { return :blocked(:balcony) }
   nearest = @nearest_hiding(floor, ray) else return :sunny
   :blocked(:building(nearest))
 }
@@ -96,27 +102,34 @@ pub fn Outlook.lowest_sunny_floor(self, ray: Ray) -> Int? {
   }
 
   claim every floor: Floor {
-    (@light(floor, ray) is :blocked(:building(_))) == (result is some(lowest) and floor < lowest)
+    (@light(floor, ray) is :blocked(:building(_)))
+      == (result is some(lowest)
+        and floor < lowest
+        and not (@has_overhang(floor) and @is_under_balcony(ray)))
   }
 
-  if not @is_open(ray) { return none }
+  if not @faces(ray) { return none }
   var lowest = 1
+  if @is_under_balcony(ray) {
+    if @has_overhang(@floors) { return none }
+    lowest = @floors
+  }
+
   for block in @blocks { lowest = max(lowest, @floor_above(block, ray)) }
   lowest
 }
 
-// Whether the sun would reach the window if there were no neighbors.
-fn Outlook.is_open(self, ray: Ray) -> Bool {
-  ray.is_daylight() and not @is_behind_wall(ray) and not @is_under_balcony(ray)
-}
+// Whether the sun would reach the window if there were no overhang and no neighbors.
+fn Outlook.faces(self, ray: Ray) -> Bool { ray.is_daylight() and not @is_behind_wall(ray) }
 
 fn Outlook.is_behind_wall(self, ray: Ray) -> Bool { not (ray.level.along(@outward) > 0.0) }
 
 // How far the overhang is above the middle of the window.
 pub fn Outlook.headroom(self) -> F64 { @floor_height - window_height }
 
-// A ray that misses this slab is moving away from those of the higher floors too.
-fn Outlook.is_under_balcony(self, ray: Ray) -> Bool {
+// Whether a floor's overhang is in the way, if it has one. A ray that misses this slab is moving
+// away from those of the higher floors too.
+pub fn Outlook.is_under_balcony(self, ray: Ray) -> Bool {
   at_ceiling = ray.level * (@headroom() / ray.up)
   at_ceiling.along(@outward) < @balcony.depth
     and at_ceiling.along(@outward.turned_right()).abs() < @balcony.width / 2.0

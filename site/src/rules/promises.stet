@@ -5,7 +5,7 @@ import ./calendar { Day, Minute }
 import ./compass { toward }
 import ./floors { sun_minutes }
 import ./outlook { Outlook, is_well_above, is_well_below }
-import ./site { Floor, Site }
+import ./site { Balcony, Floor, Site }
 import ./sun
 import ./wish { Wish, all_day }
 import ./year { Year }
@@ -20,6 +20,16 @@ pub proof fn sun_is_really_in_sight(site: Site, floor: Floor, day: Day, minute: 
     if Block(building).shadow_top(ray) is some(top) {
       not is_well_above(top, floor, site.floor_height)
     }
+  }
+}
+
+// The switch gives the top floor open sky, and changes nothing on any other.
+pub proof fn only_the_top_floor_can_be_open(site: Site, floor: Floor, day: Day, minute: Minute) {
+  spec covered = Site { ..site, balcony: Balcony { ..site.balcony, is_over_top_floor: true } }
+  spec light = Outlook(site).light_at(floor, day, minute)
+  claim if floor < site.floors { light == Outlook(covered).light_at(floor, day, minute) }
+  claim if floor == site.floors and not site.balcony.is_over_top_floor {
+    light != :blocked(:balcony)
   }
 }
 

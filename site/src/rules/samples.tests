@@ -25,6 +25,25 @@ pub const tower = Building {
   height: 60.0,
 }
 
+// In summer, a deep overhang hides this from every floor that has one.
+pub const spire = Building {
+  name: "Spire",
+  bearing: 180,
+  distance: 20.0,
+  width: 10.0,
+  depth: 10.0,
+  height: 100.0,
+}
+
+pub const spire_site = Site {
+  latitude: 43.7,
+  facing: 180,
+  floors: 10,
+  floor_height: 3.0,
+  balcony: Balcony { depth: 3.0, width: 100.0 },
+  buildings: [spire],
+}
+
 pub const shaded_site = Site { ..open_site, buildings: [tower] }
 
 // This runs right across the view, 45 m away, and hides all of the tower. Its middle is off to the

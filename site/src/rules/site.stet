@@ -30,8 +30,9 @@ pub data Building {
   rotation: Bearing = 0,
 }
 
-// The overhang is a slab at ceiling height, centered on the window. Every floor has one.
-pub data Balcony { depth: BalconyDepth, width: BalconyWidth }
+// The overhang is a slab at ceiling height, centered on the window. Every floor below the top has
+// one.
+pub data Balcony { depth: BalconyDepth, width: BalconyWidth, is_over_top_floor: Bool = true }
 
 pub data Site {
   latitude: Latitude,
