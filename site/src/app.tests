@@ -19,7 +19,7 @@ test "a printout says what was entered, in place of the fields" {
   tab.set_printing(true)
   expect not tab.is_visible(css("aside")) and tab.is_visible(css(".measurements"))
   expect tab.texts(css(".measurements p"))[..2] == [
-    "Latitude 43.7°. Floor 12 of 32, at 3 m each. The window faces 195°, under an overhang 1.2 m deep and 4 m wide.",
+    "Latitude 43.7°. Floor 12 of 32, at 3 m each. The window faces 195°, under an overhang 1.2 m deep and 4 m wide. The top floor has an overhang.",
     "Harbor Tower: 62 m away at 168°, 112 m high, 30 m wide and 26 m deep, rotated 15°.",
   ]
 }
@@ -29,8 +29,13 @@ test "a printout follows the entries" {
   enter(tab, "Latitude", "-12.5")
   enter(tab, "Floor", "27")
   enter(tab, "Floor to floor", "3.4")
+  tab.click("Top floor has an overhang")
   tab.set_printing(true)
   expect tab.has_text(css(".measurements"), "Latitude -12.5°. Floor 27 of 32, at 3.4 m each.")
+  expect tab.has_text(
+    css(".measurements"),
+    "The top floor has no overhang, and any floor below it has one 1.2 m deep and 4 m wide.",
+  )
 }
 
 test "clicking and typing at random breaks nothing" {

@@ -1,21 +1,22 @@
 // Reads the page's figures back on sites other than the example, and compares them with the
 // model's.
 import json
-import test_tabs { BrowserTab, css, open_blank_tab, open_tab, role }
+import test_tabs { BrowserTab, css, open_tab, role }
 import ./drawing/map
 import ./drawing/shapes { number }
 import ./drawing/towers
 import ./rules/calendar { Day, Span }
-import ./rules/model { modeled_day }
+import ./rules/model { modeled_day, with_open_top }
 import ./rules/outlook { Light, Outlook }
 import ./rules/reckoning {
   Fare, close_study, date_in_2028, daylight_minutes, days_in_month, fare, season_days, stretches,
   sunny_minutes,
 }
+import ./rules/samples { spire_site }
 import ./rules/site { Balcony, Building, Site }
 import ./rules/study { Study, example }
 import ./rules/wish { Hours, Wish, all_day }
-import ./views/steps { enter }
+import ./views/steps { enter, open_study }
 
 with test_tabs
 
@@ -59,13 +60,6 @@ fn outline(tab: BrowserTab, selector: Str) -> Text {
   if tab.count(css(selector)) == 0 { "" } else { tab.attribute(css(selector), "d") else "" }
 }
 
-fn open_study(study: Study) -> BrowserTab {
-  tab = open_blank_tab()
-  tab.store(:local, "study", json.encode(study))
-  tab.visit("/")
-  tab
-}
-
 fn expect_advice(tab: BrowserTab, study: Study) {
   fares = List.filled_by(study.site.floors, i => fare(study, i + 1))
   headline = match fares.find_where(it => it.days_short == 0) {
@@ -105,14 +99,18 @@ fn this_floor(study: Study, it: Fare) -> Text {
 
 fn clearance(study: Study, fares: [Fare]) -> Text {
   (who, loss) = match fares.find_where(it => it.is_clear) {
-    none => ("No floor", "They take some of this sun even from the top.")
-    some(0) => ("Every floor", "They take none of this sun.")
-    some(i) => ("Floor {i + 1}", "From there up, they take none of this sun.")
+    none => ("No floor clears the neighbors.", "They take some of this sun even from the top.")
+    some(i) if not fares[i..].all(it => it.is_clear) => (
+      "Floor {i + 1} clears the neighbors, but the top floor doesn’t.",
+      "With no overhang to hide them, they take some of its sun.",
+    )
+    some(0) => ("Every floor clears the neighbors.", "They take none of this sun.")
+    some(i) => ("Floor {i + 1} clears the neighbors.", "From there up, they take none of this sun.")
   }
 
-  if fares.any(it => it.days_short == 0) { return "{who} clears the neighbors. {loss}" }
+  if fares.any(it => it.days_short == 0) { return "{who} {loss}" }
   best = wished_sun(study, fares.map(it => it.least).max() else 0)
-  "{who} clears the neighbors. The most that any floor gets every day is {best}."
+  "{who} The most that any floor gets every day is {best}."
 }
 
 // The bars are measured against the wish's dashed line.
@@ -220,6 +218,9 @@ fn expect_day(tab: BrowserTab, study: Study, day: Day) {
 fn expect_viewpoint(tab: BrowserTab, study: Study) {
   (outlook, eye) = (Outlook(study.site), study.site.floor_height * F64(study.floor - 1) + 1.2)
   expect tab.has_text(css(".fields .hint"), "this window is {eye.to_fixed(1)} m up.")
+  has_open_sky = study.floor == study.site.floors and not study.site.balcony.is_over_top_floor
+  expect tab.has_text(css(".fields .hint"), "It has open sky.") == has_open_sky
+  expect (tab.count(css(".overhang")) == 0) == (has_open_sky or study.site.balcony.depth == 0.0)
   for i, wall in towers.walls(outlook, eye) {
     group = ".neighbor:nth-of-type({i + 1})[data-tone=building-{wall.index}]"
     expect outline(tab, "{group} > .{if wall.is_roof { "roof" } else { "face" }}") == wall.outline
@@ -247,6 +248,20 @@ test "a generated study's figures are the model's" {
 test "the example's figures are the model's, on its own floor and on the top one" {
   set_time_limit(120s)
   study = Study { ..example, floor: each(12, 32) }
+  expect_figures(open_study(study), study)
+}
+
+test "with an open top floor, its figures and those of the floor below are the model's" {
+  set_time_limit(120s)
+  (site, floor, minutes) = each(
+    (example.site, 31, 240),
+    (spire_site, 10, 240),
+    (spire_site, 10, 600),
+    (Site { ..spire_site, floors: 1 }, 1, 240),
+  )
+
+  wish = Wish { ..example.wish, minutes, season: :summer }
+  study = Study { site: with_open_top(site), floor, wish }
   expect_figures(open_study(study), study)
 }
 

@@ -1,5 +1,5 @@
 import test_tabs { BrowserTab, css, open_blank_tab, open_tab, role, wait }
-import ./views/steps { enter }
+import ./views/steps { enter, open_saved }
 
 with test_tabs
 
@@ -151,13 +151,6 @@ test "the page still works when nothing can be saved" {
 
 const unreadable =
   "The study that was saved in this browser couldn’t be read, so this is the example."
-
-fn open_saved(text: Str) -> BrowserTab {
-  tab = open_blank_tab()
-  tab.store(:local, "study", text)
-  tab.visit("/")
-  tab
-}
 
 test "a saved study that can't be read is reported, and the example is shown" {
   whole = json.encode(Study { ..example, floor: 5 })

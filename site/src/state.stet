@@ -31,6 +31,7 @@ pub live wish = @study.wish
 pub live span = @wish.span(@site.latitude)
 
 pub live outlook = Outlook(@site)
+pub live has_overhang = @outlook.has_overhang(@floor)
 pub live advice = Advice(@outlook, @wish)
 pub live year = Year(@outlook, @floor)
 pub live daylight = Daylight(@outlook, @floor, @day)

@@ -70,9 +70,19 @@ pub view ApartmentForm() {
       limits={balcony_widths}
       on.change={state.change_site(it => it.balcony.width = value)}
     />
+    <label>
+      <input
+        type="checkbox"
+        role="switch"
+        checked={@site.balcony.is_over_top_floor}
+        on.change={state.change_site(it => it.balcony.is_over_top_floor = checked)}
+      />
+      "Top floor has an overhang"
+    </label>
     <p class="hint">
       "South of the equator, latitude is negative. Floor 1 is at street level, so this window is "
-      "{@site.elevation(state.floor).to_fixed(1)} m up. The overhang is the balcony above it."
+      "{@site.elevation(state.floor).to_fixed(1)} m up. "
+      if state.has_overhang { "The overhang is the balcony above it." } else { "It has open sky." }
     </p>
   </div>
 }

@@ -39,11 +39,16 @@ pub view Assumptions() {
 // A printout has no fields, so this says what was entered.
 view Measurements() {
   live site = state.site
+  live overhang = "{@site.balcony.depth} m deep and {@site.balcony.width} m wide"
 
   <div class="measurements">
     <p>
       "Latitude {@site.latitude}°. Floor {state.floor} of {@site.floors}, at {@site.floor_height} m each. "
-      "The window faces {@site.facing}°, under an overhang {@site.balcony.depth} m deep and {@site.balcony.width} m wide."
+      if @site.balcony.is_over_top_floor {
+        "The window faces {@site.facing}°, under an overhang {@overhang}. The top floor has an overhang."
+      } else {
+        "The window faces {@site.facing}°. The top floor has no overhang, and any floor below it has one {@overhang}."
+      }
     </p>
     for index, it in @site.buildings key index {
       <p>

@@ -58,26 +58,29 @@ view ThisFloor(rating: Rating) {
 view Clearance() {
   live clear = state.advice.clear_floor
   live top = state.advice.ratings[state.site.floors - 1]
+  live is_top_clear = state.advice.is_top_clear
 
   <li id="clearance">
     <strong>
-      if @clear == 1 {
+      if @clear == 1 and @is_top_clear {
         "Every floor clears the neighbors."
       } else if @clear <= @top.floor {
         <button class="link" on.click={state.set_floor(@clear)}>"Floor {@clear}"</button>
-        " clears the neighbors."
+        " clears the neighbors{if @is_top_clear { "" } else { ", but the top floor doesn’t" }}."
       } else {
         "No floor clears the neighbors."
       }
     </strong>
     if state.advice.lowest_floor is none {
       " The most that any floor gets every day is {least_sun(@top)}."
+    } else if @clear > @top.floor {
+      " They take some of this sun even from the top."
+    } else if not @is_top_clear {
+      " With no overhang to hide them, they take some of its sun."
     } else if @clear == 1 {
       " They take none of this sun."
-    } else if @clear <= @top.floor {
-      " From there up, they take none of this sun."
     } else {
-      " They take some of this sun even from the top."
+      " From there up, they take none of this sun."
     }
   </li>
 }
