@@ -42,3 +42,33 @@ test "the top floor can be the one that clears the neighbors" {
   enter(tab, "Top floor", top)
   expect tab.texts(css("#clearance")) == [expected]
 }
+
+test "a window that faces north is told that its wall takes the sun" {
+  tab = open_tab("/")
+  enter(tab, "Window faces", "0")
+  expect tab.texts(css(".verdict h2, #cause")) == [
+    "No floor meets the wish",
+    "The darkest day on floor 32, the top, is 1 January. Own wall takes 8 h 48 min.",
+  ]
+}
+
+test "in a polar night, it's the daylight that's missing, and no obstacle is named" {
+  tab = open_tab("/")
+  enter(tab, "Window faces", "0")
+  enter(tab, "Latitude", "70")
+  expect tab.texts(css("#cause")) == [
+    "The darkest day on floor 32, the top, is 1 January. It has 0 min of daylight, less than the 4 h that’s wished for.",
+  ]
+}
+
+test "in summer the overhang is named before the wall, and the date leads to that floor's day" {
+  tab = open_tab("/")
+  tab.click("Buyer’s wish")
+  tab.click("Summer")
+  expect tab.texts(css("#cause")) == [
+    "The darkest day on floor 32, the top, is 14 June. Balcony overhang takes 6 h 40 min, Own wall takes 6 h 33 min.",
+  ]
+  tab.click(css("#cause button"))
+  expect tab.texts(css("#day h2")) == ["2 h 1 min of sun on 14 June"]
+  expect tab.is_visible("Sunny periods on floor 32")
+}
