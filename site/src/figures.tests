@@ -72,6 +72,8 @@ fn expect_advice(tab: BrowserTab, study: Study) {
   expect tab.texts(css("#wish")) == [wish_sentence(study)]
   expect tab.texts(css("#this-floor")) == [this_floor(study, fares[study.floor - 1])]
   expect tab.texts(css("#clearance")) == [clearance(study, fares)]
+  expect tab.texts(css("#cause"))
+    == if fares.any(it => it.days_short == 0) { [] } else { [cause(study, fares[fares.size - 1])] }
   expect_bars(tab, study, fares)
 }
 
@@ -111,6 +113,26 @@ fn clearance(study: Study, fares: [Fare]) -> Text {
   if fares.any(it => it.days_short == 0) { return "{who} {loss}" }
   best = wished_sun(study, fares.map(it => it.least).max() else 0)
   "{who} The most that any floor gets every day is {best}."
+}
+
+// Obstacles that take as much are in the order of `shades`.
+fn cause(study: Study, top: Fare) -> Text {
+  (floor, wish) = (study.site.floors, study.wish)
+  lights = modeled_day(study.site, floor, top.darkest_day)[wish.hours.from..wish.hours.to]
+  var said = "The darkest day on floor {floor}, the top, is {date(top.darkest_day)}."
+  if daylight_minutes(lights) < wish.minutes {
+    hours = if wish.hours == all_day { "" } else { " in those hours" }
+    said.add(" It has {duration(daylight_minutes(lights))} of daylight{hours},")
+    said.add(" less than the {duration(wish.minutes)} that’s wished for.")
+  }
+
+  losses = shades(study)
+    .map(it => (it.name, lights.count(light => light == it.light)))
+    .filter(it => it.1 > 0)
+    .sorted_by(it => -it.1)
+    .map(((name, minutes)) => "{name} takes {duration(minutes)}")
+  if losses.is_empty() { return said }
+  "{said}{if wish.hours == all_day { "" } else { " In those hours," }} {losses.join(", ")}."
 }
 
 // The bars are measured against the wish's dashed line.
@@ -243,6 +265,22 @@ test "a generated study's figures are the model's" {
   set_time_limit(120s)
   study = close_study(u32(each(0..12)))
   expect_figures(open_study(study), study)
+}
+
+test "a wish that no floor meets gets the model's reasons" {
+  set_time_limit(120s)
+  var study = close_study(u32(each(0..12)))
+  study.floor = 1
+  study.site.floors = 6
+  if each(false, true) { study.site = with_open_top(study.site) }
+
+  // The wish is for all of the daylight on the darkest day, or for a minute more than there is.
+  (hours, day) = (study.wish.hours, fare(study, 6).darkest_day)
+  daylight = daylight_minutes(modeled_day(study.site, 6, day)[hours.from..hours.to])
+  study.wish.minutes = daylight + study.site.facing % 2
+  tab = open_study(study)
+  expect tab.is_visible("No floor meets the wish")
+  expect_advice(tab, study)
 }
 
 test "the example's figures are the model's, on its own floor and on the top one" {
