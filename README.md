@@ -21,7 +21,9 @@ The page opens with an example. Replace its figures under three tabs, and the an
   turns the window. The plan's shadows are those at the window's height.
 - **Buyer's wish** has the hours of sun a day, the season, and which times of day count.
 
-The answer is at the top, with the lowest floor where no neighbor takes any of that sun. Below it is
+The answer is at the top, with the lowest floor where no neighbor takes any of that sun. If no
+floor meets the wish, it gives the top floor's darkest day, what takes the sun then, and whether
+there's too little daylight. Below it is
 the skyline from the window: drag the sun along its path, play the day, or pick a floor from the
 bars beside it. Then come any day's sunny periods, a chart of date against solar time, and a table
 of the months. What's entered is kept in the browser, and **Copy link** or **Print** gives it to the

@@ -30,6 +30,7 @@ ul {
 }
 
 li { margin: 0; color: #cdd1e3; line-height: 1.4; }
+#cause { grid-column: 1 / -1; }
 strong { display: block; color: #f6f1e7; }
 .short strong { color: #ffb4a1; }
 .met strong { color: #a9e5b5; }

@@ -1,5 +1,6 @@
 // The answer to the buyer's question.
 import ../rules/advice { Rating }
+import ../rules/shortfall { Shortfall }
 import ../rules/wish { all_day }
 import ../state
 import ../words
@@ -27,14 +28,19 @@ pub view Verdict() {
     <ul>
       <ThisFloor rating={state.advice.ratings[state.floor - 1]}/>
       <Clearance/>
+      if state.advice.lowest_floor is none {
+        <Cause top={state.advice.ratings[state.site.floors - 1]}/>
+      }
     </ul>
   </section>
 }
 
-// A rating only counts the sun in the wish's hours, and the floor may get more outside them.
-fn least_sun(rating: Rating) -> Text {
-  words.duration(rating.least) + (if state.wish.hours == all_day { "" } else { " in those hours" })
+// Only the wish's hours are counted, and there may be more sun outside them.
+fn in_those_hours() -> Text {
+  if state.wish.hours == all_day { "" } else { " in those hours" }
 }
+
+fn least_sun(rating: Rating) -> Text { words.duration(rating.least) + in_those_hours() }
 
 view ThisFloor(rating: Rating) {
   live days = state.span.days().size
@@ -81,6 +87,35 @@ view Clearance() {
       " They take none of this sun."
     } else {
       " From there up, they take none of this sun."
+    }
+  </li>
+}
+
+// No floor gets more sun than the top one, so what holds that back holds them all back.
+view Cause(top: Rating) {
+  live shortfall = Shortfall(state.outlook, top.floor, top.darkest_day, state.wish.hours)
+  live losses = @shortfall.losses.map(it => {
+    "{words.obstacle_name(state.site, it.obstacle)} takes {words.duration(it.minutes)}"
+  })
+
+  fn show_day() {
+    state.set_floor(top.floor)
+    state.set_day(top.darkest_day)
+  }
+
+  <li id="cause">
+    <strong>
+      "The darkest day on floor {top.floor}, the top, is "
+      <button class="link" on.click={show_day()}>{words.date(top.darkest_day)}</button>
+      "."
+    </strong>
+    if @shortfall.daylight < state.wish.minutes {
+      " It has {words.duration(@shortfall.daylight)} of daylight{in_those_hours()},"
+      " less than the {words.duration(state.wish.minutes)} that’s wished for."
+    }
+    if not @losses.is_empty() {
+      if state.wish.hours != all_day { " In those hours," }
+      " {@losses.join(", ")}."
     }
   </li>
 }
