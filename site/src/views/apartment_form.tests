@@ -68,6 +68,20 @@ test "a blank or a word leaves the answer as it was" {
   expect tab.texts(css("#day h2")) == ["2 h 31 min of sun on 21 December"]
 }
 
+test "a latitude that's cleared, or has a comma, is refused with a message until it's mended" {
+  tab = open_tab("/")
+  for typed in ["", "51,5"] {
+    enter(tab, "Latitude", typed)
+    expect tab.texts(role(:alert))
+      == ["That wasn’t used, and 43.7 is still in use. Enter a number from -90 to 90."]
+    expect tab.value("Latitude") == "43.7"
+  }
+
+  enter(tab, "Latitude", "51.5")
+  expect tab.count(role(:alert)) == 0
+  expect tab.texts(css(".verdict h2")) == ["Floor 19 is the lowest that meets the wish"]
+}
+
 test "360° is north" {
   tab = open_tab("/")
   enter(tab, "Window faces", "360")
