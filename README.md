@@ -105,6 +105,8 @@ browser's storage.
 - A season is three whole months, such as December to February, and is half a year later south of
   the equator. Latitude 0 counts as north. Any other run of dates can be chosen. A wish's sun
   needn't come in one stretch.
+- A number's field that's finished with something it can't use goes back to the number that's in
+  use, and says so, and what it takes. A decimal comma is read only if the browser's language has one.
 - Neighbors with the same name are shown with their places in the list, as in "Harbor Tower (2)". No
   two obstacles are shown under the same name.
 - A browser keeps one study, which its tabs share. If that can't be read, the page says so, and shows

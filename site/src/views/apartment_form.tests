@@ -54,7 +54,8 @@ test "a number that's out of range is refused, with the reason, until it's mende
   tab = open_tab("/")
   typed = each("33", "0", "2.5")
   enter(tab, "Floor", typed)
-  expect tab.texts(role(:alert)) == ["{typed} wasn’t used. Enter a whole number from 1 to 32."]
+  expect tab.texts(role(:alert))
+    == ["{typed} wasn’t used, and 12 is still in use. Enter a whole number from 1 to 32."]
   expect tab.value("Floor") == "12"
   tab.click("Up a floor")
   expect tab.count(role(:alert)) == 0

@@ -22,23 +22,28 @@ pub view DayField(label: Str, day: Day, on.change: Day) {
 // What a number may be. Its slider covers just the usual part of that, in steps that suit a drag.
 pub data Limits { low: F64, high: F64, slider: (F64, F64), step: F64 = 1.0, is_whole: Bool = false }
 
+fn Limits.allows(self, number: F64) -> Bool {
+  @low <= number <= @high and (not @is_whole or number == number.round())
+}
+
 pub const bearings = Limits { low: 0.0, high: 360.0, slider: (0.0, 359.0), is_whole: true }
 
 // A number to type or slide. A typed one counts once it's finished, and only if it's within limits.
 pub view NumberField(label: Str, number: F64, unit: Str = "", limits: Limits, on.change: F64) {
-  var refused: F64? = none
+  // This is none while the field's text doesn't read as a number.
+  var typed: F64? = number
+  var refused: Text? = none
 
-  task forget_refusal {
+  task follow_number {
     restart on number
 
-    @refused = none
+    (@typed, @refused) = (number, none)
   }
 
-  fn enter(typed: F64) {
-    is_allowed =
-      limits.low <= typed <= limits.high and (not limits.is_whole or typed == typed.round())
-    @refused = if is_allowed { none } else { typed }
-    if is_allowed { on.change(typed) }
+  fn enter(entry: F64?) {
+    (@typed, @refused) = (number, none)
+    if entry is some(it) and limits.allows(it) { return on.change(it) }
+    @refused = entry.map(it => "{it}") else "That"
   }
 
   <div class="number-field">
@@ -57,15 +62,16 @@ pub view NumberField(label: Str, number: F64, unit: Str = "", limits: Limits, on
         aria-label={label}
         inputmode={if limits.low < 0.0 { "text" } else { "decimal" }}
         autocomplete="off"
-        value={number}
-        on.change={enter(value)}
+        value={edit @typed}
+        on.input={@refused = none}
+        on.change={enter(copy @typed)}
       />
       <span class.degrees={unit.starts_with("°")}>{unit}</span>
     </span>
-    if @refused is some(typed) {
+    if @refused is some(entry) {
       kind = if limits.is_whole { "a whole number" } else { "a number" }
       <small class="danger" role="alert">
-        "{typed} wasn’t used. Enter {kind} from {limits.low} to {limits.high}."
+        "{entry} wasn’t used, and {number} is still in use. Enter {kind} from {limits.low} to {limits.high}."
       </small>
     }
   </div>

@@ -41,6 +41,14 @@ test "whatever a number's field doesn't use, it says what it takes and what's st
   expect tab.stored(:local, "study") is none
 }
 
+test "the message also goes if the number that's in use is typed again" {
+  tab = open_tab("/")
+  enter(tab, "Latitude", "")
+  expect tab.count(role(:alert)) == 1
+  enter(tab, "Latitude", "43.7")
+  expect tab.count(role(:alert)) == 0
+}
+
 test "a decimal comma is read in a browser whose language has one" {
   tab = open_blank_tab()
   tab.set_language("de")
