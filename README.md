@@ -107,8 +107,9 @@ browser's storage.
   needn't come in one stretch.
 - A number's field that's finished with something it can't use goes back to the number that's in
   use, and says so, and what it takes. A decimal comma is read only if the browser's language has one.
-- Neighbors with the same name are shown with their places in the list, as in "Harbor Tower (2)". No
-  two obstacles are shown under the same name.
+- Neighbors with the same name are shown with their places in the list, as in "Harbor Tower (2)". So
+  is one that's named like something else on the page, such as "Own wall". Case, spacing and
+  invisible characters don't make names different, but a look-alike from another alphabet does.
 - A browser keeps one study, which its tabs share. If that can't be read, the page says so, and shows
   the example. A link asks before it replaces anything but the example, and then offers Undo.
 - A drag on the plan that changes something offers Undo. That puts back just what the drag changed,

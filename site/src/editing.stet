@@ -2,7 +2,6 @@
 import widgets/toasts
 import ./rules/site { Building, most_buildings }
 import ./state
-import ./words
 
 pub table Topic | label: Str {
   apartment     | "Apartment"
@@ -39,7 +38,7 @@ pub action remove_building(index: Int) {
   overlap if running
 
   removed = copy (state.site.buildings.get(index) else return)
-  name = words.building_name(state.site, index)
+  name = copy state.neighbor_names[index]
   state.change_site(site => _ = site.buildings.remove(index))
   if await toasts.show_with_button("Removed {name}.", "Undo") { insert(index, removed) }
 }

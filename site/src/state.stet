@@ -1,5 +1,6 @@
 // What has been entered, and all that follows from it.
 import storage
+import ./names
 import ./rules/advice { Advice }
 import ./rules/calendar { Day, Minute, Month, days_in_year, minutes_in_day }
 import ./rules/daylight { Daylight }
@@ -28,6 +29,7 @@ pub var minute: Minute = 12 * 60 + 30
 pub live site = @study.site
 pub live floor = @study.floor
 pub live wish = @study.wish
+pub live neighbor_names = names.of_neighbors(@site.buildings)
 pub live span = @wish.span(@site.latitude)
 
 pub live outlook = Outlook(@site)

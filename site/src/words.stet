@@ -1,9 +1,8 @@
 // How the page writes times, dates, directions and names.
-import unicode
+import ./names
 import ./rules/calendar { Day, Span, date_of, days_in_year, month_of }
 import ./rules/compass { Bearing }
 import ./rules/outlook { Light, Obstacle }
-import ./rules/site { Site }
 import ./rules/wish { Wish, all_day }
 
 pub fn clock(time: Int) -> Text { "{(time / 60).zero_pad(2)}:{(time % 60).zero_pad(2)}" }
@@ -46,26 +45,21 @@ const points: List<Text> = [
 
 pub fn compass_point(bearing: Bearing) -> Text { points[(bearing * 16 + 180) / 360 % 16] }
 
-pub fn building_name(site: Site, index: Int) -> Text {
-  name = unicode.trim(site.buildings[index].name)
-  if name.is_empty() { "Building {index + 1}" } else { name }
-}
-
-pub fn obstacle_name(site: Site, obstacle: Obstacle) -> Text {
+pub fn obstacle_name(neighbors: [Text], obstacle: Obstacle) -> Text {
   match obstacle {
-    :wall => "Own wall"
-    :balcony => "Balcony overhang"
-    :building(index) => building_name(site, index)
+    :wall => names.wall
+    :balcony => names.overhang
+    :building(index) => neighbors[index]
   }
 }
 
-pub fn light_now(site: Site, light: Light) -> Text {
+pub fn light_now(neighbors: [Text], light: Light) -> Text {
   match light {
     :night => "The sun is down"
     :sunny => "Sun on the window"
     :blocked(:wall) => "Behind the window’s own wall"
     :blocked(:balcony) => "Behind the balcony overhang"
-    :blocked(:building(index)) => "Behind {building_name(site, index)}"
+    :blocked(:building(index)) => "Behind {neighbors[index]}"
   }
 }
 

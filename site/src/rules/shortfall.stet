@@ -24,7 +24,9 @@ pub fn Shortfall.new(outlook: Outlook, floor: Floor, day: Day, hours: Hours) -> 
   }
 
   // The one that takes the most comes first.
-  claim every i in 1..result.losses.size { result.losses[i - 1].minutes >= result.losses[i].minutes }
+  claim every i in 1..result.losses.size {
+    result.losses[i - 1].minutes >= result.losses[i].minutes
+  }
 
   lights = lights_in(outlook, floor, day, hours)
   all = obstacles(outlook)

@@ -1,7 +1,6 @@
 // What a buyer should know before relying on the figures.
 import ../rules/site { window_height }
 import ../state
-import ../words
 
 pub view Assumptions() {
   <section class="panel" id="assumptions">
@@ -52,7 +51,7 @@ view Measurements() {
     </p>
     for index, it in @site.buildings key index {
       <p>
-        "{words.building_name(@site, index)}: {it.distance} m away at {it.bearing}°, {it.height} m high, "
+        "{state.neighbor_names[index]}: {it.distance} m away at {it.bearing}°, {it.height} m high, "
         "{it.width} m wide and {it.depth} m deep, rotated {it.rotation}°."
       </p>
     }

@@ -67,7 +67,7 @@ view Shares(sunrise: Int, sunset: Int) {
       <Share name="Direct sun" light={:sunny} minutes={state.daylight.sunny}/>
       for i, (obstacle, minutes) in @blocked key i {
         <Share
-          name={words.obstacle_name(state.site, obstacle)}
+          name={words.obstacle_name(state.neighbor_names, obstacle)}
           light={:blocked(obstacle)}
           minutes={minutes}
         />

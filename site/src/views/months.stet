@@ -25,7 +25,8 @@ fn row_for(summary: MonthSummary) -> Row {
     least: summary.least,
     most: summary.most,
     total: summary.total,
-    obstacle: summary.main_obstacle.map(it => words.obstacle_name(state.site, it)) else "Nothing",
+    obstacle: summary.main_obstacle.map(it => words.obstacle_name(state.neighbor_names, it))
+      else "Nothing",
   }
 }
 

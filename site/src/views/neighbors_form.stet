@@ -22,7 +22,7 @@ pub view NeighborsForm() {
           aria-pressed={editing.selected == index}
           on.click={editing.select(index)}
         >
-          <span>{words.building_name(state.site, index)}</span>
+          <span>{state.neighbor_names[index]}</span>
         </button>
       }
       <button
@@ -60,7 +60,7 @@ view BuildingFields(index: Int, building: Building) {
     />
     <button
       class="icon ghost"
-      aria-label="Remove {words.building_name(state.site, index)}"
+      aria-label="Remove {state.neighbor_names[index]}"
       on.click={remove(event)}
     >
       <Icon name={icons.trash}/>

@@ -79,3 +79,28 @@ test "there's room for ten, and Undo can't bring back an eleventh" {
   expect tab.is_visible("There’s only room for 10 neighbors.")
   expect Set.of(names(tab)).size == 10
 }
+
+test "neighbors with the same name are told apart by their places, and from the window's own wall" {
+  tab = open_neighbors()
+  tab.click(role(:button, "The Maltings"))
+  tab.type("Name", "Harbor Tower")
+  expect tab.value("Name") == "Harbor Tower"
+  expect tab.texts(css(".shares li"))[1..]
+    == ["Harbor Tower (2) 3 h 14 min", "Harbor Tower (1) 1 h 57 min", "Quay House 1 h 2 min"]
+
+  tab.click(role(:button, "Quay House"))
+  tab.type("Name", "Own wall")
+  shown: List<Text> = ["Harbor Tower (1)", "Harbor Tower (2)", "Own wall (3)", "Beacon Point"]
+  expect tab.value("Name") == "Own wall" and names(tab) == shown
+  expect tab.texts(css("#year .legend [data-tone^=building]")) == shown
+  tab.type("Solar time", "458")
+  expect tab.texts(css(".now span")) == ["Behind Own wall (3)"]
+
+  // At 150 m high and 20 m away, it takes the most in February, and the wall does in June.
+  enter(tab, "Height", "150")
+  enter(tab, "Distance", "20")
+  tab.click(role(:tab, "Apartment"))
+  enter(tab, "Overhang depth", "0")
+  lost_to = tab.texts(css("#months tbody td:last-child"))
+  expect (lost_to[1], lost_to[5]) == ("Own wall (3)", "Own wall")
+}

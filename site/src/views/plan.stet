@@ -58,7 +58,7 @@ pub view Plan() {
     <SunRay frame={@frame}/>
     for index, block in state.outlook.blocks key index {
       middle = @frame.spot(block.center)
-      <text class="label" x={middle.x} y={middle.y}>{words.building_name(state.site, index)}</text>
+      <text class="label" x={middle.x} y={middle.y}>{state.neighbor_names[index]}</text>
     }
     <Arrow frame={@frame}/>
     <path

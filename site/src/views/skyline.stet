@@ -111,7 +111,7 @@ view NeighborWall(wall: Wall) {
 
 // From a high floor, a low neighbor is below the picture, and its name points down to it.
 view Name(tower: Tower) {
-  live name = words.building_name(state.site, tower.index)
+  live name = state.neighbor_names[tower.index]
 
   <text class="name" x={tower.label.x} y={(tower.label.y - 9.0).clamp(20.0, height - 40.0)}>
     if tower.label.y > height - sill_height { "{@name} ↓" } else { "{@name}" }

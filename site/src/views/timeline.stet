@@ -16,7 +16,7 @@ pub view Timeline() {
     </button>
     <p class="now">
       <strong>"{words.short_date(state.day)}, {words.clock(state.minute)}"</strong>
-      <span>{words.light_now(state.site, state.light)}</span>
+      <span>{words.light_now(state.neighbor_names, state.light)}</span>
     </p>
     <div class="strip">
       <svg viewBox="0 0 {minutes_in_day} 1" preserveAspectRatio="none" aria-hidden="true">

@@ -95,7 +95,7 @@ view Clearance() {
 view Cause(top: Rating) {
   live shortfall = Shortfall(state.outlook, top.floor, top.darkest_day, state.wish.hours)
   live losses = @shortfall.losses.map(it => {
-    "{words.obstacle_name(state.site, it.obstacle)} takes {words.duration(it.minutes)}"
+    "{words.obstacle_name(state.neighbor_names, it.obstacle)} takes {words.duration(it.minutes)}"
   })
 
   fn show_day() {

@@ -36,7 +36,7 @@ view Legend(regions: List<Region>) {
     for i, region in regions key i {
       <li data-tone={words.tone(region.light)}>
         if region.light is :blocked(obstacle) {
-          {words.obstacle_name(state.site, obstacle)}
+          {words.obstacle_name(state.neighbor_names, obstacle)}
         } else {
           "Direct sun"
         }
