@@ -1,5 +1,6 @@
 // Whether a buyer can tell which building is which, on a laptop and on a phone.
 import test_tabs { BrowserTab, css, role }
+import ./rules/model { crowded_site }
 import ./rules/site { Building, Site }
 import ./rules/study { Study, example }
 import ./views/steps { open_study }
@@ -46,4 +47,27 @@ test "a name of 29 W's doesn't spill off the page" {
   tab = open_neighbors([Building { ..riverside[4], name: "W".repeat(29) }])
   tab.click(role(:tab, "Neighbors"))
   expect not tab.overflows_horizontally(css("html, aside"))
+}
+
+// Ten neighbors with the widest of names, which differ only at the end. Some are in the same place,
+// and the first is so close and tall that no floor meets the wish.
+fn awkward_neighbors(seed: u32) -> List<Building> {
+  first = Building { ..riverside[4], distance: 3.0, height: 900.0 }
+  others = [first] + crowded_site(seed).buildings
+  List.filled_by(10, i => Building { ..others[i % others.size], name: "W".repeat(40) })
+}
+
+test "wherever the neighbors stand and whatever they're called, no label or name is hidden" {
+  set_time_limit(120s)
+  tab = open_neighbors(awkward_neighbors(u32(each(0..4))))
+  tab.click(role(:tab, "Neighbors"))
+  expect tab.count(css(".plan .label")) == 10
+  expect_readable(tab, ".skyline", ".name")
+  expect_readable(tab, ".plan", ".label")
+
+  // The table of months scrolls sideways. No other words may spill out or be cut short.
+  expect tab.has_text(css(".now"), "W (1)") and tab.has_text(css("#cause"), "W (1)")
+  tab.click(css(".name button"))
+  expect not tab.overflows_horizontally(css("html, aside, section, li, p, button, [data-kind]"))
+  expect not tab.overflows_horizontally(css(".now span, .neighbors span"))
 }
