@@ -17,7 +17,7 @@ The page opens with an example. Replace its figures under three tabs, and the an
 
 - **Apartment** has the latitude, the window's direction, the floor and the balcony overhang, with a
   switch for whether the top floor has one.
-- **Neighbors** has up to ten buildings. They can also be dragged on the plan, as can the arrow that
+- **Neighbors** has up to ten buildings. The plan and the skyline number them, with a key. They can also be dragged on the plan, as can the arrow that
   turns the window. The plan's shadows are those at the window's height.
 - **Buyer's wish** has the hours of sun a day, the season, and which times of day count.
 

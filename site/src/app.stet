@@ -26,7 +26,7 @@ view Page() {
       <Verdict/>
       <section class="panel outlook" aria-label="The view from the window">
         <div class="window">
-          <Skyline/>
+          <div><Skyline/></div>
           <Timeline/>
         </div>
         <Ladder/>

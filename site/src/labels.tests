@@ -40,6 +40,21 @@ test "ten neighbors in a row each have a label that can be read" {
   for (picture, label) in [(".skyline", ".name"), (".plan", ".label")] {
     expect Set.of(tab.texts(css("{picture} {label}"))).size == 10
     expect_readable(tab, picture, label)
+    key = tab.texts(css("{picture} + .key li"))
+    for i, building in riverside { expect key[i] == "{i + 1} {building.name}" }
+  }
+
+  // Each number is on its own footprint, and within the width of its own walls.
+  for i in 0..10 {
+    (tone, number) = ("[data-tone=building-{i}]", "{i + 1}")
+    on_plan = tab.bounding_box(css(".plan .label", text: number))
+    footprint = tab.bounding_box(css(".footprint{tone}"))
+    expect footprint.x < on_plan.x and on_plan.x + on_plan.width < footprint.x + footprint.width
+    expect footprint.y < on_plan.y and on_plan.y + on_plan.height < footprint.y + footprint.height
+
+    above = tab.bounding_box(css(".skyline .name", text: number))
+    walls = tab.bounding_boxes(css(".neighbor{tone}"))
+    expect walls.any(wall => wall.x < above.x + above.width / 2.0 < wall.x + wall.width)
   }
 }
 

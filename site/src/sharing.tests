@@ -35,8 +35,9 @@ test "a copied link shows the same answer on the buyer's phone, and their change
   fragment = (tab.copied() else "").cut('#').1 else panic("no link was copied")
 
   phone = open_tab("/#{fragment}", browser: "phone")
-  expect phone.texts(css(".verdict, .skyline .name")) == tab.texts(css(".verdict, .skyline .name"))
-  expect phone.is_visible("Tour Élan & #2")
+  shown = css(".verdict, .skyline .name, .key")
+  expect phone.texts(shown) == tab.texts(shown)
+  expect phone.texts(css(".key li"))[0] == "1 Tour Élan & #2"
   enter(phone, "Floor", "3")
   phone.reload()
   expect phone.value("Floor") == "3"

@@ -3,6 +3,7 @@ import ../rules/block { Block }
 import ../rules/compass { Point }
 import ../rules/sun { Ray }
 import ./path { Spot }
+import ./tags { Room, Tag }
 
 pub const width = 340.0
 pub const height = 240.0
@@ -32,6 +33,25 @@ pub fn Frame.point(self, spot: Spot) -> Point {
 }
 
 pub fn Frame.outline(self, corners: [Point]) -> Text { path.polygon(corners.map(it => @spot(it))) }
+
+// This leaves out the notes along the top and the scale along the bottom.
+pub const tag_room = Room {
+  left: 9.0,
+  top: 36.0,
+  right: width - 9.0,
+  bottom: height - 34.0,
+  size: 18.0,
+}
+
+// A tag on the middle of each neighbor, and clear of the arrow's `knob`.
+pub fn Frame.tags(self, blocks: [Block], knob: Spot) -> List<Tag> {
+  wanted = List.filled_by(blocks.size, index => {
+    middle = @spot(blocks[index].center)
+    Tag { index, anchor: middle, spot: middle }
+  })
+
+  tags.spread(wanted, tag_room, taken: [knob])
+}
 
 // A round number of meters that makes a scale bar of a handy length.
 pub fn Frame.bar_meters(self) -> F64 {

@@ -81,10 +81,11 @@ pub fn path_names(outlook: Outlook, other_labels: [Spot]) -> List<Mark> {
   )
 }
 
+// A name's middle is 15 units above its spot.
 fn has_room(spot: Spot, other_labels: [Spot]) -> Bool {
   panorama.x_of(-78.0) < spot.x < panorama.x_of(78.0)
     and spot.y > panorama.y_of(82.0)
-    and other_labels.all(it => (it.x - spot.x).abs() > 130.0 or (it.y - spot.y).abs() > 21.0)
+    and other_labels.all(it => (it.x - spot.x).abs() > 80.0 or (it.y - spot.y + 15.0).abs() > 28.0)
 }
 
 fn visible_sun(outlook: Outlook, day: Day, minute: Minute) -> Spot? {

@@ -3,22 +3,32 @@ import ../rules/compass
 import ../rules/outlook { Outlook, flush_gap }
 import ./panorama { Face }
 import ./path { Spot }
+import ./tags { Room, Tag }
 
-// Where a neighbor's name goes. `index` is its position in the site's list.
-pub data Tower { key index: Int, label: Spot }
-
-pub fn in_sight(outlook: Outlook, elevation: F64) -> List<Tower> {
-  List.filled_by(outlook.blocks.size, i => tower(outlook, i, elevation)).filter_map(it => it)
+// This leaves out the wall on each side, the words along the top and the sill.
+const room = Room {
+  left: panorama.x_of(-85.0),
+  top: 66.0,
+  right: panorama.x_of(85.0),
+  bottom: panorama.height - 84.0,
+  size: 52.0,
 }
 
-fn tower(outlook: Outlook, index: Int, elevation: F64) -> Tower? {
+// A tag for each neighbor that's in front of the window, above the middle of its roofline.
+pub fn in_sight(outlook: Outlook, elevation: F64) -> List<Tag> {
+  wanted = List.filled_by(outlook.blocks.size, i => tag(outlook, i, elevation))
+  tags.spread(wanted.filter_map(it => it), room)
+}
+
+fn tag(outlook: Outlook, index: Int, elevation: F64) -> Tag? {
   block = outlook.blocks[index]
   near = faces(outlook, block.corners().reversed())
   left = try near.map(face => face.left).min()
   right = try near.map(face => face.right).max()
   middle = (left + right) / 2.0
   labeled = try near.min_by(face => max(face.left - middle, middle - face.right))
-  Tower { index, label: labeled.spot(middle, block.building.height - elevation) }
+  anchor = labeled.spot(middle, block.building.height - elevation)
+  Tag { index, anchor, spot: Spot { ..anchor, y: anchor.y - 34.0 } }
 }
 
 // From above, a roof is whatever shows of the far walls over the near ones. `shade` is from 0 to 1,

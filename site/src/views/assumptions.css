@@ -11,5 +11,5 @@ li { margin: 0; color: var(--muted-foreground); font-size: 0.9rem; }
 strong { display: block; color: var(--foreground); }
 
 .measurements { margin-top: 1rem; font-size: 0.9rem; }
-.measurements p { margin: 0; }
+.measurements p { margin: 0; overflow-wrap: anywhere; }
 @media screen { .measurements { display: none; } }

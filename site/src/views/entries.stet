@@ -7,7 +7,7 @@ import ./plan { Plan }
 import ./wish_form { WishForm }
 
 pub view Entries() {
-  <Plan/>
+  <div><Plan/></div>
   <div>
     <tabs.Tabs
       id="entries"

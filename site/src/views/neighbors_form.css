@@ -1,6 +1,6 @@
 .neighbors { display: flex; flex-wrap: wrap; gap: 0.3rem; margin-bottom: 0.2rem; }
-.neighbors button { max-width: 100%; }
-.neighbors span { overflow: hidden; text-overflow: ellipsis; }
+.neighbors button { height: auto; max-width: 100%; }
+.neighbors span { overflow-wrap: anywhere; text-align: start; white-space: normal; }
 
 .neighbors [data-tone]::before {
   flex: none;

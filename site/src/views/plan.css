@@ -27,16 +27,7 @@
 
 text { pointer-events: none; }
 
-.label {
-  fill: white;
-  stroke: rgb(20 30 55 / 0.75);
-  stroke-width: 2.5;
-  stroke-linejoin: round;
-  paint-order: stroke;
-  font-weight: 600;
-  text-anchor: middle;
-  dominant-baseline: middle;
-}
+.label { cursor: grab; }
 
 .mark { fill: none; stroke: #453e33; stroke-width: 1.2; }
 .note { fill: #453e33; }

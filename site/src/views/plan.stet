@@ -1,11 +1,13 @@
 // The site from above. Neighbors can be dragged about, and the window turned by its arrow.
 import ../drawing/map { Frame, height, width }
 import ../drawing/path { Spot }
+import ../drawing/tags { Tag }
 import ../editing
 import ../rules/block { Block, moved_to }
 import ../rules/compass { Point, nearest_bearing, window }
 import ../state
 import ../words
+import ./key
 import ./surface { Surface }
 
 const arrow_length = 36.0
@@ -19,9 +21,10 @@ data Drag { held: Held, frame: Frame, start: Spot, has_moved: Bool = false }
 pub view Plan() {
   var drag: Drag? = none
   live frame = @drag?.frame else Frame.around(state.outlook.blocks)
+  live tags = @frame.tags(state.outlook.blocks, knob(@frame))
 
   fn grab(spot: Spot) {
-    held = held_at(@frame, spot) else return
+    held = held_at(@frame, @tags, spot) else return
     @drag = Drag { held, frame: @frame, start: spot }
     match held {
       :arrow => editing.open(:apartment)
@@ -56,11 +59,9 @@ pub view Plan() {
       <Footprint frame={@frame} index={index} block={block}/>
     }
     <SunRay frame={@frame}/>
-    for index, block in state.outlook.blocks key index {
-      middle = @frame.spot(block.center)
-      <text class="label" x={middle.x} y={middle.y}>{state.neighbor_names[index]}</text>
-    }
     <Arrow frame={@frame}/>
+    <key.Pointers tags={@tags}/>
+    for tag in @tags { <key.Number class="label" tag={tag}/> }
     <path
       class="mark"
       d="M16,26V10m-4,6l4,-7l4,7M10,{height - 13.0}v4h{@frame.bar_meters() * @frame.scale}v-4"
@@ -69,14 +70,23 @@ pub view Plan() {
     <text class="note" x="14" y={height - 14.0}>"{@frame.bar_meters()} m"</text>
     <text class="note tip" x={width - 8.0} y="17">"Drag a building or the arrow"</text>
   </Surface>
+  <key.Key/>
 }
 
-fn held_at(frame: Frame, spot: Spot) -> Held? {
-  point = frame.point(spot)
-  if (point * frame.scale - state.outlook.outward * arrow_length).length() < 14.0 { return :arrow }
+fn knob(frame: Frame) -> Spot {
+  frame.spot(state.outlook.outward * (arrow_length / frame.scale))
+}
 
-  blocks = state.outlook.blocks
-  index = try blocks.find_last_where(block => block.is_within(6.0 / frame.scale, point))
+fn held_at(frame: Frame, tags: [Tag], spot: Spot) -> Held? {
+  if (spot.x - knob(frame).x).hypot(spot.y - knob(frame).y) < 14.0 { return :arrow }
+
+  // A number stands for its own neighbor, even if it had to go on top of another.
+  (point, blocks) = (frame.point(spot), state.outlook.blocks)
+  index = match tags.first_where(tag => map.tag_room.covers(tag, spot)) {
+    some(tag) => tag.index
+    none => try blocks.find_last_where(block => block.is_within(6.0 / frame.scale, point))
+  }
+
   :building(index, blocks[index].center - point)
 }
 

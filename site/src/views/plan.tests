@@ -2,7 +2,9 @@ import test_tabs { BrowserTab, css, open_tab }
 import ../drawing/shapes { spots_of }
 import ../rules/compass { toward }
 import ../rules/outlook { Outlook }
-import ../rules/study { example }
+import ../rules/site { Building, Site }
+import ../rules/study { Study, example }
+import ./steps { open_study }
 
 with test_tabs
 
@@ -21,6 +23,16 @@ test "a press on a neighbor opens its fields, and doesn't move it" {
   point_at(tab, blocks[1].center + Point { east: 11.0, north: 0.0 })
   tab.pointer_up()
   expect ["Name", "Direction", "Distance"].map(it => tab.value(it)) == ["The Maltings", "212", "55"]
+}
+
+test "a press on a number chooses its neighbor, even where another stands" {
+  podium = Building { ..example.site.buildings[0], name: "Podium", width: 90.0, depth: 90.0 }
+  site = Site { ..example.site, buildings: [podium, Building { ..podium, name: "Twin" }] }
+  tab = open_study(Study { ..example, site })
+  for (number, name) in [("1", "Podium"), ("2", "Twin")] {
+    tab.click(css(".plan .label", text: number))
+    expect tab.value("Name") == name
+  }
 }
 
 test "a dragged neighbor lands where it's dropped, and stays there" {

@@ -44,7 +44,7 @@
 .sun { fill: #fff6d0; stroke: var(--sun); stroke-width: 4; }
 .sun.hidden-sun { fill: rgb(20 26 48 / 0.4); stroke: white; stroke-width: 2.5; }
 
-.name, .hour, .path-name {
+.hour, .path-name {
   fill: white;
   stroke: rgb(20 30 55 / 0.6);
   stroke-width: 0.2em;
@@ -53,7 +53,7 @@
   text-anchor: middle;
 }
 
-.name { font-weight: 600; }
+.below { fill: var(--tone); stroke: white; stroke-width: 2; }
 .hour { font-size: 0.9em; }
 .path-name { font-size: 0.85em; font-style: italic; stroke-opacity: 0.6; }
 
@@ -70,5 +70,6 @@
 
 @container (max-width: 30rem) {
   .skyline { font-size: 28px; }
+  .name { font-size: 32px; }
   .hour, .path-name, .wall-name { display: none; }
 }

@@ -1,9 +1,11 @@
 // The view from the window, with the sun's paths across it.
 import ../drawing/panorama { height, width, x_of, y_of }
-import ../drawing/towers { Tower, Wall }
+import ../drawing/tags { Tag }
+import ../drawing/towers { Wall }
 import ../rules/compass { toward }
 import ../drawing/path { Spot }
 import ../drawing/sky { Color, Sky }
+import ./key
 import ./surface { Surface }
 import ../state
 import ../words
@@ -33,16 +35,17 @@ pub view Skyline() {
     <OwnWall x={0.0}/>
     <OwnWall x={x_of(90.0)}/>
     <Guides/>
-    for mark in sky.path_names(state.outlook, @in_sight.map(tower => tower.label)) {
+    for mark in sky.path_names(state.outlook, @in_sight.map(tag => tag.spot)) {
       <text class="path-name" x={mark.spot.x} y={mark.spot.y - 10.0}>{mark.text}</text>
     }
     <DayPath/>
     if state.light != :night {
       <circle class="sun" class.hidden-sun={state.light != :sunny} cx={@sun.x} cy={@sun.y} r="13"/>
     }
-    for tower in @in_sight { <Name tower={tower}/> }
+    <Numbers tags={@in_sight}/>
     <Scales/>
   </Surface>
+  <key.Key/>
 }
 
 // The sun's glow is behind the neighbors, so that they can be seen to cover it.
@@ -109,13 +112,21 @@ view NeighborWall(wall: Wall) {
   </g>
 }
 
-// From a high floor, a low neighbor is below the picture, and its name points down to it.
-view Name(tower: Tower) {
-  live name = state.neighbor_names[tower.index]
-
-  <text class="name" x={tower.label.x} y={(tower.label.y - 9.0).clamp(20.0, height - 40.0)}>
-    if tower.label.y > height - sill_height { "{@name} ↓" } else { "{@name}" }
-  </text>
+// From a high floor, a low neighbor is below the picture, and its line ends in an arrow.
+view Numbers(tags: List<Tag>) {
+  <key.Pointers tags={tags}/>
+  for tag in tags {
+    if tag.anchor.y > height - sill_height {
+      (across, down) = (tag.anchor.x - tag.spot.x, tag.anchor.y - tag.spot.y)
+      x = tag.spot.x + across * (height - sill_height - tag.spot.y) / down
+      <path
+        class="below"
+        data-tone={words.tone(:blocked(:building(tag.index)))}
+        d="M{x},{height - sill_height}l-9,-14h18Z"
+      />
+    }
+    <key.Number class="name" tag={tag}/>
+  }
 }
 
 // This is drawn as if it were tinted glass, to show what it costs.

@@ -9,8 +9,9 @@ with test_tabs
 
 test "the skyline names the neighbors, and the directions from left to right" {
   tab = open_tab("/")
-  expect tab.texts(css(".skyline .name"))
-    == ["Harbor Tower", "The Maltings", "Quay House", "Beacon Point"]
+  expect tab.texts(css(".skyline .name")) == ["1", "2", "3", "4"]
+  expect tab.texts(css(".skyline + .key li"))
+    == ["1 Harbor Tower", "2 The Maltings", "3 Quay House", "4 Beacon Point"]
   expect tab.texts(css(".skyline .bearing")) == ["SE", "S", "SW", "W"]
 }
 
@@ -50,8 +51,14 @@ test "the hours are marked from sunrise to sunset" {
 test "a neighbor that has sunk below the picture is pointed to" {
   tab = open_tab("/")
   tab.type("Floor slider", "30")
-  expect tab.texts(css(".skyline .name"))
-    == ["Harbor Tower", "The Maltings ↓", "Quay House ↓", "Beacon Point"]
+  expect tab.texts(css(".skyline .name")) == ["1", "2", "3", "4"]
+  expect tab.texts(css(".below + .name")) == ["2", "3"]
+}
+
+test "a neighbor keeps its number when another is out of sight" {
+  tab = open_tab("/")
+  tab.type("Window faces slider", "290")
+  expect tab.texts(css(".skyline .name")) == ["2", "4"]
 }
 
 test "the gold of the path runs from where the sun comes out to where it goes in" {

@@ -5,12 +5,13 @@
 .now strong { font-variant-numeric: tabular-nums; }
 
 .now span {
-  overflow: hidden;
+  grid-area: 2 / 1;
   color: var(--muted-foreground);
   font-size: 0.9em;
-  text-overflow: ellipsis;
-  white-space: nowrap;
+  overflow-wrap: anywhere;
 }
+
+.now .spacer { visibility: hidden; }
 
 .strip { position: relative; flex: 1 1 16rem; margin-inline: 0.4rem; }
 .strip svg { display: block; width: 100%; height: 1.4rem; border-radius: 4px; }

@@ -17,6 +17,13 @@ pub view Timeline() {
     <p class="now">
       <strong>"{words.short_date(state.day)}, {words.clock(state.minute)}"</strong>
       <span>{words.light_now(state.neighbor_names, state.light)}</span>
+
+      // These keep room for the longest name, so that the strip stays still while it's dragged.
+      for index in 0..state.neighbor_names.size {
+        <span class="spacer">
+          {words.light_now(state.neighbor_names, :blocked(:building(index)))}
+        </span>
+      }
     </p>
     <div class="strip">
       <svg viewBox="0 0 {minutes_in_day} 1" preserveAspectRatio="none" aria-hidden="true">

@@ -29,7 +29,7 @@ ul {
   list-style: none;
 }
 
-li { margin: 0; color: #cdd1e3; line-height: 1.4; }
+li { margin: 0; color: #cdd1e3; line-height: 1.4; overflow-wrap: anywhere; }
 #cause { grid-column: 1 / -1; }
 strong { display: block; color: #f6f1e7; }
 .short strong { color: #ffb4a1; }
