@@ -113,9 +113,11 @@ browser's storage.
 - A browser keeps one study, which its tabs share. If that can't be read, the page says so, and shows
   the example. A link asks before it replaces anything but the example, and then offers Undo.
 - A drag on the plan that changes something offers Undo. That puts back just what the drag changed,
-  and keeps whatever has been entered since.
+  and keeps whatever has been entered since, even a new direction or distance for that neighbor. If
+  a later drag has overwritten it, it's offered again once that's undone. It goes if its neighbor is
+  removed.
 - Removing a neighbor and **Start over** offer Undo too. An Undo that would replace newer entries
-  can itself be undone. A removal can't be undone after a link, a fresh start or a change in another
+  can itself be undone. A removal or a drag can't be undone after a link, a fresh start or a change in another
   tab, since the site may then be a different one.
 
 ## The code

@@ -39,7 +39,7 @@ pub action remove_building(index: Int) {
 
   removed = copy (state.site.buildings.get(index) else return)
   name = copy state.neighbor_names[index]
-  state.change_site(site => _ = site.buildings.remove(index))
+  state.remove_building(index)
   if await toasts.show_with_button("Removed {name}.", "Undo") { insert(index, removed) }
 }
 
@@ -56,6 +56,6 @@ fn insert(index: Int, building: Building) {
   }
 
   at = min(index, state.site.buildings.size)
-  state.change_site(site => site.buildings.insert(at, building))
+  state.insert_building(at, building)
   select(at)
 }

@@ -4,8 +4,9 @@ import ./names
 import ./rules/advice { Advice }
 import ./rules/calendar { Day, Minute, Month, days_in_year, minutes_in_day }
 import ./rules/daylight { Daylight }
+import ./rules/drags { Drags }
 import ./rules/outlook { Outlook }
-import ./rules/site { Site }
+import ./rules/site { Building, Site }
 import ./rules/study { Study, example }
 import ./rules/wish { Wish, all_day }
 import ./rules/year { Year }
@@ -20,7 +21,14 @@ pub live is_unreadable = @saved.is_unreadable and @study == example
 // Goes up each time that the study may have become another one, here or in another tab.
 pub var replacements = 0
 
-fn note_replacement() { @replacements += 1 }
+// Each change to the site is noted here, so that a drag's Undo knows what it may put back.
+var drags = Drags()
+pub live undoable_drags = @drags.undoable()
+
+fn note_replacement() {
+  @replacements += 1
+  @drags = Drags()
+}
 
 // The moment that's being looked at.
 pub var day: Day = Month.december.day(21)
@@ -59,11 +67,39 @@ pub fn replace_study(new_study: Study) {
   set_study(new_study)
 }
 
-pub fn change_site(change: fn(edit Site)) {
-  var changed = copy @site
+// Returns the site as it was.
+fn edit_site(change: fn(edit Site)) -> Site {
+  before = copy @site
+  var changed = copy before
   change(edit changed)
   set_study(@study.with_site(changed))
+  before
 }
+
+// This can't add or remove a neighbor.
+pub fn change_site(change: fn(edit Site)) {
+  before = edit_site(change)
+  @drags.note_entry(before, @site)
+}
+
+pub fn insert_building(index: Int, building: Building) {
+  _ = edit_site(it => it.buildings.insert(index, building))
+  @drags.note_insertion(index)
+}
+
+pub fn remove_building(index: Int) {
+  _ = edit_site(it => _ = it.buildings.remove(index))
+  @drags.note_removal(index)
+}
+
+pub fn drag_site(change: fn(edit Site)) {
+  before = edit_site(change)
+  @drags.note_move(before, @site)
+}
+
+pub fn finish_drag() { @drags.finish(@site) }
+pub fn undo_drag(drag: Int) { _ = edit_site(it => @drags.undo(drag, edit it)) }
+pub fn keep_drag(drag: Int) { @drags.keep(drag) }
 
 pub fn change_wish(change: fn(edit Wish)) {
   var changed = copy @wish

@@ -2,10 +2,12 @@
 import codec
 import json
 import test_tabs { BrowserTab, css, open_blank_tab, open_tab, role }
+import ./drawing/map { Frame }
+import ./rules/outlook { Outlook }
 import ./rules/samples { open_site, slab, tower }
 import ./rules/site { Site }
 import ./rules/study { Study, example }
-import ./views/steps { enter }
+import ./views/steps { enter, open_study }
 
 with test_tabs
 
@@ -69,4 +71,45 @@ test "undoing a fresh start or a link brings the entries back, and loses no newe
   if before == example or before == linked { return }
   tab.click(newest_undo)
   expect entered(tab) == before
+}
+
+// The slab is second in the list, so it moves up when the tower is removed.
+fn drag_slab(tab: BrowserTab) {
+  blocks = Outlook(own.site).blocks
+  from = Frame.around(blocks).spot(blocks[1].center)
+  tab.point_at(css(".plan"), from.x, from.y)
+  tab.pointer_down()
+  tab.point_at(css(".plan"), from.x + 30.0, from.y - 20.0)
+  tab.pointer_up()
+}
+
+test "a drag's Undo only ever moves its own neighbor, on its own site" {
+  set_time_limit(120s)
+  (tab, is_same_tab, step) = (open_study(own), each(true, false), each(Step.all))
+  drag_slab(tab)
+  expect entered(tab) != own
+  other = if is_same_tab { tab } else { open_tab("/") }
+  other.click(role(:tab, "Neighbors"))
+  other.click(role(:button, "Tower"))
+  perform(other, step)
+
+  var expected = entered(tab)
+  expect tab.is_visible("Moved Slab.") == (is_same_tab and step is :remove | :measure)
+  if not tab.is_visible("Moved Slab.") { return }
+  tab.click(oldest_undo)
+  expected.site.buildings[expected.site.buildings.size - 1] = slab
+  expect entered(tab) == expected
+}
+
+test "a drag's Undo follows its neighbor back down the list, and goes if that's removed" {
+  set_time_limit(120s)
+  (tab, removed) = (open_study(own), each("Tower", "Slab"))
+  drag_slab(tab)
+  tab.click(role(:button, removed))
+  tab.click("Remove {removed}")
+  expect tab.is_visible("Moved Slab.") == (removed == "Tower")
+  if removed == "Slab" { return }
+  tab.click(newest_undo)
+  tab.click(oldest_undo)
+  expect entered(tab) == own
 }

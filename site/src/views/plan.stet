@@ -1,10 +1,12 @@
 // The site from above. Neighbors can be dragged about, and the window turned by its arrow.
+import widgets/toasts
 import ../drawing/map { Frame, height, width }
 import ../drawing/path { Spot }
 import ../drawing/tags { Tag }
 import ../editing
 import ../rules/block { Block, moved_to }
 import ../rules/compass { Point, nearest_bearing, window }
+import ../rules/drags { Undoable }
 import ../state
 import ../words
 import ./key
@@ -43,6 +45,11 @@ pub view Plan() {
     place(current.held, current.frame.point(spot))
   }
 
+  fn release() {
+    @drag = none
+    state.finish_drag()
+  }
+
   <Surface
     class="plan"
     width={width}
@@ -51,7 +58,7 @@ pub view Plan() {
     aria-label="The site from above"
     on.grab={grab(value)}
     on.point={move_to(value)}
-    on.release={@drag = none}
+    on.release={release()}
   >
     <Shadows frame={@frame}/>
     <OwnBuilding frame={@frame}/>
@@ -71,6 +78,23 @@ pub view Plan() {
     <text class="note tip" x={width - 8.0} y="17">"Drag a building or the arrow"</text>
   </Surface>
   <key.Key/>
+  for undoable in state.undoable_drags { <UndoOffer undoable={undoable}/> }
+}
+
+// Its toast goes when it does, which is as soon as the drag has nothing left to put back.
+view UndoOffer(undoable: Undoable) {
+  task offer {
+    notice = match undoable.neighbor {
+      some(index) => "Moved {state.neighbor_names[index]}."
+      none => "Turned the window."
+    }
+
+    if await toasts.show_with_button(notice, "Undo") {
+      state.undo_drag(undoable.drag)
+    } else {
+      state.keep_drag(undoable.drag)
+    }
+  }
 }
 
 fn knob(frame: Frame) -> Spot {
@@ -91,10 +115,12 @@ fn held_at(frame: Frame, tags: [Tag], spot: Spot) -> Held? {
 }
 
 fn place(held: Held, point: Point) {
-  match held {
-    :arrow => state.change_site(it => it.facing = nearest_bearing(point.degrees()))
-    :building(index, grip) => editing.change_building(index, it => it = moved_to(it, point + grip))
-  }
+  state.drag_site(site => match held {
+    :arrow => site.facing = nearest_bearing(point.degrees())
+    :building(index, grip) => if edit site.buildings.get(index) is some(building) {
+      building = moved_to(building, point + grip)
+    }
+  })
 }
 
 view Shadows(frame: Frame) {

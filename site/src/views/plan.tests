@@ -1,10 +1,10 @@
-import test_tabs { BrowserTab, css, open_tab }
+import test_tabs { BrowserTab, css, open_tab, wait }
 import ../drawing/shapes { spots_of }
 import ../rules/compass { toward }
 import ../rules/outlook { Outlook }
 import ../rules/site { Building, Site }
 import ../rules/study { Study, example }
-import ./steps { open_study }
+import ./steps { enter, open_study }
 
 with test_tabs
 
@@ -103,4 +103,83 @@ test "the sun's ray points at the sun, and shadows are cast by what's higher tha
   expect (tab.attribute(css(".shadows"), "d") else "").count("Z") == 8
   tab.type("Floor slider", "32")
   expect (tab.attribute(css(".shadows"), "d") else "").count("Z") == 2
+}
+
+fn drag(tab: BrowserTab, way: [Point]) {
+  point_at(tab, way[0])
+  tab.pointer_down()
+  for point in way[1..] { point_at(tab, point) }
+  tab.pointer_up()
+}
+
+const knob_point = toward(195.0) * (arrow_length / first_frame.scale)
+
+fn notices(tab: BrowserTab) -> List<Text> { tab.texts(css("[data-kind] > :first-child")) }
+
+test "a finger's drag can be undone, which keeps a height that's been entered since" {
+  tab = open_tab("/")
+  tab.resize(each(1400, 390), 900)
+  (from, to) = (first_frame.spot(blocks[0].center), first_frame.spot(toward(195.0) * 53.0))
+  tab.finger_down(css(".plan"), from.x, from.y)
+  tab.finger_move(css(".plan"), to.x, to.y)
+  expect notices(tab) == []
+  tab.finger_up()
+  expect notices(tab) == ["Moved Harbor Tower."] and tab.value("Distance") == "40"
+  enter(tab, "Height", "100")
+  tab.click("Undo")
+  expect ["Direction", "Distance", "Height"].map(it => tab.value(it)) == ["168", "62", "100"]
+  expect notices(tab) == []
+}
+
+test "a drag that's interrupted can be undone" {
+  tab = open_tab("/")
+  from = first_frame.spot(blocks[0].center)
+  tab.finger_down(css(".plan"), from.x, from.y)
+  tab.finger_move(css(".plan"), from.x, from.y - 40.0)
+  tab.cancel_touch()
+  tab.click("Undo")
+  expect (tab.value("Direction"), tab.value("Distance")) == ("168", "62")
+}
+
+test "turning the window can be undone, which keeps a latitude that's been entered since" {
+  tab = open_tab("/")
+  drag(tab, [knob_point, toward(90.0) * 70.0])
+  expect notices(tab) == ["Turned the window."]
+  enter(tab, "Latitude", "55")
+  tab.click("Undo")
+  expect (tab.value("Window faces"), tab.value("Latitude")) == ("195", "55")
+}
+
+test "a press that changes nothing offers no Undo" {
+  tab = open_tab("/")
+  (tower, elsewhere) = (blocks[0].center, toward(100.0) * 90.0)
+  drag(tab, [tower])
+  drag(tab, [tower, elsewhere, tower])
+  drag(tab, [knob_point, elsewhere, knob_point])
+  drag(tab, [elsewhere, tower])
+  expect notices(tab) == []
+}
+
+test "a distance that's typed after a drag stays, even if it's not finished before the Undo" {
+  tab = open_tab("/")
+  drag(tab, [blocks[0].center, toward(195.0) * 53.0])
+  tab.type("Distance", "45")
+  tab.click("Undo")
+  expect (tab.value("Direction"), tab.value("Distance")) == ("168", "45")
+}
+
+test "two drags of the arrow are undone in turn, and not after the offer has run out" {
+  tab = open_tab("/")
+  drag(tab, [knob_point, toward(90.0) * 70.0])
+  drag(tab, [toward(90.0) * (arrow_length / first_frame.scale), toward(120.0) * 70.0])
+  if each(false, true) {
+    wait(11s)
+    expect notices(tab) == [] and tab.value("Window faces") == "120"
+    return
+  }
+
+  for facing in ["90", "195"] {
+    tab.click("Undo")
+    expect tab.value("Window faces") == facing
+  }
 }
