@@ -183,3 +183,14 @@ test "two drags of the arrow are undone in turn, and not after the offer has run
     expect tab.value("Window faces") == facing
   }
 }
+
+test "a drag ends in the same place on any screen, though the answer above the plan grows" {
+  tab = open_tab("/")
+  (wide, high) = each((390, 800), (820, 1180), (1400, 900))
+  tab.resize(wide, high)
+  (from, to) = (first_frame.spot(knob_point), first_frame.spot(toward(60.0) * 50.0))
+  tab.finger_down(css(".plan"), from.x, from.y)
+  tab.finger_move(css(".plan"), to.x, to.y)
+  tab.finger_up()
+  expect tab.is_visible("No floor meets the wish") and tab.value("Window faces") == "60"
+}
