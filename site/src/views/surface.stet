@@ -14,14 +14,18 @@ pub view Surface(
 ) {
   var held_pointer: Int? = none
 
+  // Where the picture's top was when it was pressed. A drag can change the answer above it, which
+  // pushes it up or down, and that mustn't count as a move.
+  var top = 0.0
+
   fn spot(event: PointerEvent) -> Spot {
-    Spot { x: event.x / event.width * width, y: event.y / event.height * height }
+    Spot { x: event.x / event.width * width, y: (event.client_y - @top) / event.height * height }
   }
 
   fn press(event: PointerEvent) {
     is_second_finger = event.touch and @held_pointer is not none
     if event.button != 0 or is_second_finger { return }
-    @held_pointer = event.id
+    (@held_pointer, @top) = (event.id, event.client_y - event.y)
     on.grab(spot(event))
 
     // A finger may only be starting to scroll the page, so it counts once it moves or lifts.
