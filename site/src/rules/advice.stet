@@ -107,6 +107,12 @@ pub fn Advice.new(outlook: Outlook, wish: Wish) -> Advice {
 
   clear_floor = season.map(it => it.clear_floor).max() else 1
   clear_top_floor = season.map(it => it.clear_top_floor).max() else 1
+
+  // The top floor is clear all season just when it is on each day.
+  prove every it in season {
+    (it.clear_top_floor <= outlook.floors) == is_clear(outlook, outlook.floors, it.day, wish.hours)
+  }
+
   Advice {
     ratings,
     lowest_floor,
