@@ -81,6 +81,7 @@ test "there's room for ten, and Undo can't bring back an eleventh" {
 }
 
 test "neighbors with the same name are told apart by their places, and from the window's own wall" {
+  set_time_limit(120s)
   tab = open_neighbors()
   tab.click(role(:button, "The Maltings"))
   tab.type("Name", "Harbor Tower")

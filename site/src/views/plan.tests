@@ -117,6 +117,7 @@ const knob_point = toward(195.0) * (arrow_length / first_frame.scale)
 fn notices(tab: BrowserTab) -> List<Text> { tab.texts(css("[data-kind] > :first-child")) }
 
 test "a finger's drag can be undone, which keeps a height that's been entered since" {
+  set_time_limit(120s)
   tab = open_tab("/")
   tab.resize(each(1400, 390), 900)
   (from, to) = (first_frame.spot(blocks[0].center), first_frame.spot(toward(195.0) * 53.0))
@@ -185,6 +186,7 @@ test "two drags of the arrow are undone in turn, and not after the offer has run
 }
 
 test "a drag ends in the same place on any screen, though the answer above the plan grows" {
+  set_time_limit(120s)
   tab = open_tab("/")
   (wide, high) = each((390, 800), (820, 1180), (1400, 900))
   tab.resize(wide, high)

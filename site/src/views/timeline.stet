@@ -19,6 +19,7 @@ pub view Timeline() {
       <span>{words.light_now(state.neighbor_names, state.light)}</span>
 
       // These keep room for the longest name, so that the strip stays still while it's dragged.
+      <span class="spacer">{words.light_now(state.neighbor_names, :blocked(:wall))}</span>
       for index in 0..state.neighbor_names.size {
         <span class="spacer">
           {words.light_now(state.neighbor_names, :blocked(:building(index)))}

@@ -1,4 +1,4 @@
-import test_tabs { css, open_tab, wait }
+import test_tabs { css, open_tab, role, wait }
 
 with test_tabs
 
@@ -42,4 +42,18 @@ test "moving the slider takes over from playing" {
   tab.type("Solar time", "600")
   wait(1s)
   expect tab.texts(css(".now strong")) == ["21 Dec, 10:00"] and tab.is_visible("Play the day")
+}
+
+test "the strip stays still when a long name is written above it" {
+  set_time_limit(120s)
+  tab = open_tab("/")
+  tab.resize(390, 1000)
+  tab.click(role(:tab, "Neighbors"))
+  tab.type("Name", "Riverside Residences Block A, East Wing")
+  tops = [607, 608].map(minute => {
+    tab.type("Solar time", "{minute}")
+    tab.bounding_box(css(".strip")).y - tab.bounding_box(css(".skyline")).y
+  })
+
+  expect tab.has_text(css(".now"), "East Wing") and tops[0] == tops[1]
 }
