@@ -17,17 +17,19 @@ The page opens with an example. Replace its figures under three tabs, and the an
 
 - **Apartment** has the latitude, the window's direction, the floor and the balcony overhang, with a
   switch for whether the top floor has one.
-- **Neighbors** has up to ten buildings. The plan and the skyline number them, with a key. They can also be dragged on the plan, as can the arrow that
-  turns the window. The plan's shadows are those at the window's height.
+- **Neighbors** has up to ten buildings, which the plan and the skyline number, with a key. They can
+  also be dragged on the plan, as can the arrow that turns the window. The plan's shadows are those
+  at the window's height.
 - **Buyer's wish** has the hours of sun a day, the season, and which times of day count.
 
 The answer is at the top, with the lowest floor where no neighbor takes any of that sun. If no
 floor meets the wish, it gives the top floor's darkest day, what takes the sun then, and whether
-there's too little daylight. Below it is
-the skyline from the window: drag the sun along its path, play the day, or pick a floor from the
-bars beside it. Then come any day's sunny periods, a chart of date against solar time, and a table
-of the months. What's entered is kept in the browser, and **Copy link** or **Print** gives it to the
-buyer.
+there's too little daylight.
+
+Below it is the skyline from the window: drag the sun along its path, play the day, or pick a floor
+from the bars beside it. Then come any day's sunny periods, a chart of date against solar time, and
+a table of the months. What's entered is kept in the browser, and **Copy link** or **Print** gives
+it to the buyer.
 
 ## The rules
 
@@ -42,19 +44,29 @@ direction, floors, overhang and neighbors of the site that's entered, with no ne
    take a millimeter. One whose roof is lower than that is never named.
 2. **Sun behind the window's own wall never counts.** Every daylight minute whose sun isn't in front
    of the wall is put down to the wall, and no other is.
-3. **A floor is recommended only if it meets the wish on every day of the season.** It's a floor
-   that the building has, none below it meets the wish, and all above it do. If none is recommended,
-   none meets it. No day of the season has less sun than the one that's called a floor's darkest.
-   Both numbers in "falls short on 65 of 91 days" are exact.
+3. **A floor is recommended only if it meets the wish on every day of the season,** under the
+   overhang that it has. It's a floor that the building has, none below it meets the wish, and all
+   above it do. If none is recommended, none meets it. No day of the season has less sun than the
+   one that's called a floor's darkest. Both numbers in "falls short on 65 of 91 days" are exact.
 4. **A season has every day of its three months, and no other,** on either side of the equator. Each
    day of the year is in one of the four.
 5. **A floor is said to clear the neighbors** just when no minute of the season, within the wish's
-   hours, is lost to one.
+   hours, is lost to one. That holds for the lowest that does, for those above it that have an
+   overhang, and for the top floor, which is judged by itself.
 6. **The year is the chosen floor's.** Each of its days has that floor's periods and totals for that
    date, and counts sunny minutes as the recommendation does. A month's total, average, darkest and
    sunniest day and main obstacle are those of its own days, and the months add up to the year.
+7. **The switch only affects the top floor.** When it's off, that floor loses no minute to an
+   overhang. Every minute of the floors below is the same either way.
+8. **The reasons for a dark day are complete.** Each obstacle that takes sun in the wish's hours is
+   listed once, with its own minutes, most first, and no other is. The daylight is that of those
+   hours. That the page asks about the top floor's darkest day is only tested.
+9. **No two neighbors get the same name,** and none gets the wall's or the overhang's. Each has its
+   own name, with or without its place. That's proved of the exact text. Which ones get a number,
+   and that they don't look alike either, is only tested.
 
-It's also proved that moving a neighbor changes only its direction and distance.
+It's also proved that moving a neighbor changes only its direction and distance, and that a drag's
+Undo changes nothing but the directions and distances that are on record for that drag.
 
 ### Where the proofs stop
 
@@ -75,12 +87,16 @@ tested:
 - **All that's written,** including a day's date, sunrise and sunset. The answer, the floors' bars,
   five days, the year's chart and graphs and all twelve months are compared with the second model,
   given the program's declination. That's done for the example, for twelve generated studies that
-  have every kind of season in each hemisphere, for Sydney, the equator and the Arctic, and for 120
-  floors with ten neighbors. Other tests' figures are from a program that isn't kept here.
+  have every kind of season in each hemisphere, for Sydney, the equator and the Arctic, for 120
+  floors with ten neighbors, and with an open top floor. The reasons for a refusal are compared on
+  twelve more. Other tests' figures are the owner's, or from a program that isn't kept here.
 - **All that's drawn.** On generated sites, the plan's shadows have to agree with the count, and
-  the skyline's outlines, the months' paths and the hours' marks with the second model.
+  the skyline's outlines, the months' paths and the hours' marks with the second model. The
+  neighbors' numbers have to be apart, inside their pictures, and point to their own buildings.
+- **Undo.** The record of what each drag changed, and what's put back, are compared with a model
+  that keeps every number's history. The page's tests press each Undo after each kind of change.
 
-Undo, and the question that a link asks, are only tested.
+The question that a link asks, and the messages about a field or a saved study, are only tested.
 
 The limits on each entry are checked at run time, as it's typed, or read from a link or from the
 browser's storage.
@@ -106,28 +122,29 @@ browser's storage.
   the equator. Latitude 0 counts as north. Any other run of dates can be chosen. A wish's sun
   needn't come in one stretch.
 - A number's field that's finished with something it can't use goes back to the number that's in
-  use, and says so, and what it takes. A decimal comma is read only if the browser's language has one.
+  use, and says so, and what it takes. A decimal comma is read if the browser's language has one.
 - Neighbors with the same name are shown with their places in the list, as in "Harbor Tower (2)". So
   is one that's named like something else on the page, such as "Own wall". Case, spacing and
   invisible characters don't make names different, but a look-alike from another alphabet does.
-- A browser keeps one study, which its tabs share. If that can't be read, the page says so, and shows
-  the example. A link asks before it replaces anything but the example, and then offers Undo.
+- A browser keeps one study, which its tabs share. If that can't be read, the page says so, and
+  shows the example. A link asks before it replaces anything but the example, and then offers Undo.
 - A drag on the plan that changes something offers Undo. That puts back just what the drag changed,
   and keeps whatever has been entered since, even a new direction or distance for that neighbor. If
   a later drag has overwritten it, it's offered again once that's undone. It goes if its neighbor is
   removed.
 - Removing a neighbor and **Start over** offer Undo too. An Undo that would replace newer entries
-  can itself be undone. A removal or a drag can't be undone after a link, a fresh start or a change in another
-  tab, since the site may then be a different one.
+  can itself be undone. A removal or a drag can't be undone after a link, a fresh start or a change
+  in another tab, since the site may then be a different one.
 
 ## The code
 
 In site/src, `rules/` has the rules and their claims, `drawing/` turns them into shapes, and
-`views/` has the markup. `state.stet` holds what's entered and all that follows from it.
-`rules/promises.stet` states the main rules from end to end. The second model is
-`rules/model.tests`, `rules/reckoning.tests` adds up its minutes, and `figures.tests` compares the
-page with them.
+`views/` has the markup. `state.stet` holds what's entered and all that follows from it, and
+`names.stet` tells the obstacles apart. `rules/promises.stet` states the main rules from end to end.
+The second model is `rules/model.tests`, `rules/reckoning.tests` adds up its minutes, and
+`figures.tests` compares the page with them.
 
 The page uses Stet's look, icons, tabs, dialog, toasts, range slider and data table. It leaves out
 extra/zoomable, since the plan fits itself to the site and a drag there moves a building, and
-extra/undo, since removing a neighbor, starting over and opening a link have Undo on their toasts.
+extra/undo, since that goes back to a whole earlier study, and a drag's Undo has to keep newer
+entries.
