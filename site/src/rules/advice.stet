@@ -108,9 +108,18 @@ pub fn Advice.new(outlook: Outlook, wish: Wish) -> Advice {
   clear_floor = season.map(it => it.clear_floor).max() else 1
   clear_top_floor = season.map(it => it.clear_top_floor).max() else 1
 
-  // The top floor is clear all season just when it is on each day.
-  prove every it in season {
-    (it.clear_top_floor <= outlook.floors) == is_clear(outlook, outlook.floors, it.day, wish.hours)
+  // A floor is clear all season just when it is on each day.
+  prove every floor: Floor {
+    clears(outlook, floor, wish)
+      == every it in season { is_clear(outlook, floor, it.day, wish.hours) }
+  }
+
+  prove every floor: Floor {
+    if outlook.has_overhang(floor) { (clear_floor <= floor) == clears(outlook, floor, wish) }
+  }
+
+  prove every floor: Floor {
+    if floor >= outlook.floors { (clear_top_floor <= floor) == clears(outlook, floor, wish) }
   }
 
   Advice {
