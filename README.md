@@ -31,6 +31,26 @@ from the bars beside it. Then come any day's sunny periods, a chart of date agai
 a table of the months. What's entered is kept in the browser, and **Copy link** or **Print** gives
 it to the buyer.
 
+### Several windows
+
+- An apartment has one to four windows. Each has a name, a direction and its own overhang, and each
+  after the first has a place, up to 50 m from the first. Neighbors are measured from the first.
+- Each window is judged from its own place, with only its own wall and overhang. A wing of the same
+  building has to be entered as a neighbor.
+- A minute is sunny for the apartment if it's sunny at any window. Any other daylight minute goes to
+  a neighbor if some window loses it to one, and the first such window says which. Otherwise it goes
+  to the overhang if some window loses it to its own, and otherwise to the wall.
+- If a window is within a neighbor's outline, the page warns of it. Below that roof, the neighbor is
+  always in the way, at no distance. Above it, it takes nothing.
+- The skyline, its strip and the words under it are the chosen window's. All the other answers are
+  the apartment's, and a table compares the windows with it.
+- Links and saved studies from before there were several windows have one.
+
+### The day that's shown
+
+When a study opens, a season is chosen or the latitude crosses the equator, a day that's outside the
+season gives way to the 21st of the season's first month. Chosen dates leave the day alone.
+
 ## The rules
 
 These are proved, for the functions that the page gets its figures from. They speak of the latitude,
