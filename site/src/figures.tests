@@ -248,8 +248,10 @@ fn expect_viewpoint(tab: BrowserTab, study: Study) {
     expect outline(tab, "{group} > .{if wall.is_roof { "roof" } else { "face" }}") == wall.outline
   }
 
-  // The page opens at 12:30 on 21 December.
-  (frame, ray) = (map.Frame.around(outlook.blocks), outlook.ray_at(355, 750))
+  // The page opens at 12:30, on 21 December unless that's outside a named season.
+  days = season_days(study)
+  day = if study.wish.season == :dates or days.has(355) { 355 } else { days[20] }
+  (frame, ray) = (map.Frame.around(outlook.blocks), outlook.ray_at(day, 750))
   pieces = outlook.blocks.flat_map(block => map.shadow(block, ray, eye))
   expect outline(tab, ".shadows") == pieces.map(piece => frame.outline(piece)).join("")
 }

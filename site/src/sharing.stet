@@ -62,7 +62,7 @@ action replace_study(study: Study, notice: Text) {
   overlap if running
 
   var set_aside = copy state.study, text = copy notice
-  if study == set_aside { return }
+  if study == set_aside { return state.show_season() }
   state.replace_study(study)
   while await toasts.show_with_button(text, "Undo") {
     current = copy state.study

@@ -8,7 +8,7 @@ import ./rules/drags { Drags }
 import ./rules/outlook { Outlook }
 import ./rules/site { Building, Site }
 import ./rules/study { Study, example }
-import ./rules/wish { Wish, all_day }
+import ./rules/wish { Season, Wish, all_day }
 import ./rules/year { Year }
 
 live saved = storage.slot("study", example, on.outside_change: note_replacement())
@@ -30,15 +30,15 @@ fn note_replacement() {
   @drags = Drags()
 }
 
-// The moment that's being looked at.
-pub var day: Day = Month.december.day(21)
-pub var minute: Minute = 12 * 60 + 30
-
 pub live site = @study.site
 pub live floor = @study.floor
 pub live wish = @study.wish
 pub live neighbor_names = names.of_neighbors(@site.buildings)
 pub live span = @wish.span(@site.latitude)
+
+// The moment that's being looked at.
+pub var day: Day = @wish.day_in_season(@site.latitude, Month.december.day(21))
+pub var minute: Minute = 12 * 60 + 30
 
 pub live outlook = Outlook(@site)
 pub live has_overhang = @outlook.has_overhang(@floor)
@@ -65,6 +65,7 @@ fn set_study(new_study: Study) { @saved.set(new_study) }
 pub fn replace_study(new_study: Study) {
   note_replacement()
   set_study(new_study)
+  show_season()
 }
 
 // Returns the site as it was.
@@ -105,6 +106,20 @@ pub fn change_wish(change: fn(edit Wish)) {
   var changed = copy @wish
   change(edit changed)
   set_study(Study { ..@study, wish: changed })
+}
+
+pub fn choose_season(season: Season) {
+  change_wish(it => it.season = season)
+  show_season()
+}
+
+pub fn show_season() { @day = @wish.day_in_season(@site.latitude, @day) }
+
+// The season moves when the latitude crosses the equator, and another tab can move it too.
+task follow_season {
+  restart on @span
+
+  show_season()
 }
 
 pub fn set_floor(new_floor: Int) {

@@ -51,6 +51,18 @@ pub fn Wish.span(self, latitude: Latitude) -> Span {
   }
 }
 
+// The day to show in place of this one, so that it has to do with the wish.
+pub fn Wish.day_in_season(self, latitude: Latitude, day: Day) -> Day {
+  claim if @season == :dates or @covers(latitude, day) {
+    result == day
+  } else {
+    @covers(latitude, result) and result == @span(latitude).first + 20
+  }
+
+  span = @span(latitude)
+  if @season == :dates or span.has(day) { day } else { month_of(span.first).day(21) }
+}
+
 fn months(first: Month, last: Month) -> Span { Span { first: first.first, last: last.last } }
 
 // No day falls between two seasons, where it could be dark without any wish noticing.

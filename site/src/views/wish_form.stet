@@ -21,7 +21,7 @@ pub view WishForm() {
       for season in Season.all if season != :dates {
         <button
           aria-pressed={season == state.wish.season}
-          on.click={state.change_wish(it => it.season = season)}
+          on.click={state.choose_season(season)}
         >
           {season.label}
         </button>
