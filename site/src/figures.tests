@@ -7,12 +7,12 @@ import ./drawing/shapes { number }
 import ./drawing/towers
 import ./rules/calendar { Day, Span }
 import ./rules/model { modeled_day, with_open_top }
-import ./rules/outlook { Light, Outlook }
+import ./rules/outlook { Light }
 import ./rules/reckoning {
   Fare, close_study, date_in_2028, daylight_minutes, days_in_month, fare, season_days, stretches,
   sunny_minutes,
 }
-import ./rules/samples { spire_site }
+import ./rules/samples { facing, first_view, one_window, spire_site }
 import ./rules/site { Balcony, Building, Site }
 import ./rules/study { Study, example }
 import ./rules/wish { Hours, Wish, all_day }
@@ -238,11 +238,12 @@ fn expect_day(tab: BrowserTab, study: Study, day: Day) {
 
 // The shapes themselves are tested in drawing/. This checks that they're drawn for this floor.
 fn expect_viewpoint(tab: BrowserTab, study: Study) {
-  (outlook, eye) = (Outlook(study.site), study.site.floor_height * F64(study.floor - 1) + 1.2)
+  (outlook, eye) = (first_view(study.site), study.site.floor_height * F64(study.floor - 1) + 1.2)
   expect tab.has_text(css(".fields .hint"), "this window is {eye.to_fixed(1)} m up.")
-  has_open_sky = study.floor == study.site.floors and not study.site.balcony.is_over_top_floor
+  has_open_sky = study.floor == study.site.floors and not study.site.has_top_overhang
   expect tab.has_text(css(".fields .hint"), "It has open sky.") == has_open_sky
-  expect (tab.count(css(".overhang")) == 0) == (has_open_sky or study.site.balcony.depth == 0.0)
+  expect (tab.count(css(".overhang")) == 0)
+    == (has_open_sky or study.site.windows[0].balcony.depth == 0.0)
   for i, wall in towers.walls(outlook, eye) {
     group = ".neighbor:nth-of-type({i + 1})[data-tone=building-{wall.index}]"
     expect outline(tab, "{group} > .{if wall.is_roof { "roof" } else { "face" }}") == wall.outline
@@ -279,7 +280,7 @@ test "a wish that no floor meets gets the model's reasons" {
   // The wish is for all of the daylight on the darkest day, or for a minute more than there is.
   (hours, day) = (study.wish.hours, fare(study, 6).darkest_day)
   daylight = daylight_minutes(modeled_day(study.site, 6, day)[hours.from..hours.to])
-  study.wish.minutes = daylight + study.site.facing % 2
+  study.wish.minutes = daylight + study.site.windows[0].facing % 2
   tab = open_study(study)
   expect tab.is_visible("No floor meets the wish")
   expect_advice(tab, study)
@@ -329,21 +330,20 @@ fn type_study(tab: BrowserTab, study: Study) {
 
   tab.click(role(:tab, "Apartment"))
   enter(tab, "Latitude", "{study.site.latitude}")
-  enter(tab, "Window faces", "{study.site.facing}")
+  enter(tab, "Window faces", "{study.site.windows[0].facing}")
   enter(tab, "Top floor", "{study.site.floors}")
   enter(tab, "Floor", "{study.floor}")
   enter(tab, "Floor to floor", "{study.site.floor_height}")
-  enter(tab, "Overhang depth", "{study.site.balcony.depth}")
-  enter(tab, "Overhang width", "{study.site.balcony.width}")
+  enter(tab, "Overhang depth", "{study.site.windows[0].balcony.depth}")
+  enter(tab, "Overhang width", "{study.site.windows[0].balcony.width}")
 }
 
 const sydney = Study {
   site: Site {
     latitude: -33.87,
-    facing: 20,
     floors: 41,
     floor_height: 3.15,
-    balcony: Balcony { depth: 1.35, width: 5.5 },
+    windows: one_window(20, Balcony { depth: 1.35, width: 5.5 }),
     buildings: [
       Building {
         name: "Spire",
@@ -371,9 +371,8 @@ const sydney = Study {
 
 const equator = Study {
   site: Site {
-    ..sydney.site,
+    ..facing(sydney.site, 95),
     latitude: 0.0,
-    facing: 95,
     floors: 18,
     buildings: [
       Building {
@@ -393,7 +392,7 @@ const equator = Study {
 
 // It has the midnight sun in June, and no sun at all around New Year.
 const arctic = Study {
-  site: Site { ..sydney.site, latitude: 69.65, facing: 340, floors: 9 },
+  site: Site { ..facing(sydney.site, 340), latitude: 69.65, floors: 9 },
   floor: 9,
   wish: Wish { ..example.wish, minutes: 90, season: :summer },
 }
@@ -418,7 +417,7 @@ test "the tallest building with the most neighbors gets the model's figures" {
   })
 
   study = Study {
-    site: Site { ..example.site, facing: 180, floors: 120, floor_height: 3.5, buildings },
+    site: Site { ..facing(example.site, 180), floors: 120, floor_height: 3.5, buildings },
     floor: 117,
     wish: Wish {
       minutes: 300,

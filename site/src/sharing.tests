@@ -176,3 +176,46 @@ test "the report goes once the page shows something other than the example" {
 
   expect tab.value("Floor") == "13" and not tab.is_visible(unreadable)
 }
+
+// The last build with one window wrote this, for the example with an open top floor.
+const one_window_study = """
+  \{"site":\{"latitude":43.7,"facing":195,"floors":32,"floor_height":3,
+  "balcony":\{"depth":1.2,"width":4,"is_over_top_floor":false},"buildings":[
+  \{"name":"Harbor Tower","bearing":168,"distance":62,"width":30,"depth":26,"height":112,"rotation":15},
+  \{"name":"The Maltings","bearing":212,"distance":55,"width":44,"depth":20,"height":64,"rotation":15},
+  \{"name":"Quay House","bearing":128,"distance":48,"width":28,"depth":24,"height":42,"rotation":15},
+  \{"name":"Beacon Point","bearing":254,"distance":84,"width":26,"depth":26,"height":88,"rotation":15}]},
+  "floor":12,"wish":\{"minutes":240,"hours":\{"from":0,"to":1440},"season":"winter",
+  "dates":\{"first":305,"last":90}}}
+  """
+
+test "a link or a saved study from before there were several windows has one, and its answers" {
+  tab = if each(true, false) {
+    open_tab(link_to(one_window_study))
+  } else {
+    open_saved(one_window_study)
+  }
+
+  expect tab.texts(css(".verdict h2, #day h2"))
+    == ["Floor 16 is the lowest that meets the wish", "2 h 31 min of sun on 21 December"]
+  tab.click("Up a floor")
+  var expected = Study { ..example, floor: 13 }
+  expected.site.has_top_overhang = false
+  expect tab.stored(:local, "study") == json.encode(expected)
+}
+
+test "a link is refused if it has no window, or five, or a place that can't be entered" {
+  whole = json.encode(example)
+  first = whole.cut_text(`"windows":[`).1?.cut(']').0 else panic("the example has a window")
+  away = first.replace(`"distance":0`, `"distance":51`)
+  (windows, is_sound) = each(
+    ("", false),
+    (List.filled(4, first).join(","), true),
+    (List.filled(5, first).join(","), false),
+    (away.replace("51", "5"), false),
+    ("{first},{away.replace("51", "50")}", true),
+    ("{first},{away}", false),
+  )
+  tab = open_tab(link_to(whole.replace(first, windows)))
+  expect tab.is_visible("That link is damaged, so it wasn’t opened.") != is_sound
+}

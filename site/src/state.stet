@@ -33,6 +33,7 @@ fn note_replacement() {
 pub live site = @study.site
 pub live floor = @study.floor
 pub live wish = @study.wish
+pub live window = @site.windows[0]
 pub live neighbor_names = names.of_neighbors(@site.buildings)
 pub live span = @wish.span(@site.latitude)
 
@@ -40,7 +41,7 @@ pub live span = @wish.span(@site.latitude)
 pub var day: Day = @wish.day_in_season(@site.latitude, Month.december.day(21))
 pub var minute: Minute = 12 * 60 + 30
 
-pub live outlook = Outlook(@site)
+pub live outlook = Outlook(@site, @window)
 pub live has_overhang = @outlook.has_overhang(@floor)
 pub live advice = Advice(@outlook, @wish)
 pub live year = Year(@outlook, @floor)
@@ -50,7 +51,7 @@ pub live light = @outlook.light(@floor, @ray)
 
 // No proof reaches these live values. So after each event of each page test, check that the day,
 // the year, the moment and the advice are all about the site and the floor that were entered.
-tested claim @daylight == Daylight(Outlook(@study.site), @study.floor, @day)
+tested claim @daylight == Daylight(Outlook(@study.site, @study.site.windows[0]), @study.floor, @day)
 tested claim @year.days[@day] == @daylight
 tested claim @daylight.periods.any(it => it.from <= @minute < it.to and it.light == @light)
 

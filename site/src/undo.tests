@@ -3,8 +3,7 @@ import codec
 import json
 import test_tabs { BrowserTab, css, open_blank_tab, open_tab, role }
 import ./drawing/map { Frame }
-import ./rules/outlook { Outlook }
-import ./rules/samples { open_site, slab, tower }
+import ./rules/samples { first_view, open_site, slab, tower }
 import ./rules/site { Site }
 import ./rules/study { Study, example }
 import ./views/steps { enter, open_study }
@@ -75,7 +74,7 @@ test "undoing a fresh start or a link brings the entries back, and loses no newe
 
 // The slab is second in the list, so it moves up when the tower is removed.
 fn drag_slab(tab: BrowserTab) {
-  blocks = Outlook(own.site).blocks
+  blocks = first_view(own.site).blocks
   from = Frame.around(blocks).spot(blocks[1].center)
   tab.point_at(css(".plan"), from.x, from.y)
   tab.pointer_down()

@@ -1,7 +1,7 @@
 import ../rules/calendar { Day, minutes_in_day }
 import ../rules/compass
 import ../rules/model { crowded_site }
-import ../rules/outlook { Outlook }
+import ../rules/samples { first_view }
 import ../rules/site { Site }
 import ./shapes { encloses }
 
@@ -10,7 +10,7 @@ test "a shadow lies on the window just when a neighbor is said to block the sun"
   day: Day,
 ) {
   site = crowded_site(seed)
-  outlook = Outlook(site)
+  outlook = first_view(site)
   frame = Frame.around(outlook.blocks)
   for minute in 0..minutes_in_day by 7 {
     ray = outlook.ray_at(day, minute)
@@ -25,7 +25,7 @@ test "a shadow lies on the window just when a neighbor is said to block the sun"
 }
 
 test "the window and every neighbor are in the picture" (site: Site) {
-  blocks = Outlook(site).blocks
+  blocks = first_view(site).blocks
   frame = Frame.around(blocks)
   for point in blocks.flat_map(block => block.corners()) + [compass.window] {
     spot = frame.spot(point)

@@ -1,4 +1,5 @@
 import ../rules/model { crowded_site, modeled_sun }
+import ../rules/samples { first_view }
 import ../rules/site { Site }
 import ./shapes { spots_of }
 
@@ -25,7 +26,7 @@ test "the months' paths go where the model's sun does" (seed: u32) {
   site = crowded_site(seed)
   minutes = List.filled_by(360, i => i * 4) + [1439]
   expected = marked_days.flat_map(day => minutes.map(minute => modeled_spot(site, day, minute)))
-  expect_line(month_lines(Outlook(site)), expected)
+  expect_line(month_lines(first_view(site)), expected)
 }
 
 test "each hour's line joins that hour's suns, from December to June" (seed: u32) {
@@ -33,7 +34,7 @@ test "each hour's line joins that hour's suns, from December to June" (seed: u32
   expected = List
     .filled_by(24, hour => hour * 60)
     .flat_map(minute => marked_days.map(day => modeled_spot(site, day, minute)))
-  expect_line(hour_lines(Outlook(site)), expected)
+  expect_line(hour_lines(first_view(site)), expected)
 }
 
 test "an hour is marked where its sun is, if that's up and in front of the wall" (
@@ -41,7 +42,7 @@ test "an hour is marked where its sun is, if that's up and in front of the wall"
   day: Day,
 ) {
   site = crowded_site(seed)
-  marks = hour_marks(Outlook(site), day)
+  marks = hour_marks(first_view(site), day)
   for hour in 0..24 {
     (altitude, aside) = modeled_sun(site, day, hour * 60)
     mark = marks.first_where(it => it.text == "{hour}")

@@ -1,6 +1,6 @@
 import ../rules/compass
 import ../rules/model { crowded_site }
-import ../rules/outlook { Outlook }
+import ../rules/samples { first_view }
 import ../rules/site { Floor, Site, most_buildings }
 import ./map { Frame }
 import ./panorama
@@ -29,7 +29,7 @@ test "on any site, the tags are apart and inside their pictures" (
   floor: Floor,
   seed: u32,
 ) {
-  outlook = Outlook(filled(each(site, crowded_site(seed))))
+  outlook = first_view(filled(each(site, crowded_site(seed))))
   on_skyline = towers.in_sight(outlook, site.elevation(floor)).map(tag => tag.spot)
   expect_legible(on_skyline, 1.6 * 32.0, panorama.width, panorama.height)
 
@@ -47,7 +47,7 @@ test "each neighbor that's drawn on the skyline has a tag, which points to its o
   seed: u32,
 ) {
   site = crowded_site(seed)
-  (outlook, elevation) = (Outlook(site), site.elevation(site.floors))
+  (outlook, elevation) = (first_view(site), site.elevation(site.floors))
   (walls, in_sight) = (towers.walls(outlook, elevation), towers.in_sight(outlook, elevation))
   expect walls.all(wall => wall.is_roof or in_sight.any(tag => tag.index == wall.index))
 

@@ -1,6 +1,6 @@
 // What each drag on the plan has changed, so that it can be undone and nothing else is lost.
 import ./compass { nearest_bearing }
-import ./site { Building, Site }
+import ./site { Building, Site, Window }
 
 // A number that a drag can change. A neighbor is known by its position in the site's list.
 type Measure = facing | direction(Int) | distance(Int)
@@ -14,7 +14,7 @@ fn Measure.neighbor(self) -> Int? {
 
 fn Measure.at(self, site: Site) -> F64? {
   match self {
-    :facing => F64(site.facing)
+    :facing => F64(site.windows[0].facing)
     :direction(index) => F64(try site.buildings.get(index)?.bearing)
     :distance(index) => site.buildings.get(index)?.distance
   }
@@ -106,7 +106,7 @@ pub fn Drags.undo(edit self, drag: Int, edit site: Site) {
     }
 
     match change.measure {
-      :facing => site.facing = nearest_bearing(change.before)
+      :facing => site.windows[0].facing = nearest_bearing(change.before)
       :direction(index) => site.buildings[index].bearing = nearest_bearing(change.before)
       :distance(index) => site.buildings[index].distance = change.before
     }
@@ -116,8 +116,10 @@ pub fn Drags.undo(edit self, drag: Int, edit site: Site) {
 }
 
 spec fn differ_only_in_measures(site: Site, other: Site) -> Bool {
-  site == Site { ..other, facing: site.facing, buildings: site.buildings }
+  site == Site { ..other, windows: site.windows, buildings: site.buildings }
+    and site.windows.size == other.windows.size
     and site.buildings.size == other.buildings.size
+    and every i, it in site.windows { it == Window { ..other.windows[i], facing: it.facing } }
     and every i, it in site.buildings {
       it == Building { ..other.buildings[i], bearing: it.bearing, distance: it.distance }
     }

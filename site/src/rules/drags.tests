@@ -28,7 +28,7 @@ data Version { value: F64, drag: Int? }
 type History = Map<Text, List<Version>>
 
 fn numbers(site: Site) -> List<(Text, F64)> {
-  [("facing", F64(site.facing))] + site.buildings.flat_map(it => {
+  [("facing", F64(site.windows[0].facing))] + site.buildings.flat_map(it => {
     [
       ("{it.name} direction", F64(it.bearing)),
       ("{it.name} distance", it.distance),
@@ -76,14 +76,14 @@ test "an Undo puts back just what its drag changed, whatever has been done since
     (size, offers) = (site.buildings.size, drags.undoable())
     match step {
       :turn(via, to) => for value in [via, to] {
-        slide(edit drags, edit site, it => it.facing = value.bearing)
+        slide(edit drags, edit site, it => it.windows[0].facing = value.bearing)
       }
       :move(i, direction, distance) if i < size => for bearing in [1, direction.bearing] {
         slide(edit drags, edit site, it => {
           (it.buildings[i].bearing, it.buildings[i].distance) = (bearing, distance.distance)
         })
       }
-      :type_facing(to) => enter(edit drags, edit site, it => it.facing = to.bearing)
+      :type_facing(to) => enter(edit drags, edit site, it => it.windows[0].facing = to.bearing)
       :type_direction(i, to) if i < size =>
         enter(edit drags, edit site, it => it.buildings[i].bearing = to.bearing)
       :type_distance(i, to) if i < size =>

@@ -4,7 +4,8 @@
 import random
 import time
 import ./calendar { Day, days_in_year, minutes_in_day }
-import ./outlook { Light, Outlook }
+import ./outlook { Light }
+import ./samples { first_view, one_window }
 import ./site { Balcony, Building, Floor, Site }
 import ./sun
 
@@ -48,7 +49,7 @@ fn altitude_and_azimuth(latitude: F64, tilt: F64, minute: Int) -> (F64, F64) {
 // The sun's altitude, and its angle to the right of straight ahead.
 pub fn modeled_sun(site: Site, day: Day, minute: Int) -> (F64, F64) {
   (altitude, azimuth) = altitude_and_azimuth(site.latitude, sun.declination(day), minute)
-  (altitude, (azimuth - F64(site.facing) + 180.0).floor_mod(360.0) - 180.0)
+  (altitude, (azimuth - F64(site.windows[0].facing) + 180.0).floor_mod(360.0) - 180.0)
 }
 
 // How far along the ground it is to a building, looking toward `azimuth`. The map is turned so that
@@ -74,12 +75,15 @@ fn distance_to(building: Building, azimuth: F64) -> F64? {
 // `tilt` is the sun's declination.
 fn modeled_light(site: Site, floor: Floor, tilt: F64, minute: Int) -> Light {
   (altitude, azimuth) = altitude_and_azimuth(site.latitude, tilt, minute)
-  aside = (azimuth - F64(site.facing) + 180.0).floor_mod(360.0) - 180.0
+  aside = (azimuth - F64(site.windows[0].facing) + 180.0).floor_mod(360.0) - 180.0
   if altitude <= 0.0 { return :night }
   if aside.abs() >= 90.0 { return :blocked(:wall) }
 
-  to_edge = min(site.balcony.depth / cos(aside), site.balcony.width / 2.0 / sin(aside).abs())
-  has_open_sky = floor >= site.floors and not site.balcony.is_over_top_floor
+  to_edge = min(
+    site.windows[0].balcony.depth / cos(aside),
+    site.windows[0].balcony.width / 2.0 / sin(aside).abs(),
+  )
+  has_open_sky = floor >= site.floors and not site.has_top_overhang
   if not has_open_sky and to_edge * tan(altitude) > site.floor_height - 1.2 {
     return :blocked(:balcony)
   }
@@ -107,12 +111,15 @@ pub fn modeled_day(site: Site, floor: Floor, day: Day) -> List<Light> {
 // A crowded site of believable sizes, where generated values would mostly be extremes.
 pub fn crowded_site(seed: u32) -> Site {
   var rng = random.new(seed)
+  (latitude, facing) = (rng.float() * 160.0 - 80.0, rng.below(360))
   Site {
-    latitude: rng.float() * 160.0 - 80.0,
-    facing: rng.below(360),
+    latitude,
     floors: 1 + rng.below(25),
     floor_height: 2.5 + rng.float() * 2.0,
-    balcony: Balcony { depth: rng.float() * 3.0, width: 1.0 + rng.float() * 9.0 },
+    windows: one_window(facing, Balcony {
+      depth: rng.float() * 3.0,
+      width: 1.0 + rng.float() * 9.0,
+    }),
     buildings: List.filled_by(rng.below(8), _ => Building {
       name: "",
       bearing: rng.below(360),
@@ -138,12 +145,10 @@ pub fn flush_site(seed: u32) -> Site {
   Site { ..site, buildings: if seed % 2 == 0 { podiums + towers } else { towers + podiums } }
 }
 
-pub fn with_open_top(site: Site) -> Site {
-  Site { ..site, balcony: Balcony { ..site.balcony, is_over_top_floor: false } }
-}
+pub fn with_open_top(site: Site) -> Site { Site { ..site, has_top_overhang: false } }
 
 fn expect_agreement(site: Site, floor: Floor, day: Day) {
-  outlook = Outlook(site)
+  outlook = first_view(site)
   for minute, light in modeled_day(site, floor, day) {
     expect outlook.light_at(floor, day, minute) == light
   }
@@ -177,7 +182,7 @@ test "every minute agrees with the model under its own sun, unless that's on an 
   day: Day,
 ) {
   site = crowded_site(seed)
-  (outlook, tilt) = (Outlook(site), orbit_declination(day))
+  (outlook, tilt) = (first_view(site), orbit_declination(day))
   for minute in 0..minutes_in_day {
     lights = [-leeway, 0.0, leeway].map(it => modeled_light(site, site.floors, tilt + it, minute))
     expect lights.has(outlook.light_at(site.floors, day, minute))

@@ -2,29 +2,31 @@
 import ./block { Block }
 import ./calendar { Day, Minute }
 import ./compass { Point, toward }
-import ./site { Balcony, Floor, FloorHeight, Site, most_floors, window_height }
+import ./site { Balcony, Floor, FloorHeight, Site, Window, most_floors, window_height }
 import ./sun { Latitude, Ray }
 
 // A building is known by its position in the site's list.
 pub type Obstacle = wall | balcony | building(Int)
 pub type Light = night | sunny | blocked(Obstacle)
 
-// A site, with its geometry worked out. `outward` points straight out of the window.
+// A site as one window sees it, with its geometry worked out. `outward` points straight out of the
+// window.
 pub data Outlook {
   latitude: Latitude,
   outward: Point,
   floors: Floor,
   floor_height: FloorHeight,
+  has_top_overhang: Bool,
   balcony: Balcony,
   blocks: List<Block>,
 }
 
-pub fn Outlook.new(site: Site) -> Outlook {
+pub fn Outlook.new(site: Site, window: Window) -> Outlook {
   // The other claims speak of an Outlook. These make them claims about what was entered.
   claim result.latitude == site.latitude
   claim result.floors == site.floors and result.floor_height == site.floor_height
-  claim result.balcony == site.balcony
-  claim identical(result.outward, toward(F64(site.facing)))
+  claim result.has_top_overhang == site.has_top_overhang and result.balcony == window.balcony
+  claim identical(result.outward, toward(F64(window.facing)))
 
   // No neighbor is left out, changed or moved in the list.
   claim result.blocks.size == site.buildings.size
@@ -34,17 +36,16 @@ pub fn Outlook.new(site: Site) -> Outlook {
 
   Outlook {
     latitude: site.latitude,
-    outward: toward(F64(site.facing)),
+    outward: toward(F64(window.facing)),
     floors: site.floors,
     floor_height: site.floor_height,
-    balcony: site.balcony,
+    has_top_overhang: site.has_top_overhang,
+    balcony: window.balcony,
     blocks: site.buildings.map(building => Block(building)),
   }
 }
 
-pub fn Outlook.has_overhang(self, floor: Floor) -> Bool {
-  floor < @floors or @balcony.is_over_top_floor
-}
+pub fn Outlook.has_overhang(self, floor: Floor) -> Bool { floor < @floors or @has_top_overhang }
 
 pub fn Outlook.ray_at(self, day: Day, minute: Minute) -> Ray {
   sun.track(@latitude, day).ray(minute)

@@ -6,6 +6,7 @@ import time
 import ./calendar { Day, Span }
 import ./model { modeled_day }
 import ./outlook { Light }
+import ./samples { one_window }
 import ./site { Balcony, Building, Floor, Site }
 import ./study { Study }
 import ./wish { Hours, Season, Wish, all_day }
@@ -75,10 +76,12 @@ fn contested_site(seed: u32, is_north: Bool) -> Site {
   facing = ((if is_north { 130 } else { 310 }) + rng.below(101)) % 360
   Site {
     latitude,
-    facing,
     floors: 14 + rng.below(8),
     floor_height: 2.5 + rng.float() * 2.0,
-    balcony: Balcony { depth: rng.float() * 1.2, width: 1.0 + rng.float() * 5.0 },
+    windows: one_window(facing, Balcony {
+      depth: rng.float() * 1.2,
+      width: 1.0 + rng.float() * 5.0,
+    }),
     buildings: List.filled_by(2 + rng.below(3), _ => Building {
       name: "",
       bearing: (facing + 300 + rng.below(121)) % 360,

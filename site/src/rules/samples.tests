@@ -1,17 +1,29 @@
 // Sites for the tests of the rules.
 import ./calendar { Month }
-import ./site { Balcony, Building, Site }
+import ./compass { Bearing }
+import ./outlook { Outlook }
+import ./site { Balcony, Building, Site, Window }
 
 pub const midsummer = Month.june.day(20)
 pub const midwinter = Month.december.day(21)
 
+pub fn one_window(bearing: Bearing, balcony: Balcony) -> List<Window> {
+  [Window { name: "Window 1", facing: bearing, balcony }]
+}
+
+// The same site, with just its first window, turned this way.
+pub fn facing(site: Site, bearing: Bearing) -> Site {
+  Site { ..site, windows: one_window(bearing, site.windows[0].balcony) }
+}
+
+pub fn first_view(site: Site) -> Outlook { Outlook(site, site.windows[0]) }
+
 // A window that faces south in London, with nothing in front of it.
 pub const open_site = Site {
   latitude: 51.5,
-  facing: 180,
   floors: 30,
   floor_height: 3.0,
-  balcony: Balcony { depth: 0.0, width: 4.0 },
+  windows: one_window(180, Balcony { depth: 0.0, width: 4.0 }),
   buildings: [],
 }
 
@@ -37,10 +49,9 @@ pub const spire = Building {
 
 pub const spire_site = Site {
   latitude: 43.7,
-  facing: 180,
   floors: 10,
   floor_height: 3.0,
-  balcony: Balcony { depth: 3.0, width: 100.0 },
+  windows: one_window(180, Balcony { depth: 3.0, width: 100.0 }),
   buildings: [spire],
 }
 

@@ -1,10 +1,12 @@
 // What the agent enters about the apartment and its neighbors. Lengths are in meters, and all the
 // buildings stand on the same level ground.
+import json { Json }
 import ./compass { Bearing }
 import ./sun { Latitude }
 
 pub const most_floors = 120
 pub const most_buildings = 10
+pub const most_windows = 4
 
 // Sun is judged at the middle of the window, which is this far above the floor.
 pub const window_height = 1.2
@@ -15,11 +17,12 @@ pub type Floor = Int where 1 <= it <= most_floors
 pub type FloorHeight = F64 where 2.0 <= it <= 8.0
 pub type BalconyDepth = F64 where 0.0 <= it <= 10.0
 pub type BalconyWidth = F64 where 1.0 <= it <= 100.0
+pub type WindowDistance = F64 where 0.0 <= it <= 50.0
 pub type Length = F64 where 1.0 <= it <= 1000.0
 
-// A neighbor is a box. Its middle lies at `bearing`, and `distance` is how far it is to its wall
-// along that line, so no entry can put the window inside it. With a `rotation` of 0, its width runs
-// from east to west.
+// A neighbor is a box. From the first window, its middle lies at `bearing`, and `distance` is how
+// far it is to its wall along that line, so no entry can put that window inside it. With a
+// `rotation` of 0, its width runs from east to west.
 pub data Building {
   name: Text,
   bearing: Bearing,
@@ -30,20 +33,62 @@ pub data Building {
   rotation: Bearing = 0,
 }
 
-// The overhang is a slab at ceiling height, centered on the window. Every floor below the top has
-// one.
-pub data Balcony { depth: BalconyDepth, width: BalconyWidth, is_over_top_floor: Bool = true }
+// An overhang is a slab at ceiling height, centered on its window.
+pub data Balcony { depth: BalconyDepth, width: BalconyWidth }
 
+// `bearing` and `distance` give its place, from the first window.
+pub data Window {
+  name: Text,
+  facing: Bearing,
+  balcony: Balcony,
+  bearing: Bearing = 0,
+  distance: WindowDistance = 0.0,
+}
+
+// On every floor below the top, each window has its overhang.
 pub data Site {
+  latitude: Latitude,
+  floors: Floor,
+  floor_height: FloorHeight,
+  has_top_overhang: Bool = true,
+  windows: List<Window>,
+  buildings: List<Building>,
+}
+  where buildings.size <= most_buildings
+    and 1 <= windows.size <= most_windows
+    and windows[0].distance == 0.0
+
+pub Site is Json {
+  version = 2
+
+  fn upgrade(take old: SiteV1) -> Site {
+    balcony = Balcony { depth: old.balcony.depth, width: old.balcony.width }
+    Site {
+      latitude: old.latitude,
+      floors: old.floors,
+      floor_height: old.floor_height,
+      has_top_overhang: old.balcony.is_over_top_floor,
+      windows: [Window { name: "Window 1", facing: old.facing, balcony }],
+      buildings: old.buildings,
+    }
+  }
+}
+
+// Links and saved studies from when there was just one window have these.
+data BalconyV1 { depth: BalconyDepth, width: BalconyWidth, is_over_top_floor: Bool = true }
+
+data SiteV1 {
   latitude: Latitude,
   facing: Bearing,
   floors: Floor,
   floor_height: FloorHeight,
-  balcony: Balcony,
+  balcony: BalconyV1,
   buildings: List<Building>,
 } where buildings.size <= most_buildings
 
-// How far above the street the middle of the window is.
+pub SiteV1 is Json
+
+// How far above the street the middle of each window is.
 pub fn Site.elevation(self, floor: Floor) -> F64 { F64(floor - 1) * @floor_height + window_height }
 
 // A building to start from. It stands in the emptiest part of the view, and its name isn't in use.
@@ -51,8 +96,9 @@ pub fn Site.new_building(self) -> Building {
   var number = @buildings.size + 1
   while @buildings.any(it => it.name == "Building {number}") { number += 1 }
 
-  in_view = [0, -25, 25, -50, 50, -75, 75].map(aside => (@facing + aside).floor_mod(360))
-  bearing = in_view.min_by(it => -@gap_around(it)) else @facing
+  facing = @windows[0].facing
+  in_view = [0, -25, 25, -50, 50, -75, 75].map(aside => (facing + aside).floor_mod(360))
+  bearing = in_view.min_by(it => -@gap_around(it)) else facing
   Building {
     name: "Building {number}",
     bearing,
@@ -60,7 +106,7 @@ pub fn Site.new_building(self) -> Building {
     width: 24.0,
     depth: 20.0,
     height: 50.0,
-    rotation: @facing % 180,
+    rotation: facing % 180,
   }
 }
 

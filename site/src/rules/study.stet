@@ -1,11 +1,11 @@
 // Everything that's entered for one buyer.
 import json { Json }
 import ./calendar { Month, Span }
-import ./site { Balcony, Building, Floor, Site }
+import ./site { Balcony, Building, Floor, Site, Window }
 import ./wish { Wish, all_day }
 
 pub data Study { site: Site, floor: Floor, wish: Wish } where floor <= site.floors
-pub Study is Json
+pub Study is Json { is_saved = true }
 
 // If the building gets shorter than the chosen floor, its top floor is chosen.
 pub fn Study.with_site(self, site: Site) -> Study {
@@ -19,10 +19,11 @@ pub fn Study.with_site(self, site: Site) -> Study {
 pub const example = Study {
   site: Site {
     latitude: 43.7,
-    facing: 195,
     floors: 32,
     floor_height: 3.0,
-    balcony: Balcony { depth: 1.2, width: 4.0 },
+    windows: [
+      Window { name: "Window 1", facing: 195, balcony: Balcony { depth: 1.2, width: 4.0 } },
+    ],
     buildings: [
       Building {
         name: "Harbor Tower",

@@ -32,10 +32,10 @@ pub view ApartmentForm() {
     />
     <NumberField
       label="Window faces"
-      number={F64(@site.facing)}
-      unit="° {words.compass_point(@site.facing)}"
+      number={F64(state.window.facing)}
+      unit="° {words.compass_point(state.window.facing)}"
       limits={bearings}
-      on.change={state.change_site(it => it.facing = nearest_bearing(value))}
+      on.change={state.change_site(it => it.windows[0].facing = nearest_bearing(value))}
     />
     <NumberField
       label="Floor"
@@ -58,24 +58,24 @@ pub view ApartmentForm() {
     />
     <NumberField
       label="Overhang depth"
-      number={@site.balcony.depth}
+      number={state.window.balcony.depth}
       unit="m"
       limits={balcony_depths}
-      on.change={state.change_site(it => it.balcony.depth = value)}
+      on.change={state.change_site(it => it.windows[0].balcony.depth = value)}
     />
     <NumberField
       label="Overhang width"
-      number={@site.balcony.width}
+      number={state.window.balcony.width}
       unit="m"
       limits={balcony_widths}
-      on.change={state.change_site(it => it.balcony.width = value)}
+      on.change={state.change_site(it => it.windows[0].balcony.width = value)}
     />
     <label>
       <input
         type="checkbox"
         role="switch"
-        checked={@site.balcony.is_over_top_floor}
-        on.change={state.change_site(it => it.balcony.is_over_top_floor = checked)}
+        checked={@site.has_top_overhang}
+        on.change={state.change_site(it => it.has_top_overhang = checked)}
       />
       "Top floor has an overhang"
     </label>

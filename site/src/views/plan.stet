@@ -116,7 +116,7 @@ fn held_at(frame: Frame, tags: [Tag], spot: Spot) -> Held? {
 
 fn place(held: Held, point: Point) {
   state.drag_site(site => match held {
-    :arrow => site.facing = nearest_bearing(point.degrees())
+    :arrow => site.windows[0].facing = nearest_bearing(point.degrees())
     :building(index, grip) => if edit site.buildings.get(index) is some(building) {
       building = moved_to(building, point + grip)
     }
@@ -132,7 +132,7 @@ view Shadows(frame: Frame) {
 }
 
 fn facing_out(frame: Frame) -> Text {
-  "translate({frame.spot(window).x} {frame.spot(window).y}) rotate({state.site.facing})"
+  "translate({frame.spot(window).x} {frame.spot(window).y}) rotate({state.window.facing})"
 }
 
 // Only the wall matters, so the building behind it isn't drawn to scale.

@@ -1,14 +1,14 @@
 import test_tabs { BrowserTab, css, open_tab, wait }
 import ../drawing/shapes { spots_of }
 import ../rules/compass { toward }
-import ../rules/outlook { Outlook }
+import ../rules/samples { first_view }
 import ../rules/site { Building, Site }
 import ../rules/study { Study, example }
 import ./steps { enter, open_study }
 
 with test_tabs
 
-const blocks = Outlook(example.site).blocks
+const blocks = first_view(example.site).blocks
 const first_frame = Frame.around(blocks)
 
 fn point_at(tab: BrowserTab, point: Point) {

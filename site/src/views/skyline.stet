@@ -31,7 +31,7 @@ pub view Skyline() {
   >
     <Backdrop colors={@colors} sun={@sun}/>
     for i, wall in @walls key i { <NeighborWall wall={wall}/> }
-    if state.has_overhang and state.site.balcony.depth > 0.0 { <Overhang/> }
+    if state.has_overhang and state.window.balcony.depth > 0.0 { <Overhang/> }
     <OwnWall x={0.0}/>
     <OwnWall x={x_of(90.0)}/>
     <Guides/>

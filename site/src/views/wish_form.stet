@@ -19,10 +19,7 @@ pub view WishForm() {
     />
     <div class="segmented seasons" role="group" aria-label="Season">
       for season in Season.all if season != :dates {
-        <button
-          aria-pressed={season == state.wish.season}
-          on.click={state.choose_season(season)}
-        >
+        <button aria-pressed={season == state.wish.season} on.click={state.choose_season(season)}>
           {season.label}
         </button>
       }
