@@ -19,7 +19,7 @@ test "a shadow lies on the window just when a neighbor is said to block the sun"
 
     pieces = outlook.blocks.flat_map(block => shadow(block, ray, site.elevation(site.floors)))
     is_covered =
-      pieces.any(piece => encloses(piece.map(it => frame.spot(it)), frame.spot(compass.window)))
+      pieces.any(piece => encloses(piece.map(it => frame.spot(it)), frame.spot(compass.origin)))
     expect is_covered == (light != :sunny)
   }
 }
@@ -27,7 +27,7 @@ test "a shadow lies on the window just when a neighbor is said to block the sun"
 test "the window and every neighbor are in the picture" (site: Site) {
   blocks = first_view(site).blocks
   frame = Frame.around(blocks)
-  for point in blocks.flat_map(block => block.corners()) + [compass.window] {
+  for point in blocks.flat_map(block => block.corners()) + [compass.origin] {
     spot = frame.spot(point)
     expect 0.0 < spot.x < width and 0.0 < spot.y < height
     expect (frame.point(spot) - point).length() < 1e-6

@@ -1,5 +1,6 @@
 import ../rules/compass
-import ../rules/model { crowded_site }
+import ../rules/model { corner_site, crowded_site }
+import ../rules/outlook { Outlook }
 import ../rules/samples { first_view }
 import ../rules/site { Floor, Site, most_buildings }
 import ./map { Frame }
@@ -34,7 +35,7 @@ test "on any site, the tags are apart and inside their pictures" (
   expect_legible(on_skyline, 1.6 * 32.0, panorama.width, panorama.height)
 
   frame = Frame.around(outlook.blocks)
-  knob = frame.spot(compass.window)
+  knob = frame.spot(compass.origin)
   on_plan = frame.tags(outlook.blocks, knob)
   expect_legible(on_plan.map(tag => tag.spot) + [knob], 1.6 * 10.5, map.width, map.height)
   expect on_plan.size == outlook.blocks.size
@@ -46,10 +47,12 @@ test "on any site, the tags are apart and inside their pictures" (
 test "each neighbor that's drawn on the skyline has a tag, which points to its own roofline" (
   seed: u32,
 ) {
-  site = crowded_site(seed)
-  (outlook, elevation) = (first_view(site), site.elevation(site.floors))
+  site = corner_site(seed)
+  (outlook, elevation) = (Outlook(site, site.windows[each(0, 1)]), site.elevation(site.floors))
   (walls, in_sight) = (towers.walls(outlook, elevation), towers.in_sight(outlook, elevation))
   expect walls.all(wall => wall.is_roof or in_sight.any(tag => tag.index == wall.index))
+
+  if outlook.blocks.any(block => block.encloses(elevation)) { return }  // It has no roofline.
 
   // An outline has a point at least every degree, which is five units.
   for tag in in_sight {

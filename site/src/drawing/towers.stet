@@ -16,13 +16,28 @@ const room = Room {
 
 // A tag for each neighbor that's in front of the window, above the middle of its roofline.
 pub fn in_sight(outlook: Outlook, elevation: F64) -> List<Tag> {
+  if enclosing(outlook, elevation) is some(index) {
+    spot = Spot { x: panorama.x_of(0.0), y: panorama.y_of(-8.0) }
+    return [Tag { index, anchor: spot, spot }]
+  }
+
   wanted = List.filled_by(outlook.blocks.size, i => tag(outlook, i, elevation))
   tags.spread(wanted.filter_map(it => it), room)
 }
 
+// The neighbor that the window is inside, which is then all that it sees.
+fn enclosing(outlook: Outlook, elevation: F64) -> Int? {
+  outlook.blocks.find_where(block => block.encloses(elevation))
+}
+
 fn tag(outlook: Outlook, index: Int, elevation: F64) -> Tag? {
   block = outlook.blocks[index]
-  near = faces(outlook, block.corners().reversed())
+
+  // From over a roof, there are only its far edges to point to.
+  near = faces(
+    outlook,
+    if block.is_around_window { block.corners() } else { block.corners().reversed() },
+  )
   left = try near.map(face => face.left).min()
   right = try near.map(face => face.right).max()
   middle = (left + right) / 2.0
@@ -41,20 +56,29 @@ data Piece { index: Int, is_roof: Bool, whole: Face, face: Face }
 // The neighbors' walls, in the order to paint them in. Whole buildings have no such order, since
 // two that overlap can each be in front of the other somewhere.
 pub fn walls(outlook: Outlook, elevation: F64) -> List<Wall> {
+  if enclosing(outlook, elevation) is some(index) {
+    outline = "M0,0 {panorama.width},0 {panorama.width},{panorama.height} 0,{panorama.height}Z"
+    return [Wall { index, is_roof: false, outline, windows: "", shade: 0.5 }]
+  }
+
   var pieces = List<Piece>()
   for index, block in outlook.blocks {
     for face in faces(outlook, block.corners().reversed()) {
+      if block.is_around_window { break }
       pieces.push(Piece { index, is_roof: false, whole: face, face })
     }
 
-    if block.building.height >= elevation { continue }
+    if block.building.height >= elevation and not block.is_around_window { continue }
     for face in faces(outlook, block.corners()) {
       pieces.push(Piece { index, is_roof: true, whole: face, face })
     }
   }
 
   back_to_front(pieces.flat_map(piece => cut_at_crossings(piece, pieces))).map(piece => {
-    wall(piece, -elevation, outlook.blocks[piece.index].building.height - elevation)
+    // A roof that's underfoot reaches down out of the picture.
+    block = outlook.blocks[piece.index]
+    bottom = if block.is_around_window { -1e9 } else { -elevation }
+    wall(piece, bottom, block.building.height - elevation)
   })
 }
 

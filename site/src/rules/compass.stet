@@ -1,4 +1,4 @@
-// Places and directions on the level, measured from the window.
+// Places and directions on the level, measured from a window.
 
 // Degrees clockwise from true north.
 pub type Bearing = Int where 0 <= it < 360
@@ -6,7 +6,7 @@ pub type Bearing = Int where 0 <= it < 360
 pub data Point { east: F64, north: F64 }
 pub Point is vector
 
-pub const window = Point { east: 0.0, north: 0.0 }
+pub const origin = Point { east: 0.0, north: 0.0 }
 
 // The point that's one unit away, at this many degrees clockwise from north.
 pub fn toward(degrees: F64) -> Point {

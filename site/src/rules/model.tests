@@ -4,9 +4,9 @@
 import random
 import time
 import ./calendar { Day, days_in_year, minutes_in_day }
-import ./outlook { Light }
+import ./outlook { Light, Outlook }
 import ./samples { first_view, one_window }
-import ./site { Balcony, Building, Floor, Site }
+import ./site { Balcony, Building, Floor, Site, Window }
 import ./sun
 
 fn sin(degrees: F64) -> F64 { degrees.to_radians().sin() }
@@ -52,14 +52,16 @@ pub fn modeled_sun(site: Site, day: Day, minute: Int) -> (F64, F64) {
   (altitude, (azimuth - F64(site.windows[0].facing) + 180.0).floor_mod(360.0) - 180.0)
 }
 
-// How far along the ground it is to a building, looking toward `azimuth`. The map is turned so that
-// the building is square to it.
-fn distance_to(building: Building, azimuth: F64) -> F64? {
+// How far along the ground it is from a window to a building, looking toward `azimuth`. The map is
+// turned so that the building is square to it.
+fn distance_to(building: Building, window: Window, azimuth: F64) -> F64? {
   (half_x, half_y) = (building.width / 2.0, building.depth / 2.0)
   (bearing, look) = (F64(building.bearing - building.rotation), azimuth - F64(building.rotation))
   inside = 1.0 / max(sin(bearing).abs() / half_x, cos(bearing).abs() / half_y)
-  (x, y) =
-    (sin(bearing) * (building.distance + inside), cos(bearing) * (building.distance + inside))
+  place = F64(window.bearing - building.rotation)
+  x = sin(bearing) * (building.distance + inside) - sin(place) * window.distance
+  y = cos(bearing) * (building.distance + inside) - cos(place) * window.distance
+  if max(x.abs() - half_x, y.abs() - half_y) <= 0.000001 { return 0.0 }
 
   var hits = List<F64>()
   for side in [-1.0, 1.0] {
@@ -73,16 +75,13 @@ fn distance_to(building: Building, azimuth: F64) -> F64? {
 }
 
 // `tilt` is the sun's declination.
-fn modeled_light(site: Site, floor: Floor, tilt: F64, minute: Int) -> Light {
+fn modeled_light(site: Site, window: Window, floor: Floor, tilt: F64, minute: Int) -> Light {
   (altitude, azimuth) = altitude_and_azimuth(site.latitude, tilt, minute)
-  aside = (azimuth - F64(site.windows[0].facing) + 180.0).floor_mod(360.0) - 180.0
+  aside = (azimuth - F64(window.facing) + 180.0).floor_mod(360.0) - 180.0
   if altitude <= 0.0 { return :night }
   if aside.abs() >= 90.0 { return :blocked(:wall) }
 
-  to_edge = min(
-    site.windows[0].balcony.depth / cos(aside),
-    site.windows[0].balcony.width / 2.0 / sin(aside).abs(),
-  )
+  to_edge = min(window.balcony.depth / cos(aside), window.balcony.width / 2.0 / sin(aside).abs())
   has_open_sky = floor >= site.floors and not site.has_top_overhang
   if not has_open_sky and to_edge * tan(altitude) > site.floor_height - 1.2 {
     return :blocked(:balcony)
@@ -91,7 +90,8 @@ fn modeled_light(site: Site, floor: Floor, tilt: F64, minute: Int) -> Light {
   eye = site.floor_height * F64(floor - 1) + 1.2
   var hits = List<(Int, F64)>()
   for i, building in site.buildings {
-    distance = distance_to(building, azimuth) else continue
+    distance = distance_to(building, window, azimuth) else continue
+    if distance == 0.0 and building.height - eye <= 0.000001 { continue }
     if eye + distance * tan(altitude) < building.height { hits.push((i, distance / cos(altitude))) }
   }
 
@@ -103,9 +103,13 @@ fn modeled_light(site: Site, floor: Floor, tilt: F64, minute: Int) -> Light {
 
 // The light at each minute of a day. So that figures can be compared exactly, this uses the rules'
 // declination, which a test below checks against the orbit's on every day.
-pub fn modeled_day(site: Site, floor: Floor, day: Day) -> List<Light> {
+pub fn modeled_window(site: Site, window: Window, floor: Floor, day: Day) -> List<Light> {
   tilt = sun.declination(day)
-  List.filled_by(minutes_in_day, minute => modeled_light(site, floor, tilt, minute))
+  List.filled_by(minutes_in_day, minute => modeled_light(site, window, floor, tilt, minute))
+}
+
+pub fn modeled_day(site: Site, floor: Floor, day: Day) -> List<Light> {
+  modeled_window(site, site.windows[0], floor, day)
 }
 
 // A crowded site of believable sizes, where generated values would mostly be extremes.
@@ -145,17 +149,35 @@ pub fn flush_site(seed: u32) -> Site {
   Site { ..site, buildings: if seed % 2 == 0 { podiums + towers } else { towers + podiums } }
 }
 
+// The same site with one to three more windows. On a crowded one, some are within a neighbor.
+pub fn with_more_windows(site: Site, seed: u32) -> Site {
+  var rng = random.new(u64(seed) + 7)
+  more = List.filled_by(1 + rng.below(3), i => Window {
+    name: "Window {i + 2}",
+    facing: (site.windows[0].facing + 240 + rng.below(241)) % 360,
+    balcony: Balcony { depth: rng.float() * 2.0, width: 1.0 + rng.float() * 9.0 },
+    bearing: rng.below(360),
+    distance: rng.float() * 50.0,
+  })
+
+  Site { ..site, windows: site.windows + more }
+}
+
+pub fn corner_site(seed: u32) -> Site { with_more_windows(crowded_site(seed), seed) }
+
 pub fn with_open_top(site: Site) -> Site { Site { ..site, has_top_overhang: false } }
 
 fn expect_agreement(site: Site, floor: Floor, day: Day) {
-  outlook = first_view(site)
-  for minute, light in modeled_day(site, floor, day) {
-    expect outlook.light_at(floor, day, minute) == light
+  for window in site.windows {
+    outlook = Outlook(site, window)
+    for minute, light in modeled_window(site, window, floor, day) {
+      expect outlook.light_at(floor, day, minute) == light
+    }
   }
 }
 
 test "every minute agrees with the model on a crowded site" (seed: u32, day: Day) {
-  site = each(crowded_site(seed), flush_site(seed))
+  site = with_more_windows(each(crowded_site(seed), flush_site(seed)), seed)
   expect_agreement(site, site.floors, day)
 }
 
@@ -163,7 +185,7 @@ test "every minute agrees with the model on an open top floor, and on the one be
   seed: u32,
   day: Day,
 ) {
-  site = with_open_top(crowded_site(seed))
+  site = with_open_top(corner_site(seed))
   expect_agreement(site, each(site.floors, max(site.floors - 1, 1)), day)
 }
 
@@ -184,7 +206,9 @@ test "every minute agrees with the model under its own sun, unless that's on an 
   site = crowded_site(seed)
   (outlook, tilt) = (first_view(site), orbit_declination(day))
   for minute in 0..minutes_in_day {
-    lights = [-leeway, 0.0, leeway].map(it => modeled_light(site, site.floors, tilt + it, minute))
+    lights = [-leeway, 0.0, leeway].map(
+      it => modeled_light(site, site.windows[0], site.floors, tilt + it, minute)
+    )
     expect lights.has(outlook.light_at(site.floors, day, minute))
   }
 }

@@ -31,7 +31,8 @@ pub fn Outlook.new(site: Site, window: Window) -> Outlook {
   // No neighbor is left out, changed or moved in the list.
   claim result.blocks.size == site.buildings.size
   claim every i, building in site.buildings {
-    result.blocks[i].building == building and identical(result.blocks[i], Block(building))
+    result.blocks[i].building == building
+      and identical(result.blocks[i], Block(building, window.place()))
   }
 
   Outlook {
@@ -41,7 +42,7 @@ pub fn Outlook.new(site: Site, window: Window) -> Outlook {
     floor_height: site.floor_height,
     has_top_overhang: site.has_top_overhang,
     balcony: window.balcony,
-    blocks: site.buildings.map(building => Block(building)),
+    blocks: site.buildings.map(building => Block(building, window.place())),
   }
 }
 

@@ -55,3 +55,42 @@ test "a building behind the window casts no shadow on it" {
   outlook = first_view(Site { ..open_site, buildings: [Building { ..tower, bearing: 0 }] })
   expect outlook.light_at(1, midwinter, noon) == :sunny
 }
+
+// This is the middle of the tower's near wall.
+const at_the_tower = Window { ..open_site.windows[0], bearing: 180, distance: 50.0 }
+
+test "a window that's off to one side sees past the tower" {
+  window = Window { ..at_the_tower, bearing: 90, distance: 10.5 }
+  expect Outlook(shaded_site, window).light_at(1, midwinter, noon) == :sunny
+  expect Outlook(shaded_site, window).light_at(1, midwinter, noon + 60) == :blocked(:building(0))
+}
+
+test "a neighbor that's around a window is always in the way, after its wall and its overhang" {
+  // The slab is listed first, and is only 1 m from the window.
+  site = Site { ..open_site, buildings: [Building { ..slab, bearing: 180, distance: 51.0 }, tower] }
+  outlook = Outlook(site, Window { ..at_the_tower, balcony: Balcony { depth: 1.0, width: 4.0 } })
+  expect outlook.light_at(1, midwinter, noon) == :blocked(:building(1))
+  expect outlook.light_at(1, midsummer, noon) == :blocked(:balcony)
+  expect outlook.light_at(1, midsummer, 7 * 60) == :blocked(:wall)
+}
+
+test "a window that's right on an outline is within it, however that's turned" {
+  for bearing in 0..360 {
+    site = Site { ..open_site, buildings: [Building { ..tower, bearing, rotation: bearing / 2 }] }
+    expect Outlook(site, Window { ..at_the_tower, bearing }).blocks[0].is_around_window
+    outside = Outlook(site, Window { ..at_the_tower, bearing, distance: 49.99 })
+    expect not outside.blocks[0].is_around_window
+  }
+}
+
+test "a roof that's level with the window takes nothing, and one a centimeter higher takes all" {
+  (tenths, is_level) = (each(20..=45), each(true, false))
+  for floor in 1..=30 {
+    height = F64((floor - 1) * tenths + 12) / 10.0 + (if is_level { 0.0 } else { 0.01 })
+    buildings: List<Building> = [Building { ..tower, height }]
+    site = Site { ..open_site, floor_height: F64(tenths) / 10.0, buildings }
+    outlook = Outlook(site, at_the_tower)
+    expect (outlook.light_at(floor, midwinter, noon) == :sunny) == is_level
+    expect outlook.blocks[0].encloses(site.elevation(floor)) != is_level
+  }
+}

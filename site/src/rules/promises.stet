@@ -17,7 +17,7 @@ pub proof fn sun_is_really_in_sight(site: Site, floor: Floor, day: Day, minute: 
   spec ray = sun.track(site.latitude, day).ray(minute)
   claim ray.up > 0.0 and ray.level.along(toward(F64(site.windows[0].facing))) > 0.0
   claim every building in site.buildings {
-    if Block(building).shadow_top(ray) is some(top) {
+    if Block(building, site.windows[0].place()).shadow_top(ray) is some(top) {
       not is_well_above(top, floor, site.floor_height)
     }
   }
@@ -39,7 +39,7 @@ pub proof fn blame_is_deserved(site: Site, floor: Floor, day: Day, minute: Minut
   spec ray = sun.track(site.latitude, day).ray(minute)
   claim if Outlook(site, site.windows[0]).light_at(floor, day, minute) is :blocked(:building(i)) {
     0 <= i < site.buildings.size
-      and Block(site.buildings[i]).shadow_top(ray) is some(top)
+      and Block(site.buildings[i], site.windows[0].place()).shadow_top(ray) is some(top)
       and not is_well_below(top, floor, site.floor_height)
   }
 }

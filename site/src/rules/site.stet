@@ -1,7 +1,7 @@
 // What the agent enters about the apartment and its neighbors. Lengths are in meters, and all the
 // buildings stand on the same level ground.
 import json { Json }
-import ./compass { Bearing }
+import ./compass { Bearing, Point, toward }
 import ./sun { Latitude }
 
 pub const most_floors = 120
@@ -44,6 +44,8 @@ pub data Window {
   bearing: Bearing = 0,
   distance: WindowDistance = 0.0,
 }
+
+pub fn Window.place(self) -> Point { toward(F64(@bearing)) * @distance }
 
 // On every floor below the top, each window has its overhang.
 pub data Site {

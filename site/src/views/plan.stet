@@ -5,7 +5,7 @@ import ../drawing/path { Spot }
 import ../drawing/tags { Tag }
 import ../editing
 import ../rules/block { Block, moved_to }
-import ../rules/compass { Point, nearest_bearing, window }
+import ../rules/compass { Point, nearest_bearing, origin }
 import ../rules/drags { Undoable }
 import ../state
 import ../words
@@ -132,7 +132,7 @@ view Shadows(frame: Frame) {
 }
 
 fn facing_out(frame: Frame) -> Text {
-  "translate({frame.spot(window).x} {frame.spot(window).y}) rotate({state.window.facing})"
+  "translate({frame.spot(origin).x} {frame.spot(origin).y}) rotate({state.window.facing})"
 }
 
 // Only the wall matters, so the building behind it isn't drawn to scale.
@@ -168,7 +168,7 @@ view SunRay(frame: Frame) {
     <path
       class="sun-ray"
       class.blocked={state.light != :sunny}
-      d={path.line([frame.spot(window), frame.spot(@far)])}
+      d={path.line([frame.spot(origin), frame.spot(@far)])}
     />
   }
 }

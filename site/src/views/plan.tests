@@ -52,7 +52,7 @@ test "a neighbor that's dropped on the window stops a meter short of it" {
   tab = open_tab("/")
   point_at(tab, blocks[0].center)
   tab.pointer_down()
-  point_at(tab, window)
+  point_at(tab, origin)
   tab.pointer_up()
   expect tab.value("Distance") == "1"
 }
