@@ -2,10 +2,10 @@
 import storage
 import ./names
 import ./rules/advice { Advice }
+import ./rules/apartment { Apartment }
 import ./rules/calendar { Day, Minute, Month, days_in_year, minutes_in_day }
 import ./rules/daylight { Daylight }
 import ./rules/drags { Drags }
-import ./rules/outlook { Outlook }
 import ./rules/site { Building, Site }
 import ./rules/study { Study, example }
 import ./rules/wish { Season, Wish, all_day }
@@ -41,17 +41,18 @@ pub live span = @wish.span(@site.latitude)
 pub var day: Day = @wish.day_in_season(@site.latitude, Month.december.day(21))
 pub var minute: Minute = 12 * 60 + 30
 
-pub live outlook = Outlook(@site, @window)
-pub live has_overhang = @outlook.has_overhang(@floor)
-pub live advice = Advice(@outlook, @wish)
-pub live year = Year(@outlook, @floor)
-pub live daylight = Daylight(@outlook, @floor, @day)
+pub live apartment = Apartment(@site)
+pub live outlook = @apartment.outlooks[0]
+pub live has_overhang = @apartment.has_overhang(@floor)
+pub live advice = Advice(@apartment, @wish)
+pub live year = Year(@apartment, @floor)
+pub live daylight = Daylight(@apartment, @floor, @day)
 pub live ray = @outlook.ray_at(@day, @minute)
-pub live light = @outlook.light(@floor, @ray)
+pub live light = @apartment.light(@floor, @ray)
 
 // No proof reaches these live values. So after each event of each page test, check that the day,
 // the year, the moment and the advice are all about the site and the floor that were entered.
-tested claim @daylight == Daylight(Outlook(@study.site, @study.site.windows[0]), @study.floor, @day)
+tested claim @daylight == Daylight(Apartment(@study.site), @study.floor, @day)
 tested claim @year.days[@day] == @daylight
 tested claim @daylight.periods.any(it => it.from <= @minute < it.to and it.light == @light)
 

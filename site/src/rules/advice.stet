@@ -1,7 +1,7 @@
 // Which floors meet the buyer's wish, and the lowest of them.
+import ./apartment { Apartment }
 import ./calendar { Day, Span, days_in_year }
 import ./floors { SunByFloor, is_clear, sun_minutes }
-import ./outlook { Outlook }
 import ./site { Floor }
 import ./wish { Wish }
 
@@ -18,91 +18,93 @@ pub data Advice {
   is_top_clear: Bool,
 }
 
-spec fn meets(outlook: Outlook, floor: Floor, wish: Wish) -> Bool {
+spec fn meets(apartment: Apartment, floor: Floor, wish: Wish) -> Bool {
   every day: Day {
-    if wish.covers(outlook.latitude, day) {
-      sun_minutes(outlook, floor, day, wish.hours) >= wish.minutes
+    if wish.covers(apartment.latitude, day) {
+      sun_minutes(apartment, floor, day, wish.hours) >= wish.minutes
     }
   }
 }
 
 // The plain meaning of "falls short on 65 days", counted through the whole year.
-spec fn days_short(outlook: Outlook, floor: Floor, wish: Wish) -> Int {
-  range_list(0, days_in_year).count(day => falls_short(outlook, floor, wish, day))
+spec fn days_short(apartment: Apartment, floor: Floor, wish: Wish) -> Int {
+  range_list(0, days_in_year).count(day => falls_short(apartment, floor, wish, day))
 }
 
-spec fn falls_short(outlook: Outlook, floor: Floor, wish: Wish, day: Int) -> Bool {
+spec fn falls_short(apartment: Apartment, floor: Floor, wish: Wish, day: Int) -> Bool {
   0 <= day < days_in_year
-    and wish.covers(outlook.latitude, day)
-    and sun_minutes(outlook, floor, day, wish.hours) < wish.minutes
+    and wish.covers(apartment.latitude, day)
+    and sun_minutes(apartment, floor, day, wish.hours) < wish.minutes
 }
 
-spec fn clears(outlook: Outlook, floor: Floor, wish: Wish) -> Bool {
+spec fn clears(apartment: Apartment, floor: Floor, wish: Wish) -> Bool {
   every day: Day {
-    if wish.covers(outlook.latitude, day) { is_clear(outlook, floor, day, wish.hours) }
+    if wish.covers(apartment.latitude, day) { is_clear(apartment, floor, day, wish.hours) }
   }
 }
 
-pub fn Advice.new(outlook: Outlook, wish: Wish) -> Advice {
+pub fn Advice.new(apartment: Apartment, wish: Wish) -> Advice {
   // A floor is recommended only if it exists, and meets the wish on every day of the season.
   claim if result.lowest_floor is some(lowest) {
-    lowest <= outlook.floors and meets(outlook, lowest, wish)
+    lowest <= apartment.floors and meets(apartment, lowest, wish)
   }
 
   // Nobody is sent higher than they need to go, or turned away when a floor would do, and nobody
   // who buys above the recommended floor is let down.
-  claim every floor in 1..=outlook.floors {
-    meets(outlook, floor, wish) == (result.lowest_floor is some(lowest) and lowest <= floor)
+  claim every floor in 1..=apartment.floors {
+    meets(apartment, floor, wish) == (result.lowest_floor is some(lowest) and lowest <= floor)
   }
 
   // A floor is said to clear the neighbors just when they take none of its sun all season.
-  claim result.is_top_clear == clears(outlook, outlook.floors, wish)
+  claim result.is_top_clear == clears(apartment, apartment.floors, wish)
   claim every floor: Floor {
-    if outlook.has_overhang(floor) or result.clear_floor >= outlook.floors {
-      (result.clear_floor <= floor) == clears(outlook, floor, wish)
+    if apartment.has_overhang(floor) or result.clear_floor >= apartment.floors {
+      (result.clear_floor <= floor) == clears(apartment, floor, wish)
     }
   }
 
-  claim result.ratings.size == outlook.floors
+  claim result.ratings.size == apartment.floors
   claim every i, rating in result.ratings {
-    rating.floor == i + 1 and is_true(rating, outlook, wish)
+    rating.floor == i + 1 and is_true(rating, apartment, wish)
   }
 
   // Each day of the season on which a floor falls short is counted, and only once.
   claim every rating in result.ratings {
-    rating.days_short == days_short(outlook, rating.floor, wish)
+    rating.days_short == days_short(apartment, rating.floor, wish)
   }
 
   // The top floor's darkest day is the most that any floor gets every day.
-  claim every rating in result.ratings { rating.least <= result.ratings[outlook.floors - 1].least }
+  claim every rating in result.ratings {
+    rating.least <= result.ratings[apartment.floors - 1].least
+  }
 
-  season = survey(outlook, wish)
+  season = survey(apartment, wish)
   var ratings = List<Rating>(), lowest_floor: Floor? = none
-  for floor in 1..=outlook.floors {
+  for floor in 1..=apartment.floors {
     // The answer is already right for the floors below this one.
     invariant every below in 1..floor {
-      meets(outlook, below, wish) == (lowest_floor is some(lowest) and lowest <= below)
+      meets(apartment, below, wish) == (lowest_floor is some(lowest) and lowest <= below)
     }
 
     rating = rate(season, floor, wish.minutes)
-    prove is_true(rating, outlook, wish)
-    prove rating.days_short == days_short(outlook, floor, wish) by {
+    prove is_true(rating, apartment, wish)
+    prove rating.days_short == days_short(apartment, floor, wish) by {
       prove rating.days_short
-        == season.map(it => it.day).count(day => falls_short(outlook, floor, wish, day))
-      short_days_are_in_the_span(outlook, floor, wish, days_in_year)
+        == season.map(it => it.day).count(day => falls_short(apartment, floor, wish, day))
+      short_days_are_in_the_span(apartment, floor, wish, days_in_year)
     }
 
     if lowest_floor is some(lowest) {
-      proof higher_floors_meet_it(outlook, wish, lowest, floor)
+      proof higher_floors_meet_it(apartment, wish, lowest, floor)
     }
 
     if lowest_floor is none and rating.days_short == 0 { lowest_floor = floor }
     ratings.push(rating)
   }
 
-  spec top = ratings[outlook.floors - 1]
+  spec top = ratings[apartment.floors - 1]
   prove every rating in ratings { rating.least <= top.least } by {
-    floors.higher_is_never_darker(outlook, rating.floor, top.floor, top.darkest_day, wish.hours)
+    floors.higher_is_never_darker(apartment, rating.floor, top.floor, top.darkest_day, wish.hours)
   }
 
   clear_floor = season.map(it => it.clear_floor).max() else 1
@@ -110,79 +112,80 @@ pub fn Advice.new(outlook: Outlook, wish: Wish) -> Advice {
 
   // A floor is clear all season just when it is on each day.
   prove every floor: Floor {
-    clears(outlook, floor, wish)
-      == every it in season { is_clear(outlook, floor, it.day, wish.hours) }
+    clears(apartment, floor, wish)
+      == every it in season { is_clear(apartment, floor, it.day, wish.hours) }
   }
 
   prove every floor: Floor {
-    if outlook.has_overhang(floor) { (clear_floor <= floor) == clears(outlook, floor, wish) }
+    if apartment.has_overhang(floor) { (clear_floor <= floor) == clears(apartment, floor, wish) }
   }
 
   prove every floor: Floor {
-    if floor >= outlook.floors { (clear_top_floor <= floor) == clears(outlook, floor, wish) }
+    if floor >= apartment.floors { (clear_top_floor <= floor) == clears(apartment, floor, wish) }
   }
 
   Advice {
     ratings,
     lowest_floor,
-    clear_floor: if clear_floor < outlook.floors { clear_floor } else { clear_top_floor },
-    is_top_clear: clear_top_floor <= outlook.floors,
+    clear_floor: if clear_floor < apartment.floors { clear_floor } else { clear_top_floor },
+    is_top_clear: clear_top_floor <= apartment.floors,
   }
 }
 
 // A rating's darkest day is in the season, has the sun that it says, and no day has less.
-spec fn is_true(rating: Rating, outlook: Outlook, wish: Wish) -> Bool {
-  (rating.days_short == 0) == meets(outlook, rating.floor, wish)
-    and wish.covers(outlook.latitude, rating.darkest_day)
-    and rating.least == sun_minutes(outlook, rating.floor, rating.darkest_day, wish.hours)
+spec fn is_true(rating: Rating, apartment: Apartment, wish: Wish) -> Bool {
+  (rating.days_short == 0) == meets(apartment, rating.floor, wish)
+    and wish.covers(apartment.latitude, rating.darkest_day)
+    and rating.least == sun_minutes(apartment, rating.floor, rating.darkest_day, wish.hours)
     and every day: Day {
-      if wish.covers(outlook.latitude, day) {
-        rating.least <= sun_minutes(outlook, rating.floor, day, wish.hours)
+      if wish.covers(apartment.latitude, day) {
+        rating.least <= sun_minutes(apartment, rating.floor, day, wish.hours)
       }
     }
 }
 
 // The search can stop at the first floor that will do, since going up never loses a minute of sun.
-proof fn higher_floors_meet_it(outlook: Outlook, wish: Wish, lower: Floor, higher: Floor) {
-  require lower <= higher and meets(outlook, lower, wish)
-  claim meets(outlook, higher, wish)
+proof fn higher_floors_meet_it(apartment: Apartment, wish: Wish, lower: Floor, higher: Floor) {
+  require lower <= higher and meets(apartment, lower, wish)
+  claim meets(apartment, higher, wish)
 
   prove every day: Day {
-    sun_minutes(outlook, lower, day, wish.hours) <= sun_minutes(outlook, higher, day, wish.hours)
+    sun_minutes(apartment, lower, day, wish.hours)
+      <= sun_minutes(apartment, higher, day, wish.hours)
   } by {
     // Each day by itself is no darker on the higher floor.
-    floors.higher_is_never_darker(outlook, lower, higher, day, wish.hours)
+    floors.higher_is_never_darker(apartment, lower, higher, day, wish.hours)
   }
 }
 
-fn survey(outlook: Outlook, wish: Wish) -> List<SunByFloor> {
+fn survey(apartment: Apartment, wish: Wish) -> List<SunByFloor> {
   claim every day: Day {
-    wish.covers(outlook.latitude, day) == result.any(it => it.day == day)
+    wish.covers(apartment.latitude, day) == result.any(it => it.day == day)
   }
 
   claim every it in result {
-    it.minutes.size == outlook.floors + 1 and every floor in 1..=outlook.floors {
-      it.minutes[floor] == sun_minutes(outlook, floor, it.day, wish.hours)
+    it.minutes.size == apartment.floors + 1 and every floor in 1..=apartment.floors {
+      it.minutes[floor] == sun_minutes(apartment, floor, it.day, wish.hours)
     }
   }
 
-  claim every it in result { it.tells_clear_floors(outlook, wish.hours) }
-  claim result.map(it => it.day) == wish.span(outlook.latitude).days()
+  claim every it in result { it.tells_clear_floors(apartment, wish.hours) }
+  claim result.map(it => it.day) == wish.span(apartment.latitude).days()
 
-  wish.span(outlook.latitude).days().map(day => SunByFloor(outlook, day, wish.hours))
+  wish.span(apartment.latitude).days().map(day => SunByFloor(apartment, day, wish.hours))
 }
 
 // Counting a floor's short days among the span's is the same as counting them in the whole year.
-proof fn short_days_are_in_the_span(outlook: Outlook, floor: Floor, wish: Wish, end: Int) {
+proof fn short_days_are_in_the_span(apartment: Apartment, floor: Floor, wish: Wish, end: Int) {
   require 0 <= end <= days_in_year
 
-  spec span = wish.span(outlook.latitude)
+  spec span = wish.span(apartment.latitude)
   claim range_list(0, end)
       .filter(day => span.has(day))
-      .count(day => falls_short(outlook, floor, wish, day))
-    == range_list(0, end).count(day => falls_short(outlook, floor, wish, day))
+      .count(day => falls_short(apartment, floor, wish, day))
+    == range_list(0, end).count(day => falls_short(apartment, floor, wish, day))
 
-  if end > 0 { short_days_are_in_the_span(outlook, floor, wish, end - 1) }
+  if end > 0 { short_days_are_in_the_span(apartment, floor, wish, end - 1) }
 }
 
 fn rate(season: [SunByFloor], floor: Floor, wished: Int) -> Rating {

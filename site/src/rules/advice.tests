@@ -1,6 +1,6 @@
 import ./calendar { Month }
-import ./model { crowded_site, with_open_top }
-import ./samples { first_view, midwinter, open_site, shaded_site, spire_site }
+import ./model { corner_site, crowded_site, with_open_top }
+import ./samples { midwinter, open_site, shaded_site, spire_site }
 import ./site { Site }
 import ./wish { Amount, Hours, all_day }
 
@@ -12,49 +12,49 @@ fn winter(minutes: Amount) -> Wish {
 
 test "exactly the wished-for sun is enough, and a minute less isn't" {
   // At midwinter the day is 456 minutes long, and the tower takes 96 of them from the low floors.
-  outlook = first_view(shaded_site)
-  expect Advice(outlook, winter(360)).lowest_floor == 1
-  expect Advice(outlook, winter(361)).lowest_floor == 17
-  expect Advice(outlook, winter(456)).lowest_floor == 17
-  expect Advice(outlook, winter(457)).lowest_floor is none
+  apartment = Apartment(shaded_site)
+  expect Advice(apartment, winter(360)).lowest_floor == 1
+  expect Advice(apartment, winter(361)).lowest_floor == 17
+  expect Advice(apartment, winter(456)).lowest_floor == 17
+  expect Advice(apartment, winter(457)).lowest_floor is none
 }
 
 test "a floor that the building doesn't have isn't recommended" {
-  advice = Advice(first_view(Site { ..shaded_site, floors: 16 }), winter(400))
+  advice = Advice(Apartment(Site { ..shaded_site, floors: 16 }), winter(400))
   expect advice.lowest_floor is none and advice.clear_floor == 17
-  expect Advice(first_view(Site { ..shaded_site, floors: 17 }), winter(400)).lowest_floor == 17
+  expect Advice(Apartment(Site { ..shaded_site, floors: 17 }), winter(400)).lowest_floor == 17
 }
 
 test "only sun in the chosen hours counts" {
   lunch = Wish { ..winter(60), hours: Hours { from: 11 * 60 + 30, to: 12 * 60 + 30 } }
-  expect Advice(first_view(shaded_site), lunch).lowest_floor == 17
-  expect Advice(first_view(open_site), lunch).lowest_floor == 1
-  expect Advice(first_view(open_site), Wish { ..lunch, minutes: 61 }).lowest_floor is none
+  expect Advice(Apartment(shaded_site), lunch).lowest_floor == 17
+  expect Advice(Apartment(open_site), lunch).lowest_floor == 1
+  expect Advice(Apartment(open_site), Wish { ..lunch, minutes: 61 }).lowest_floor is none
 }
 
 test "one dark day at either end of the season rules a floor out" {
   // At 70° north, the sun stays down while it's more than 20° south of the equator.
-  outlook = first_view(Site { ..open_site, latitude: 70.0 })
+  apartment = Apartment(Site { ..open_site, latitude: 70.0 })
   (last_light, first_light) = (Month.november.day(20), Month.january.day(21))
   wish = Wish { ..winter(1), season: :dates, dates: Span { first: first_light, last: last_light } }
-  expect Advice(outlook, wish).lowest_floor == 1
+  expect Advice(apartment, wish).lowest_floor == 1
 
   dates =
     each(Span { ..wish.dates, first: first_light - 1 }, Span { ..wish.dates, last: last_light + 1 })
-  advice = Advice(outlook, Wish { ..wish, dates })
+  advice = Advice(apartment, Wish { ..wish, dates })
   expect advice.lowest_floor is none and advice.ratings[0].days_short == 1
 }
 
 test "an open top floor can lose sun to a tower that the overhangs hide from lower floors" {
   summer = Wish { ..winter(240), season: :summer }
-  covered = Advice(first_view(spire_site), summer)
+  covered = Advice(Apartment(spire_site), summer)
   expect covered.lowest_floor is none and covered.clear_floor == 1 and covered.is_top_clear
 
-  open = Advice(first_view(with_open_top(spire_site)), summer)
+  open = Advice(Apartment(with_open_top(spire_site)), summer)
   expect open.lowest_floor == 10 and open.clear_floor == 1 and not open.is_top_clear
 
   // A bungalow has no lower floor to be clear.
-  bungalow = Advice(first_view(with_open_top(Site { ..spire_site, floors: 1 })), summer)
+  bungalow = Advice(Apartment(with_open_top(Site { ..spire_site, floors: 1 })), summer)
   expect bungalow.clear_floor > 1 and not bungalow.is_top_clear
 }
 
@@ -64,14 +64,15 @@ test "each rating agrees with counting that floor's minutes" (
   hours: Hours,
   minutes: Amount,
 ) {
-  outlook = first_view(each(crowded_site(seed), with_open_top(crowded_site(seed))))
+  site = each(crowded_site(seed), corner_site(seed))
+  apartment = Apartment(each(site, with_open_top(site)))
   dates = Span { first, last: (first + 2) % 366 }
-  advice = Advice(outlook, Wish { minutes, hours, season: :dates, dates })
+  advice = Advice(apartment, Wish { minutes, hours, season: :dates, dates })
   for rating in advice.ratings {
     days = dates.days().map(day => {
       List.filled_by(
         hours.to - hours.from,
-        i => outlook.light_at(rating.floor, day, hours.from + i),
+        i => apartment.light_at(rating.floor, day, hours.from + i),
       )
     })
 
@@ -81,8 +82,8 @@ test "each rating agrees with counting that floor's minutes" (
     expect rating.days_short == sun.count(it => it < minutes)
 
     is_shaded = days.any(lights => lights.any(light => light is :blocked(:building(_))))
-    if rating.floor == outlook.floors { expect is_shaded != advice.is_top_clear }
-    if outlook.has_overhang(rating.floor) or advice.clear_floor >= outlook.floors {
+    if rating.floor == apartment.floors { expect is_shaded != advice.is_top_clear }
+    if apartment.has_overhang(rating.floor) or advice.clear_floor >= apartment.floors {
       expect is_shaded == (rating.floor < advice.clear_floor)
     }
   }

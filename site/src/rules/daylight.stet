@@ -1,6 +1,7 @@
-// One day at one window, as periods of sun and shade, and as totals.
+// One day in one apartment, as periods of sun and shade, and as totals.
+import ./apartment { Apartment }
 import ./calendar { Day, minutes_in_day }
-import ./outlook { Light, Obstacle, Outlook }
+import ./outlook { Light, Obstacle }
 import ./site { Floor }
 import ./sun
 
@@ -32,8 +33,8 @@ spec fn are_in_order(periods: [Period]) -> Bool {
   }
 }
 
-pub fn Daylight.new(outlook: Outlook, floor: Floor, day: Day) -> Daylight {
-  spec lights = lights_through(outlook, floor, day)
+pub fn Daylight.new(apartment: Apartment, floor: Floor, day: Day) -> Daylight {
+  spec lights = lights_through(apartment, floor, day)
 
   // Each minute is in one period, which says what the light is then.
   claim every minute in 0..minutes_in_day {
@@ -52,7 +53,7 @@ pub fn Daylight.new(outlook: Outlook, floor: Floor, day: Day) -> Daylight {
     (result.blocked.get(obstacle) else 0) == lights.count(light => light == :blocked(obstacle))
   }
 
-  add_up(runs(lights_through(outlook, floor, day)))
+  add_up(runs(lights_through(apartment, floor, day)))
 }
 
 pub fn Daylight.sunny_periods(self) -> List<Period> {
@@ -72,12 +73,14 @@ pub fn Daylight.sunrise_and_sunset(self) -> (Int, Int)? {
   (first.from, last.to)
 }
 
-fn lights_through(outlook: Outlook, floor: Floor, day: Day) -> List<Light> {
+fn lights_through(apartment: Apartment, floor: Floor, day: Day) -> List<Light> {
   claim result.size == minutes_in_day
-  claim every minute in 0..minutes_in_day { result[minute] == outlook.light_at(floor, day, minute) }
+  claim every minute in 0..minutes_in_day {
+    result[minute] == apartment.light_at(floor, day, minute)
+  }
 
-  track = sun.track(outlook.latitude, day)
-  List.filled_by(minutes_in_day, minute => outlook.light(floor, track.ray(minute)))
+  track = sun.track(apartment.latitude, day)
+  List.filled_by(minutes_in_day, minute => apartment.light(floor, track.ray(minute)))
 }
 
 spec fn minutes_of(periods: [Period], light: Light) -> Int {

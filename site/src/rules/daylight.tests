@@ -1,9 +1,9 @@
-import ./samples { facing, first_view, midsummer, midwinter, open_site, shaded_site }
+import ./samples { facing, midsummer, midwinter, open_site, shaded_site }
 import ./site { Site }
 
 test "a tower to the south cuts the middle out of a winter's day" {
   // The sun is 11.3° from south at an hour angle of 11.9°, which is 48 minutes.
-  daylight = Daylight(first_view(shaded_site), 1, midwinter)
+  daylight = Daylight(Apartment(shaded_site), 1, midwinter)
   expect daylight.periods == [
     Period { from: 0, to: 492, light: :night },
     Period { from: 492, to: 672, light: :sunny },
@@ -16,18 +16,18 @@ test "a tower to the south cuts the middle out of a winter's day" {
 }
 
 test "a north window gets no winter sun" {
-  daylight = Daylight(first_view(facing(open_site, 0)), 30, midwinter)
+  daylight = Daylight(Apartment(facing(open_site, 0)), 30, midwinter)
   expect daylight.sunny_periods().is_empty() and daylight.blocked.get(:wall) == 456
 }
 
 test "a polar night has no daylight to count" {
-  daylight = Daylight(first_view(Site { ..open_site, latitude: 80.0 }), 1, midwinter)
+  daylight = Daylight(Apartment(Site { ..open_site, latitude: 80.0 }), 1, midwinter)
   expect daylight.periods == [Period { from: 0, to: 1440, light: :night }]
   expect daylight.total == 0 and daylight.blocked.is_empty()
 }
 
 test "the midnight sun shines into a north window at both ends of the day" {
-  daylight = Daylight(first_view(Site { ..facing(open_site, 0), latitude: 80.0 }), 1, midsummer)
+  daylight = Daylight(Apartment(Site { ..facing(open_site, 0), latitude: 80.0 }), 1, midsummer)
   expect daylight.periods.map(period => period.light) == [:sunny, :blocked(:wall), :sunny]
   expect daylight.total == 1440
 }

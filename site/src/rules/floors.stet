@@ -1,37 +1,37 @@
 // One day's sun on every floor at once.
+import ./apartment { Apartment }
 import ./calendar { Day, minutes_in_day }
-import ./outlook { Outlook }
 import ./site { Floor }
 import ./sun
 import ./wish { Hours }
 
 // The plain meaning of a floor's sun, counted a minute at a time.
-pub spec fn sun_minutes(outlook: Outlook, floor: Floor, day: Day, hours: Hours) -> Int {
-  range_list(hours.from, hours.to).count(minute => is_sunny(outlook, floor, day, minute))
+pub spec fn sun_minutes(apartment: Apartment, floor: Floor, day: Day, hours: Hours) -> Int {
+  range_list(hours.from, hours.to).count(minute => is_sunny(apartment, floor, day, minute))
 }
 
-spec fn is_sunny(outlook: Outlook, floor: Floor, day: Day, minute: Int) -> Bool {
-  0 <= minute < minutes_in_day and outlook.light_at(floor, day, minute) == :sunny
+spec fn is_sunny(apartment: Apartment, floor: Floor, day: Day, minute: Int) -> Bool {
+  0 <= minute < minutes_in_day and apartment.light_at(floor, day, minute) == :sunny
 }
 
 // Whether no neighbor takes any of the sun in these hours.
-pub spec fn is_clear(outlook: Outlook, floor: Floor, day: Day, hours: Hours) -> Bool {
-  every minute in hours.from..hours.to { not is_shaded(outlook, floor, day, minute) }
+pub spec fn is_clear(apartment: Apartment, floor: Floor, day: Day, hours: Hours) -> Bool {
+  every minute in hours.from..hours.to { not is_shaded(apartment, floor, day, minute) }
 }
 
-spec fn is_shaded(outlook: Outlook, floor: Floor, day: Day, minute: Int) -> Bool {
-  0 <= minute < minutes_in_day and outlook.light_at(floor, day, minute) is :blocked(:building(_))
+spec fn is_shaded(apartment: Apartment, floor: Floor, day: Day, minute: Int) -> Bool {
+  0 <= minute < minutes_in_day and apartment.light_at(floor, day, minute) is :blocked(:building(_))
 }
 
 pub proof fn higher_is_never_darker(
-  outlook: Outlook,
+  apartment: Apartment,
   lower: Floor,
   higher: Floor,
   day: Day,
   hours: Hours,
 ) {
   require lower <= higher
-  claim sun_minutes(outlook, lower, day, hours) <= sun_minutes(outlook, higher, day, hours)
+  claim sun_minutes(apartment, lower, day, hours) <= sun_minutes(apartment, higher, day, hours)
 }
 
 // `minutes` is indexed by floor. From `clear_floor` up, no neighbor takes any sun from a floor that
@@ -39,56 +39,56 @@ pub proof fn higher_is_never_darker(
 // clear, so `clear_top_floor` is how high the top one has to be.
 pub data SunByFloor { day: Day, minutes: List<Int>, clear_floor: Int, clear_top_floor: Int }
 
-pub spec fn SunByFloor.tells_clear_floors(self, outlook: Outlook, hours: Hours) -> Bool {
+pub spec fn SunByFloor.tells_clear_floors(self, apartment: Apartment, hours: Hours) -> Bool {
   @clear_floor <= @clear_top_floor and every floor: Floor {
-    (if outlook.has_overhang(floor) {
-      (@clear_floor <= floor) == is_clear(outlook, floor, @day, hours)
+    (if apartment.has_overhang(floor) {
+      (@clear_floor <= floor) == is_clear(apartment, floor, @day, hours)
     })
-      and (if floor >= outlook.floors {
-        (@clear_top_floor <= floor) == is_clear(outlook, floor, @day, hours)
+      and (if floor >= apartment.floors {
+        (@clear_top_floor <= floor) == is_clear(apartment, floor, @day, hours)
       })
   }
 }
 
-pub fn SunByFloor.new(outlook: Outlook, day: Day, hours: Hours) -> SunByFloor {
-  claim result.day == day and result.minutes.size == outlook.floors + 1
-  claim every floor in 1..=outlook.floors {
-    result.minutes[floor] == sun_minutes(outlook, floor, day, hours)
+pub fn SunByFloor.new(apartment: Apartment, day: Day, hours: Hours) -> SunByFloor {
+  claim result.day == day and result.minutes.size == apartment.floors + 1
+  claim every floor in 1..=apartment.floors {
+    result.minutes[floor] == sun_minutes(apartment, floor, day, hours)
   }
 
-  claim result.tells_clear_floors(outlook, hours)
+  claim result.tells_clear_floors(apartment, hours)
 
   // `found` has the lowest sunny floor at each minute that has one.
-  track = sun.track(outlook.latitude, day)
+  track = sun.track(apartment.latitude, day)
   var found = List<Int>(), clear_floor = 1, clear_top_floor = 1
   for minute in hours.from..hours.to {
     invariant every floor: Floor {
       found.count(lowest => lowest <= floor)
-        == range_list(hours.from, minute).count(it => is_sunny(outlook, floor, day, it))
+        == range_list(hours.from, minute).count(it => is_sunny(apartment, floor, day, it))
     }
 
     invariant every floor: Floor {
-      if outlook.has_overhang(floor) {
+      if apartment.has_overhang(floor) {
         (clear_floor <= floor)
-          == every it in hours.from..minute { not is_shaded(outlook, floor, day, it) }
+          == every it in hours.from..minute { not is_shaded(apartment, floor, day, it) }
       }
     }
 
     invariant every floor: Floor {
-      if floor >= outlook.floors {
+      if floor >= apartment.floors {
         (clear_top_floor <= floor)
-          == every it in hours.from..minute { not is_shaded(outlook, floor, day, it) }
+          == every it in hours.from..minute { not is_shaded(apartment, floor, day, it) }
       }
     }
 
     ray = track.ray(minute)
-    lowest = outlook.lowest_sunny_floor(ray) else continue
+    lowest = apartment.lowest_sunny_floor(ray) else continue
     found.push(lowest)
     clear_top_floor = max(clear_top_floor, lowest)
-    if not outlook.is_under_balcony(ray) { clear_floor = max(clear_floor, lowest) }
+    if not apartment.is_under_balconies(ray) { clear_floor = max(clear_floor, lowest) }
   }
 
-  SunByFloor { day, minutes: count_up_to(found, outlook.floors), clear_floor, clear_top_floor }
+  SunByFloor { day, minutes: count_up_to(found, apartment.floors), clear_floor, clear_top_floor }
 }
 
 // For each number up to `top`, how many of the values are no greater than it.

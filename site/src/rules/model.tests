@@ -3,6 +3,7 @@
 // the Earth's orbit.
 import random
 import time
+import ./apartment { Apartment }
 import ./calendar { Day, days_in_year, minutes_in_day }
 import ./outlook { Light, Outlook }
 import ./samples { first_view, one_window }
@@ -108,8 +109,16 @@ pub fn modeled_window(site: Site, window: Window, floor: Floor, day: Day) -> Lis
   List.filled_by(minutes_in_day, minute => modeled_light(site, window, floor, tilt, minute))
 }
 
+// The same for the whole apartment.
 pub fn modeled_day(site: Site, floor: Floor, day: Day) -> List<Light> {
-  modeled_window(site, site.windows[0], floor, day)
+  windows = site.windows.map(window => modeled_window(site, window, floor, day))
+  List.filled_by(minutes_in_day, minute => {
+    lights = windows.map(it => it[minute])
+    if lights.has(:night) { return :night }
+    if lights.has(:sunny) { return :sunny }
+    if lights.first_where(it => it is :blocked(:building(_))) is some(first) { return first }
+    if lights.has(:blocked(:balcony)) { :blocked(:balcony) } else { :blocked(:wall) }
+  })
 }
 
 // A crowded site of believable sizes, where generated values would mostly be extremes.
@@ -173,6 +182,11 @@ fn expect_agreement(site: Site, floor: Floor, day: Day) {
     for minute, light in modeled_window(site, window, floor, day) {
       expect outlook.light_at(floor, day, minute) == light
     }
+  }
+
+  apartment = Apartment(site)
+  for minute, light in modeled_day(site, floor, day) {
+    expect apartment.light_at(floor, day, minute) == light
   }
 }
 

@@ -122,7 +122,7 @@ pub fn Outlook.lowest_sunny_floor(self, ray: Ray) -> Int? {
 }
 
 // Whether the sun would reach the window if there were no overhang and no neighbors.
-fn Outlook.faces(self, ray: Ray) -> Bool { ray.is_daylight() and not @is_behind_wall(ray) }
+pub fn Outlook.faces(self, ray: Ray) -> Bool { ray.is_daylight() and not @is_behind_wall(ray) }
 
 fn Outlook.is_behind_wall(self, ray: Ray) -> Bool { not (ray.level.along(@outward) > 0.0) }
 

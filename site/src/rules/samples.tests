@@ -18,6 +18,27 @@ pub fn facing(site: Site, bearing: Bearing) -> Site {
 
 pub fn first_view(site: Site) -> Outlook { Outlook(site, site.windows[0]) }
 
+// The owner's second windows for the example.
+pub const kitchen = Window {
+  name: "Kitchen",
+  facing: 105,
+  balcony: Balcony { depth: 0.0, width: 4.0 },
+  bearing: 60,
+  distance: 6.0,
+}
+
+pub const study_window = Window {
+  name: "Study",
+  facing: 195,
+  balcony: Balcony { depth: 1.2, width: 4.0 },
+  bearing: 285,
+  distance: 20.0,
+}
+
+pub fn with_window(site: Site, window: Window) -> Site {
+  Site { ..site, windows: site.windows + [window] }
+}
+
 // A window that faces south in London, with nothing in front of it.
 pub const open_site = Site {
   latitude: 51.5,

@@ -1,6 +1,7 @@
 // Why a floor doesn't get more sun in the wish's hours of one day.
+import ./apartment { Apartment }
 import ./calendar { Day }
-import ./outlook { Light, Obstacle, Outlook }
+import ./outlook { Light, Obstacle }
 import ./site { Floor }
 import ./wish { Hours }
 
@@ -9,8 +10,8 @@ pub data Loss { obstacle: Obstacle, minutes: Int }
 // `daylight` is the minutes that the sun is up in those hours.
 pub data Shortfall { daylight: Int, losses: List<Loss> }
 
-pub fn Shortfall.new(outlook: Outlook, floor: Floor, day: Day, hours: Hours) -> Shortfall {
-  spec seen = lights_in(outlook, floor, day, hours)
+pub fn Shortfall.new(apartment: Apartment, floor: Floor, day: Day, hours: Hours) -> Shortfall {
+  spec seen = lights_in(apartment, floor, day, hours)
   claim result.daylight == seen.count(light => light != :night)
 
   // Just the obstacles that take some sun are listed, each once and with its own minutes.
@@ -28,8 +29,8 @@ pub fn Shortfall.new(outlook: Outlook, floor: Floor, day: Day, hours: Hours) -> 
     result.losses[i - 1].minutes >= result.losses[i].minutes
   }
 
-  lights = lights_in(outlook, floor, day, hours)
-  all = obstacles(outlook)
+  lights = lights_in(apartment, floor, day, hours)
+  all = obstacles(apartment)
   var losses = List<Loss>()
   for at, obstacle in all {
     invariant every other: Obstacle {
@@ -45,20 +46,20 @@ pub fn Shortfall.new(outlook: Outlook, floor: Floor, day: Day, hours: Hours) -> 
   Shortfall { daylight: lights.count(light => light != :night), losses }
 }
 
-fn obstacles(outlook: Outlook) -> List<Obstacle> {
+fn obstacles(apartment: Apartment) -> List<Obstacle> {
   claim every obstacle: Obstacle {
     result.count(it => it == obstacle)
-      == if obstacle is :building(i) and not (0 <= i < outlook.blocks.size) { 0 } else { 1 }
+      == if obstacle is :building(i) and not (0 <= i < apartment.neighbors) { 0 } else { 1 }
   }
 
   var all: List<Obstacle> = [:wall, :balcony]
-  for index in 0..outlook.blocks.size { all.push(:building(index)) }
+  for index in 0..apartment.neighbors { all.push(:building(index)) }
   all
 }
 
-fn lights_in(outlook: Outlook, floor: Floor, day: Day, hours: Hours) -> List<Light> {
+fn lights_in(apartment: Apartment, floor: Floor, day: Day, hours: Hours) -> List<Light> {
   claim result.size == hours.to - hours.from
-  claim every i, light in result { light == outlook.light_at(floor, day, hours.from + i) }
+  claim every i, light in result { light == apartment.light_at(floor, day, hours.from + i) }
 
-  List.filled_by(hours.to - hours.from, i => outlook.light_at(floor, day, hours.from + i))
+  List.filled_by(hours.to - hours.from, i => apartment.light_at(floor, day, hours.from + i))
 }

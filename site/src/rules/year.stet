@@ -1,16 +1,17 @@
-// A whole year at one window.
+// A whole year in one apartment.
+import ./apartment { Apartment }
 import ./calendar { Day, Month, days_in_year }
 import ./daylight { Daylight }
-import ./outlook { Obstacle, Outlook }
+import ./outlook { Obstacle }
 import ./site { Floor }
 
 pub data Year { days: List<Daylight> } where days.size == days_in_year
 
-pub fn Year.new(outlook: Outlook, floor: Floor) -> Year {
+pub fn Year.new(apartment: Apartment, floor: Floor) -> Year {
   // Each day is that date's, on this floor.
-  claim every day: Day { identical(result.days[day], Daylight(outlook, floor, day)) }
+  claim every day: Day { identical(result.days[day], Daylight(apartment, floor, day)) }
 
-  Year { days: List.filled_by(days_in_year, day => Daylight(outlook, floor, day)) }
+  Year { days: List.filled_by(days_in_year, day => Daylight(apartment, floor, day)) }
 }
 
 spec fn Year.days_of(self, month: Month) -> [Daylight] {

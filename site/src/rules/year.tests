@@ -1,8 +1,8 @@
-import ./samples { facing, first_view, open_site, shaded_site }
+import ./samples { facing, open_site, shaded_site }
 import ./site { Site }
 
 test "on the equator, an east window has six hours of sun on every day" {
-  year = Year(first_view(Site { ..facing(open_site, 90), latitude: 0.0 }), 1)
+  year = Year(Apartment(Site { ..facing(open_site, 90), latitude: 0.0 }), 1)
   expect (year.sunny(), year.daylight()) == (366 * 360, 366 * 720)
   expect year.summary(:february) == MonthSummary {
     month: :february,
@@ -16,8 +16,8 @@ test "on the equator, an east window has six hours of sun on every day" {
 
 test "a floor above the tower has the year that it would have with no tower" {
   // The tower is 60 m high, and floor 21's window is at 61.2 m.
-  open_year = Year(first_view(open_site), 1)
-  expect Year(first_view(shaded_site), 21) == open_year
+  open_year = Year(Apartment(open_site), 1)
+  expect Year(Apartment(shaded_site), 21) == open_year
   expect open_year.summary(:december).main_obstacle is none
-  expect Year(first_view(shaded_site), 16).summary(:december).main_obstacle == :building(0)
+  expect Year(Apartment(shaded_site), 16).summary(:december).main_obstacle == :building(0)
 }

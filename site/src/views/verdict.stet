@@ -93,7 +93,7 @@ view Clearance() {
 
 // No floor gets more sun than the top one, so what holds that back holds them all back.
 view Cause(top: Rating) {
-  live shortfall = Shortfall(state.outlook, top.floor, top.darkest_day, state.wish.hours)
+  live shortfall = Shortfall(state.apartment, top.floor, top.darkest_day, state.wish.hours)
   live losses = @shortfall.losses.map(it => {
     "{words.obstacle_name(state.neighbor_names, it.obstacle)} takes {words.duration(it.minutes)}"
   })
