@@ -87,12 +87,12 @@ pub fn change_site(change: fn(edit Site)) {
 
 pub fn insert_building(index: Int, building: Building) {
   _ = edit_site(it => it.buildings.insert(index, building))
-  @drags.note_insertion(index)
+  @drags.note_insertion(:neighbor(index))
 }
 
 pub fn remove_building(index: Int) {
   _ = edit_site(it => _ = it.buildings.remove(index))
-  @drags.note_removal(index)
+  @drags.note_removal(:neighbor(index))
 }
 
 pub fn drag_site(change: fn(edit Site)) {

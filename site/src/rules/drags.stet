@@ -2,19 +2,22 @@
 import ./compass { nearest_bearing }
 import ./site { Building, Site, Window }
 
-// A number that a drag can change. A neighbor is known by its position in the site's list.
-type Measure = facing | direction(Int) | distance(Int)
+// What can be dragged. Each is known by its position in the site's list.
+pub type Part = window(Int) | neighbor(Int)
 
-fn Measure.neighbor(self) -> Int? {
+// A number that a drag can change.
+type Measure = facing(Int) | direction(Int) | distance(Int)
+
+fn Measure.part(self) -> Part {
   match self {
-    :facing => none
-    :direction(index) | :distance(index) => index
+    :facing(index) => :window(index)
+    :direction(index) | :distance(index) => :neighbor(index)
   }
 }
 
 fn Measure.at(self, site: Site) -> F64? {
   match self {
-    :facing => F64(site.windows[0].facing)
+    :facing(index) => F64(try site.windows.get(index)?.facing)
     :direction(index) => F64(try site.buildings.get(index)?.bearing)
     :distance(index) => site.buildings.get(index)?.distance
   }
@@ -29,7 +32,7 @@ pub type Drags { changes: List<Change> = [], current: Int = 0 }
 pub fn Drags.new() -> Drags { Drags {} }
 
 pub fn Drags.note_move(edit self, before: Site, after: Site) {
-  var measures: List<Measure> = [:facing]
+  var measures = List.filled_by(before.windows.size, index => Measure.facing(index))
   for index in 0..before.buildings.size { measures.extend([:direction(index), :distance(index)]) }
   for measure in measures {
     if measure.at(before) is some(value)
@@ -50,30 +53,31 @@ pub fn Drags.finish(edit self, site: Site) {
 // Once a number has been entered, no earlier drag can take it back.
 pub fn Drags.note_entry(edit self, before: Site, after: Site) {
   require before.buildings.size == after.buildings.size
+    and before.windows.size == after.windows.size
   claim every it in @changes { it.measure.at(before) == it.measure.at(after) }
 
   @changes.retain(it => it.measure.at(before) == it.measure.at(after))
 }
 
-pub fn Drags.note_insertion(edit self, index: Int) { @shift(index, 1) }
+pub fn Drags.note_insertion(edit self, part: Part) { @shift(part, 1) }
 
-pub fn Drags.note_removal(edit self, index: Int) {
-  @changes.retain(it => it.measure.neighbor() != index)
-  @shift(index, -1)
+pub fn Drags.note_removal(edit self, part: Part) {
+  @changes.retain(it => it.measure.part() != part)
+  @shift(part, -1)
 }
 
-fn Drags.shift(edit self, from: Int, places: Int) {
+fn Drags.shift(edit self, from: Part, places: Int) {
   for edit change in @changes {
-    match change.measure {
-      :direction(index) if index >= from => change.measure = :direction(index + places)
-      :distance(index) if index >= from => change.measure = :distance(index + places)
-      else => {}
+    change.measure = match (change.measure, from) {
+      (:facing(index), :window(first)) if index >= first => :facing(index + places)
+      (:direction(index), :neighbor(first)) if index >= first => :direction(index + places)
+      (:distance(index), :neighbor(first)) if index >= first => :distance(index + places)
+      else => continue
     }
   }
 }
 
-// `neighbor` is none for a drag of the arrow.
-pub data Undoable { key drag: Int, neighbor: Int? }
+pub data Undoable { key drag: Int, part: Part }
 
 // The finished drags that have something to put back. One that a later drag has overwritten is left
 // out until that's undone.
@@ -82,7 +86,7 @@ pub fn Drags.undoable(self) -> List<Undoable> {
   for at, change in @changes {
     if change.drag == @current or found.last()?.drag == change.drag { continue }
     if @changes[at + 1..].any(later => later.measure == change.measure) { continue }
-    found.push(Undoable { drag: change.drag, neighbor: change.measure.neighbor() })
+    found.push(Undoable { drag: change.drag, part: change.measure.part() })
   }
 
   found
@@ -106,7 +110,7 @@ pub fn Drags.undo(edit self, drag: Int, edit site: Site) {
     }
 
     match change.measure {
-      :facing => site.windows[0].facing = nearest_bearing(change.before)
+      :facing(index) => site.windows[index].facing = nearest_bearing(change.before)
       :direction(index) => site.buildings[index].bearing = nearest_bearing(change.before)
       :distance(index) => site.buildings[index].distance = change.before
     }

@@ -1,5 +1,5 @@
 import ./samples { open_site, tower }
-import ./site { most_buildings }
+import ./site { most_buildings, most_windows }
 
 // With so few values, a number is often set to one that it has had before.
 table Value | bearing: Int | distance: F64 {
@@ -11,24 +11,27 @@ table Value | bearing: Int | distance: F64 {
 type Pick = Int where 0 <= it < 3
 
 type Step =
-  | turn(Value, Value)
+  | turn(Pick, Value, Value)
   | move(Pick, Value, Value)
-  | type_facing(Value)
+  | type_facing(Pick, Value)
   | type_direction(Pick, Value)
   | type_distance(Pick, Value)
   | type_height(Pick, Value)
   | add(Pick)
   | remove(Pick)
+  | add_window(Pick)
+  | remove_window(Pick)
   | undo(Pick)
   | pass_up(Pick)
 
-// The model knows a neighbor by its name, which is never used twice. It keeps every value that each
-// number has had, with the drag that set it, and an Undo strikes that drag's values out.
+// The model knows a window or a neighbor by its name, which is never used twice. It keeps every
+// value that each number has had, with the drag that set it, and an Undo strikes that drag's values
+// out.
 data Version { value: F64, drag: Int? }
 type History = Map<Text, List<Version>>
 
 fn numbers(site: Site) -> List<(Text, F64)> {
-  [("facing", F64(site.windows[0].facing))] + site.buildings.flat_map(it => {
+  site.windows.map(it => ("{it.name} facing", F64(it.facing))) + site.buildings.flat_map(it => {
     [
       ("{it.name} direction", F64(it.bearing)),
       ("{it.name} distance", it.distance),
@@ -64,6 +67,7 @@ fn enter(edit drags: Drags, edit site: Site, change: fn(edit Site)) {
 
 const three = Site {
   ..open_site,
+  windows: ["X", "Y", "Z"].map(name => Window { ..open_site.windows[0], name }),
   buildings: ["A", "B", "C"].map(name => Building { ..tower, name }),
 }
 
@@ -74,16 +78,18 @@ test "an Undo puts back just what its drag changed, whatever has been done since
   record(edit history, site, none)
   for number, step in steps {
     (size, offers) = (site.buildings.size, drags.undoable())
+    windows = site.windows.size
     match step {
-      :turn(via, to) => for value in [via, to] {
-        slide(edit drags, edit site, it => it.windows[0].facing = value.bearing)
+      :turn(i, via, to) if i < windows => for value in [via, to] {
+        slide(edit drags, edit site, it => it.windows[i].facing = value.bearing)
       }
       :move(i, direction, distance) if i < size => for bearing in [1, direction.bearing] {
         slide(edit drags, edit site, it => {
           (it.buildings[i].bearing, it.buildings[i].distance) = (bearing, distance.distance)
         })
       }
-      :type_facing(to) => enter(edit drags, edit site, it => it.windows[0].facing = to.bearing)
+      :type_facing(i, to) if i < windows =>
+        enter(edit drags, edit site, it => it.windows[i].facing = to.bearing)
       :type_direction(i, to) if i < size =>
         enter(edit drags, edit site, it => it.buildings[i].bearing = to.bearing)
       :type_distance(i, to) if i < size =>
@@ -92,11 +98,19 @@ test "an Undo puts back just what its drag changed, whatever has been done since
         enter(edit drags, edit site, it => it.buildings[i].height = to.distance)
       :add(i) if i <= size and size < most_buildings => {
         site.buildings.insert(i, Building { ..tower, name: "{number}" })
-        drags.note_insertion(i)
+        drags.note_insertion(:neighbor(i))
       }
       :remove(i) if i < size => {
         site.buildings.remove(i)
-        drags.note_removal(i)
+        drags.note_removal(:neighbor(i))
+      }
+      :add_window(i) if i < windows < most_windows => {
+        site.windows.insert(i + 1, Window { ..site.windows[0], name: "{number}" })
+        drags.note_insertion(:window(i + 1))
+      }
+      :remove_window(i) if i + 1 < windows => {
+        site.windows.remove(i + 1)
+        drags.note_removal(:window(i + 1))
       }
       :undo(i) if i < offers.size => {
         drags.undo(offers[i].drag, edit site)
@@ -114,7 +128,7 @@ test "an Undo puts back just what its drag changed, whatever has been done since
       else => continue
     }
 
-    if step is :turn(_, _) | :move(_, _, _) {
+    if step is :turn(_, _, _) | :move(_, _, _) {
       drags.finish(site)
       record(edit history, site, dragged)
       dragged += 1

@@ -84,9 +84,9 @@ pub view Plan() {
 // Its toast goes when it does, which is as soon as the drag has nothing left to put back.
 view UndoOffer(undoable: Undoable) {
   task offer {
-    notice = match undoable.neighbor {
-      some(index) => "Moved {state.neighbor_names[index]}."
-      none => "Turned the window."
+    notice = match undoable.part {
+      :neighbor(index) => "Moved {state.neighbor_names[index]}."
+      :window(_) => "Turned the window."
     }
 
     if await toasts.show_with_button(notice, "Undo") {
