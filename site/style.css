@@ -68,7 +68,7 @@ body { background: var(--page); }
 .fields { display: grid; gap: 0.45rem; }
 .hint { margin: 0.2rem 0 0; color: var(--muted-foreground); font-size: 0.8rem; line-height: 1.35; }
 .fields label { font-size: 0.9rem; }
-.toast { overflow-wrap: anywhere; }
+.toast, .hint { overflow-wrap: anywhere; }
 [role="tabpanel"] > .fields { margin-top: 0.75rem; }
 
 @media screen and (max-width: 40rem) {

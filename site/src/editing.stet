@@ -1,6 +1,6 @@
-// Which fields are open, and the changes to the list of neighbors.
+// Which fields are open, and the changes to the lists of windows and neighbors.
 import widgets/toasts
-import ./rules/site { Building, most_buildings }
+import ./rules/site { Building, Window, most_buildings, most_windows }
 import ./state
 
 pub table Topic | label: Str {
@@ -43,11 +43,12 @@ pub action remove_building(index: Int) {
   if await toasts.show_with_button("Removed {name}.", "Undo") { insert(index, removed) }
 }
 
-// A removed neighbor belongs to its own site, so it can't be put back into another.
+// A removed window or neighbor belongs to its own site, so it can't be put back into another.
 task withdraw_undo {
   restart on state.replacements
 
   remove_building.stop()
+  remove_window.stop()
 }
 
 fn insert(index: Int, building: Building) {
@@ -58,4 +59,39 @@ fn insert(index: Int, building: Building) {
   at = min(index, state.site.buildings.size)
   state.insert_building(at, building)
   select(at)
+}
+
+pub live has_most_windows = state.site.windows.size == most_windows
+
+pub fn select_window(index: Int) {
+  @topic = :apartment
+  state.choose_window(index)
+}
+
+pub fn change_window(index: Int, change: fn(edit Window)) {
+  state.change_site(site => if edit site.windows.get(index) is some(window) { change(edit window) })
+}
+
+pub fn add_window() {
+  insert_window(state.site.windows.size, state.site.new_window())
+}
+
+// The first window can't be removed, since everything is measured from it.
+pub action remove_window(index: Int) {
+  overlap if running
+
+  removed = copy (state.site.windows.get(index) else return)
+  name = copy state.window_names[index]
+  state.remove_window(index)
+  if await toasts.show_with_button("Removed {name}.", "Undo") { insert_window(index, removed) }
+}
+
+fn insert_window(index: Int, window: Window) {
+  if @has_most_windows {
+    return toasts.show("There’s only room for {most_windows} windows.", kind: :error)
+  }
+
+  at = min(index, state.site.windows.size)
+  state.insert_window(at, window)
+  select_window(at)
 }

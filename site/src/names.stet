@@ -1,9 +1,10 @@
-// The names that the obstacles are shown under.
+// The names that the obstacles and the windows are shown under.
 import unicode
-import ./rules/site { Building, most_buildings }
+import ./rules/site { Building, Window, most_buildings, most_windows }
 
 pub const wall = "Own wall"
 pub const overhang = "Balcony overhang"
+pub const whole_apartment = "Whole apartment"
 
 // What the page writes for other things, in places where a neighbor's name could stand.
 const reserved: List<Text> = [
@@ -17,12 +18,11 @@ const reserved: List<Text> = [
   "The wish",
 ]
 
-// A name that could be taken for another has its place in the list added.
 pub fn of_neighbors(buildings: [Building]) -> List<Text> {
   require buildings.size <= most_buildings
   claim result.size == buildings.size
   claim every i, name in result {
-    name == given_name(buildings[i], i) or name == numbered(given_name(buildings[i], i), i)
+    is_shown_for(name, given_name(buildings[i].name, "Building", i), i)
   }
 
   // No two obstacles have the same name.
@@ -30,15 +30,51 @@ pub fn of_neighbors(buildings: [Building]) -> List<Text> {
     name != wall and name != overhang and every j in 0..i { result[j] != name }
   }
 
-  // A numbered name may be just what was typed for a third neighbor, which then needs a number too.
-  var is_numbered = List.filled(buildings.size, false)
-  loop {
-    names = List.filled_by(buildings.size, i => {
-      name = given_name(buildings[i], i)
-      if is_numbered[i] { numbered(name, i) } else { name }
-    })
+  told_apart(
+    List.filled_by(buildings.size, i => given_name(buildings[i].name, "Building", i)),
+    reserved,
+  )
+}
 
-    looks = names.map(name => look(name)) + reserved.map(name => look(name))
+pub fn of_windows(windows: [Window]) -> List<Text> {
+  require windows.size <= most_windows
+  claim result.size == windows.size
+  claim every i, name in result {
+    is_shown_for(name, given_name(windows[i].name, "Window", i), i)
+  }
+
+  // No two rows of the table that compares them have the same name.
+  claim every i, name in result {
+    name != whole_apartment and every j in 0..i { result[j] != name }
+  }
+
+  given = List.filled_by(windows.size, i => given_name(windows[i].name, "Window", i))
+  told_apart(given, [whole_apartment])
+}
+
+spec fn is_shown_for(name: Str, given: Str, index: Int) -> Bool {
+  name == given or name == numbered(given, index)
+}
+
+// A name that could be taken for another, or for one that's `taken`, has its place in the list
+// added.
+fn told_apart(given: [Text], taken: [Text]) -> List<Text> {
+  require given.size <= most_buildings
+  claim result.size == given.size
+  claim every i, name in result {
+    name == numbered(given[i], i) or (name == given[i] and not taken.has(name))
+  }
+
+  claim every i, name in result {
+    every j in 0..i { result[j] != name }
+  }
+
+  // A numbered name may be just what was typed for a third, which then needs a number too.
+  var is_numbered = List.filled(given.size, false)
+  loop {
+    names =
+      List.filled_by(given.size, i => if is_numbered[i] { numbered(given[i], i) } else { given[i] })
+    looks = names.map(name => look(name)) + taken.map(name => look(name))
     needs_number = List.filled_by(names.size, i => is_numbered[i] or is_repeated(looks, i))
     if needs_number == is_numbered {
       prove every i, name in names {
@@ -60,8 +96,8 @@ fn is_repeated(looks: [Text], index: Int) -> Bool {
   looks[..index].has(looks[index]) or looks[index + 1..].has(looks[index])
 }
 
-fn given_name(building: Building, index: Int) -> Text {
-  if look(building.name).is_empty() { "Building {index + 1}" } else { unicode.trim(building.name) }
+fn given_name(typed: Str, kind: Str, index: Int) -> Text {
+  if look(typed).is_empty() { "{kind} {index + 1}" } else { unicode.trim(typed) }
 }
 
 fn numbered(name: Str, index: Int) -> Text {

@@ -1,4 +1,4 @@
-import ./rules/samples { tower }
+import ./rules/samples { kitchen, tower }
 
 fn shown(typed: [Str]) -> List<Text> { of_neighbors(typed.map(name => Building { ..tower, name })) }
 
@@ -54,4 +54,9 @@ test "no two obstacles read the same, whatever is typed" (typed: Typed) {
 
   all = of_neighbors(buildings) + ["Own wall", "Balcony overhang"]
   expect Set.of(all.map(name => name.lower_ascii().words().list().join(" "))).size == typed.size + 2
+}
+
+test "windows are told apart as neighbors are, and from the whole apartment" {
+  windows = ["Bay", " ", "BAY", "whole  apartment"].map(name => Window { ..kitchen, name })
+  expect of_windows(windows) == ["Bay (1)", "Window 2", "BAY (3)", "whole  apartment (4)"]
 }

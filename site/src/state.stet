@@ -33,9 +33,16 @@ fn note_replacement() {
 pub live site = @study.site
 pub live floor = @study.floor
 pub live wish = @study.wish
-pub live window = @site.windows[0]
+pub live window_names = names.of_windows(@site.windows)
+pub live has_several_windows = @site.windows.size > 1
 pub live neighbor_names = names.of_neighbors(@site.buildings)
 pub live span = @wish.span(@site.latitude)
+
+var chosen_window = 0
+
+// The window whose fields and view are shown. It stays valid however the list changes.
+pub live window_index = min(@chosen_window, @site.windows.size - 1)
+pub live window = @site.windows[@window_index]
 
 // The moment that's being looked at.
 pub var day: Day = @wish.day_in_season(@site.latitude, Month.december.day(21))
@@ -79,7 +86,7 @@ fn edit_site(change: fn(edit Site)) -> Site {
   before
 }
 
-// This can't add or remove a neighbor.
+// This can't add or remove a window or a neighbor.
 pub fn change_site(change: fn(edit Site)) {
   before = edit_site(change)
   @drags.note_entry(before, @site)
@@ -94,6 +101,18 @@ pub fn remove_building(index: Int) {
   _ = edit_site(it => _ = it.buildings.remove(index))
   @drags.note_removal(:neighbor(index))
 }
+
+pub fn insert_window(index: Int, new_window: site.Window) {
+  _ = edit_site(it => it.windows.insert(index, new_window))
+  @drags.note_insertion(:window(index))
+}
+
+pub fn remove_window(index: Int) {
+  _ = edit_site(it => _ = it.windows.remove(index))
+  @drags.note_removal(:window(index))
+}
+
+pub fn choose_window(index: Int) { @chosen_window = index }
 
 pub fn drag_site(change: fn(edit Site)) {
   before = edit_site(change)

@@ -93,6 +93,21 @@ pub SiteV1 is Json
 // How far above the street the middle of each window is.
 pub fn Site.elevation(self, floor: Floor) -> F64 { F64(floor - 1) * @floor_height + window_height }
 
+// A window to start from. It's at the first one's place, and looks out of another side of the home.
+pub fn Site.new_window(self) -> Window {
+  var number = @windows.size + 1
+  while @windows.any(it => it.name == "Window {number}") { number += 1 }
+
+  sides = [90, 270, 180].map(turn => (@windows[0].facing + turn) % 360)
+  facing = sides.first_where(side => @windows.all(it => it.facing != side)) else sides[0]
+  Window {
+    name: "Window {number}",
+    facing,
+    balcony: Balcony { depth: 1.2, width: 4.0 },
+    bearing: facing,
+  }
+}
+
 // A building to start from. It stands in the emptiest part of the view, and its name isn't in use.
 pub fn Site.new_building(self) -> Building {
   var number = @buildings.size + 1

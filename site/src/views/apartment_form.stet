@@ -1,9 +1,8 @@
 // The fields for the apartment itself.
-import ../rules/compass { nearest_bearing }
 import ../rules/site { most_floors }
 import ../state
-import ../words
-import ./fields { Limits, NumberField, bearings }
+import ./fields { Limits, NumberField }
+import ./windows_form { WindowsForm }
 
 const latitudes = Limits { low: -90.0, high: 90.0, slider: (-70.0, 70.0), step: 0.1 }
 
@@ -15,8 +14,6 @@ const floor_counts = Limits {
 }
 
 const floor_heights = Limits { low: 2.0, high: 8.0, slider: (2.4, 4.5), step: 0.05 }
-const balcony_depths = Limits { low: 0.0, high: 10.0, slider: (0.0, 4.0), step: 0.1 }
-const balcony_widths = Limits { low: 1.0, high: 100.0, slider: (1.0, 15.0), step: 0.5 }
 
 pub view ApartmentForm() {
   live site = state.site
@@ -29,13 +26,6 @@ pub view ApartmentForm() {
       unit="°"
       limits={latitudes}
       on.change={state.change_site(it => it.latitude = value)}
-    />
-    <NumberField
-      label="Window faces"
-      number={F64(state.window.facing)}
-      unit="° {words.compass_point(state.window.facing)}"
-      limits={bearings}
-      on.change={state.change_site(it => it.windows[0].facing = nearest_bearing(value))}
     />
     <NumberField
       label="Floor"
@@ -56,20 +46,6 @@ pub view ApartmentForm() {
       limits={floor_heights}
       on.change={state.change_site(it => it.floor_height = value)}
     />
-    <NumberField
-      label="Overhang depth"
-      number={state.window.balcony.depth}
-      unit="m"
-      limits={balcony_depths}
-      on.change={state.change_site(it => it.windows[0].balcony.depth = value)}
-    />
-    <NumberField
-      label="Overhang width"
-      number={state.window.balcony.width}
-      unit="m"
-      limits={balcony_widths}
-      on.change={state.change_site(it => it.windows[0].balcony.width = value)}
-    />
     <label>
       <input
         type="checkbox"
@@ -84,5 +60,6 @@ pub view ApartmentForm() {
       "{@site.elevation(state.floor).to_fixed(1)} m up. "
       if state.has_overhang { "The overhang is the balcony above it." } else { "It has open sky." }
     </p>
+    <WindowsForm/>
   </div>
 }

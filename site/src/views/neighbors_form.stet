@@ -109,6 +109,7 @@ view BuildingFields(index: Int, building: Building) {
     on.change={editing.change_building(index, it => it.rotation = nearest_bearing(value))}
   />
   <p class="hint">
-    "Aim from the window at the building’s middle, and measure to its wall. Height is from the street."
+    "Aim from {if state.has_several_windows { state.window_names[0] } else { "the window" }} "
+    "at the building’s middle, and measure to its wall. Height is from the street."
   </p>
 }

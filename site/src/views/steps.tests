@@ -1,6 +1,7 @@
 // Steps that the page's tests share.
 import json
 import test_tabs { BrowserTab, open_blank_tab }
+import ../rules/site { Window }
 import ../rules/study { Study }
 
 pub fn open_saved(text: Str) -> BrowserTab {
@@ -15,4 +16,14 @@ pub fn open_study(study: Study) -> BrowserTab { open_saved(json.encode(study)) }
 pub fn enter(tab: BrowserTab, label: Str, text: Str) {
   tab.type(label, text)
   tab.press("enter")
+}
+
+pub fn add_window(tab: BrowserTab, window: Window) {
+  tab.click("Add a window")
+  tab.type("Window name", window.name)
+  enter(tab, "Window faces", "{window.facing}")
+  enter(tab, "Overhang depth", "{window.balcony.depth}")
+  enter(tab, "Overhang width", "{window.balcony.width}")
+  enter(tab, "Place direction", "{window.bearing}")
+  enter(tab, "Place distance", "{window.distance}")
 }
