@@ -8,6 +8,7 @@ import ./rules/daylight { Daylight }
 import ./rules/drags { Drags }
 import ./rules/site { Building, Site }
 import ./rules/study { Study, example }
+import ./rules/sun
 import ./rules/wish { Season, Wish, all_day }
 import ./rules/year { Year }
 
@@ -49,19 +50,29 @@ pub var day: Day = @wish.day_in_season(@site.latitude, Month.december.day(21))
 pub var minute: Minute = 12 * 60 + 30
 
 pub live apartment = Apartment(@site)
-pub live outlook = @apartment.outlooks[0]
 pub live has_overhang = @apartment.has_overhang(@floor)
 pub live advice = Advice(@apartment, @wish)
 pub live year = Year(@apartment, @floor)
 pub live daylight = Daylight(@apartment, @floor, @day)
-pub live ray = @outlook.ray_at(@day, @minute)
+pub live ray = sun.track(@site.latitude, @day).ray(@minute)
 pub live light = @apartment.light(@floor, @ray)
+
+// The day and the moment at each window by itself, and at the chosen one.
+pub live window_days =
+  List.filled_by(@apartment.outlooks.size, i => Daylight(@apartment.only(i), @floor, @day))
+
+pub live window_lights = @apartment.outlooks.map(it => it.light(@floor, @ray))
+pub live outlook = @apartment.outlooks[@window_index]
+pub live window_day = @window_days[@window_index]
+pub live window_light = @window_lights[@window_index]
 
 // No proof reaches these live values. So after each event of each page test, check that the day,
 // the year, the moment and the advice are all about the site and the floor that were entered.
 tested claim @daylight == Daylight(Apartment(@study.site), @study.floor, @day)
 tested claim @year.days[@day] == @daylight
 tested claim @daylight.periods.any(it => it.from <= @minute < it.to and it.light == @light)
+tested claim @window_day.periods.any(it => it.from <= @minute < it.to and it.light == @window_light)
+tested claim (@light == :sunny) == @window_lights.has(:sunny)
 
 tested claim if @study.wish.hours == all_day and @span.has(@day) {
   @advice.ratings[@study.floor - 1].least <= @daylight.sunny

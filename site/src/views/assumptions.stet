@@ -38,15 +38,16 @@ pub view Assumptions() {
 // A printout has no fields, so this says what was entered.
 view Measurements() {
   live site = state.site
-  live overhang = "{state.window.balcony.depth} m deep and {state.window.balcony.width} m wide"
+  live overhang =
+    "{@site.windows[0].balcony.depth} m deep and {@site.windows[0].balcony.width} m wide"
 
   <div class="measurements">
     <p>
       "Latitude {@site.latitude}°. Floor {state.floor} of {@site.floors}, at {@site.floor_height} m each. "
       if @site.has_top_overhang {
-        "The window faces {state.window.facing}°, under an overhang {@overhang}. The top floor has an overhang."
+        "The window faces {@site.windows[0].facing}°, under an overhang {@overhang}. The top floor has an overhang."
       } else {
-        "The window faces {state.window.facing}°. The top floor has no overhang, and any floor below it has one {@overhang}."
+        "The window faces {@site.windows[0].facing}°. The top floor has no overhang, and any floor below it has one {@overhang}."
       }
     </p>
     for index, it in @site.buildings key index {

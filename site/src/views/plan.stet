@@ -22,8 +22,8 @@ data Drag { held: Held, frame: Frame, start: Spot, has_moved: Bool = false }
 
 pub view Plan() {
   var drag: Drag? = none
-  live frame = @drag?.frame else Frame.around(state.outlook.blocks)
-  live tags = @frame.tags(state.outlook.blocks, knob(@frame))
+  live frame = @drag?.frame else Frame.around(state.apartment.outlooks[0].blocks)
+  live tags = @frame.tags(state.apartment.outlooks[0].blocks, knob(@frame))
 
   fn grab(spot: Spot) {
     held = held_at(@frame, @tags, spot) else return
@@ -62,7 +62,7 @@ pub view Plan() {
   >
     <Shadows frame={@frame}/>
     <OwnBuilding frame={@frame}/>
-    for index, block in state.outlook.blocks key index {
+    for index, block in state.apartment.outlooks[0].blocks key index {
       <Footprint frame={@frame} index={index} block={block}/>
     }
     <SunRay frame={@frame}/>
@@ -98,14 +98,14 @@ view UndoOffer(undoable: Undoable) {
 }
 
 fn knob(frame: Frame) -> Spot {
-  frame.spot(state.outlook.outward * (arrow_length / frame.scale))
+  frame.spot(state.apartment.outlooks[0].outward * (arrow_length / frame.scale))
 }
 
 fn held_at(frame: Frame, tags: [Tag], spot: Spot) -> Held? {
   if (spot.x - knob(frame).x).hypot(spot.y - knob(frame).y) < 14.0 { return :arrow }
 
   // A number stands for its own neighbor, even if it had to go on top of another.
-  (point, blocks) = (frame.point(spot), state.outlook.blocks)
+  (point, blocks) = (frame.point(spot), state.apartment.outlooks[0].blocks)
   index = match tags.first_where(tag => map.tag_room.covers(tag, spot)) {
     some(tag) => tag.index
     none => try blocks.find_last_where(block => block.is_within(6.0 / frame.scale, point))
@@ -125,14 +125,15 @@ fn place(held: Held, point: Point) {
 
 view Shadows(frame: Frame) {
   live elevation = state.site.elevation(state.floor)
-  live pieces = state.outlook.blocks.flat_map(it => map.shadow(it, state.ray, @elevation))
+  live pieces =
+    state.apartment.outlooks[0].blocks.flat_map(it => map.shadow(it, state.ray, @elevation))
 
   <rect class="ground" class.night={state.light == :night} width={width} height={height}/>
   <path class="shadows" d={@pieces.map(piece => frame.outline(piece)).join("")}/>
 }
 
 fn facing_out(frame: Frame) -> Text {
-  "translate({frame.spot(origin).x} {frame.spot(origin).y}) rotate({state.window.facing})"
+  "translate({frame.spot(origin).x} {frame.spot(origin).y}) rotate({state.site.windows[0].facing})"
 }
 
 // Only the wall matters, so the building behind it isn't drawn to scale.

@@ -73,3 +73,13 @@
   .name { font-size: 32px; }
   .hour, .path-name, .wall-name { display: none; }
 }
+
+.viewpoint { display: grid; gap: 0.5rem; margin-bottom: 0.5rem; }
+
+h3 {
+  margin: 0;
+  color: var(--muted-foreground);
+  font: 600 0.9rem var(--font-sans);
+  letter-spacing: 0;
+  overflow-wrap: anywhere;
+}

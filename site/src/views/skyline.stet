@@ -1,4 +1,4 @@
-// The view from the window, with the sun's paths across it.
+// The view from the chosen window, with the sun's paths across it.
 import ../drawing/panorama { height, width, x_of, y_of }
 import ../drawing/tags { Tag }
 import ../drawing/towers { Wall }
@@ -7,6 +7,7 @@ import ../drawing/path { Spot }
 import ../drawing/sky { Color, Sky }
 import ./key
 import ./surface { Surface }
+import ./window_buttons { WindowButtons }
 import ../state
 import ../words
 
@@ -20,12 +21,13 @@ pub view Skyline() {
   live colors = sky.for_altitude(state.ray.altitude())
   live sun = panorama.sun_spot(state.outlook, state.ray)
 
+  <Viewpoint/>
   <Surface
     class="skyline"
     width={width}
     height={height}
     role="img"
-    aria-label="The skyline from floor {state.floor}, with the sun’s path on {words.date(state.day)}"
+    aria-label="The skyline from {state.window_names[state.window_index]} on floor {state.floor}, with the sun’s path on {words.date(state.day)}"
     style.--darkness={@colors.darkness}
     on.point={state.set_minute(sky.nearest_minute(state.outlook, state.day, value) else return)}
   >
@@ -39,13 +41,28 @@ pub view Skyline() {
       <text class="path-name" x={mark.spot.x} y={mark.spot.y - 10.0}>{mark.text}</text>
     }
     <DayPath/>
-    if state.light != :night {
-      <circle class="sun" class.hidden-sun={state.light != :sunny} cx={@sun.x} cy={@sun.y} r="13"/>
+    if state.window_light != :night {
+      <circle
+        class="sun"
+        class.hidden-sun={state.window_light != :sunny}
+        cx={@sun.x}
+        cy={@sun.y}
+        r="13"
+      />
     }
     <Numbers tags={@in_sight}/>
     <Scales/>
   </Surface>
   <key.Key/>
+}
+
+view Viewpoint() {
+  <div class="viewpoint">
+    if state.has_several_windows {
+      <WindowButtons label="The window to look from" prefix="View from "/>
+    }
+    <h3>"The view from {state.window_names[state.window_index]}"</h3>
+  </div>
 }
 
 // The sun's glow is behind the neighbors, so that they can be seen to cover it.
@@ -87,7 +104,7 @@ view Guides() {
 }
 
 view DayPath() {
-  for period in state.daylight.periods key period.from {
+  for period in state.window_day.periods key period.from {
     if period.light == :night { continue }
     <path
       class={if period.light == :sunny { "sunny-path" } else { "shaded-path" }}

@@ -1,9 +1,10 @@
 import json
 import test_tabs { BrowserTab, css, open_blank_tab, open_tab }
 import ../drawing/shapes { number, spots_of }
-import ../rules/samples { open_site, slab, tower }
+import ../rules/samples { kitchen, open_site, slab, tower, with_window }
 import ../rules/site { Site }
 import ../rules/study { Study, example }
+import ./steps { open_study }
 
 with test_tabs
 
@@ -94,4 +95,24 @@ test "a path's name moves out of the way of a neighbor's" {
   tab.click("Go to floor 16")
   names = tab.bounding_boxes(css(".skyline .name"))
   expect not tab.bounding_boxes(css(".path-name")).any(box => names.any(it => it.overlaps(box)))
+}
+
+test "the skyline is that of the chosen window, which it names, and no figure changes with it" {
+  tab = open_study(Study { ..example, site: with_window(example.site, kitchen) })
+  figures = css(".verdict, .ladder, #day, #windows, #year, #months")
+  before = tab.texts(figures)
+  expect tab.texts(css(".viewpoint h3")) == ["The view from Window 1"]
+  expect tab.count(css(".overhang")) == 1 and tab.count(css(".sunny-path")) == 3
+
+  tab.click("View from Kitchen")
+  expect tab.texts(css(".viewpoint h3")) == ["The view from Kitchen"]
+  expect tab.texts(css(".skyline .bearing")) == ["NE", "E", "SE", "S"]
+  expect tab.count(css(".overhang")) == 0 and tab.count(css(".sunny-path")) == 2
+  expect tab.texts(figures) == before
+
+  // At 12:10 only the first window has the sun.
+  tab.type("Solar time", "730")
+  expect tab.count(css(".hidden-sun")) == 1
+  tab.click("View from Window 1")
+  expect tab.count(css(".hidden-sun")) == 0
 }

@@ -11,6 +11,7 @@
   overflow-wrap: anywhere;
 }
 
+.now small { color: var(--muted-foreground); font-size: 0.9em; white-space: nowrap; }
 .now .spacer { visibility: hidden; }
 
 .strip { position: relative; flex: 1 1 16rem; margin-inline: 0.4rem; }

@@ -1,10 +1,13 @@
-// The day's periods as a strip under the skyline, which is also the slider for the time.
+// The chosen window's day as a strip under the skyline, which is also the slider for the time.
 import icons { Icon }
 import ../rules/calendar { minutes_in_day }
 import ../state
 import ../words
 
 pub view Timeline() {
+  live others_in_sun = state.window_lights.count(it => it == :sunny)
+    - (if state.window_light == :sunny { 1 } else { 0 })
+
   <div class="timeline">
     <button
       class="icon"
@@ -16,7 +19,7 @@ pub view Timeline() {
     </button>
     <p class="now">
       <strong>"{words.short_date(state.day)}, {words.clock(state.minute)}"</strong>
-      <span>{words.light_now(state.neighbor_names, state.light)}</span>
+      <span>{words.light_now(state.neighbor_names, state.window_light)}</span>
 
       // These keep room for the longest name, so that the strip stays still while it's dragged.
       <span class="spacer">{words.light_now(state.neighbor_names, :blocked(:wall))}</span>
@@ -25,10 +28,15 @@ pub view Timeline() {
           {words.light_now(state.neighbor_names, :blocked(:building(index)))}
         </span>
       }
+      if state.has_several_windows {
+        <small class.spacer={@others_in_sun == 0}>
+          "Another window has the sun{if state.window_light == :sunny { " too" } else { "" }}"
+        </small>
+      }
     </p>
     <div class="strip">
       <svg viewBox="0 0 {minutes_in_day} 1" preserveAspectRatio="none" aria-hidden="true">
-        for period in state.daylight.periods key period.from {
+        for period in state.window_day.periods key period.from {
           <rect
             data-tone={words.tone(period.light)}
             x={period.from}

@@ -1,4 +1,7 @@
 import test_tabs { css, open_tab, role, wait }
+import ../rules/samples { study_window, with_window }
+import ../rules/study { Study, example }
+import ./steps { open_study }
 
 with test_tabs
 
@@ -56,4 +59,23 @@ test "the strip stays still when a long name is written above it" {
   })
 
   expect tab.has_text(css(".now"), "East Wing") and tops[0] == tops[1]
+}
+
+test "the strip and the words are the chosen window's, and say when another has the sun" {
+  tab = open_study(Study { ..example, site: with_window(example.site, study_window) })
+  words = css(".now span, .now small")
+  expect tab.texts(words) == ["Sun on the window"]
+  expect tab.attribute(css(".strip [data-tone=building-1]"), "x") == "768"
+  tab.click("View from Study")
+  expect tab.texts(words) == ["Behind The Maltings", "Another window has the sun"]
+  expect tab.attribute(css(".strip [data-tone=building-1]"), "x") == "686"
+
+  for (minute, expected) in [
+    (700, "Behind The Maltings"),
+    (540, "Sun on the window, Another window has the sun too"),
+    (900, "Sun on the window"),
+  ] {
+    tab.type("Solar time", "{minute}")
+    expect tab.texts(words).join(", ") == expected
+  }
 }

@@ -6,31 +6,25 @@ import ../rules/site { Window, most_windows }
 import ../state
 import ../words
 import ./fields { Limits, NumberField, bearings }
+import ./window_buttons { WindowButtons }
 
 const balcony_depths = Limits { low: 0.0, high: 10.0, slider: (0.0, 4.0), step: 0.1 }
 const balcony_widths = Limits { low: 1.0, high: 100.0, slider: (1.0, 15.0), step: 0.5 }
 const distances = Limits { low: 0.0, high: 50.0, slider: (0.0, 50.0), step: 0.5 }
 
 pub view WindowsForm() {
-  <div class="windows" role="group" aria-label="Windows">
-    for index, name in state.window_names key index {
+  <div class="windows">
+    <WindowButtons label="Windows">
       <button
         class="small"
-        aria-pressed={state.window_index == index}
-        on.click={editing.select_window(index)}
+        aria-label="Add a window"
+        disabled={editing.has_most_windows}
+        on.click={editing.add_window()}
       >
-        <span>{name}</span>
+        <Icon name={icons.plus}/>
+        if editing.has_most_windows { "{most_windows} at most" } else { "Add a window" }
       </button>
-    }
-    <button
-      class="small"
-      aria-label="Add a window"
-      disabled={editing.has_most_windows}
-      on.click={editing.add_window()}
-    >
-      <Icon name={icons.plus}/>
-      if editing.has_most_windows { "{most_windows} at most" } else { "Add a window" }
-    </button>
+    </WindowButtons>
   </div>
   <WindowFields key={state.window_index} index={state.window_index} window={state.window}/>
 }

@@ -1,0 +1,19 @@
+// A button to choose each window. The skyline and the fields both show the one that's chosen.
+import ../state
+
+// `prefix` comes before each name for a screen reader.
+pub view WindowButtons(label: Str, prefix: Str = "", children: view() = view() {}) {
+  <div class="window-buttons" role="group" aria-label={label}>
+    for index, name in state.window_names key index {
+      <button
+        class="small"
+        aria-label="{prefix}{name}"
+        aria-pressed={state.window_index == index}
+        on.click={state.choose_window(index)}
+      >
+        <span>{name}</span>
+      </button>
+    }
+    children()
+  </div>
+}
