@@ -67,6 +67,7 @@ body { background: var(--page); }
 
 .fields { display: grid; gap: 0.45rem; }
 .hint { margin: 0.2rem 0 0; color: var(--muted-foreground); font-size: 0.8rem; line-height: 1.35; }
+.hint.danger { color: var(--destructive); }
 .fields label { font-size: 0.9rem; }
 .toast, .hint { overflow-wrap: anywhere; }
 [role="tabpanel"] > .fields { margin-top: 0.75rem; }

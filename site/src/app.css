@@ -34,7 +34,7 @@ aside {
   aside {
     position: sticky;
     top: 0.75rem;
-    grid-area: 1 / 1 / span 6;
+    grid-area: 1 / 1 / span 7;
     align-self: start;
     max-height: calc(100dvh - 1.5rem);
     overflow-y: auto;

@@ -5,6 +5,7 @@ import widgets/toasts
 import ./sharing
 import ./state
 import ./views/assumptions { Assumptions }
+import ./views/comparison { Comparison }
 import ./views/day { DayReport }
 import ./views/entries { Entries }
 import ./views/ladder { Ladder }
@@ -33,6 +34,7 @@ view Page() {
       </section>
       <aside class="panel" aria-label="The site and the wish"><Entries/></aside>
       <DayReport/>
+      if state.has_several_windows { <Comparison/> }
       <YearChart/>
       <Months/>
       <Assumptions/>

@@ -11,6 +11,7 @@ import ./rules/study { Study, example }
 import ./rules/sun
 import ./rules/wish { Season, Wish, all_day }
 import ./rules/year { Year }
+import ./words
 
 live saved = storage.slot("study", example, on.outside_change: note_replacement())
 pub live study = @saved.value
@@ -37,6 +38,9 @@ pub live wish = @study.wish
 pub live window_names = names.of_windows(@site.windows)
 pub live has_several_windows = @site.windows.size > 1
 pub live neighbor_names = names.of_neighbors(@site.buildings)
+
+// This goes after a heading, to say whose sun it is.
+pub live scope = if @has_several_windows { ", at any window" } else { "" }
 pub live span = @wish.span(@site.latitude)
 
 var chosen_window = 0
@@ -65,6 +69,11 @@ pub live window_lights = @apartment.outlooks.map(it => it.light(@floor, @ray))
 pub live outlook = @apartment.outlooks[@window_index]
 pub live window_day = @window_days[@window_index]
 pub live window_light = @window_lights[@window_index]
+
+// What to say of each window, if its place is within a neighbor's outline.
+pub live place_warnings = List.filled_by(@window_names.size, i => {
+  words.place_warning(@window_names[i], @neighbor_names, @apartment.outlooks[i].blocks)
+})
 
 // No proof reaches these live values. So after each event of each page test, check that the day,
 // the year, the moment and the advice are all about the site and the floor that were entered.

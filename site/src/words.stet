@@ -1,5 +1,6 @@
 // How the page writes times, dates, directions and names.
 import ./names
+import ./rules/block { Block }
 import ./rules/calendar { Day, Span, date_of, days_in_year, month_of }
 import ./rules/compass { Bearing }
 import ./rules/outlook { Light, Obstacle }
@@ -61,6 +62,13 @@ pub fn light_now(neighbors: [Text], light: Light) -> Text {
     :blocked(:balcony) => "Behind the balcony overhang"
     :blocked(:building(index)) => "Behind {neighbors[index]}"
   }
+}
+
+// `blocks` are the neighbors as this window sees them.
+pub fn place_warning(window: Str, neighbors: [Text], blocks: [Block]) -> Text? {
+  around = List.filled_by(blocks.size, i => i).filter(i => blocks[i].is_around_window)
+  if around.is_empty() { return none }
+  "{window} is within {around.map(i => neighbors[i]).join(" and ")}, so it has no sun until it’s above the roof."
 }
 
 // The style sheet gives each of these a color, through `data-tone`.

@@ -1,5 +1,5 @@
 // What a buyer should know before relying on the figures.
-import ../rules/site { window_height }
+import ../rules/site { Balcony, window_height }
 import ../state
 
 pub view Assumptions() {
@@ -30,6 +30,17 @@ pub view Assumptions() {
         <strong>"Boxes on level ground. "</strong>
         "If several things hide the sun at once, the minute is counted against the nearest."
       </li>
+      <li>
+        <strong>"Only the window’s own wall and overhang. "</strong>
+        "A wing of the same building has to be entered as a neighbor."
+      </li>
+      if state.has_several_windows {
+        <li>
+          <strong>"Sun at any window. "</strong>
+          "A minute that no window gets is counted against a neighbor if one hides it from some "
+          "window, then against an overhang, and otherwise against the wall."
+        </li>
+      }
     </ul>
     <Measurements/>
   </section>
@@ -38,18 +49,27 @@ pub view Assumptions() {
 // A printout has no fields, so this says what was entered.
 view Measurements() {
   live site = state.site
-  live overhang =
-    "{@site.windows[0].balcony.depth} m deep and {@site.windows[0].balcony.width} m wide"
+  live first = @site.windows[0]
 
   <div class="measurements">
     <p>
       "Latitude {@site.latitude}°. Floor {state.floor} of {@site.floors}, at {@site.floor_height} m each. "
-      if @site.has_top_overhang {
-        "The window faces {@site.windows[0].facing}°, under an overhang {@overhang}. The top floor has an overhang."
+      if state.has_several_windows {
+        "The top floor has {if @site.has_top_overhang { "the overhangs too" } else { "no overhangs" }}. "
+        "Places and neighbors are measured from {state.window_names[0]}."
+      } else if @site.has_top_overhang {
+        "The window faces {@first.facing}°, under an overhang {size_of(@first.balcony)}. The top floor has an overhang."
       } else {
-        "The window faces {@site.windows[0].facing}°. The top floor has no overhang, and any floor below it has one {@overhang}."
+        "The window faces {@first.facing}°. The top floor has no overhang, and any floor below it has one {size_of(@first.balcony)}."
       }
     </p>
+    for index, it in @site.windows if state.has_several_windows key index {
+      <p>
+        "{state.window_names[index]}: "
+        if index > 0 { "{it.distance} m away at {it.bearing}°, " }
+        "facing {it.facing}°, with an overhang {size_of(it.balcony)}."
+      </p>
+    }
     for index, it in @site.buildings key index {
       <p>
         "{state.neighbor_names[index]}: {it.distance} m away at {it.bearing}°, {it.height} m high, "
@@ -58,3 +78,5 @@ view Measurements() {
     }
   </div>
 }
+
+fn size_of(balcony: Balcony) -> Text { "{balcony.depth} m deep and {balcony.width} m wide" }

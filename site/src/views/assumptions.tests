@@ -10,4 +10,7 @@ test "the assumptions give the figures' year, and say which windows get less" {
   expect said.has(
     "A window that’s flush with the wall. Sun that grazes the wall counts. A recessed window, or a balcony with side screens, gets less."
   )
+  expect said.has(
+    "Only the window’s own wall and overhang. A wing of the same building has to be entered as a neighbor."
+  )
 }

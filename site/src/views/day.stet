@@ -38,9 +38,11 @@ view SunnyPeriods() {
   live periods = state.daylight.sunny_periods()
 
   <div>
-    <h3>"Sunny periods on floor {state.floor}"</h3>
+    <h3>"Sunny periods on floor {state.floor}{state.scope}"</h3>
     if @periods.is_empty() {
-      <p class="muted">"No direct sun reaches the window on this day."</p>
+      <p class="muted">
+        "No direct sun reaches {if state.has_several_windows { "any" } else { "the" }} window on this day."
+      </p>
     }
     <ul class="periods">
       for period in @periods key period.from {

@@ -61,7 +61,7 @@ pub view Ladder() {
       <FloorNumbers/>
     </div>
     <p>
-      "Sun on each floor’s darkest day. The dashed line is the wish, {words.duration(state.wish.minutes)}."
+      "Sun on each floor’s darkest day{state.scope}. The dashed line is the wish, {words.duration(state.wish.minutes)}."
     </p>
   </div>
 }

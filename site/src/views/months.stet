@@ -35,7 +35,7 @@ pub view Months() {
   live table = data_table.table(@rows, row => row.month.name, columns)
 
   <section class="panel" id="months">
-    <header><h2>"Direct sun on floor {state.floor}, month by month"</h2></header>
+    <header><h2>"Direct sun on floor {state.floor}{state.scope}, month by month"</h2></header>
     <data_table.Table table={@table} label="Direct sun by month" cards={false}>
       view cell(row, field) {
         match field {

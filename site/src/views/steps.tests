@@ -1,6 +1,6 @@
 // Steps that the page's tests share.
 import json
-import test_tabs { BrowserTab, open_blank_tab }
+import test_tabs { BrowserTab, css, open_blank_tab }
 import ../rules/site { Window }
 import ../rules/study { Study }
 
@@ -26,4 +26,11 @@ pub fn add_window(tab: BrowserTab, window: Window) {
   enter(tab, "Overhang width", "{window.balcony.width}")
   enter(tab, "Place direction", "{window.bearing}")
   enter(tab, "Place distance", "{window.distance}")
+}
+
+// The cells of the table that compares the windows, row by row.
+pub fn compared(tab: BrowserTab) -> List<List<Text>> {
+  List.filled_by(tab.count(css("#windows tbody tr")), i => {
+    tab.texts(css("#windows tbody tr:nth-child({i + 1}) > *"))
+  })
 }

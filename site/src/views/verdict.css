@@ -30,7 +30,8 @@ ul {
 }
 
 li { margin: 0; color: #cdd1e3; line-height: 1.4; overflow-wrap: anywhere; }
-#cause { grid-column: 1 / -1; }
+#cause, .misplaced { grid-column: 1 / -1; }
+.misplaced { color: #ffb4a1; font-weight: 600; }
 strong { display: block; color: #f6f1e7; }
 .short strong { color: #ffb4a1; }
 .met strong { color: #a9e5b5; }

@@ -18,6 +18,11 @@ pub view Verdict() {
         }
       </h2>
       <p id="wish">{words.wish_sentence(state.wish, state.span)}</p>
+      if state.has_several_windows {
+        <p id="scope">
+          "This is for the whole apartment, and counts sun at any of its {state.site.windows.size} windows."
+        </p>
+      }
     </div>
     // The button keeps its room when it's hidden, so that nothing moves while a floor is dragged.
     if state.advice.lowest_floor is some(lowest) {
@@ -30,6 +35,11 @@ pub view Verdict() {
       <Clearance/>
       if state.advice.lowest_floor is none {
         <Cause top={state.advice.ratings[state.site.floors - 1]}/>
+      }
+      for index in 0..state.site.windows.size {
+        if state.place_warnings[index] is some(warning) {
+          <li class="misplaced"><span role="alert">{warning}</span></li>
+        }
       }
     </ul>
   </section>

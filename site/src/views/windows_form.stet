@@ -89,6 +89,7 @@ view WindowFields(index: Int, window: Window) {
       limits={distances}
       on.change={editing.change_window(index, it => it.distance = value)}
     />
+    if state.place_warnings[index] is some(warning) { <p class="hint danger">{warning}</p> }
     <p class="hint">"Its place is measured from {state.window_names[0]}, as the neighbors are."</p>
   }
 }

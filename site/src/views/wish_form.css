@@ -11,4 +11,3 @@
 }
 
 output { font-weight: 600; }
-.hint.danger { color: var(--destructive); }

@@ -14,7 +14,9 @@ pub view YearChart() {
 
   <section class="panel" id="year">
     <header>
-      <h2>"{words.whole_hours(state.year.sunny())} of sun a year on floor {state.floor}"</h2>
+      <h2>
+        "{words.whole_hours(state.year.sunny())} of sun a year on floor {state.floor}{state.scope}"
+      </h2>
       <p class="muted">
         "Out of {words.whole_hours(state.year.daylight())} of daylight. Press a chart to choose a day."
       </p>
