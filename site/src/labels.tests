@@ -1,7 +1,7 @@
 // Whether a buyer can tell which building is which, on a laptop and on a phone.
 import test_tabs { BrowserTab, css, role }
 import ./rules/model { crowded_site }
-import ./rules/site { Building, Site }
+import ./rules/site { Building, Site, Window }
 import ./rules/study { Study, example }
 import ./views/steps { open_study }
 
@@ -85,4 +85,20 @@ test "wherever the neighbors stand and whatever they're called, no label or name
   tab.click(css(".name button"))
   expect not tab.overflows_horizontally(css("html, aside, section, li, p, button, [data-kind]"))
   expect not tab.overflows_horizontally(css(".now span, .neighbors span"))
+}
+
+test "four windows in one place, with the widest of names, can each be read and pressed" {
+  set_time_limit(120s)
+  windows = List.filled(4, Window { ..example.site.windows[0], name: "W".repeat(40) })
+  tab = open_study(Study { ..example, site: Site { ..example.site, windows } })
+  tab.resize(each(1400, 800, 360), 900)
+  expect_readable(tab, ".plan", ":is(.label, .arrow text)")
+  for i, letter in ["A", "B", "C", "D"] {
+    name = "{"W".repeat(40)} ({i + 1})"
+    expect tab.texts(css(".plan + .key + .key li"))[i] == "{letter} {name}"
+    tab.click(css(".plan .arrow", text: letter))
+    expect tab.texts(css(".viewpoint h3")) == ["The view from {name}"]
+  }
+
+  expect not tab.overflows_horizontally(css("html, aside, section, li, p, button, #windows *"))
 }

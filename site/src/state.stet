@@ -54,6 +54,9 @@ pub var day: Day = @wish.day_in_season(@site.latitude, Month.december.day(21))
 pub var minute: Minute = 12 * 60 + 30
 
 pub live apartment = Apartment(@site)
+
+// The neighbors as they're entered, which is from the first window.
+pub live blocks = @apartment.outlooks[0].blocks
 pub live has_overhang = @apartment.has_overhang(@floor)
 pub live advice = Advice(@apartment, @wish)
 pub live year = Year(@apartment, @floor)

@@ -46,6 +46,9 @@ const points: List<Text> = [
 
 pub fn compass_point(bearing: Bearing) -> Text { points[(bearing * 16 + 180) / 360 % 16] }
 
+// The neighbors have numbers, so the windows have letters.
+pub fn window_letter(index: Int) -> Text { "ABCD"[index..index + 1] }
+
 pub fn obstacle_name(neighbors: [Text], obstacle: Obstacle) -> Text {
   match obstacle {
     :wall => names.wall

@@ -1,6 +1,7 @@
 // The site from above, with north at the top.
 import ../rules/block { Block }
-import ../rules/compass { Point }
+import ../rules/compass { Point, origin, toward }
+import ../rules/site { Window }
 import ../rules/sun { Ray }
 import ./path { Spot }
 import ./tags { Room, Tag }
@@ -11,11 +12,12 @@ pub const height = 240.0
 // Which part of the ground is shown. `scale` is in units of the picture for each meter.
 pub data Frame { middle: Point, scale: F64 }
 
-// Fits the neighbors in, with room around the window for its own building and its arrow.
-pub fn Frame.around(blocks: [Block]) -> Frame {
+// Fits the neighbors in, with room around each window's place for its own building and its arrow.
+pub fn Frame.around(blocks: [Block], places: [Point] = [origin]) -> Frame {
   corners = blocks.flat_map(block => block.corners())
   room = max(corners.map(corner => corner.length()).max() else 0.0, 60.0) * 0.3
-  points = corners + [Point { east: room, north: room }, Point { east: -room, north: -room }]
+  margin = Point { east: room, north: room }
+  points = corners + places.flat_map(place => [place + margin, place - margin].list())
   (easts, norths) = (points.map(it => it.east).sorted(), points.map(it => it.north).sorted())
   low = Point { east: easts[0], north: norths[0] }
   high = Point { east: easts[points.size - 1], north: norths[points.size - 1] }
@@ -43,14 +45,41 @@ pub const tag_room = Room {
   size: 18.0,
 }
 
-// A tag on the middle of each neighbor, and clear of the arrow's `knob`.
-pub fn Frame.tags(self, blocks: [Block], knob: Spot) -> List<Tag> {
+// A tag on the middle of each neighbor, and clear of the arrows' `knobs`.
+pub fn Frame.tags(self, blocks: [Block], knobs: [Spot]) -> List<Tag> {
   wanted = List.filled_by(blocks.size, index => {
     middle = @spot(blocks[index].center)
     Tag { index, anchor: middle, spot: middle }
   })
 
-  tags.spread(wanted, tag_room, taken: [knob])
+  tags.spread(wanted, tag_room, taken: knobs)
+}
+
+pub const arrow_length = 36.0
+
+const knob_room = Room {
+  left: 12.0,
+  top: 12.0,
+  right: width - 12.0,
+  bottom: height - 12.0,
+  size: 22.0,
+}
+
+// The knob of each window's arrow, whose tip is the anchor. An arrow grows until it's clear of the
+// earlier knobs, and if the picture ends first, its knob goes to one side.
+pub fn Frame.knobs(self, windows: [Window]) -> List<Tag> {
+  var wanted = List<Tag>()
+  for index, window in windows {
+    tips = List.filled_by(12, i => {
+      @spot(window.place() + toward(F64(window.facing)) * ((arrow_length + 8.0 * F64(i)) / @scale))
+    })
+
+    earlier = wanted.map(it => it.spot)
+    tip = tips.first_where(it => knob_room.has(it) and knob_room.is_free(it, earlier)) else tips[0]
+    wanted.push(Tag { index, anchor: tip, spot: tip })
+  }
+
+  tags.spread(wanted, knob_room)
 }
 
 // A round number of meters that makes a scale bar of a handy length.

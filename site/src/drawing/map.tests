@@ -24,10 +24,11 @@ test "a shadow lies on the window just when a neighbor is said to block the sun"
   }
 }
 
-test "the window and every neighbor are in the picture" (site: Site) {
+test "every window and every neighbor are in the picture" (site: Site) {
   blocks = first_view(site).blocks
-  frame = Frame.around(blocks)
-  for point in blocks.flat_map(block => block.corners()) + [compass.origin] {
+  places = site.windows.map(it => it.place())
+  frame = Frame.around(blocks, places: places)
+  for point in blocks.flat_map(block => block.corners()) + places {
     spot = frame.spot(point)
     expect 0.0 < spot.x < width and 0.0 < spot.y < height
     expect (frame.point(spot) - point).length() < 1e-6

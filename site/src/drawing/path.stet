@@ -3,6 +3,8 @@
 // A place in a picture, with y pointing down.
 pub data Spot { x: F64, y: F64 }
 
+pub fn Spot.distance_to(self, other: Spot) -> F64 { (@x - other.x).hypot(@y - other.y) }
+
 pub fn line(spots: [Spot]) -> Text {
   if spots.is_empty() { return "" }
   "M" + spots.map(spot => "{spot.x.round_to(1)},{spot.y.round_to(1)}").join(" ")

@@ -1,8 +1,8 @@
-// Where the neighbors' numbers go in a picture, so that each can be read.
+// Where the neighbors' numbers and the windows' letters go in a picture, so that each can be read.
 import ./path { Spot }
 
-// A neighbor's number is at `spot`, with a line to the building at `anchor`. `index` is its
-// position in the site's list.
+// A neighbor's number or a window's letter is at `spot`, with a line to what it stands for at
+// `anchor`. `index` is its position in the site's list.
 pub data Tag { key index: Int, anchor: Spot, spot: Spot }
 
 // Where the middle of a tag may be. A tag fits in a square that's `size` across.
@@ -32,7 +32,9 @@ fn Room.nearest(self, spot: Spot) -> Spot {
   Spot { x: spot.x.clamp(@left, @right), y: spot.y.clamp(@top, @bottom) }
 }
 
-fn Room.is_free(self, spot: Spot, others: [Spot]) -> Bool {
+pub fn Room.has(self, spot: Spot) -> Bool { @nearest(spot) == spot }
+
+pub fn Room.is_free(self, spot: Spot, others: [Spot]) -> Bool {
   others.all(it => (it.x - spot.x).abs() >= @size or (it.y - spot.y).abs() >= @size)
 }
 

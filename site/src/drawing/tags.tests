@@ -34,10 +34,10 @@ test "on any site, the tags are apart and inside their pictures" (
   on_skyline = towers.in_sight(outlook, site.elevation(floor)).map(tag => tag.spot)
   expect_legible(on_skyline, 1.6 * 32.0, panorama.width, panorama.height)
 
-  frame = Frame.around(outlook.blocks)
-  knob = frame.spot(compass.origin)
-  on_plan = frame.tags(outlook.blocks, knob)
-  expect_legible(on_plan.map(tag => tag.spot) + [knob], 1.6 * 10.5, map.width, map.height)
+  frame = Frame.around(outlook.blocks, places: site.windows.map(it => it.place()))
+  knobs = each([frame.spot(compass.origin)].list(), frame.knobs(site.windows).map(it => it.spot))
+  on_plan = frame.tags(outlook.blocks, knobs)
+  expect_legible(on_plan.map(tag => tag.spot) + knobs, 1.6 * 10.5, map.width, map.height)
   expect on_plan.size == outlook.blocks.size
   for tag in on_plan {
     expect outlook.blocks[tag.index].is_within(0.0, frame.point(tag.anchor))
@@ -58,5 +58,24 @@ test "each neighbor that's drawn on the skyline has a tag, which points to its o
   for tag in in_sight {
     outline = walls.filter(it => it.index == tag.index).flat_map(it => spots_of(it.outline))
     expect outline.any(it => (it.x - tag.anchor.x).hypot(it.y - tag.anchor.y) < 10.0)
+  }
+}
+
+test "each window's arrow points its way, and has a knob to itself, even if they're all alike" (
+  seed: u32,
+) {
+  var site = corner_site(seed)
+  if each(false, true) {
+    site.windows = [site.windows[0]] + List.filled(3, site.windows[each(0, 1)])
+  }
+
+  frame = Frame.around(first_view(site).blocks, places: site.windows.map(it => it.place()))
+  knobs = frame.knobs(site.windows)
+  expect knobs.size == site.windows.size
+  expect_legible(knobs.map(it => it.spot), 22.0, map.width, map.height)
+  for knob in knobs {
+    window = site.windows[knob.index]
+    expect compass.nearest_bearing((frame.point(knob.anchor) - window.place()).degrees())
+      == window.facing
   }
 }

@@ -26,3 +26,14 @@
   color: #1b2238;
   text-align: center;
 }
+
+b.letter {
+  flex: none;
+  min-width: 1.6em;
+  border: 1px solid white;
+  border-radius: 1em;
+  background: #232a47;
+  color: white;
+  line-height: calc(1.6em - 2px);
+  text-align: center;
+}

@@ -33,3 +33,13 @@ pub view Key() {
     }
   </ul>
 }
+
+pub view Letter(index: Int) { <b class="letter">{words.window_letter(index)}</b> }
+
+pub view WindowKey() {
+  <ul class="key" aria-label="The windows’ letters">
+    for index, name in state.window_names key index {
+      <li><Letter index={index}/>" {name}"</li>
+    }
+  </ul>
+}

@@ -19,8 +19,11 @@
 .sun-ray { stroke: #f0a000; stroke-width: 2.5; pointer-events: none; }
 .sun-ray.blocked { stroke-width: 1.5; stroke-dasharray: 4 4; }
 
-.arrow circle { fill: #232a47; cursor: grab; }
-.shaft { stroke: #232a47; stroke-width: 2; }
+.arrow { fill: #232a47; cursor: grab; }
+.arrow text { fill: white; font-weight: 700; text-anchor: middle; dominant-baseline: central; }
+.chosen circle { fill: white; stroke: #232a47; stroke-width: 2; }
+.chosen text { fill: #232a47; }
+.shaft { fill: none; stroke: #232a47; stroke-width: 2; }
 .head { fill: none; stroke: white; stroke-width: 2; stroke-linecap: round; pointer-events: none; }
 .pane { fill: #56618a; stroke: #232a47; }
 .pane.lit { fill: var(--sun); }

@@ -1,35 +1,36 @@
-// The site from above. Neighbors can be dragged about, and the window turned by its arrow.
+// The site from above. Neighbors can be dragged about, and each window turned by its arrow.
 import widgets/toasts
 import ../drawing/map { Frame, height, width }
 import ../drawing/path { Spot }
 import ../drawing/tags { Tag }
 import ../editing
 import ../rules/block { Block, moved_to }
-import ../rules/compass { Point, nearest_bearing, origin }
+import ../rules/compass { Point, nearest_bearing }
 import ../rules/drags { Undoable }
+import ../rules/site { Window }
 import ../state
 import ../words
 import ./key
 import ./surface { Surface }
 
-const arrow_length = 36.0
-
 // `grip` is where a building's middle is from the pointer.
-type Held = arrow | building(index: Int, grip: Point)
+type Held = arrow(index: Int) | building(index: Int, grip: Point)
 
 // The frame stays as it was when the drag began, or the map would slide about under the pointer.
 data Drag { held: Held, frame: Frame, start: Spot, has_moved: Bool = false }
 
 pub view Plan() {
   var drag: Drag? = none
-  live frame = @drag?.frame else Frame.around(state.apartment.outlooks[0].blocks)
-  live tags = @frame.tags(state.apartment.outlooks[0].blocks, knob(@frame))
+  live frame =
+    @drag?.frame else Frame.around(state.blocks, places: state.site.windows.map(it => it.place()))
+  live knobs = @frame.knobs(state.site.windows)
+  live tags = @frame.tags(state.blocks, @knobs.map(it => it.spot))
 
   fn grab(spot: Spot) {
-    held = held_at(@frame, @tags, spot) else return
+    held = held_at(@frame, @knobs, @tags, spot) else return
     @drag = Drag { held, frame: @frame, start: spot }
     match held {
-      :arrow => editing.open(:apartment)
+      :arrow(index) => editing.select_window(index)
       :building(index, _) => editing.select(index)
     }
   }
@@ -37,9 +38,7 @@ pub view Plan() {
   // A press that hardly moves only chooses a neighbor, and leaves its measurements as they are.
   fn move_to(spot: Spot) {
     current = copy (@drag else return)
-    if not current.has_moved and (spot.x - current.start.x).hypot(spot.y - current.start.y) < 4.0 {
-      return
-    }
+    if not current.has_moved and spot.distance_to(current.start) < 4.0 { return }
 
     @drag = Drag { ..current, has_moved: true }
     place(current.held, current.frame.point(spot))
@@ -62,11 +61,11 @@ pub view Plan() {
   >
     <Shadows frame={@frame}/>
     <OwnBuilding frame={@frame}/>
-    for index, block in state.apartment.outlooks[0].blocks key index {
+    for index, block in state.blocks key index {
       <Footprint frame={@frame} index={index} block={block}/>
     }
-    <SunRay frame={@frame}/>
-    <Arrow frame={@frame}/>
+    <SunRays frame={@frame}/>
+    <Arrows frame={@frame} knobs={@knobs}/>
     <key.Pointers tags={@tags}/>
     for tag in @tags { <key.Number class="label" tag={tag}/> }
     <path
@@ -75,9 +74,12 @@ pub view Plan() {
     />
     <text class="note" x="24" y="22">"N"</text>
     <text class="note" x="14" y={height - 14.0}>"{@frame.bar_meters()} m"</text>
-    <text class="note tip" x={width - 8.0} y="17">"Drag a building or the arrow"</text>
+    <text class="note tip" x={width - 8.0} y="17">
+      "Drag a building or {if state.has_several_windows { "an" } else { "the" }} arrow"
+    </text>
   </Surface>
   <key.Key/>
+  if state.has_several_windows { <key.WindowKey/> }
   for undoable in state.undoable_drags { <UndoOffer undoable={undoable}/> }
 }
 
@@ -86,6 +88,7 @@ view UndoOffer(undoable: Undoable) {
   task offer {
     notice = match undoable.part {
       :neighbor(index) => "Moved {state.neighbor_names[index]}."
+      :window(index) if state.has_several_windows => "Turned {state.window_names[index]}."
       :window(_) => "Turned the window."
     }
 
@@ -97,15 +100,12 @@ view UndoOffer(undoable: Undoable) {
   }
 }
 
-fn knob(frame: Frame) -> Spot {
-  frame.spot(state.apartment.outlooks[0].outward * (arrow_length / frame.scale))
-}
-
-fn held_at(frame: Frame, tags: [Tag], spot: Spot) -> Held? {
-  if (spot.x - knob(frame).x).hypot(spot.y - knob(frame).y) < 14.0 { return :arrow }
+fn held_at(frame: Frame, knobs: [Tag], tags: [Tag], spot: Spot) -> Held? {
+  knob = try knobs.min_by(it => spot.distance_to(it.spot))
+  if spot.distance_to(knob.spot) < 14.0 { return :arrow(knob.index) }
 
   // A number stands for its own neighbor, even if it had to go on top of another.
-  (point, blocks) = (frame.point(spot), state.apartment.outlooks[0].blocks)
+  (point, blocks) = (frame.point(spot), state.blocks)
   index = match tags.first_where(tag => map.tag_room.covers(tag, spot)) {
     some(tag) => tag.index
     none => try blocks.find_last_where(block => block.is_within(6.0 / frame.scale, point))
@@ -116,7 +116,9 @@ fn held_at(frame: Frame, tags: [Tag], spot: Spot) -> Held? {
 
 fn place(held: Held, point: Point) {
   state.drag_site(site => match held {
-    :arrow => site.windows[0].facing = nearest_bearing(point.degrees())
+    :arrow(index) => if edit site.windows.get(index) is some(window) {
+      window.facing = nearest_bearing((point - window.place()).degrees())
+    }
     :building(index, grip) => if edit site.buildings.get(index) is some(building) {
       building = moved_to(building, point + grip)
     }
@@ -125,32 +127,59 @@ fn place(held: Held, point: Point) {
 
 view Shadows(frame: Frame) {
   live elevation = state.site.elevation(state.floor)
-  live pieces =
-    state.apartment.outlooks[0].blocks.flat_map(it => map.shadow(it, state.ray, @elevation))
+  live pieces = state.blocks.flat_map(it => map.shadow(it, state.ray, @elevation))
 
   <rect class="ground" class.night={state.light == :night} width={width} height={height}/>
   <path class="shadows" d={@pieces.map(piece => frame.outline(piece)).join("")}/>
 }
 
-fn facing_out(frame: Frame) -> Text {
-  "translate({frame.spot(origin).x} {frame.spot(origin).y}) rotate({state.site.windows[0].facing})"
+fn facing_out(spot: Spot, window: Window) -> Text {
+  "translate({spot.x} {spot.y}) rotate({window.facing})"
 }
 
-// Only the wall matters, so the building behind it isn't drawn to scale.
+// Only the walls matter, so the building behind them isn't drawn to scale.
 view OwnBuilding(frame: Frame) {
-  <g transform={facing_out(frame)}>
-    <path class="wall-line" d="M-500,0H500"/>
-    <rect class="own-building" x="-22" width="44" height="26" rx="1.5"/>
-  </g>
+  for index, window in state.site.windows key index {
+    <g transform={facing_out(frame.spot(window.place()), window)}>
+      if state.has_several_windows {
+        <rect class="own-building" x="-11" width="22" height="6" rx="1.5"/>
+      } else {
+        <rect class="own-building" x="-22" width="44" height="26" rx="1.5"/>
+      }
+      if index == state.window_index { <path class="wall-line" d="M-500,0H500"/> }
+    </g>
+  }
 }
 
-view Arrow(frame: Frame) {
-  <g class="arrow" transform={facing_out(frame)}>
-    <path class="shaft" d="M0,0V{-arrow_length}"/>
-    <rect class="pane" class.lit={state.light == :sunny} x="-7" y="-2.5" width="14" height="5"/>
-    <circle cy={-arrow_length} r="9"/>
-    <path class="head" d="M-4,{2.0 - arrow_length}l4,-5l4,5"/>
-  </g>
+// The knobs come last, so that no shaft crosses a letter.
+view Arrows(frame: Frame, knobs: List<Tag>) {
+  for knob in knobs {
+    window = state.site.windows.get(knob.index) else continue
+    place = frame.spot(window.place())
+    <path class="shaft" d={path.line([place, knob.anchor, knob.spot])}/>
+    <rect
+      class="pane"
+      class.lit={state.window_lights[knob.index] == :sunny}
+      transform={facing_out(place, window)}
+      x="-7"
+      y="-2.5"
+      width="14"
+      height="5"
+    />
+  }
+  for knob in knobs {
+    window = state.site.windows.get(knob.index) else continue
+    <g class="arrow" class.chosen={state.has_several_windows and knob.index == state.window_index}>
+      <g transform={facing_out(knob.spot, window)}>
+        if state.has_several_windows { <path class="point" d="M-6.5,-6L0,-14L6.5,-6Z"/> }
+        <circle r="9"/>
+        if not state.has_several_windows { <path class="head" d="M-4,2l4,-5l4,5"/> }
+      </g>
+      if state.has_several_windows {
+        <text x={knob.spot.x} y={knob.spot.y}>{words.window_letter(knob.index)}</text>
+      }
+    </g>
+  }
 }
 
 view Footprint(frame: Frame, index: Int, block: Block) {
@@ -162,14 +191,14 @@ view Footprint(frame: Frame, index: Int, block: Block) {
   />
 }
 
-view SunRay(frame: Frame) {
+view SunRays(frame: Frame) {
   live far = compass.toward(state.ray.azimuth()) * (width / frame.scale)
 
-  if state.light != :night {
+  for index, window in state.site.windows if state.light != :night key index {
     <path
       class="sun-ray"
-      class.blocked={state.light != :sunny}
-      d={path.line([frame.spot(origin), frame.spot(@far)])}
+      class.blocked={state.window_lights[index] != :sunny}
+      d={path.line([frame.spot(window.place()), frame.spot(window.place() + @far)])}
     />
   }
 }

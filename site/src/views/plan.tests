@@ -1,7 +1,9 @@
-import test_tabs { BrowserTab, css, open_tab, wait }
+import json
+import test_tabs { BrowserTab, css, open_tab, role, wait }
+import ../drawing/map { arrow_length }
 import ../drawing/shapes { spots_of }
-import ../rules/compass { toward }
-import ../rules/samples { first_view }
+import ../rules/compass { origin, toward }
+import ../rules/samples { first_view, kitchen, study_window, with_window }
 import ../rules/site { Building, Site }
 import ../rules/study { Study, example }
 import ./steps { enter, open_study }
@@ -195,4 +197,76 @@ test "a drag ends in the same place on any screen, though the answer above the p
   tab.finger_move(css(".plan"), to.x, to.y)
   tab.finger_up()
   expect tab.is_visible("No floor meets the wish") and tab.value("Window faces") == "60"
+}
+
+// Drags a window's knob until it's due south of that window's place.
+fn turn_south(tab: BrowserTab, site: Site, index: Int) {
+  frame = Frame.around(blocks, places: site.windows.map(it => it.place()))
+  (from, place) = (frame.knobs(site.windows)[index].spot, frame.spot(site.windows[index].place()))
+  tab.point_at(css(".plan"), from.x, from.y)
+  tab.pointer_down()
+  tab.point_at(css(".plan"), place.x, place.y + 140.0)
+  tab.pointer_up()
+}
+
+fn expect_saved(tab: BrowserTab, site: Site) {
+  expect tab.stored(:local, "study") == json.encode(Study { ..example, site })
+}
+
+test "an arrow turns just its own window, whose Undo keeps a newer entry, as its removal's does" {
+  set_time_limit(120s)
+  var site = with_window(example.site, kitchen)
+  tab = open_study(Study { ..example, site })
+  turn_south(tab, site, 1)
+  site.windows[1].facing = 180
+  expect_saved(tab, site)
+  expect notices(tab) == ["Turned Kitchen."]
+
+  enter(tab, "Overhang width", "6")
+  tab.click("Undo")
+  (site.windows[1].facing, site.windows[1].balcony.width) = (105, 6.0)
+  expect_saved(tab, site)
+
+  tab.click("Remove Kitchen")
+  expect tab.is_visible("Floor 16 is the lowest that meets the wish")
+    and tab.count(css("#windows")) == 0
+  tab.click("Undo")
+  expect tab.is_visible("Floor 15 is the lowest that meets the wish")
+    and tab.count(css("#windows")) == 1
+  expect_saved(tab, site)
+}
+
+test "a turn's Undo follows its window up the list, and goes if that's removed" {
+  set_time_limit(120s)
+  site = with_window(with_window(example.site, kitchen), study_window)
+  (tab, removed) = (open_study(Study { ..example, site }), each("Kitchen", "Study"))
+  turn_south(tab, site, 2)
+  tab.click(role(:button, removed))
+  tab.click("Remove {removed}")
+  expect tab.is_visible("Turned Study.") == (removed == "Kitchen")
+  if removed == "Study" { return }
+  tab.click(css("[data-kind]:last-child button", text: "Undo"))
+  expect_saved(tab, with_window(example.site, study_window))
+}
+
+test "each window is drawn at its place, facing its own way, and lit if it has the sun" {
+  site = with_window(example.site, Window { ..study_window, facing: 200 })
+  tab = open_study(Study { ..example, site })
+  frame = Frame.around(blocks, places: site.windows.map(it => it.place()))
+  for (pane, place, facing) in [
+    (".pane.lit", origin, 195),
+    (".pane:not(.lit)", toward(285.0) * 20.0, 200),
+  ] {
+    spot = frame.spot(place)
+    expect tab.attribute(css(pane), "transform") == "translate({spot.x} {spot.y}) rotate({facing})"
+  }
+}
+
+test "a number that's left unfinished doesn't go to a window that's then pressed on the plan" {
+  set_time_limit(120s)
+  tab = open_study(Study { ..example, site: with_window(example.site, kitchen) })
+  tab.resize(1400, 1000)
+  tab.type("Overhang width", "9")
+  tab.click(css(".plan .arrow", text: "B"))
+  expect (tab.value("Window name"), tab.value("Overhang width")) == ("Kitchen", "4")
 }

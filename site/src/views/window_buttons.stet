@@ -1,5 +1,6 @@
 // A button to choose each window. The skyline and the fields both show the one that's chosen.
 import ../state
+import ./key { Letter }
 
 // `prefix` comes before each name for a screen reader.
 pub view WindowButtons(label: Str, prefix: Str = "", children: view() = view() {}) {
@@ -11,6 +12,7 @@ pub view WindowButtons(label: Str, prefix: Str = "", children: view() = view() {
         aria-pressed={state.window_index == index}
         on.click={state.choose_window(index)}
       >
+        if state.has_several_windows { <Letter index={index}/> }
         <span>{name}</span>
       </button>
     }
