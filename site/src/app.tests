@@ -40,7 +40,9 @@ test "a printout follows the entries" {
 
 test "clicking and typing at random breaks nothing" {
   set_time_limit(120s)
-  open_tab("/").run_random_steps(60)
+  tab = open_tab("/")
+  for _ in 0..each(0, 2) { tab.click("Add a window") }
+  tab.run_random_steps(60)
 }
 
 test "every field takes the ends of its range, and the page still draws" {

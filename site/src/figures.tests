@@ -6,17 +6,17 @@ import ./drawing/map
 import ./drawing/shapes { number }
 import ./drawing/towers
 import ./rules/calendar { Day, Span }
-import ./rules/model { modeled_day, with_open_top }
-import ./rules/outlook { Light }
+import ./rules/model { modeled_day, modeled_window, with_open_top }
+import ./rules/outlook { Light, Outlook }
 import ./rules/reckoning {
-  Fare, close_study, date_in_2028, daylight_minutes, days_in_month, fare, season_days, stretches,
-  sunny_minutes,
+  Fare, close_study, corner_study, lowest_alone, date_in_2028, daylight_minutes, days_in_month,
+  fare, season_days, stretches, sunny_minutes,
 }
 import ./rules/samples { facing, first_view, one_window, spire_site }
-import ./rules/site { Balcony, Building, Site }
+import ./rules/site { Balcony, Building, Site, Window }
 import ./rules/study { Study, example }
 import ./rules/wish { Hours, Wish, all_day }
-import ./views/steps { enter, open_study }
+import ./views/steps { compared, enter, open_study }
 
 with test_tabs
 
@@ -56,11 +56,16 @@ fn shades(study: Study) -> List<Shade> {
   all
 }
 
+fn floor_shown(study: Study) -> Text {
+  "floor {study.floor}{if study.site.windows.size > 1 { ", at any window" } else { "" }}"
+}
+
 fn outline(tab: BrowserTab, selector: Str) -> Text {
   if tab.count(css(selector)) == 0 { "" } else { tab.attribute(css(selector), "d") else "" }
 }
 
-fn expect_advice(tab: BrowserTab, study: Study) {
+// Returns the floor that's recommended.
+fn expect_advice(tab: BrowserTab, study: Study) -> Int? {
   fares = List.filled_by(study.site.floors, i => fare(study, i + 1))
   headline = match fares.find_where(it => it.days_short == 0) {
     none => "No floor meets the wish"
@@ -75,6 +80,7 @@ fn expect_advice(tab: BrowserTab, study: Study) {
   expect tab.texts(css("#cause"))
     == if fares.any(it => it.days_short == 0) { [] } else { [cause(study, fares[fares.size - 1])] }
   expect_bars(tab, study, fares)
+  fares.find_where(it => it.days_short == 0).map(i => i + 1)
 }
 
 fn wish_sentence(study: Study) -> Text {
@@ -149,13 +155,13 @@ fn expect_bars(tab: BrowserTab, study: Study, fares: [Fare]) {
 fn expect_year(tab: BrowserTab, study: Study) {
   year = List.filled_by(366, day => modeled_day(study.site, study.floor, day))
   expect tab.texts(css("#year header > *")) == [
-    "{whole_hours(year.sum(day => sunny_minutes(day)))} of sun a year on floor {study.floor}",
+    "{whole_hours(year.sum(day => sunny_minutes(day)))} of sun a year on {floor_shown(study)}",
     "Out of {whole_hours(year.sum(day => daylight_minutes(day)))} of daylight. Press a chart to choose a day.",
   ]
   expect_chart(tab, study, year)
   expect_graph(tab, ".sunlight", year.map(day => sunny_minutes(day)))
   expect_graph(tab, ".daylight", year.map(day => daylight_minutes(day)))
-  expect tab.texts(css("#months h2")) == ["Direct sun on floor {study.floor}, month by month"]
+  expect tab.texts(css("#months h2")) == ["Direct sun on {floor_shown(study)}, month by month"]
   for month in 1..=12 {
     expect_month(tab, study, month, days_in_month(month).map(day => year[day]))
   }
@@ -223,7 +229,7 @@ fn expect_day(tab: BrowserTab, study: Study, day: Day) {
   }
 
   sunset = 1 + (lights.find_last_where(light => light != :night) else sunrise)
-  expect tab.texts(css("#day h3"))[0] == "Sunny periods on floor {study.floor}"
+  expect tab.texts(css("#day h3"))[0] == "Sunny periods on {floor_shown(study)}"
   expect tab.texts(css("#daylight"))
     == ["{duration(daylight_minutes(lights))} of daylight, {clock(sunrise)}–{clock(sunset)}"]
 
@@ -236,6 +242,13 @@ fn expect_day(tab: BrowserTab, study: Study, day: Day) {
   expect tab.texts(css(".shares li")).sorted() == shares.sorted()
 }
 
+fn expect_walls(tab: BrowserTab, outlook: Outlook, eye: F64) {
+  for i, wall in towers.walls(outlook, eye) {
+    group = ".neighbor:nth-of-type({i + 1})[data-tone=building-{wall.index}]"
+    expect outline(tab, "{group} > .{if wall.is_roof { "roof" } else { "face" }}") == wall.outline
+  }
+}
+
 // The shapes themselves are tested in drawing/. This checks that they're drawn for this floor.
 fn expect_viewpoint(tab: BrowserTab, study: Study) {
   (outlook, eye) = (first_view(study.site), study.site.floor_height * F64(study.floor - 1) + 1.2)
@@ -244,24 +257,62 @@ fn expect_viewpoint(tab: BrowserTab, study: Study) {
   expect tab.has_text(css(".fields .hint"), "It has open sky.") == has_open_sky
   expect (tab.count(css(".overhang")) == 0)
     == (has_open_sky or study.site.windows[0].balcony.depth == 0.0)
-  for i, wall in towers.walls(outlook, eye) {
-    group = ".neighbor:nth-of-type({i + 1})[data-tone=building-{wall.index}]"
-    expect outline(tab, "{group} > .{if wall.is_roof { "roof" } else { "face" }}") == wall.outline
-  }
+  expect_walls(tab, outlook, eye)
 
   // The page opens at 12:30, on 21 December unless that's outside a named season.
   days = season_days(study)
   day = if study.wish.season == :dates or days.has(355) { 355 } else { days[20] }
-  (frame, ray) = (map.Frame.around(outlook.blocks), outlook.ray_at(day, 750))
+  frame = map.Frame.around(outlook.blocks, places: study.site.windows.map(it => it.place()))
+  ray = outlook.ray_at(day, 750)
   pieces = outlook.blocks.flat_map(block => map.shadow(block, ray, eye))
   expect outline(tab, ".shadows") == pieces.map(piece => frame.outline(piece)).join("")
 }
 
+fn table_row(name: Str, lights: [Light], lowest: Int?) -> List<Text> {
+  periods = stretches(lights, :sunny).map(((from, to)) => "{clock(from)}–{clock(to)}").join(", ")
+  [
+    name,
+    if periods == "" { "None" } else { periods },
+    duration(sunny_minutes(lights)),
+    if lowest is some(floor) { "Floor {floor}" } else { "No floor" },
+  ]
+}
+
+// The table, and then each window's strip and skyline, on the day that's shown.
+fn expect_windows(tab: BrowserTab, study: Study, day: Day, lowest: Int?) {
+  (site, floor) = (study.site, study.floor)
+  if site.windows.size == 1 { return }
+  rows = site.windows.map(it => {
+    table_row(
+      it.name,
+      modeled_window(site, it, floor, day),
+      lowest_alone(study, it).map(n => Int(n)),
+    )
+  })
+
+  expect compared(tab)
+    == rows + [table_row("Whole apartment", modeled_day(site, floor, day), lowest)]
+  for window in site.windows {
+    tab.click("View from {window.name}")
+    expect_walls(tab, Outlook(site, window), site.floor_height * F64(floor - 1) + 1.2)
+    lights = modeled_window(site, window, floor, day)
+    for it in shades(study) + [Shade { light: :sunny, name: "Direct sun", tone: "sunny" }] {
+      expected = stretches(lights, it.light)
+      expect tab.count(css(".strip [data-tone={it.tone}]")) == expected.size
+      for (from, to) in expected {
+        expect tab.attribute(css(".strip [data-tone={it.tone}][x='{from}']"), "width")
+          == "{to - from}"
+      }
+    }
+  }
+}
+
 fn expect_figures(tab: BrowserTab, study: Study) {
   expect_viewpoint(tab, study)
-  expect_advice(tab, study)
+  lowest = expect_advice(tab, study)
   expect_year(tab, study)
   for day in [0, 59, 172, 280, 365] { expect_day(tab, study, day) }
+  expect_windows(tab, study, 365, lowest)
 }
 
 test "a generated study's figures are the model's" {
@@ -270,9 +321,16 @@ test "a generated study's figures are the model's" {
   expect_figures(open_study(study), study)
 }
 
+test "a generated apartment's figures are the model's, as a whole and at each window" {
+  set_time_limit(120s)
+  study = corner_study(u32(each(0..12)))
+  expect_figures(open_study(study), study)
+}
+
 test "a wish that no floor meets gets the model's reasons" {
   set_time_limit(120s)
-  var study = close_study(u32(each(0..12)))
+  seed = u32(each(0..16))
+  var study = if seed < 12 { close_study(seed) } else { corner_study(seed) }
   study.floor = 1
   study.site.floors = 6
   if each(false, true) { study.site = with_open_top(study.site) }
@@ -283,7 +341,7 @@ test "a wish that no floor meets gets the model's reasons" {
   study.wish.minutes = daylight + study.site.windows[0].facing % 2
   tab = open_study(study)
   expect tab.is_visible("No floor meets the wish")
-  expect_advice(tab, study)
+  expect expect_advice(tab, study) is none
 }
 
 test "the example's figures are the model's, on its own floor and on the top one" {
@@ -405,7 +463,7 @@ test "a study that's typed into the fields gets the model's figures" {
   expect_figures(tab, study)
 }
 
-test "the tallest building with the most neighbors gets the model's figures" {
+test "the tallest building with the most neighbors gets the model's figures, for one window or four" {
   set_time_limit(120s)
   buildings = List.filled_by(10, i => Building {
     name: "",
@@ -416,7 +474,7 @@ test "the tallest building with the most neighbors gets the model's figures" {
     height: 400.0 + 8.0 * F64(i),
   })
 
-  study = Study {
+  var study = Study {
     site: Site { ..facing(example.site, 180), floors: 120, floor_height: 3.5, buildings },
     floor: 117,
     wish: Wish {
@@ -425,6 +483,11 @@ test "the tallest building with the most neighbors gets the model's figures" {
       season: :dates,
       dates: Span { first: 364, last: 1 },
     },
+  }
+
+  for i in 1..each(1, 4) {
+    turned = Window { ..study.site.windows[0], name: "Window {i + 1}", facing: 90 + 50 * i }
+    study.site.windows.push(Window { ..turned, bearing: 100 * i, distance: 50.0 })
   }
 
   expect_figures(open_study(study), study)

@@ -84,7 +84,7 @@ pub fn Apartment.light(self, floor: Floor, ray: Ray) -> Light {
   for outlook in @outlooks {
     light = outlook.light(floor, ray)
     if light == :sunny { return :sunny }
-    if light != :blocked(:wall) and best is not :blocked(:building(_)) { best = light }
+    if light is not :blocked(:wall) and best is not :blocked(:building(_)) { best = light }
   }
 
   best

@@ -4,10 +4,10 @@
 import random
 import time
 import ./calendar { Day, Span }
-import ./model { modeled_day }
+import ./model { modeled_day, modeled_window, with_more_windows }
 import ./outlook { Light }
 import ./samples { one_window }
-import ./site { Balcony, Building, Floor, Site }
+import ./site { Balcony, Building, Floor, Site, Window }
 import ./study { Study }
 import ./wish { Hours, Season, Wish, all_day }
 
@@ -51,6 +51,15 @@ pub fn fare(study: Study, floor: Floor) -> Fare {
 
   (least, darkest_day) = sun.min() else panic("a season has days")
   Fare { least, darkest_day, days_short: sun.count(it => it.0 < study.wish.minutes), is_clear }
+}
+
+// The lowest floor where this window would meet the wish by itself.
+pub fn lowest_alone(study: Study, window: Window) -> Floor? {
+  (hours, days) = (study.wish.hours, season_days(study))
+  List.filled_by(study.site.floors, i => Floor(i + 1)).first_where(floor => days.all(day => {
+    lights = modeled_window(study.site, window, floor, day)
+    sunny_minutes(lights[hours.from..hours.to]) >= study.wish.minutes
+  }))
 }
 
 pub fn sunny_minutes(lights: [Light]) -> Int { lights.count(light => light == :sunny) }
@@ -112,5 +121,17 @@ pub fn close_study(seed: u32) -> Study {
   }
 
   study.wish.minutes = max(fare(study, site.floors - rng.below(8)).least, 1)
+  study
+}
+
+// The same with more windows. For an even seed, the wish is again for just what one floor gets.
+pub fn corner_study(seed: u32) -> Study {
+  var study = close_study(seed)
+  study.site = with_more_windows(study.site, seed)
+  study.site.has_top_overhang = seed % 3 != 0
+  if seed % 2 == 0 {
+    study.wish.minutes = max(fare(study, study.site.floors - 3).least, 1)
+  }
+
   study
 }

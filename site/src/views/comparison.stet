@@ -48,7 +48,9 @@ pub view Comparison() {
       view cell(row, field) {
         match field {
           "name" => <span class="window-name">{row.name}</span>
-          "periods" => <span class="times">{row.periods}</span>
+          "periods" => <span class="times">
+            for i, period in row.periods.words().list() key i { <span>{period}</span>" " }
+          </span>
           "total" => "{row.total}"
           else => "{row.lowest}"
         }
