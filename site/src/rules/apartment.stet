@@ -90,11 +90,22 @@ pub fn Apartment.light(self, floor: Floor, ray: Ray) -> Light {
   best
 }
 
+// Nothing but its windows' light decides an apartment's.
+pub proof fn follows_its_windows(one: Apartment, other: Apartment, floor: Floor, ray: Ray) {
+  require one.outlooks.size == other.outlooks.size
+  require every i, it in one.outlooks {
+    it.light(floor, ray) == other.outlooks[i].light(floor, ray)
+  }
+
+  claim one.light(floor, ray) == other.light(floor, ray)
+}
+
 spec fn is_neighbor(light: Light) -> Bool { light is :blocked(:building(_)) }
 
 // The sun reaches some window on this floor and all above it. It's none if no height would help.
 pub fn Apartment.lowest_sunny_floor(self, ray: Ray) -> Int? {
   claim if result is some(lowest) { lowest >= 1 }
+  claim if result is not none and @has_top_overhang { not @is_under_balconies(ray) }
   claim every floor: Floor {
     (@light(floor, ray) == :sunny) == (result is some(lowest) and lowest <= floor)
   }
@@ -107,7 +118,15 @@ pub fn Apartment.lowest_sunny_floor(self, ray: Ray) -> Int? {
   }
 
   var lowest: Int? = none
-  for outlook in @outlooks {
+  for at, outlook in @outlooks {
+    invariant if lowest is some(least) {
+      any it in @outlooks[..at] { it.lowest_sunny_floor(ray) == least }
+    }
+
+    invariant every it in @outlooks[..at] {
+      if it.lowest_sunny_floor(ray) is some(other) { lowest is some(least) and least <= other }
+    }
+
     own = outlook.lowest_sunny_floor(ray) else continue
     lowest = min(own, lowest else own)
   }

@@ -1,6 +1,6 @@
 // One day's sun on every floor at once.
 import ./apartment { Apartment }
-import ./calendar { Day, minutes_in_day }
+import ./calendar { Day, Minute, minutes_in_day }
 import ./site { Floor }
 import ./sun
 import ./wish { Hours }
@@ -32,6 +32,20 @@ pub proof fn higher_is_never_darker(
 ) {
   require lower <= higher
   claim sun_minutes(apartment, lower, day, hours) <= sun_minutes(apartment, higher, day, hours)
+}
+
+pub proof fn more_sunny_minutes(
+  one: Apartment,
+  other: Apartment,
+  floor: Floor,
+  day: Day,
+  hours: Hours,
+) {
+  require every minute: Minute {
+    if one.light_at(floor, day, minute) == :sunny { other.light_at(floor, day, minute) == :sunny }
+  }
+
+  claim sun_minutes(one, floor, day, hours) <= sun_minutes(other, floor, day, hours)
 }
 
 // `minutes` is indexed by floor. From `clear_floor` up, no neighbor takes any sun from a floor that

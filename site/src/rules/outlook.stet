@@ -99,6 +99,7 @@ spec fn is_well_before(block: Block, other: Block, ray: Ray) -> Bool {
 // The sun reaches this floor and all above it. It's none if no height would help.
 pub fn Outlook.lowest_sunny_floor(self, ray: Ray) -> Int? {
   claim if result is some(lowest) { lowest >= 1 }
+  claim (result is not none) == (@faces(ray) and not (@has_top_overhang and @is_under_balcony(ray)))
   claim every floor: Floor {
     (@light(floor, ray) == :sunny) == (result is some(lowest) and lowest <= floor)
   }

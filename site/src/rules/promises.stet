@@ -5,10 +5,10 @@ import ./block { Block }
 import ./calendar { Day, Minute }
 import ./compass { toward }
 import ./floors { sun_minutes }
-import ./outlook { is_well_above, is_well_below }
+import ./outlook { Outlook, is_well_above, is_well_below }
 import ./site { Floor, Site, Window }
 import ./sun { Ray }
-import ./wish { Wish, all_day }
+import ./wish { Hours, Wish, all_day }
 import ./year { Year }
 
 // A buyer is never promised sun unless one window has it both in front of its own wall and clear of
@@ -34,6 +34,24 @@ pub proof fn only_the_top_floor_can_be_open(site: Site, floor: Floor, day: Day, 
   spec light = Apartment(site).light_at(floor, day, minute)
   claim if floor < site.floors { light == Apartment(covered).light_at(floor, day, minute) }
   claim if floor == site.floors and not site.has_top_overhang { light != :blocked(:balcony) }
+
+  spec ray = sun.track(site.latitude, day).ray(minute)
+  if floor < site.floors {
+    prove every window in site.windows {
+      Outlook(site, window).light(floor, ray) == Outlook(covered, window).light(floor, ray)
+    } by {
+      overhang_stays_below_the_top(site, window, floor, ray)
+    }
+
+    apartment.follows_its_windows(Apartment(site), Apartment(covered), floor, ray)
+  }
+}
+
+proof fn overhang_stays_below_the_top(site: Site, window: Window, floor: Floor, ray: Ray) {
+  require floor < site.floors
+
+  spec covered = Site { ..site, has_top_overhang: true }
+  claim Outlook(site, window).light(floor, ray) == Outlook(covered, window).light(floor, ray)
 }
 
 // A neighbor that's named is the one at that place in the list, and its shadow reaches a window.
@@ -64,12 +82,90 @@ pub proof fn advice_holds_all_season(site: Site, wish: Wish, floor: Floor, day: 
   }
 }
 
+// `larger` is the same site with more windows, which may be anywhere in the list.
+spec fn adds_windows(larger: Site, site: Site) -> Bool {
+  identical(larger, Site { ..site, windows: larger.windows }) and every window in site.windows {
+    any it in larger.windows { identical(it, window) }
+  }
+}
+
+pub proof fn a_new_window_loses_no_sun(
+  site: Site,
+  larger: Site,
+  floor: Floor,
+  day: Day,
+  minute: Minute,
+) {
+  require adds_windows(larger, site)
+  claim if Apartment(site).light_at(floor, day, minute) == :sunny {
+    Apartment(larger).light_at(floor, day, minute) == :sunny
+  }
+}
+
+pub proof fn a_new_window_never_raises_the_floor(site: Site, larger: Site, wish: Wish) {
+  require adds_windows(larger, site)
+  claim if Advice(Apartment(site), wish) returns before
+      and Advice(Apartment(larger), wish) returns after
+      and before.lowest_floor is some(floor) {
+    after.lowest_floor is some(lowest) and lowest <= floor
+  }
+
+  spec (smaller_home, larger_home) = (Apartment(site), Apartment(larger))
+  prove every floor: Floor {
+    every day: Day {
+      sun_minutes(smaller_home, floor, day, wish.hours)
+        <= sun_minutes(larger_home, floor, day, wish.hours)
+    }
+  } by {
+    a_new_window_darkens_no_day(site, larger, floor, day, wish.hours)
+  }
+}
+
+proof fn a_new_window_darkens_no_day(
+  site: Site,
+  larger: Site,
+  floor: Floor,
+  day: Day,
+  hours: Hours,
+) {
+  require adds_windows(larger, site)
+  claim sun_minutes(Apartment(site), floor, day, hours)
+    <= sun_minutes(Apartment(larger), floor, day, hours)
+
+  prove every minute: Minute {
+    if Apartment(site).light_at(floor, day, minute) == :sunny {
+      Apartment(larger).light_at(floor, day, minute) == :sunny
+    }
+  } by {
+    a_new_window_loses_no_sun(site, larger, floor, day, minute)
+  }
+
+  floors.more_sunny_minutes(Apartment(site), Apartment(larger), floor, day, hours)
+}
+
+// Below the roof of a neighbor that it's within, a window has no sun. Above it, that takes none.
+pub proof fn a_window_within_a_neighbor(
+  site: Site,
+  window: Window,
+  index: Int,
+  floor: Floor,
+  ray: Ray,
+) {
+  require 0 <= index < site.buildings.size
+  require Block(site.buildings[index], window.place()).is_around_window
+
+  spec light = Outlook(site, window).light(floor, ray)
+  spec height = site.buildings[index].height
+  claim if is_well_above(height - 0.001, floor, site.floor_height) { light != :sunny }
+  claim if is_well_below(height, floor, site.floor_height) { light != :blocked(:building(index)) }
+}
+
 // The year's charts and totals count the same minutes as the advice does, on the chosen floor.
 pub proof fn year_is_the_chosen_floors(site: Site, floor: Floor) {
-  spec apartment = Apartment(site)
-  claim if Year(apartment, floor) returns year {
+  spec home = Apartment(site)
+  claim if Year(home, floor) returns year {
     every day: Day {
-      year.days[day].sunny == sun_minutes(apartment, floor, day, all_day)
+      year.days[day].sunny == sun_minutes(home, floor, day, all_day)
     }
   }
 }
