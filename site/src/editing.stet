@@ -76,7 +76,6 @@ pub fn add_window() {
   insert_window(state.site.windows.size, state.site.new_window())
 }
 
-// The first window can't be removed, since everything is measured from it.
 pub action remove_window(index: Int) {
   overlap if running
 

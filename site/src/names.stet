@@ -77,6 +77,7 @@ fn told_apart(given: [Text], taken: [Text]) -> List<Text> {
     looks = names.map(name => look(name)) + taken.map(name => look(name))
     needs_number = List.filled_by(names.size, i => is_numbered[i] or is_repeated(looks, i))
     if needs_number == is_numbered {
+      // Two numbered names differ by their numbers, and any other two by their looks.
       prove every i, name in names {
         every j in 0..i {
           if is_numbered[i] and is_numbered[j] { names[j] != name }

@@ -130,7 +130,10 @@ pub fn insert_window(index: Int, new_window: site.Window) {
   @drags.note_insertion(:window(index))
 }
 
+// The first window can't be removed, since everything is measured from it.
 pub fn remove_window(index: Int) {
+  require index > 0
+
   _ = edit_site(it => _ = it.windows.remove(index))
   @drags.note_removal(:window(index))
 }

@@ -37,21 +37,8 @@ pub proof fn only_the_top_floor_can_be_open(site: Site, floor: Floor, day: Day, 
 
   spec ray = sun.track(site.latitude, day).ray(minute)
   if floor < site.floors {
-    prove every window in site.windows {
-      Outlook(site, window).light(floor, ray) == Outlook(covered, window).light(floor, ray)
-    } by {
-      overhang_stays_below_the_top(site, window, floor, ray)
-    }
-
     apartment.follows_its_windows(Apartment(site), Apartment(covered), floor, ray)
   }
-}
-
-proof fn overhang_stays_below_the_top(site: Site, window: Window, floor: Floor, ray: Ray) {
-  require floor < site.floors
-
-  spec covered = Site { ..site, has_top_overhang: true }
-  claim Outlook(site, window).light(floor, ray) == Outlook(covered, window).light(floor, ray)
 }
 
 // A neighbor that's named is the one at that place in the list, and its shadow reaches a window.
