@@ -1,7 +1,7 @@
 # Sunlight on the Balcony
 
 Will an apartment that isn't built yet get winter sun? This page works out the direct sun at its
-window for every minute of the year, and finds the lowest floor that gives a buyer what they want.
+windows for every minute of the year, and finds the lowest floor that gives a buyer what they want.
 It runs in the browser, with no server.
 
     stet run --watch    # serves it at http://127.0.0.1:8080
@@ -15,18 +15,18 @@ It's written in Stet, whose pages are experimental. It has only been tried in Ch
 
 The page opens with an example. Replace its figures under three tabs, and the answers follow.
 
-- **Apartment** has the latitude, the window's direction, the floor and the balcony overhang, with a
-  switch for whether the top floor has one.
+- **Apartment** has the latitude, the floor, a switch for whether the top floor has an overhang, and
+  up to four windows, each with its direction and its balcony overhang.
 - **Neighbors** has up to ten buildings, which the plan and the skyline number, with a key. They can
-  also be dragged on the plan, as can the arrow that turns the window. The plan's shadows are those
-  at the window's height.
+  also be dragged on the plan, as can the arrow that turns each window. The plan's shadows are those
+  at the windows' height.
 - **Buyer's wish** has the hours of sun a day, the season, and which times of day count.
 
 The answer is at the top, with the lowest floor where no neighbor takes any of that sun. If no
 floor meets the wish, it gives the top floor's darkest day, what takes the sun then, and whether
 there's too little daylight.
 
-Below it is the skyline from the window: drag the sun along its path, play the day, or pick a floor
+Below it is the skyline from one window: drag the sun along its path, play the day, or pick a floor
 from the bars beside it. Then come any day's sunny periods, a chart of date against solar time, and
 a table of the months. What's entered is kept in the browser, and **Copy link** or **Print** gives
 it to the buyer.
@@ -44,7 +44,8 @@ it to the buyer.
   always in the way, at no distance. Above it, it takes nothing.
 - The skyline, its strip and the words under it are the chosen window's. All the other answers are
   the apartment's, and a table compares the windows with it.
-- Links and saved studies from before there were several windows have one.
+- Links and saved studies from before there were several windows have one. A build from back then
+  refuses newer ones.
 
 ### The day that's shown
 
@@ -54,20 +55,24 @@ season gives way to the 21st of the season's first month. Chosen dates leave the
 ## The rules
 
 These are proved, for the functions that the page gets its figures from. They speak of the latitude,
-direction, floors, overhang and neighbors of the site that's entered, with no neighbor left out.
+floors, windows and neighbors of the site that's entered, with no window or neighbor left out.
 
 1. **Each daylight minute is counted once.** A day's periods cover every minute once, in order, and
    say what the light is then. The sunny minutes and those of each obstacle add up to the daylight.
-   A minute is sunny just when nothing is found to be in the way. If something is, the wall is named
-   first, then the overhang, and then the first of the neighbors that's met on the way to the sun.
-   A neighbor is in the way if its shadow reaches above the middle of that floor's window, give or
-   take a millimeter. One whose roof is lower than that is never named.
-2. **Sun behind the window's own wall never counts.** Every daylight minute whose sun isn't in front
-   of the wall is put down to the wall, and no other is.
-3. **A floor is recommended only if it meets the wish on every day of the season,** under the
-   overhang that it has. It's a floor that the building has, none below it meets the wish, and all
-   above it do. If none is recommended, none meets it. No day of the season has less sun than the
-   one that's called a floor's darkest. Both numbers in "falls short on 65 of 91 days" are exact.
+   A minute is sunny at a window just when nothing is found to be in the way. If something is, the
+   wall is named first, then the overhang, and then the first of the neighbors that's met on the way
+   to the sun. A neighbor is in the way if its shadow reaches above the middle of that floor's
+   window, give or take a millimeter. One whose roof is lower than that is never named. The
+   apartment's minute is sunny just when some window's is, and otherwise goes to one obstacle, in the
+   order that's given above.
+2. **Sun behind a window's own wall never counts for that window.** Every daylight minute whose sun
+   isn't in front of the wall is put down to the wall, and no other is. The apartment loses a minute
+   to the wall just when every window does.
+3. **A floor is recommended only if the apartment meets the wish there on every day of the season,**
+   under the overhangs that it has. It's a floor that the building has, none below it meets the
+   wish, and all above it do. If none is recommended, none meets it. No day of the season has less
+   sun than the one that's called a floor's darkest. Both numbers in "falls short on 65 of 91 days"
+   are exact.
 4. **A season has every day of its three months, and no other,** on either side of the equator. Each
    day of the year is in one of the four.
 5. **A floor is said to clear the neighbors** just when no minute of the season, within the wish's
@@ -83,7 +88,14 @@ direction, floors, overhang and neighbors of the site that's entered, with no ne
    hours. That the page asks about the top floor's darkest day is only tested.
 9. **No two neighbors get the same name,** and none gets the wall's or the overhang's. Each has its
    own name, with or without its place. That's proved of the exact text. Which ones get a number,
-   and that they don't look alike either, is only tested.
+   and that they don't look alike either, is only tested. The same goes for the windows, of which
+   none gets the name of the table's last row.
+10. **Adding a window never loses a sunny minute, or raises the recommended floor,** wherever it goes
+    in the list. If there was a floor to recommend, there still is.
+11. **A window that's found to be within a neighbor has no sun below that roof,** and loses none to
+    it above, give or take two millimeters. Finding that it's within is only tested.
+12. **A day that's outside a named season gives way to the season's 21st day,** and any other day
+    stays. When the page asks for that is only tested.
 
 It's also proved that moving a neighbor changes only its direction and distance, and that a drag's
 Undo changes nothing but the directions and distances that are on record for that drag.
@@ -96,11 +108,11 @@ tested:
 - **Where the sun is.** It's compared with almanac figures and the sunrise equation, and on all 366
   days its declination has to be within 0.002° of one that's worked out from the Earth's orbit.
   Both are for noon in Greenwich in 2028, and are kept for the whole day.
-- **Which way the wall faces, where a neighbor stands, how far off it is toward the sun, how high
-  its shadow reaches, and whether the overhang is in the way.** A second model, worked out with
-  different mathematics, has to agree on every minute of a day on generated sites. Given the
-  program's declination, it agrees exactly. With its own, it agrees except where those 0.002° would
-  change the answer.
+- **Which way a wall faces, where a window or a neighbor stands, how far off the neighbor is toward
+  the sun, how high its shadow reaches, and whether an overhang is in the way.** A second model,
+  worked out with different mathematics, has to agree on every minute of a day on generated sites,
+  for each window and for the apartment. Given the program's declination, it agrees exactly. With
+  its own, it agrees on one window except where those 0.002° would change the answer.
 - **That the page gives the rules what was entered.** Studies are typed into the fields and read
   back. After each event of each page test, the claims in `state.stet` check that the day is that of
   the entered site and floor, and that the year, the moment and the advice agree with it.
@@ -108,15 +120,18 @@ tested:
   five days, the year's chart and graphs and all twelve months are compared with the second model,
   given the program's declination. That's done for the example, for twelve generated studies that
   have every kind of season in each hemisphere, for Sydney, the equator and the Arctic, for 120
-  floors with ten neighbors, and with an open top floor. The reasons for a refusal are compared on
-  twelve more. Other tests' figures are the owner's, or from a program that isn't kept here.
+  floors with ten neighbors, and with an open top floor. Twelve more have several windows, and there
+  the table and each window's strip are compared too. The reasons for a refusal are compared on
+  sixteen more. Other tests' figures are the owner's, or from a program that isn't kept here.
 - **All that's drawn.** On generated sites, the plan's shadows have to agree with the count, and
   the skyline's outlines, the months' paths and the hours' marks with the second model. The
-  neighbors' numbers have to be apart, inside their pictures, and point to their own buildings.
+  neighbors' numbers have to be apart, inside their pictures, and point to their own buildings. The
+  windows' arrows have to point their own ways, with their letters apart.
 - **Undo.** The record of what each drag changed, and what's put back, are compared with a model
   that keeps every number's history. The page's tests press each Undo after each kind of change.
 
-The question that a link asks, and the messages about a field or a saved study, are only tested.
+The question that a link asks, the reading of older links, and the messages about a field, a saved
+study or a window's place, are only tested.
 
 The limits on each entry are checked at run time, as it's typed, or read from a link or from the
 browser's storage.
@@ -138,6 +153,13 @@ browser's storage.
   then says that it doesn't clear them.
 - If several things hide the sun, the minute goes to the wall, then the overhang, then the neighbor
   whose wall is nearest in that direction. Of two walls that are flush, it goes to the first listed.
+- A window that's right on a neighbor's outline is within it, and one that's level with that roof is
+  above it. Its own wall and overhang are still named before that neighbor.
+- A new window is at the first one's place, turned a quarter or a half from it, under an overhang
+  1.2 m deep and 4 m wide. The plan gives the windows letters, and lengthens an arrow that would
+  hide another. The skyline and the fields show the same window, and a press on its arrow chooses it.
+- Pressing the season that's already chosen, or **Start over**, also brings the day into the season,
+  as does a change of season in another tab.
 - A season is three whole months, such as December to February, and is half a year later south of
   the equator. Latitude 0 counts as north. Any other run of dates can be chosen. A wish's sun
   needn't come in one stretch.
@@ -146,21 +168,23 @@ browser's storage.
 - Neighbors with the same name are shown with their places in the list, as in "Harbor Tower (2)". So
   is one that's named like something else on the page, such as "Own wall". Case, spacing and
   invisible characters don't make names different, but a look-alike from another alphabet does.
+  Windows are told apart in the same way.
 - A browser keeps one study, which its tabs share. If that can't be read, the page says so, and
   shows the example. A link asks before it replaces anything but the example, and then offers Undo.
 - A drag on the plan that changes something offers Undo. That puts back just what the drag changed,
   and keeps whatever has been entered since, even a new direction or distance for that neighbor. If
-  a later drag has overwritten it, it's offered again once that's undone. It goes if its neighbor is
-  removed.
-- Removing a neighbor and **Start over** offer Undo too. An Undo that would replace newer entries
-  can itself be undone. A removal or a drag can't be undone after a link, a fresh start or a change
-  in another tab, since the site may then be a different one.
+  a later drag has overwritten it, it's offered again once that's undone. It goes if its neighbor or
+  its window is removed.
+- Removing a neighbor or a window, and **Start over**, offer Undo too. An Undo that would replace
+  newer entries can itself be undone. A removal or a drag can't be undone after a link, a fresh
+  start or a change in another tab, since the site may then be a different one.
 
 ## The code
 
 In site/src, `rules/` has the rules and their claims, `drawing/` turns them into shapes, and
 `views/` has the markup. `state.stet` holds what's entered and all that follows from it, and
-`names.stet` tells the obstacles apart. `rules/promises.stet` states the main rules from end to end.
+`names.stet` tells the obstacles and the windows apart. `rules/outlook.stet` judges one window,
+`rules/apartment.stet` joins them, and `rules/promises.stet` states the main rules from end to end.
 The second model is `rules/model.tests`, `rules/reckoning.tests` adds up its minutes, and
 `figures.tests` compares the page with them.
 
