@@ -47,6 +47,19 @@ it to the buyer.
 - Links and saved studies from before there were several windows have one. A build from back then
   refuses newer ones.
 
+### Two spans of hours
+
+- A wish has one span of hours or two, each set in half hours. Either of two can be removed.
+- A day's sun for the wish is that of both spans together, and neither has to have any by itself.
+  They may touch or overlap, and a minute that's in both counts once.
+- The answer and its reasons, the floor that clears the neighbors, the floors' bars, the table's
+  lowest floors and the warning that the sun can't fit all use both spans. The day's periods and the
+  year's and months' figures use neither.
+- The wish's sentence gives both, the earlier first, and the year's chart outlines both.
+- With one span, just its own minutes count. Adding a second never raises the recommended floor, and
+  which was entered first changes no answer.
+- The example has one span, as do links and saved studies from before there could be two.
+
 ### The day that's shown
 
 When a study opens, a season is chosen or the latitude crosses the equator, a day that's outside the
