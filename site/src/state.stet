@@ -9,7 +9,7 @@ import ./rules/drags { Drags }
 import ./rules/site { Building, Site }
 import ./rules/study { Study, example }
 import ./rules/sun
-import ./rules/wish { Season, Wish, all_day }
+import ./rules/wish { Season, Wish }
 import ./rules/year { Year }
 import ./words
 
@@ -86,7 +86,7 @@ tested claim @daylight.periods.any(it => it.from <= @minute < it.to and it.light
 tested claim @window_day.periods.any(it => it.from <= @minute < it.to and it.light == @window_light)
 tested claim (@light == :sunny) == @window_lights.has(:sunny)
 
-tested claim if @study.wish.hours == all_day and @span.has(@day) {
+tested claim if @study.wish.is_all_day() and @span.has(@day) {
   @advice.ratings[@study.floor - 1].least <= @daylight.sunny
     and (@daylight.sunny >= @study.wish.minutes
       or not (@advice.lowest_floor is some(lowest) and lowest <= @study.floor))

@@ -21,7 +21,7 @@ pub data Advice {
 spec fn meets(apartment: Apartment, floor: Floor, wish: Wish) -> Bool {
   every day: Day {
     if wish.covers(apartment.latitude, day) {
-      sun_minutes(apartment, floor, day, wish.hours) >= wish.minutes
+      sun_minutes(apartment, floor, day, wish.times()) >= wish.minutes
     }
   }
 }
@@ -34,12 +34,12 @@ spec fn days_short(apartment: Apartment, floor: Floor, wish: Wish) -> Int {
 spec fn falls_short(apartment: Apartment, floor: Floor, wish: Wish, day: Int) -> Bool {
   0 <= day < days_in_year
     and wish.covers(apartment.latitude, day)
-    and sun_minutes(apartment, floor, day, wish.hours) < wish.minutes
+    and sun_minutes(apartment, floor, day, wish.times()) < wish.minutes
 }
 
 spec fn clears(apartment: Apartment, floor: Floor, wish: Wish) -> Bool {
   every day: Day {
-    if wish.covers(apartment.latitude, day) { is_clear(apartment, floor, day, wish.hours) }
+    if wish.covers(apartment.latitude, day) { is_clear(apartment, floor, day, wish.times()) }
   }
 }
 
@@ -104,7 +104,7 @@ pub fn Advice.new(apartment: Apartment, wish: Wish) -> Advice {
 
   spec top = ratings[apartment.floors - 1]
   prove every rating in ratings { rating.least <= top.least } by {
-    floors.higher_is_never_darker(apartment, rating.floor, top.floor, top.darkest_day, wish.hours)
+    floors.higher_is_never_darker(apartment, rating.floor, top.floor, top.darkest_day, wish.times())
   }
 
   clear_floor = season.map(it => it.clear_floor).max() else 1
@@ -113,7 +113,7 @@ pub fn Advice.new(apartment: Apartment, wish: Wish) -> Advice {
   // A floor is clear all season just when it is on each day.
   prove every floor: Floor {
     clears(apartment, floor, wish)
-      == every it in season { is_clear(apartment, floor, it.day, wish.hours) }
+      == every it in season { is_clear(apartment, floor, it.day, wish.times()) }
   }
 
   prove every floor: Floor {
@@ -136,10 +136,10 @@ pub fn Advice.new(apartment: Apartment, wish: Wish) -> Advice {
 spec fn is_true(rating: Rating, apartment: Apartment, wish: Wish) -> Bool {
   (rating.days_short == 0) == meets(apartment, rating.floor, wish)
     and wish.covers(apartment.latitude, rating.darkest_day)
-    and rating.least == sun_minutes(apartment, rating.floor, rating.darkest_day, wish.hours)
+    and rating.least == sun_minutes(apartment, rating.floor, rating.darkest_day, wish.times())
     and every day: Day {
       if wish.covers(apartment.latitude, day) {
-        rating.least <= sun_minutes(apartment, rating.floor, day, wish.hours)
+        rating.least <= sun_minutes(apartment, rating.floor, day, wish.times())
       }
     }
 }
@@ -150,11 +150,11 @@ proof fn higher_floors_meet_it(apartment: Apartment, wish: Wish, lower: Floor, h
   claim meets(apartment, higher, wish)
 
   prove every day: Day {
-    sun_minutes(apartment, lower, day, wish.hours)
-      <= sun_minutes(apartment, higher, day, wish.hours)
+    sun_minutes(apartment, lower, day, wish.times())
+      <= sun_minutes(apartment, higher, day, wish.times())
   } by {
     // Each day by itself is no darker on the higher floor.
-    floors.higher_is_never_darker(apartment, lower, higher, day, wish.hours)
+    floors.higher_is_never_darker(apartment, lower, higher, day, wish.times())
   }
 }
 
@@ -165,14 +165,15 @@ fn survey(apartment: Apartment, wish: Wish) -> List<SunByFloor> {
 
   claim every it in result {
     it.minutes.size == apartment.floors + 1 and every floor in 1..=apartment.floors {
-      it.minutes[floor] == sun_minutes(apartment, floor, it.day, wish.hours)
+      it.minutes[floor] == sun_minutes(apartment, floor, it.day, wish.times())
     }
   }
 
-  claim every it in result { it.tells_clear_floors(apartment, wish.hours) }
+  claim every it in result { it.tells_clear_floors(apartment, wish.times()) }
   claim result.map(it => it.day) == wish.span(apartment.latitude).days()
 
-  wish.span(apartment.latitude).days().map(day => SunByFloor(apartment, day, wish.hours))
+  times = wish.times()
+  wish.span(apartment.latitude).days().map(day => SunByFloor(apartment, day, times))
 }
 
 // Counting a floor's short days among the span's is the same as counting them in the whole year.

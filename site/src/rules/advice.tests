@@ -32,6 +32,28 @@ test "only sun in the chosen hours counts" {
   expect Advice(Apartment(open_site), Wish { ..lunch, minutes: 61 }).lowest_floor is none
 }
 
+test "two spans' sun is added up, and a minute that's in both counts once" {
+  (second, most) = each(
+    (Hours { from: 840, to: 870 }, 90),    // Apart.
+    (Hours { from: 660, to: 690 }, 90),    // Touching.
+    (Hours { from: 630, to: 690 }, 90),    // Overlapping.
+    (Hours { from: 630, to: 660 }, 60),    // Within the first.
+    (Hours { from: 600, to: 660 }, 60),    // The same.
+    (Hours { from: 1380, to: 1440 }, 60),  // After dark.
+  )
+  first = Hours { from: 600, to: 660 }
+  (hours, second_hours) = each((first, second), (second, first))
+  wish = Wish { ..winter(most), hours, second_hours }
+  expect Advice(Apartment(open_site), wish).lowest_floor == 1
+  expect Advice(Apartment(open_site), Wish { ..wish, minutes: most + 1 }).lowest_floor is none
+}
+
+test "a neighbor that only takes sun between the spans is cleared by every floor" {
+  (hours, second_hours) = (Hours { from: 0, to: 660 }, Hours { from: 780, to: 1440 })
+  advice = Advice(Apartment(shaded_site), Wish { ..winter(60), hours, second_hours })
+  expect advice.clear_floor == 1 and advice.ratings[0].least == 456 - 120
+}
+
 test "one dark day at either end of the season rules a floor out" {
   // At 70° north, the sun stays down while it's more than 20° south of the equator.
   apartment = Apartment(Site { ..open_site, latitude: 70.0 })
@@ -62,18 +84,20 @@ test "each rating agrees with counting that floor's minutes" (
   seed: u32,
   first: Day,
   hours: Hours,
+  second_hours: Hours?,
   minutes: Amount,
 ) {
   site = each(crowded_site(seed), corner_site(seed))
   apartment = Apartment(each(site, with_open_top(site)))
   dates = Span { first, last: (first + 2) % 366 }
-  advice = Advice(apartment, Wish { minutes, hours, season: :dates, dates })
+  advice = Advice(apartment, Wish { minutes, hours, second_hours, season: :dates, dates })
+  times = Set.of([hours, second_hours else hours].flat_map(it => {
+    List.filled_by(it.to - it.from, i => it.from + i)
+  }))
+
   for rating in advice.ratings {
     days = dates.days().map(day => {
-      List.filled_by(
-        hours.to - hours.from,
-        i => apartment.light_at(rating.floor, day, hours.from + i),
-      )
+      times.map(minute => apartment.light_at(rating.floor, day, minute))
     })
 
     sun = days.map(lights => lights.count(light => light == :sunny))

@@ -1,26 +1,25 @@
 // One day's sun on every floor at once.
 import ./apartment { Apartment }
-import ./calendar { Day, Minute, minutes_in_day }
+import ./calendar { Day, Minute }
 import ./site { Floor }
 import ./sun
-import ./wish { Hours }
 
 // The plain meaning of a floor's sun, counted a minute at a time.
-pub spec fn sun_minutes(apartment: Apartment, floor: Floor, day: Day, hours: Hours) -> Int {
-  range_list(hours.from, hours.to).count(minute => is_sunny(apartment, floor, day, minute))
+pub spec fn sun_minutes(apartment: Apartment, floor: Floor, day: Day, times: [Minute]) -> Int {
+  times.count(minute => is_sunny(apartment, floor, day, minute))
 }
 
-spec fn is_sunny(apartment: Apartment, floor: Floor, day: Day, minute: Int) -> Bool {
-  0 <= minute < minutes_in_day and apartment.light_at(floor, day, minute) == :sunny
+spec fn is_sunny(apartment: Apartment, floor: Floor, day: Day, minute: Minute) -> Bool {
+  apartment.light_at(floor, day, minute) == :sunny
 }
 
-// Whether no neighbor takes any of the sun in these hours.
-pub spec fn is_clear(apartment: Apartment, floor: Floor, day: Day, hours: Hours) -> Bool {
-  every minute in hours.from..hours.to { not is_shaded(apartment, floor, day, minute) }
+// Whether no neighbor takes any of the sun at these times.
+pub spec fn is_clear(apartment: Apartment, floor: Floor, day: Day, times: [Minute]) -> Bool {
+  every minute in times { not is_shaded(apartment, floor, day, minute) }
 }
 
-spec fn is_shaded(apartment: Apartment, floor: Floor, day: Day, minute: Int) -> Bool {
-  0 <= minute < minutes_in_day and apartment.light_at(floor, day, minute) is :blocked(:building(_))
+spec fn is_shaded(apartment: Apartment, floor: Floor, day: Day, minute: Minute) -> Bool {
+  apartment.light_at(floor, day, minute) is :blocked(:building(_))
 }
 
 pub proof fn higher_is_never_darker(
@@ -28,10 +27,10 @@ pub proof fn higher_is_never_darker(
   lower: Floor,
   higher: Floor,
   day: Day,
-  hours: Hours,
+  times: [Minute],
 ) {
   require lower <= higher
-  claim sun_minutes(apartment, lower, day, hours) <= sun_minutes(apartment, higher, day, hours)
+  claim sun_minutes(apartment, lower, day, times) <= sun_minutes(apartment, higher, day, times)
 }
 
 pub proof fn more_sunny_minutes(
@@ -39,13 +38,13 @@ pub proof fn more_sunny_minutes(
   other: Apartment,
   floor: Floor,
   day: Day,
-  hours: Hours,
+  times: [Minute],
 ) {
   require every minute: Minute {
     if one.light_at(floor, day, minute) == :sunny { other.light_at(floor, day, minute) == :sunny }
   }
 
-  claim sun_minutes(one, floor, day, hours) <= sun_minutes(other, floor, day, hours)
+  claim sun_minutes(one, floor, day, times) <= sun_minutes(other, floor, day, times)
 }
 
 // `minutes` is indexed by floor. From `clear_floor` up, no neighbor takes any sun from a floor that
@@ -53,45 +52,45 @@ pub proof fn more_sunny_minutes(
 // clear, so `clear_top_floor` is how high the top one has to be.
 pub data SunByFloor { day: Day, minutes: List<Int>, clear_floor: Int, clear_top_floor: Int }
 
-pub spec fn SunByFloor.tells_clear_floors(self, apartment: Apartment, hours: Hours) -> Bool {
+pub spec fn SunByFloor.tells_clear_floors(self, apartment: Apartment, times: [Minute]) -> Bool {
   @clear_floor <= @clear_top_floor and every floor: Floor {
     (if apartment.has_overhang(floor) {
-      (@clear_floor <= floor) == is_clear(apartment, floor, @day, hours)
+      (@clear_floor <= floor) == is_clear(apartment, floor, @day, times)
     })
       and (if floor >= apartment.floors {
-        (@clear_top_floor <= floor) == is_clear(apartment, floor, @day, hours)
+        (@clear_top_floor <= floor) == is_clear(apartment, floor, @day, times)
       })
   }
 }
 
-pub fn SunByFloor.new(apartment: Apartment, day: Day, hours: Hours) -> SunByFloor {
+pub fn SunByFloor.new(apartment: Apartment, day: Day, times: [Minute]) -> SunByFloor {
   claim result.day == day and result.minutes.size == apartment.floors + 1
   claim every floor in 1..=apartment.floors {
-    result.minutes[floor] == sun_minutes(apartment, floor, day, hours)
+    result.minutes[floor] == sun_minutes(apartment, floor, day, times)
   }
 
-  claim result.tells_clear_floors(apartment, hours)
+  claim result.tells_clear_floors(apartment, times)
 
   // `found` has the lowest sunny floor at each minute that has one.
   track = sun.track(apartment.latitude, day)
   var found = List<Int>(), clear_floor = 1, clear_top_floor = 1
-  for minute in hours.from..hours.to {
+  for at, minute in times {
     invariant every floor: Floor {
       found.count(lowest => lowest <= floor)
-        == range_list(hours.from, minute).count(it => is_sunny(apartment, floor, day, it))
+        == times[..at].count(it => is_sunny(apartment, floor, day, it))
     }
 
     invariant every floor: Floor {
       if apartment.has_overhang(floor) {
         (clear_floor <= floor)
-          == every it in hours.from..minute { not is_shaded(apartment, floor, day, it) }
+          == every it in times[..at] { not is_shaded(apartment, floor, day, it) }
       }
     }
 
     invariant every floor: Floor {
       if floor >= apartment.floors {
         (clear_top_floor <= floor)
-          == every it in hours.from..minute { not is_shaded(apartment, floor, day, it) }
+          == every it in times[..at] { not is_shaded(apartment, floor, day, it) }
       }
     }
 

@@ -8,7 +8,7 @@ import ./floors { sun_minutes }
 import ./outlook { Outlook, is_well_above, is_well_below }
 import ./site { Floor, Site, Window }
 import ./sun { Ray }
-import ./wish { Hours, Wish, all_day }
+import ./wish { Wish }
 import ./year { Year }
 
 // A buyer is never promised sun unless one window has it both in front of its own wall and clear of
@@ -65,7 +65,7 @@ pub proof fn advice_holds_all_season(site: Site, wish: Wish, floor: Floor, day: 
   require floor <= site.floors and wish.covers(site.latitude, day)
   claim if Advice(Apartment(site), wish) returns advice and advice.lowest_floor is some(lowest) {
     lowest <= site.floors
-      and (floor < lowest or sun_minutes(Apartment(site), floor, day, wish.hours) >= wish.minutes)
+      and (floor < lowest or sun_minutes(Apartment(site), floor, day, wish.times()) >= wish.minutes)
   }
 }
 
@@ -100,11 +100,11 @@ pub proof fn a_new_window_never_raises_the_floor(site: Site, larger: Site, wish:
   spec (smaller_home, larger_home) = (Apartment(site), Apartment(larger))
   prove every floor: Floor {
     every day: Day {
-      sun_minutes(smaller_home, floor, day, wish.hours)
-        <= sun_minutes(larger_home, floor, day, wish.hours)
+      sun_minutes(smaller_home, floor, day, wish.times())
+        <= sun_minutes(larger_home, floor, day, wish.times())
     }
   } by {
-    a_new_window_darkens_no_day(site, larger, floor, day, wish.hours)
+    a_new_window_darkens_no_day(site, larger, floor, day, wish.times())
   }
 }
 
@@ -113,11 +113,11 @@ proof fn a_new_window_darkens_no_day(
   larger: Site,
   floor: Floor,
   day: Day,
-  hours: Hours,
+  times: [Minute],
 ) {
   require adds_windows(larger, site)
-  claim sun_minutes(Apartment(site), floor, day, hours)
-    <= sun_minutes(Apartment(larger), floor, day, hours)
+  claim sun_minutes(Apartment(site), floor, day, times)
+    <= sun_minutes(Apartment(larger), floor, day, times)
 
   prove every minute: Minute {
     if Apartment(site).light_at(floor, day, minute) == :sunny {
@@ -127,7 +127,7 @@ proof fn a_new_window_darkens_no_day(
     a_new_window_loses_no_sun(site, larger, floor, day, minute)
   }
 
-  floors.more_sunny_minutes(Apartment(site), Apartment(larger), floor, day, hours)
+  floors.more_sunny_minutes(Apartment(site), Apartment(larger), floor, day, times)
 }
 
 // Below the roof of a neighbor that it's within, a window has no sun. Above it, that takes none.
@@ -148,11 +148,13 @@ pub proof fn a_window_within_a_neighbor(
 }
 
 // The year's charts and totals count the same minutes as the advice does, on the chosen floor.
-pub proof fn year_is_the_chosen_floors(site: Site, floor: Floor) {
+pub proof fn year_is_the_chosen_floors(site: Site, floor: Floor, wish: Wish) {
+  require wish.is_all_day()
+
   spec home = Apartment(site)
   claim if Year(home, floor) returns year {
     every day: Day {
-      year.days[day].sunny == sun_minutes(home, floor, day, all_day)
+      year.days[day].sunny == sun_minutes(home, floor, day, wish.times())
     }
   }
 }

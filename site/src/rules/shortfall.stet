@@ -1,17 +1,16 @@
 // Why a floor doesn't get more sun in the wish's hours of one day.
 import ./apartment { Apartment }
-import ./calendar { Day }
+import ./calendar { Day, Minute }
 import ./outlook { Light, Obstacle }
 import ./site { Floor }
-import ./wish { Hours }
 
 pub data Loss { obstacle: Obstacle, minutes: Int }
 
 // `daylight` is the minutes that the sun is up in those hours.
 pub data Shortfall { daylight: Int, losses: List<Loss> }
 
-pub fn Shortfall.new(apartment: Apartment, floor: Floor, day: Day, hours: Hours) -> Shortfall {
-  spec seen = lights_in(apartment, floor, day, hours)
+pub fn Shortfall.new(apartment: Apartment, floor: Floor, day: Day, times: [Minute]) -> Shortfall {
+  spec seen = lights_in(apartment, floor, day, times)
   claim result.daylight == seen.count(light => light != :night)
 
   // Just the obstacles that take some sun are listed, each once and with its own minutes.
@@ -29,7 +28,7 @@ pub fn Shortfall.new(apartment: Apartment, floor: Floor, day: Day, hours: Hours)
     result.losses[i - 1].minutes >= result.losses[i].minutes
   }
 
-  lights = lights_in(apartment, floor, day, hours)
+  lights = lights_in(apartment, floor, day, times)
   all = obstacles(apartment)
   var losses = List<Loss>()
   for at, obstacle in all {
@@ -57,9 +56,9 @@ fn obstacles(apartment: Apartment) -> List<Obstacle> {
   all
 }
 
-fn lights_in(apartment: Apartment, floor: Floor, day: Day, hours: Hours) -> List<Light> {
-  claim result.size == hours.to - hours.from
-  claim every i, light in result { light == apartment.light_at(floor, day, hours.from + i) }
+fn lights_in(apartment: Apartment, floor: Floor, day: Day, times: [Minute]) -> List<Light> {
+  claim result.size == times.size
+  claim every i, light in result { light == apartment.light_at(floor, day, times[i]) }
 
-  List.filled_by(hours.to - hours.from, i => apartment.light_at(floor, day, hours.from + i))
+  times.map(minute => apartment.light_at(floor, day, minute))
 }

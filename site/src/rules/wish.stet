@@ -1,5 +1,5 @@
 // What the buyer asks for: so much sun a day, between certain hours, all through a season.
-import ./calendar { Day, Month, Span, Time, minutes_in_day, month_of }
+import ./calendar { Day, Minute, Month, Span, Time, minutes_in_day, month_of }
 import ./sun { Latitude }
 
 pub table Season | label: Str {
@@ -18,8 +18,35 @@ pub const all_day = Hours { from: 0, to: minutes_in_day }
 
 pub type Amount = Int where 1 <= it <= minutes_in_day
 
-// `dates` is only used if the season is `:dates`.
-pub data Wish { minutes: Amount, hours: Hours, season: Season, dates: Span }
+// `dates` is only used if the season is `:dates`. The spans of hours are in the order that they
+// were entered, and may overlap.
+pub data Wish {
+  minutes: Amount,
+  hours: Hours,
+  second_hours: Hours? = none,
+  season: Season,
+  dates: Span,
+}
+
+// Whether sun in this minute counts toward the wish.
+pub fn Wish.counts(self, minute: Int) -> Bool {
+  @hours.from <= minute < @hours.to
+    or (@second_hours is some(second) and second.from <= minute < second.to)
+}
+
+// The minutes of the day that count, in order. One that's in both spans is only listed once.
+pub fn Wish.times(self) -> List<Minute> {
+  claim result == range_list(0, minutes_in_day).filter(minute => @counts(minute))
+
+  var times = List<Minute>()
+  for minute in 0..minutes_in_day {
+    if @counts(minute) { times.push(minute) }
+  }
+
+  times
+}
+
+pub fn Wish.is_all_day(self) -> Bool { @times().size == minutes_in_day }
 
 // The plain meaning of the days that a wish is about. The equator itself has the north's seasons.
 pub spec fn Wish.covers(self, latitude: Latitude, day: Day) -> Bool {

@@ -1,7 +1,6 @@
 // The answer to the buyer's question.
 import ../rules/advice { Rating }
 import ../rules/shortfall { Shortfall }
-import ../rules/wish { all_day }
 import ../state
 import ../words
 
@@ -47,7 +46,7 @@ pub view Verdict() {
 
 // Only the wish's hours are counted, and there may be more sun outside them.
 fn in_those_hours() -> Text {
-  if state.wish.hours == all_day { "" } else { " in those hours" }
+  if state.wish.is_all_day() { "" } else { " in those hours" }
 }
 
 fn least_sun(rating: Rating) -> Text { words.duration(rating.least) + in_those_hours() }
@@ -103,7 +102,7 @@ view Clearance() {
 
 // No floor gets more sun than the top one, so what holds that back holds them all back.
 view Cause(top: Rating) {
-  live shortfall = Shortfall(state.apartment, top.floor, top.darkest_day, state.wish.hours)
+  live shortfall = Shortfall(state.apartment, top.floor, top.darkest_day, state.wish.times())
   live losses = @shortfall.losses.map(it => {
     "{words.obstacle_name(state.neighbor_names, it.obstacle)} takes {words.duration(it.minutes)}"
   })
@@ -124,7 +123,7 @@ view Cause(top: Rating) {
       " less than the {words.duration(state.wish.minutes)} that’s wished for."
     }
     if not @losses.is_empty() {
-      if state.wish.hours != all_day { " In those hours," }
+      if not state.wish.is_all_day() { " In those hours," }
       " {@losses.join(", ")}."
     }
   </li>

@@ -88,7 +88,7 @@ view HoursField(hours: Hours) {
     value={edit @thumbs}
     on.input={store()}
   />
-  if state.wish.minutes > hours.to - hours.from {
+  if state.wish.minutes > state.wish.times().size {
     <p class="hint danger" role="alert">
       "{words.duration(state.wish.minutes)} of sun can’t fit in those hours."
     </p>

@@ -2,7 +2,6 @@
 import ../drawing/path { Spot }
 import ../drawing/year_shapes { Region }
 import ../rules/calendar { Month, days_in_year, minutes_in_day }
-import ../rules/wish { all_day }
 import ../state
 import ../words
 import ./surface { Surface }
@@ -122,7 +121,7 @@ view DailyHours() {
       for minutes in 240..@height by 240 { <path class="grid" d="M0,{minutes}H{width}"/> }
 
       // This graph counts the whole day, so a wish for certain hours can't be read off it.
-      if state.wish.hours == all_day {
+      if state.wish.is_all_day() {
         for piece in year_shapes.pieces(state.span) key piece.first {
           <path
             class="wished-amount"
