@@ -10,7 +10,7 @@ import ./rules/model { modeled_day, modeled_window, with_open_top }
 import ./rules/outlook { Light, Outlook }
 import ./rules/reckoning {
   Fare, close_study, corner_study, lowest_alone, date_in_2028, daylight_minutes, days_in_month,
-  fare, season_days, stretches, sunny_minutes,
+  fare, in_wished_hours, season_days, stretches, sunny_minutes, two_span_study,
 }
 import ./rules/samples { facing, first_view, one_window, spire_site }
 import ./rules/site { Balcony, Building, Site, Window }
@@ -83,9 +83,23 @@ fn expect_advice(tab: BrowserTab, study: Study) -> Int? {
   fares.find_where(it => it.days_short == 0).map(i => i + 1)
 }
 
+fn entered_hours(wish: Wish) -> List<Hours> {
+  if wish.second_hours is some(second) { [wish.hours, second] } else { [wish.hours] }
+}
+
+fn is_whole_day(wish: Wish) -> Bool { in_wished_hours(wish, List.filled(1440, 0)).size == 1440 }
+
 fn wish_sentence(study: Study) -> Text {
-  (days, hours) = (season_days(study), study.wish.hours)
-  times = if hours == all_day { "" } else { " between {clock(hours.from)} and {clock(hours.to)}" }
+  days = season_days(study)
+  spans = entered_hours(study.wish).map(it => "between {clock(it.from)} and {clock(it.to)}")
+  times = if spans.size == 2 {
+    " in all, {spans.sorted().join(" and ")}"
+  } else if is_whole_day(study.wish) {
+    ""
+  } else {
+    " {spans[0]}"
+  }
+
   dates = match days.size {
     1 => date(days[0])
     366 => "every day of the year"
@@ -96,7 +110,7 @@ fn wish_sentence(study: Study) -> Text {
 }
 
 fn wished_sun(study: Study, minutes: Int) -> Text {
-  duration(minutes) + (if study.wish.hours == all_day { "" } else { " in those hours" })
+  duration(minutes) + (if is_whole_day(study.wish) { "" } else { " in those hours" })
 }
 
 fn this_floor(study: Study, it: Fare) -> Text {
@@ -124,10 +138,10 @@ fn clearance(study: Study, fares: [Fare]) -> Text {
 // Obstacles that take as much are in the order of `shades`.
 fn cause(study: Study, top: Fare) -> Text {
   (floor, wish) = (study.site.floors, study.wish)
-  lights = modeled_day(study.site, floor, top.darkest_day)[wish.hours.from..wish.hours.to]
+  lights = in_wished_hours(wish, modeled_day(study.site, floor, top.darkest_day))
   var said = "The darkest day on floor {floor}, the top, is {date(top.darkest_day)}."
   if daylight_minutes(lights) < wish.minutes {
-    hours = if wish.hours == all_day { "" } else { " in those hours" }
+    hours = if is_whole_day(wish) { "" } else { " in those hours" }
     said.add(" It has {duration(daylight_minutes(lights))} of daylight{hours},")
     said.add(" less than the {duration(wish.minutes)} that’s wished for.")
   }
@@ -138,7 +152,7 @@ fn cause(study: Study, top: Fare) -> Text {
     .sorted_by(it => -it.1)
     .map(((name, minutes)) => "{name} takes {duration(minutes)}")
   if losses.is_empty() { return said }
-  "{said}{if wish.hours == all_day { "" } else { " In those hours," }} {losses.join(", ")}."
+  "{said}{if is_whole_day(wish) { "" } else { " In those hours," }} {losses.join(", ")}."
 }
 
 // The bars are measured against the wish's dashed line.
@@ -186,6 +200,16 @@ fn expect_chart(tab: BrowserTab, study: Study, year: [List<Light>]) {
     expect tab.texts(css(".legend [data-tone={it.tone}]"))
       == if expected == "" { [] } else { [it.name] }
   }
+
+  // Each span of hours has a box on the season's first day, as far as the chart goes.
+  first_box = ".wished-hours[x='{season_days(study)[0]}']"
+  expect tab.count(css(first_box)) == entered_hours(study.wish).size
+  for it in entered_hours(study.wish) {
+    (from, to) = (max(F64(it.from), top), min(F64(it.to), top + height))
+    expect tab.count(css("{first_box}[y='{from}'][height='{to - from}']")) == 1
+  }
+
+  expect (tab.count(css(".wished-amount")) > 0) == is_whole_day(study.wish)
 }
 
 // A graph begins at its baseline, and then has a step for each day.
@@ -327,17 +351,28 @@ test "a generated apartment's figures are the model's, as a whole and at each wi
   expect_figures(open_study(study), study)
 }
 
+test "a generated wish with two spans of hours gets the model's figures" {
+  set_time_limit(120s)
+  study = two_span_study(u32(each(0..12)))
+  expect_figures(open_study(study), study)
+}
+
 test "a wish that no floor meets gets the model's reasons" {
   set_time_limit(120s)
-  seed = u32(each(0..16))
-  var study = if seed < 12 { close_study(seed) } else { corner_study(seed) }
+  seed = u32(each(0..22))
+  var study = match seed {
+    0..=11 => close_study(seed)
+    12..=15 => corner_study(seed)
+    else => two_span_study(seed)
+  }
+
   study.floor = 1
   study.site.floors = 6
   if each(false, true) { study.site = with_open_top(study.site) }
 
   // The wish is for all of the daylight on the darkest day, or for a minute more than there is.
-  (hours, day) = (study.wish.hours, fare(study, 6).darkest_day)
-  daylight = daylight_minutes(modeled_day(study.site, 6, day)[hours.from..hours.to])
+  day = fare(study, 6).darkest_day
+  daylight = daylight_minutes(in_wished_hours(study.wish, modeled_day(study.site, 6, day)))
   study.wish.minutes = daylight + study.site.windows[0].facing % 2
   tab = open_study(study)
   expect tab.is_visible("No floor meets the wish")

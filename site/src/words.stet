@@ -4,7 +4,7 @@ import ./rules/block { Block }
 import ./rules/calendar { Day, Span, date_of, days_in_year, month_of }
 import ./rules/compass { Bearing }
 import ./rules/outlook { Light, Obstacle }
-import ./rules/wish { Wish, all_day }
+import ./rules/wish { Hours, Wish, all_day }
 
 pub fn clock(time: Int) -> Text { "{(time / 60).zero_pad(2)}:{(time % 60).zero_pad(2)}" }
 
@@ -22,10 +22,9 @@ pub fn date(day: Day) -> Text { "{date_of(day)} {month_of(day).label}" }
 pub fn short_date(day: Day) -> Text { "{date_of(day)} {month_of(day).label.first_bytes(3)}" }
 
 pub fn wish_sentence(wish: Wish, span: Span) -> Text {
-  hours = if wish.hours == all_day {
-    ""
-  } else {
-    " between {clock(wish.hours.from)} and {clock(wish.hours.to)}"
+  hours = match wish.hours_in_order() {
+    [earlier, later] => " in all, {between(earlier)} and {between(later)}"
+    else => if wish.hours == all_day { "" } else { " {between(wish.hours)}" }
   }
 
   days = if span.first == span.last {
@@ -38,6 +37,8 @@ pub fn wish_sentence(wish: Wish, span: Span) -> Text {
 
   "At least {duration(wish.minutes)} of direct sun{hours}, {days}."
 }
+
+fn between(hours: Hours) -> Text { "between {clock(hours.from)} and {clock(hours.to)}" }
 
 const points: List<Text> = [
   "N", "NNE", "NE", "ENE", "E", "ESE", "SE", "SSE", "S", "SSW", "SW", "WSW", "W", "WNW", "NW",

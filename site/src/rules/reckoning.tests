@@ -38,13 +38,22 @@ fn days_from(first: Day, last: Day) -> List<Day> {
   List.filled_by((last - first + 366) % 366 + 1, i => Day((first + i) % 366))
 }
 
+// What's in the first span of a whole day's minutes, and then what the second adds to that.
+pub fn in_wished_hours<T: Copy>(wish: Wish, day: [T]) -> List<T> {
+  first = wish.hours
+  second = wish.second_hours else first
+  day[first.from..first.to]
+    + day[min(second.from, first.from)..min(second.to, first.from)]
+    + day[max(second.from, first.to)..max(second.to, first.to)]
+}
+
 // How a floor fares in the wish's hours. Of days that are equally dark, it has the year's first.
 pub data Fare { least: Int, darkest_day: Day, days_short: Int, is_clear: Bool }
 
 pub fn fare(study: Study, floor: Floor) -> Fare {
   var sun = List<(Int, Day)>(), is_clear = true
   for day in season_days(study) {
-    lights = modeled_day(study.site, floor, day)[study.wish.hours.from..study.wish.hours.to]
+    lights = in_wished_hours(study.wish, modeled_day(study.site, floor, day))
     sun.push((sunny_minutes(lights), day))
     if lights.any(light => light is :blocked(:building(_))) { is_clear = false }
   }
@@ -55,10 +64,10 @@ pub fn fare(study: Study, floor: Floor) -> Fare {
 
 // The lowest floor where this window would meet the wish by itself.
 pub fn lowest_alone(study: Study, window: Window) -> Floor? {
-  (hours, days) = (study.wish.hours, season_days(study))
+  days = season_days(study)
   List.filled_by(study.site.floors, i => Floor(i + 1)).first_where(floor => days.all(day => {
     lights = modeled_window(study.site, window, floor, day)
-    sunny_minutes(lights[hours.from..hours.to]) >= study.wish.minutes
+    sunny_minutes(in_wished_hours(study.wish, lights)) >= study.wish.minutes
   }))
 }
 
@@ -133,5 +142,26 @@ pub fn corner_study(seed: u32) -> Study {
     study.wish.minutes = max(fare(study, study.site.floors - 3).least, 1)
   }
 
+  study
+}
+
+// The same with two spans of hours, for one window or several. Six seeds in a row have spans that
+// are apart, touch, overlap, nest, begin together and fill the day. The next six swap them.
+pub fn two_span_study(seed: u32) -> Study {
+  var rng = random.new(seed + 2000)
+  var study = if seed % 4 == 3 { corner_study(seed) } else { close_study(seed) }
+  (a, b, c, d) =
+    (420 + rng.below(120), 600 + rng.below(90), 750 + rng.below(90), 900 + rng.below(120))
+  (one, other) = [
+    (Hours { from: a, to: b }, Hours { from: c, to: d }),
+    (Hours { from: a, to: b }, Hours { from: b, to: d }),
+    (Hours { from: a, to: c }, Hours { from: b, to: d }),
+    (Hours { from: a, to: d }, Hours { from: b, to: c }),
+    (Hours { from: a, to: b }, Hours { from: a, to: d }),
+    (Hours { from: 0, to: c }, Hours { from: b, to: 1440 }),
+  ][Int(seed) % 6]
+  (study.wish.hours, study.wish.second_hours) =
+    if seed % 12 < 6 { (one, other) } else { (other, one) }
+  study.wish.minutes = max(fare(study, study.site.floors - rng.below(8)).least, 1)
   study
 }

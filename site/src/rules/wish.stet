@@ -46,6 +46,12 @@ pub fn Wish.times(self) -> List<Minute> {
   times
 }
 
+// The earlier comes first. Of two that begin together, that's the one that ends first.
+pub fn Wish.hours_in_order(self) -> List<Hours> {
+  second = @second_hours else return [@hours]
+  [@hours, second].sorted_by(it => (it.from, it.to))
+}
+
 pub fn Wish.is_all_day(self) -> Bool { @times().size == minutes_in_day }
 
 // The plain meaning of the days that a wish is about. The equator itself has the north's seasons.

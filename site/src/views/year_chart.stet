@@ -72,10 +72,9 @@ view Shading(regions: List<Region>) {
           <path class="region" data-tone={words.tone(region.light)} d={region.outline}/>
         }
         for month in Month.all { <path class="rule" d="M{month.first},0V{minutes_in_day}"/> }
-        <WishedHours
-          from={max(state.wish.hours.from, @top)}
-          to={min(state.wish.hours.to, @top + @height)}
-        />
+        for i, hours in state.wish.hours_in_order() key i {
+          <WishedHours from={max(hours.from, @top)} to={min(hours.to, @top + @height)}/>
+        }
         <path class="cursor" d="M{F64(state.day) + 0.5},0V{minutes_in_day}"/>
         <path class="dot-edge" d="M{F64(state.day) + 0.5},{state.minute}h0.001"/>
         <path class="dot" d="M{F64(state.day) + 0.5},{state.minute}h0.001"/>
