@@ -11,6 +11,9 @@ test "nothing spills off a phone, a tablet or a laptop" {
     tab.click(role(:tab, topic))
     expect not tab.overflows_horizontally(css("html, aside, .input input"))
   }
+
+  tab.click("Add a second span")
+  expect not tab.overflows_horizontally(css("html, aside"))
 }
 
 test "a printout says what was entered, in place of the fields" {

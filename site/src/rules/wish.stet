@@ -1,5 +1,5 @@
 // What the buyer asks for: so much sun a day, between certain hours, all through a season.
-import ./calendar { Day, Minute, Month, Span, Time, minutes_in_day, month_of }
+import ./calendar { Day, Minute, Month, Span, Time, minutes_in_day, month_of, noon }
 import ./sun { Latitude }
 
 pub table Season | label: Str {
@@ -53,6 +53,15 @@ pub fn Wish.hours_in_order(self) -> List<Hours> {
 }
 
 pub fn Wish.is_all_day(self) -> Bool { @times().size == minutes_in_day }
+
+// A second span starts out after work, or before it if the first is already later in the day.
+pub fn Wish.new_hours(self) -> Hours {
+  if @hours.from < noon {
+    Hours { from: 15 * 60, to: 18 * 60 }
+  } else {
+    Hours { from: 7 * 60, to: 9 * 60 + 30 }
+  }
+}
 
 // The plain meaning of the days that a wish is about. The equator itself has the north's seasons.
 pub spec fn Wish.covers(self, latitude: Latitude, day: Day) -> Bool {

@@ -10,4 +10,7 @@
   font-size: 0.9rem;
 }
 
+.span { grid-template-columns: 6.9rem minmax(0, 1fr) auto; }
+#add-span { justify-self: start; }
+
 output { font-weight: 600; }

@@ -1,4 +1,5 @@
 // The fields for the buyer's wish.
+import icons { Icon }
 import widgets/range_slider { Range }
 import ../rules/calendar { Span, minutes_in_day }
 import ../rules/wish { Hours, Season, all_day }
@@ -40,7 +41,7 @@ pub view WishForm() {
         on.change={set_dates(Span { ..state.span, last: value })}
       />
     </div>
-    <HoursField hours={state.wish.hours}/>
+    <HoursFields/>
   </div>
 }
 
@@ -48,7 +49,56 @@ fn set_dates(dates: Span) {
   state.change_wish(it => (it.season, it.dates) = (:dates, dates))
 }
 
-view HoursField(hours: Hours) {
+// What each span is called, on the page and by a screen reader.
+table Place | label: Str      | whole: Str         | low: Str              | high: Str {
+  first     | "Count the sun" | "Hours that count" | "Earliest time"       | "Latest time"
+  second    | "And also"      | "Second span"      | "Second span’s start" | "Second span’s end"
+}
+
+view HoursFields() {
+  // The pressed button goes away, so the focus has to be put somewhere.
+  fn add() {
+    state.change_wish(it => it.second_hours = it.new_hours())
+    Window.focus_match("#span-second input", 0)
+  }
+
+  fn keep_only(hours: Hours) {
+    state.change_wish(it => (it.hours, it.second_hours) = (hours, none))
+    Window.focus("add-span")
+  }
+
+  <HoursField
+    place={:first}
+    hours={state.wish.hours}
+    on.change={state.change_wish(it => it.hours = value)}
+    on.remove={if state.wish.second_hours is some(second) { keep_only(second) }}
+  />
+  if state.wish.second_hours is some(second) {
+    <HoursField
+      place={:second}
+      hours={second}
+      on.change={state.change_wish(it => it.second_hours = value)}
+      on.remove={keep_only(state.wish.hours)}
+    />
+  } else {
+    <button id="add-span" class="small" on.click={add()}>
+      <Icon name={icons.plus}/>"Add a second span"
+    </button>
+  }
+  if state.wish.minutes > state.wish.times().size {
+    <p class="hint danger" role="alert">
+      "{words.duration(state.wish.minutes)} of sun can’t fit in those hours."
+    </p>
+  } else if state.wish.second_hours is not none {
+    <p class="hint">"The two spans’ sun is added up. Where they overlap, it counts once."</p>
+  } else {
+    <p class="hint">
+      "Narrow the hours for a buyer who wants morning sun, or who is only home later."
+    </p>
+  }
+}
+
+view HoursField(place: Place, hours: Hours, on.change: Hours, on.remove) {
   var thumbs = Range { low: hours.from, high: hours.to }
 
   task follow_wish {
@@ -64,12 +114,11 @@ view HoursField(hours: Hours) {
       return
     }
 
-    chosen = Hours { from: @thumbs.low, to: @thumbs.high }
-    state.change_wish(it => it.hours = chosen)
+    on.change(Hours { from: @thumbs.low, to: @thumbs.high })
   }
 
-  <div class="labeled">
-    <span>"Count the sun"</span>
+  <div class="labeled span">
+    <span>{place.label}</span>
     <output>
       if hours == all_day {
         "at any time of day"
@@ -77,24 +126,25 @@ view HoursField(hours: Hours) {
         "from {words.clock(hours.from)} to {words.clock(hours.to)}"
       }
     </output>
+    if state.wish.second_hours is not none {
+      <button
+        class="icon ghost small"
+        aria-label="Remove the {place.name} span"
+        on.click={on.remove()}
+      >
+        <Icon name={icons.trash}/>
+      </button>
+    }
   </div>
   <range_slider.Slider
-    aria-label="Hours that count"
-    low_label="Earliest time"
-    high_label="Latest time"
+    id="span-{place.name}"
+    aria-label={place.whole}
+    low_label={place.low}
+    high_label={place.high}
     min={0}
     max={minutes_in_day}
     step={30}
     value={edit @thumbs}
     on.input={store()}
   />
-  if state.wish.minutes > state.wish.times().size {
-    <p class="hint danger" role="alert">
-      "{words.duration(state.wish.minutes)} of sun can’t fit in those hours."
-    </p>
-  } else {
-    <p class="hint">
-      "Narrow the hours for a buyer who wants morning sun, or who is only home later."
-    </p>
-  }
 }

@@ -1,6 +1,6 @@
 // The figures were worked out by a separate program, and not copied from the page.
 import test_tabs { BrowserTab, css, open_tab, role }
-import ./steps { enter }
+import ./steps { enter, enter_two_spans }
 
 with test_tabs
 
@@ -92,4 +92,33 @@ test "hours that are too short are pointed out, and they can't shrink to nothing
   tab.type("Latest time", "720")
   expect tab.texts(css("output")) == ["from 12:00 to 13:00"]
   expect tab.value("Latest time") == "780"
+}
+
+test "a second span starts at the other end of the day, and the focus follows it in and out" {
+  tab = open_wish()
+  (from, added) = each(("690", "from 15:00 to 18:00"), ("720", "from 07:00 to 09:30"))
+  tab.type("Earliest time", from)
+  expect tab.count("Remove the first span") == 0
+  tab.click("Add a second span")
+  expect tab.texts(css("output"))[1] == added and tab.is_focused("Second span’s start")
+  expect tab.count("Add a second span") == 0
+  tab.click("Remove the second span")
+  expect tab.count(css("output")) == 1 and tab.is_focused("Add a second span")
+}
+
+test "a second span is set in half hours, and can't shrink to nothing" {
+  tab = open_wish()
+  tab.click("Add a second span")
+  tab.press("right")
+  tab.type("Second span’s end", "930")
+  expect tab.texts(css("output")) == ["at any time of day", "from 15:30 to 18:00"]
+  expect tab.value("Second span’s end") == "1080"
+}
+
+test "hours that are in both spans only make room for the sun once" {
+  tab = open_wish()
+  enter_two_spans(tab, Hours { from: 600, to: 780 }, Hours { from: 660, to: 840 })
+  expect tab.count(role(:alert)) == 0
+  tab.type("Second span’s end", "810")
+  expect tab.texts(role(:alert)) == ["4 h of sun can’t fit in those hours."]
 }
