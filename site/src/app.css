@@ -41,6 +41,20 @@ aside {
   }
 }
 
+/* If there's room below it, the plan stays put while its key and the fields scroll under it. */
+@media screen and (min-width: 66rem) and (min-height: 28rem) {
+  aside { display: block; scroll-padding-top: 18rem; }
+  aside > :global(:first-child) { display: contents; }
+  aside > :global(:last-child) { margin-top: 0.5rem; }
+
+  aside :global(.plan) {
+    position: sticky;
+    top: 0;
+    z-index: 1;
+    box-shadow: 0 -0.75rem 0 1.1rem var(--panel);
+  }
+}
+
 @media screen and (min-width: 76rem) {
   .masthead p { display: block; }
 }

@@ -28,7 +28,12 @@ ul { margin: 0; padding: 0; list-style: none; }
 
 .periods button:hover { background: color-mix(in oklab, var(--sun) 40%, transparent); }
 
-.shares { display: grid; grid-template-columns: fit-content(45%) 1fr auto; gap: 0.4rem 0.75rem; }
+/* A name only wraps once the bars are down to a fifth of the width. */
+.shares {
+  display: grid;
+  grid-template-columns: minmax(0, max-content) minmax(20%, 1fr) max-content;
+  gap: 0.4rem 0.75rem;
+}
 
 .shares li {
   display: grid;

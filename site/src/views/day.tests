@@ -1,5 +1,5 @@
 // The figures for the example were worked out by a separate program, and not copied from the page.
-import test_tabs { css, open_tab }
+import test_tabs { css, open_tab, role }
 
 with test_tabs
 
@@ -44,4 +44,19 @@ test "a share's bar is its part of the daylight" {
   // That's 194 of 524 minutes.
   style = open_tab("/").attribute(css("[data-tone=building-1] > .bar"), "style") else ""
   expect style.contains("37.02")
+}
+
+test "a long name stays on one line while the bars have room, and never squeezes them out" {
+  set_time_limit(120s)
+  tab = open_tab("/")
+  tab.resize(each(1400, 1366), 900)
+  tab.click(role(:tab, "Neighbors"))
+  tab.type("Name", "Riverside Residences Block G")
+  line = tab.bounding_box(css(".shares [data-tone=sunny]")).height
+  expect tab.bounding_boxes(css(".shares li")).map(it => it.height) == [line, line, line, line]
+
+  // The Maltings takes 194 of the 524 minutes, and the bars keep a fifth of the list's width.
+  tab.type("Name", "W".repeat(40))
+  bar = tab.bounding_box(css(".shares [data-tone=building-1] .bar"))
+  expect bar.width >= 0.2 * 0.37 * tab.bounding_box(css(".shares")).width
 }

@@ -89,3 +89,33 @@ test "a removed window can't be put into another study" {
   (if is_same_tab { tab } else { open_tab("/") }).click("Start over")
   expect not tab.is_visible("Removed Kitchen.") and tab.value("Window name") == "Window 1"
 }
+
+// Whether the target is all on the screen, and hasn't been scrolled out of the fields' panel.
+fn is_in_sight(tab: BrowserTab, target: Str, screen_height: Int) -> Bool {
+  (box, panel) = (tab.bounding_box(target), tab.bounding_box(css("aside")))
+  max(panel.y, 0.0) <= box.y
+    and box.y + box.height <= min(panel.y + panel.height, F64(screen_height))
+}
+
+test "on a small laptop, the plan stays in sight while a window's place is entered" {
+  set_time_limit(120s)
+  (tab, plan) = (open_tab("/"), css(".plan"))
+  height = each(768, 625)  // The second is what a browser's own bars leave of that screen.
+  tab.resize(1366, height)
+  for _ in 0..each(1, 3) { tab.click("Add a window") }
+  window = css(".plan .chosen")
+  before = tab.attribute(css(".plan .chosen > g"), "transform")
+  enter(tab, "Place distance", "20")
+  expect tab.attribute(css(".plan .chosen > g"), "transform") != before
+  expect [plan, window, "Place distance"].all(it => is_in_sight(tab, it, height))
+  expect not tab.bounding_box("Place distance").overlaps(tab.bounding_box(plan))
+
+  // On the way back up, the plan doesn't cover the field that has the focus.
+  for _ in 0..50 {
+    if tab.is_focused("Latitude") { break }
+    tab.press("shift+tab")
+    expect not tab.bounding_box(css(":focus")).overlaps(tab.bounding_box(plan))
+  }
+
+  expect tab.is_focused("Latitude")
+}
