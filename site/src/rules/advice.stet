@@ -56,6 +56,7 @@ pub fn Advice.new(apartment: Apartment, wish: Wish) -> Advice {
   }
 
   // A floor is said to clear the neighbors just when they take none of its sun all season.
+  claim result.clear_floor >= 1
   claim result.is_top_clear == clears(apartment, apartment.floors, wish)
   claim every floor: Floor {
     if apartment.has_overhang(floor) or result.clear_floor >= apartment.floors {
@@ -132,14 +133,56 @@ pub fn Advice.new(apartment: Apartment, wish: Wish) -> Advice {
   }
 }
 
-// A rating's darkest day is in the season, has the sun that it says, and no day has less.
+// Two pieces of advice say the same. How far above the roof `clear_floor` is, is never shown.
+pub spec fn Advice.agrees_with(self, other: Advice) -> Bool {
+  @ratings == other.ratings
+    and @lowest_floor == other.lowest_floor
+    and @is_top_clear == other.is_top_clear
+    and min(@clear_floor, @ratings.size + 1) == min(other.clear_floor, @ratings.size + 1)
+}
+
+// The spans of hours only matter for the minutes that they count.
+pub proof fn follows_the_times(apartment: Apartment, wish: Wish, other: Wish) {
+  require other == Wish { ..wish, hours: other.hours, second_hours: other.second_hours }
+  require identical(wish.times(), other.times())
+  claim if Advice(apartment, wish) returns one and Advice(apartment, other) returns two {
+    one.agrees_with(two)
+  }
+
+  prove every floor: Floor {
+    meets(apartment, floor, wish) == meets(apartment, floor, other)
+  }
+
+  prove every floor: Floor {
+    clears(apartment, floor, wish) == clears(apartment, floor, other)
+  }
+
+  prove every floor: Floor {
+    days_short(apartment, floor, wish) == days_short(apartment, floor, other)
+  }
+
+  if Advice(apartment, wish) returns one and Advice(apartment, other) returns two {
+    prove one.lowest_floor == two.lowest_floor
+    prove every i in 0..apartment.floors { one.ratings[i].least == two.ratings[i].least }
+    prove every i in 0..apartment.floors {
+      one.ratings[i].darkest_day == two.ratings[i].darkest_day
+    }
+
+    prove every i in 0..apartment.floors { one.ratings[i] == two.ratings[i] }
+    prove one.ratings == two.ratings
+  }
+}
+
+// A rating's darkest day is in the season, has the sun that it says, and no day has less. Of days
+// that are equally dark, it's the year's first.
 spec fn is_true(rating: Rating, apartment: Apartment, wish: Wish) -> Bool {
   (rating.days_short == 0) == meets(apartment, rating.floor, wish)
     and wish.covers(apartment.latitude, rating.darkest_day)
     and rating.least == sun_minutes(apartment, rating.floor, rating.darkest_day, wish.times())
     and every day: Day {
       if wish.covers(apartment.latitude, day) {
-        rating.least <= sun_minutes(apartment, rating.floor, day, wish.times())
+        sun = sun_minutes(apartment, rating.floor, day, wish.times())
+        if day < rating.darkest_day { rating.least < sun } else { rating.least <= sun }
       }
     }
 }
@@ -171,6 +214,7 @@ fn survey(apartment: Apartment, wish: Wish) -> List<SunByFloor> {
 
   claim every it in result { it.tells_clear_floors(apartment, wish.times()) }
   claim result.map(it => it.day) == wish.span(apartment.latitude).days()
+  claim are_in_order(result)
 
   times = wish.times()
   wish.span(apartment.latitude).days().map(day => SunByFloor(apartment, day, times))
@@ -189,11 +233,19 @@ proof fn short_days_are_in_the_span(apartment: Apartment, floor: Floor, wish: Wi
   if end > 0 { short_days_are_in_the_span(apartment, floor, wish, end - 1) }
 }
 
+spec fn are_in_order(season: [SunByFloor]) -> Bool {
+  every later in 0..season.size {
+    every earlier in 0..later { season[earlier].day < season[later].day }
+  }
+}
+
 fn rate(season: [SunByFloor], floor: Floor, wished: Int) -> Rating {
   require season.all(it => floor < it.minutes.size)
+  proved require are_in_order(season)
   claim result.floor == floor
   claim season.any(it => it.day == result.darkest_day and it.minutes[floor] == result.least)
   claim season.all(it => result.least <= it.minutes[floor])
+  claim season.all(it => it.day >= result.darkest_day or result.least < it.minutes[floor])
   claim result.days_short == season.count(it => it.minutes[floor] < wished)
   claim (result.days_short == 0) == (result.least >= wished)
 

@@ -68,6 +68,9 @@ pub fn Span.days(self) -> List<Day> {
   claim result == range_list(0, days_in_year).filter(day => @has(day))
   claim result.size == (@last - @first).floor_mod(days_in_year) + 1
   claim not result.is_empty()
+  claim every later in 0..result.size {
+    every earlier in 0..later { result[earlier] < result[later] }
+  }
 
   var days = List<Day>()
   for day in 0..days_in_year {

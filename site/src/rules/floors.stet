@@ -1,16 +1,17 @@
 // One day's sun on every floor at once.
 import ./apartment { Apartment }
-import ./calendar { Day, Minute }
+import ./calendar { Day, Minute, minutes_in_day }
 import ./site { Floor }
 import ./sun
+import ./wish { Wish }
 
 // The plain meaning of a floor's sun, counted a minute at a time.
 pub spec fn sun_minutes(apartment: Apartment, floor: Floor, day: Day, times: [Minute]) -> Int {
   times.count(minute => is_sunny(apartment, floor, day, minute))
 }
 
-spec fn is_sunny(apartment: Apartment, floor: Floor, day: Day, minute: Minute) -> Bool {
-  apartment.light_at(floor, day, minute) == :sunny
+spec fn is_sunny(apartment: Apartment, floor: Floor, day: Day, minute: Int) -> Bool {
+  0 <= minute < minutes_in_day and apartment.light_at(floor, day, minute) == :sunny
 }
 
 // Whether no neighbor takes any of the sun at these times.
@@ -18,8 +19,8 @@ pub spec fn is_clear(apartment: Apartment, floor: Floor, day: Day, times: [Minut
   every minute in times { not is_shaded(apartment, floor, day, minute) }
 }
 
-spec fn is_shaded(apartment: Apartment, floor: Floor, day: Day, minute: Minute) -> Bool {
-  apartment.light_at(floor, day, minute) is :blocked(:building(_))
+spec fn is_shaded(apartment: Apartment, floor: Floor, day: Day, minute: Int) -> Bool {
+  0 <= minute < minutes_in_day and apartment.light_at(floor, day, minute) is :blocked(:building(_))
 }
 
 pub proof fn higher_is_never_darker(
@@ -47,13 +48,36 @@ pub proof fn more_sunny_minutes(
   claim sun_minutes(one, floor, day, times) <= sun_minutes(other, floor, day, times)
 }
 
+pub proof fn more_times(apartment: Apartment, floor: Floor, day: Day, wish: Wish, longer: Wish) {
+  require every minute: Int {
+    if wish.counts(minute) { longer.counts(minute) }
+  }
+
+  claim sun_minutes(apartment, floor, day, wish.times())
+    <= sun_minutes(apartment, floor, day, longer.times())
+
+  count_through_the_day(apartment, floor, day, wish, minutes_in_day)
+  count_through_the_day(apartment, floor, day, longer, minutes_in_day)
+}
+
+// Counting the sun among a wish's times is the same as counting it through the whole day.
+proof fn count_through_the_day(apartment: Apartment, floor: Floor, day: Day, wish: Wish, end: Int) {
+  require 0 <= end <= minutes_in_day
+  claim range_list(0, end)
+      .filter(it => wish.counts(it))
+      .count(it => is_sunny(apartment, floor, day, it))
+    == range_list(0, end).count(it => wish.counts(it) and is_sunny(apartment, floor, day, it))
+
+  if end > 0 { count_through_the_day(apartment, floor, day, wish, end - 1) }
+}
+
 // `minutes` is indexed by floor. From `clear_floor` up, no neighbor takes any sun from a floor that
 // has an overhang. A top floor that has none sees more of the sky, and may have to be higher to be
 // clear, so `clear_top_floor` is how high the top one has to be.
 pub data SunByFloor { day: Day, minutes: List<Int>, clear_floor: Int, clear_top_floor: Int }
 
 pub spec fn SunByFloor.tells_clear_floors(self, apartment: Apartment, times: [Minute]) -> Bool {
-  @clear_floor <= @clear_top_floor and every floor: Floor {
+  1 <= @clear_floor <= @clear_top_floor and every floor: Floor {
     (if apartment.has_overhang(floor) {
       (@clear_floor <= floor) == is_clear(apartment, floor, @day, times)
     })

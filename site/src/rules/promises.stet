@@ -2,13 +2,13 @@
 import ./advice { Advice }
 import ./apartment { Apartment }
 import ./block { Block }
-import ./calendar { Day, Minute }
+import ./calendar { Day, Minute, minutes_in_day }
 import ./compass { toward }
 import ./floors { sun_minutes }
 import ./outlook { Outlook, is_well_above, is_well_below }
 import ./site { Floor, Site, Window }
 import ./sun { Ray }
-import ./wish { Wish }
+import ./wish { Hours, Wish }
 import ./year { Year }
 
 // A buyer is never promised sun unless one window has it both in front of its own wall and clear of
@@ -128,6 +128,65 @@ proof fn a_new_window_darkens_no_day(
   }
 
   floors.more_sunny_minutes(Apartment(site), Apartment(larger), floor, day, times)
+}
+
+// A wish with one span is about that span's minutes, each once, and no other.
+pub proof fn one_span_counts_its_own_minutes(wish: Wish) {
+  require wish.second_hours is none
+  claim wish.times() == range_list(wish.hours.from, wish.hours.to)
+
+  one_span_up_to(wish, minutes_in_day)
+}
+
+proof fn one_span_up_to(wish: Wish, end: Int) {
+  require wish.second_hours is none and 0 <= end <= minutes_in_day
+  claim range_list(0, end).filter(it => wish.counts(it))
+    == range_list(wish.hours.from, max(wish.hours.from, min(wish.hours.to, end)))
+
+  if end > 0 { one_span_up_to(wish, end - 1) }
+}
+
+// A buyer is never promised sun at a time when they're out.
+pub proof fn no_sun_counts_outside_the_spans(wish: Wish, second: Hours, minute: Minute) {
+  require wish.second_hours == second
+  claim wish.times().count(it => it == minute)
+    == if [wish.hours, second].any(it => it.from <= minute < it.to) { 1 } else { 0 }
+}
+
+pub proof fn a_second_span_never_raises_the_floor(site: Site, wish: Wish, second: Hours) {
+  require wish.second_hours is none
+
+  spec longer = Wish { ..wish, second_hours: second }
+  claim if Advice(Apartment(site), wish) returns before
+      and Advice(Apartment(site), longer) returns after
+      and before.lowest_floor is some(floor) {
+    after.lowest_floor is some(lowest) and lowest <= floor
+  }
+
+  spec home = Apartment(site)
+  prove every floor: Floor {
+    every day: Day {
+      sun_minutes(home, floor, day, wish.times()) <= sun_minutes(home, floor, day, longer.times())
+    }
+  } by {
+    floors.more_times(home, floor, day, wish, longer)
+  }
+}
+
+// The reasons for a dark day, and the warning that the sun can't fit, only use `times`.
+pub proof fn the_spans_order_changes_nothing(site: Site, wish: Wish, second: Hours) {
+  require wish.second_hours == second
+
+  spec swapped = Wish { ..wish, hours: second, second_hours: wish.hours }
+  claim wish.times() == swapped.times()
+  claim wish.hours_in_order() == swapped.hours_in_order()
+  claim if Advice(Apartment(site), wish) returns one
+      and Advice(Apartment(site), swapped) returns other {
+    one.agrees_with(other)
+  }
+
+  proof filter_same(range_list(0, minutes_in_day), it => wish.counts(it), it => swapped.counts(it))
+  advice.follows_the_times(Apartment(site), wish, swapped)
 }
 
 // Below the roof of a neighbor that it's within, a window has no sun. Above it, that takes none.

@@ -160,8 +160,12 @@ pub fn two_span_study(seed: u32) -> Study {
     (Hours { from: a, to: b }, Hours { from: a, to: d }),
     (Hours { from: 0, to: c }, Hours { from: b, to: 1440 }),
   ][Int(seed) % 6]
-  (study.wish.hours, study.wish.second_hours) =
-    if seed % 12 < 6 { (one, other) } else { (other, one) }
+  (study.wish.hours, study.wish.second_hours) = if seed % 12 < 6 {
+    (one, other)
+  } else {
+    (other, one)
+  }
+
   study.wish.minutes = max(fare(study, study.site.floors - rng.below(8)).least, 1)
   study
 }

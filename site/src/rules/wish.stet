@@ -37,6 +37,9 @@ pub fn Wish.counts(self, minute: Int) -> Bool {
 // The minutes of the day that count, in order. One that's in both spans is only listed once.
 pub fn Wish.times(self) -> List<Minute> {
   claim result == range_list(0, minutes_in_day).filter(minute => @counts(minute))
+  claim every minute: Minute {
+    result.count(it => it == minute) == if @counts(minute) { 1 } else { 0 }
+  }
 
   var times = List<Minute>()
   for minute in 0..minutes_in_day {
@@ -52,7 +55,11 @@ pub fn Wish.hours_in_order(self) -> List<Hours> {
   [@hours, second].sorted_by(it => (it.from, it.to))
 }
 
-pub fn Wish.is_all_day(self) -> Bool { @times().size == minutes_in_day }
+pub fn Wish.is_all_day(self) -> Bool {
+  claim result == every minute in 0..minutes_in_day { @counts(minute) }
+
+  @times().size == minutes_in_day
+}
 
 // A second span starts out after work, or before it if the first is already later in the day.
 pub fn Wish.new_hours(self) -> Hours {
