@@ -163,12 +163,6 @@ pub proof fn follows_the_times(apartment: Apartment, wish: Wish, other: Wish) {
 
   if Advice(apartment, wish) returns one and Advice(apartment, other) returns two {
     prove one.lowest_floor == two.lowest_floor
-    prove every i in 0..apartment.floors { one.ratings[i].least == two.ratings[i].least }
-    prove every i in 0..apartment.floors {
-      one.ratings[i].darkest_day == two.ratings[i].darkest_day
-    }
-
-    prove every i in 0..apartment.floors { one.ratings[i] == two.ratings[i] }
     prove one.ratings == two.ratings
   }
 }
