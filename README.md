@@ -20,7 +20,10 @@ The page opens with an example. Replace its figures under three tabs, and the an
 - **Neighbors** has up to ten buildings, which the plan and the skyline number, with a key. They can
   also be dragged on the plan, as can the arrow that turns each window. The plan's shadows are those
   at the windows' height.
-- **Buyer's wish** has the hours of sun a day, the season, and which times of day count.
+- **Buyer's wish** has the hours of sun a day, the season, and which times of day count, in one span
+  or two.
+
+On a laptop or a larger screen, the plan stays in sight while the fields scroll under it.
 
 The answer is at the top, with the lowest floor where no neighbor takes any of that sun. If no
 floor meets the wish, it gives the top floor's darkest day, what takes the sun then, and whether
@@ -58,7 +61,8 @@ it to the buyer.
 - The wish's sentence gives both, the earlier first, and the year's chart outlines both.
 - With one span, just its own minutes count. Adding a second never raises the recommended floor, and
   which was entered first changes no answer.
-- The example has one span, as do links and saved studies from before there could be two.
+- The example has one span, as do links and saved studies from before there could be two. A build
+  from back then opens a newer one with just its first span, and doesn't say so.
 
 ### The day that's shown
 
@@ -109,6 +113,15 @@ floors, windows and neighbors of the site that's entered, with no window or neig
     it above, give or take two millimeters. Finding that it's within is only tested.
 12. **A day that's outside a named season gives way to the season's 21st day,** and any other day
     stays. When the page asks for that is only tested.
+13. **The wish's hours are the minutes of its spans, each once, and no other.** With one span, they
+    are just that span's. Rules 3, 5 and 8 are about those minutes. That the page gives them to
+    rule 8, and to the warning that the sun can't fit, is only tested.
+14. **Adding a second span never raises the recommended floor.** If there was a floor to recommend,
+    there still is.
+15. **Swapping the two spans changes no answer.** The minutes that count are the same, and so are
+    the recommended floor, the floors that clear the neighbors, each floor's darkest day, its sun
+    then and its days short, and the order in which the spans are given. That the earlier is given
+    first is only tested.
 
 It's also proved that moving a neighbor changes only its direction and distance, and that a drag's
 Undo changes nothing but the directions and distances that are on record for that drag.
@@ -134,8 +147,9 @@ tested:
   given the program's declination. That's done for the example, for twelve generated studies that
   have every kind of season in each hemisphere, for Sydney, the equator and the Arctic, for 120
   floors with ten neighbors, and with an open top floor. Twelve more have several windows, and there
-  the table and each window's strip are compared too. The reasons for a refusal are compared on
-  sixteen more. Other tests' figures are the owner's, or from a program that isn't kept here.
+  the table and each window's strip are compared too. Another twelve have two spans of hours, which
+  are apart, touch or overlap, in each order. The reasons for a refusal are compared on 22 more.
+  Other tests' figures are the owner's, or from a program that isn't kept here.
 - **All that's drawn.** On generated sites, the plan's shadows have to agree with the count, and
   the skyline's outlines, the months' paths and the hours' marks with the second model. The
   neighbors' numbers have to be apart, inside their pictures, and point to their own buildings. The
@@ -175,7 +189,11 @@ browser's storage.
   as does a change of season in another tab.
 - A season is three whole months, such as December to February, and is half a year later south of
   the equator. Latitude 0 counts as north. Any other run of dates can be chosen. A wish's sun
-  needn't come in one stretch.
+  needn't come in one stretch. Of days that are equally dark, the year's first is named.
+- A new second span is from 15:00 to 18:00, or from 07:00 to 09:30 if the first begins at noon or
+  later. The fields keep the spans in the order that they were entered, and removing one has no
+  Undo. Spans that overlap are still given as two. If together they fill the day, the answers drop
+  "in those hours", and the graph of each day's sun shows the wish.
 - A number's field that's finished with something it can't use goes back to the number that's in
   use, and says so, and what it takes. A decimal comma is read if the browser's language has one.
 - Neighbors with the same name are shown with their places in the list, as in "Harbor Tower (2)". So
