@@ -71,65 +71,61 @@ season gives way to the 21st of the season's first month. Chosen dates leave the
 
 ## The rules
 
-These are proved, for the functions that the page gets its figures from. They speak of the latitude,
-floors, windows and neighbors of the site that's entered, with no window or neighbor left out.
+These are proved of the code that works out the page's figures, for any latitude, floors, windows and
+neighbors. The next section says what they rest on that's only tested.
 
 1. **Each daylight minute is counted once.** A day's periods cover every minute once, in order, and
    say what the light is then. The sunny minutes and those of each obstacle add up to the daylight.
-   A minute is sunny at a window just when nothing is found to be in the way. If something is, the
-   wall is named first, then the overhang, and then the first of the neighbors that's met on the way
-   to the sun. A neighbor is in the way if its shadow reaches above the middle of that floor's
-   window, give or take a millimeter. One whose roof is lower than that is never named. The
-   apartment's minute is sunny just when some window's is, and otherwise goes to one obstacle, in the
-   order that's given above.
-2. **Sun behind a window's own wall never counts for that window.** Every daylight minute whose sun
-   isn't in front of the wall is put down to the wall, and no other is. The apartment loses a minute
-   to the wall just when every window does.
+   - A window has the sun just when nothing is found to be in the way. Otherwise the minute goes to
+     the wall, then the overhang, and then the nearest neighbor that's in the way.
+   - A neighbor is in the way if its shadow reaches above the middle of the window, give or take a
+     millimeter. One whose roof is lower than that is never named.
+   - The apartment has the sun just when some window does. Otherwise the minute goes to one
+     obstacle, as "Several windows" says.
+2. **Sun behind a window's own wall never counts for that window.** All those minutes go to the wall,
+   and no others do. The apartment loses a minute to the wall just when every window does.
 3. **A floor is recommended only if the apartment meets the wish there on every day of the season,**
    under the overhangs that it has. It's a floor that the building has, none below it meets the
    wish, and all above it do. If none is recommended, none meets it. No day of the season has less
-   sun than the one that's called a floor's darkest. Both numbers in "falls short on 65 of 91 days"
-   are exact.
+   sun in the wish's hours than a floor's darkest day. Both numbers in "falls short on 65 of 91
+   days" are exact.
 4. **A season has every day of its three months, and no other,** on either side of the equator. Each
    day of the year is in one of the four.
-5. **A floor is said to clear the neighbors** just when no minute of the season, within the wish's
-   hours, is lost to one. That holds for the lowest that does, for those above it that have an
-   overhang, and for the top floor, which is judged by itself.
-6. **The year is the chosen floor's.** Each of its days has that floor's periods and totals for that
-   date, and counts sunny minutes as the recommendation does. A month's total, average, darkest and
-   sunniest day and main obstacle are those of its own days, and the months add up to the year.
-7. **The switch only affects the top floor.** When it's off, that floor loses no minute to an
-   overhang. Every minute of the floors below is the same either way.
+5. **A floor clears the neighbors just when it loses no minute to one,** in the wish's hours, all
+   season. The page gives the lowest that does. All above it do too, except perhaps a top floor with
+   no overhang, which is judged by itself. A minute behind both the overhang and a neighbor goes to
+   the overhang, so a floor can clear the neighbors and still have a tower in front of it.
+6. **The year's figures are the chosen floor's,** and count sunny minutes as the recommendation does.
+   A month's total, average, darkest and sunniest day and main obstacle come from its own days. The
+   months add up to the year in minutes. The page rounds each total to whole hours, so those that it
+   shows may not quite add up.
+7. **The switch for the top floor's overhang affects no other floor.** When it's off, the top floor
+   loses no minute to an overhang. Every minute of the floors below is the same either way.
 8. **The reasons for a dark day are complete.** Each obstacle that takes sun in the wish's hours is
-   listed once, with its own minutes, most first, and no other is. The daylight is that of those
-   hours. That the page asks about the top floor's darkest day is only tested.
-9. **No two neighbors get the same name,** and none gets the wall's or the overhang's. Each has its
-   own name, with or without its place. That's proved of the exact text. Which ones get a number,
-   and that they don't look alike either, is only tested. The same goes for the windows, of which
-   none gets the name of the table's last row.
+   listed once, with its own minutes, most first, and no other is. The daylight that's given is that
+   of those hours.
+9. **No two neighbors are shown under the same name,** nor one under the wall's or the overhang's.
+   No two windows are either, nor one as "Whole apartment". Each keeps its own name, perhaps with a
+   number added. Which ones get a number, and that the names don't merely look alike, is only tested.
 10. **Adding a window never loses a sunny minute, or raises the recommended floor,** wherever it goes
     in the list. If there was a floor to recommend, there still is.
 11. **A window that's found to be within a neighbor has no sun below that roof,** and loses none to
     it above, give or take two millimeters. Finding that it's within is only tested.
-12. **A day that's outside a named season gives way to the season's 21st day,** and any other day
-    stays. When the page asks for that is only tested.
-13. **The wish's hours are the minutes of its spans, each once, and no other.** With one span, they
-    are just that span's. Rules 3, 5 and 8 are about those minutes. That the page gives them to
-    rule 8, and to the warning that the sun can't fit, is only tested.
+12. **The day that's shown is brought into the season only if it's outside it,** and then becomes
+    the 21st of the season's first month. Chosen dates leave it alone.
+13. **The wish's hours are the minutes of its one or two spans, each once, and no other.**
 14. **Adding a second span never raises the recommended floor.** If there was a floor to recommend,
     there still is.
-15. **Swapping the two spans changes no answer.** The minutes that count are the same, and so are
-    the recommended floor, the floors that clear the neighbors, each floor's darkest day, its sun
-    then and its days short, and the order in which the spans are given. That the earlier is given
-    first is only tested.
-
-It's also proved that moving a neighbor changes only its direction and distance, and that a drag's
-Undo changes nothing but the directions and distances that are on record for that drag.
+15. **Swapping the two spans changes no answer.** The same minutes count. The recommended floor, the
+    floors that clear the neighbors, and each floor's darkest day and days short are the same, as is
+    the order in which the spans are given. That the earlier comes first is only tested.
+16. **A dragged neighbor keeps everything but its direction and distance.** A drag's Undo changes
+    nothing but the directions and distances that were recorded for that drag.
 
 ### Where the proofs stop
 
-They say nothing about a call that panics, and they take the geometry as given. These are only
-tested:
+The proofs say nothing about a calculation that stops with an error, and they take the geometry as
+given. These are only tested:
 
 - **Where the sun is.** It's compared with almanac figures and the sunrise equation, and on all 366
   days its declination has to be within 0.002° of one that's worked out from the Earth's orbit.
@@ -141,7 +137,11 @@ tested:
   its own, it agrees on one window except where those 0.002° would change the answer.
 - **That the page gives the rules what was entered.** Studies are typed into the fields and read
   back. After each event of each page test, the claims in `state.stet` check that the day is that of
-  the entered site and floor, and that the year, the moment and the advice agree with it.
+  the entered site and floor, and that the year, the moment and the advice agree with it. Those
+  tests miss some ways in which an entry is lost or changed, which REVIEWS.md lists.
+- **That the page asks the rules the right question.** The reasons have to be for the top floor's
+  darkest day, they and the warning that the sun can't fit have to use the wish's hours, and the day
+  has to be brought into the season at the right times.
 - **All that's written,** including a day's date, sunrise and sunset. The answer, the floors' bars,
   five days, the year's chart and graphs and all twelve months are compared with the second model,
   given the program's declination. That's done for the example, for twelve generated studies that
