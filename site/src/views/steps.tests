@@ -1,6 +1,7 @@
 // Steps that the page's tests share.
 import json
 import test_tabs { BrowserTab, css, open_blank_tab }
+import ../drawing/shapes { number }
 import ../rules/site { Window }
 import ../rules/study { Study }
 import ../rules/wish { Hours }
@@ -46,3 +47,52 @@ pub fn compared(tab: BrowserTab) -> List<List<Text>> {
     tab.texts(css("#windows tbody tr:nth-child({i + 1}) > *"))
   })
 }
+
+// The example, on a touch screen.
+pub fn open_phone() -> BrowserTab {
+  tab = open_blank_tab()
+  tab.add_touch_screen()
+  tab.resize(390, 800)
+  tab.visit("/")
+  tab
+}
+
+// Puts a finger on the middle of the target's height, a share of the way across. It then goes
+// through `way`, which is in pixels from there, and lifts. Returns how far the page scrolled.
+pub fn touch(tab: BrowserTab, target: Str, across: F64, way: [(F64, F64)] = []) -> F64 {
+  // This leaves room on the screen for the finger to move.
+  tab.scroll_by(target, 0.0, 0.0)
+  tab.scroll_by(target, 0.0, tab.bounding_box(target).y - 350.0)
+  box = tab.bounding_box(target)
+
+  // The steps measure a picture in its own units.
+  (width, height) = match tab.attribute(target, "viewBox") {
+    some(text) => (number(text.words().list()[2]), number(text.words().list()[3]))
+    none => (box.width, box.height)
+  }
+
+  tab.finger_down(target, across * width, height / 2.0)
+  top = tab.bounding_box(target).y
+  for (right, down) in way {
+    scrolled = top - tab.bounding_box(target).y
+    tab.finger_move(
+      target,
+      (across + right / box.width) * width,
+      (0.5 + (down + scrolled) / box.height) * height,
+    )
+  }
+
+  tab.finger_up()
+  top - tab.bounding_box(target).y
+}
+
+pub fn swipe_up(tab: BrowserTab, target: Str, across: F64) {
+  expect touch(tab, target, across, way: [(0.0, -200.0)]) > 100.0
+}
+
+pub fn tap(tab: BrowserTab, target: Str, across: F64) { _ = touch(tab, target, across) }
+
+pub fn answer(tab: BrowserTab) -> Text { tab.texts(css(".verdict h2")).join("") }
+
+// The floor, the day and the time that the page is on.
+pub fn moment(tab: BrowserTab) -> Text { tab.texts(css(".stepper strong, .now strong")).join(", ") }
