@@ -1,6 +1,8 @@
 // A finger that scrolls the page changes nothing. One that taps or drags sideways does.
-import test_tabs { css, role }
-import ./views/steps { answer, enter, moment, open_phone, swipe_up, tap, touch }
+import test_tabs { BrowserTab, css, role }
+import ./drawing/shapes { number }
+import ./rules/wish { Hours }
+import ./views/steps { answer, enter, enter_two_spans, moment, open_phone, swipe_up, tap, touch }
 
 with test_tabs
 
@@ -44,4 +46,70 @@ test "a swipe from the wish's hours or the time of day only scrolls" {
     == ["At least 4 h of direct sun, on every day from 1 December to 29 February."]
   expect (tab.value("Earliest time"), tab.value("Latest time")) == ("0", "1440")
   expect moment(tab) == "21 Dec, 12:30, Floor 12"
+}
+
+// The last two begin sideways, by less than it takes for the browser to rule out a scroll, and end
+// sideways, after it has begun one.
+const swipes: List<List<(F64, F64)>> = [
+  [(0.0, -200.0)],
+  [(-60.0, 120.0)],
+  [(12.0, 0.0), (12.0, -200.0)],
+  [(0.0, -60.0), (80.0, -120.0)],
+]
+
+fn all_that_is_known(tab: BrowserTab) -> (Text, Text?) {
+  (tab.screen(), tab.stored(:local, "study"))
+}
+
+fn expect_only_scrolls(tab: BrowserTab, target: Str, across: F64) {
+  before = all_that_is_known(tab)
+  for way in swipes {
+    expect touch(tab, target, across, way: way).abs() > 50.0
+    expect all_that_is_known(tab) == before
+  }
+}
+
+// These are read off the page, so that a new slider is tried too.
+fn sliders(tab: BrowserTab) -> List<Text> {
+  labels = tab.screen().split('<').list()[1..].map(field => "{field.cut(':').0}")
+  found = labels.filter(label => tab.attribute(label, "type") == "range")
+  expect found.size == tab.count(css("input[type=range]"))
+  found
+}
+
+fn open_every_field(topic: Str) -> BrowserTab {
+  tab = open_phone()
+  tab.tap("Add a window")
+  tab.tap(role(:tab, "Buyer’s wish"))
+  enter_two_spans(tab, Hours { from: 480, to: 900 }, Hours { from: 540, to: 960 })
+  tab.tap(role(:tab, topic))
+  tab
+}
+
+test "no swipe that scrolls changes anything, whichever slider it begins on" {
+  set_time_limit(300s)
+  tab = open_every_field(each("Apartment", "Neighbors", "Buyer’s wish"))
+  for slider in sliders(tab) { expect_only_scrolls(tab, slider, 0.3) }
+}
+
+test "every slider is set by a tap, follows a sideways drag, and has its keys after a swipe" {
+  set_time_limit(300s)
+  tab = open_every_field(each("Apartment", "Neighbors", "Buyer’s wish"))
+  for slider in sliders(tab) {
+    start = number(tab.value(slider))
+    tap(tab, slider, 0.7)
+    tapped = number(tab.value(slider))
+    expect tapped != start
+
+    width = tab.bounding_box(slider).width
+    tab.finger_down(slider, 0.7 * width, 8.0)
+    tab.finger_move(slider, 0.7 * width - 25.0, 8.0)
+    dragged = number(tab.value(slider))
+    tab.finger_up()
+    expect dragged < tapped and number(tab.value(slider)) == dragged
+
+    swipe_up(tab, slider, 0.3)
+    tab.press_in(slider, "right")
+    expect number(tab.value(slider)) > dragged
+  }
 }
