@@ -34,6 +34,11 @@ from the bars beside it. Then come any day's sunny periods, a chart of date agai
 a table of the months. What's entered is kept in the browser, and **Copy link** or **Print** gives
 it to the buyer.
 
+### Fingers, presses and typing
+
+- A swipe that scrolls the page changes nothing. A finger sets a slider once it lifts, or has gone
+  16 pixels sideways. A pen counts as a finger.
+
 ### Several windows
 
 - An apartment has one to four windows. Each has a name, a direction and its own overhang, and each

@@ -96,20 +96,25 @@ test "every slider is set by a tap, follows a sideways drag, and has its keys af
   set_time_limit(300s)
   tab = open_every_field(each("Apartment", "Neighbors", "Buyer’s wish"))
   for slider in sliders(tab) {
-    start = number(tab.value(slider))
-    tap(tab, slider, 0.7)
+    (start, box) = (number(tab.value(slider)), tab.bounding_box(slider))
+    tap(tab, slider, 0.85)
     tapped = number(tab.value(slider))
     expect tapped != start
 
-    width = tab.bounding_box(slider).width
-    tab.finger_down(slider, 0.7 * width, 8.0)
-    tab.finger_move(slider, 0.7 * width - 25.0, 8.0)
+    // The two halves of a span's slider change size as it's set.
+    thumb = box.x + 0.85 * box.width
+    tab.finger_down(slider, thumb - tab.bounding_box(slider).x, 8.0)
+    tab.finger_move(slider, thumb - 25.0 - tab.bounding_box(slider).x, 8.0)
     dragged = number(tab.value(slider))
     tab.finger_up()
     expect dragged < tapped and number(tab.value(slider)) == dragged
+  }
 
+  // These come last, since a span's thumb that has the focus takes the track up to the other.
+  for slider in sliders(tab) {
+    start = number(tab.value(slider))
     swipe_up(tab, slider, 0.3)
     tab.press_in(slider, "right")
-    expect number(tab.value(slider)) > dragged
+    expect number(tab.value(slider)) > start
   }
 }

@@ -1,4 +1,5 @@
 // The kinds of field that the page's forms are made of.
+import ../presses
 import ../rules/calendar { Day, Month, date_of, month_of }
 
 // A date with no year.
@@ -46,6 +47,12 @@ pub view NumberField(label: Str, number: F64, unit: Str = "", limits: Limits, on
     @refused = entry.map(it => "{it}") else "That"
   }
 
+  action slide(to: F64) {
+    restart if running
+
+    if await presses.is_meant() { enter(to) }
+  }
+
   <div class="number-field">
     <span aria-hidden="true">{label}</span>
     <input
@@ -55,7 +62,7 @@ pub view NumberField(label: Str, number: F64, unit: Str = "", limits: Limits, on
       max={limits.slider.1}
       step={limits.step}
       value={number}
-      on.input={enter(value)}
+      on.input={slide(value)}
     />
     <span class="input">
       <input

@@ -1,5 +1,6 @@
 // The chosen window's day as a strip under the skyline, which is also the slider for the time.
 import icons { Icon }
+import ../presses
 import ../rules/calendar { minutes_in_day }
 import ../state
 import ../words
@@ -7,6 +8,12 @@ import ../words
 pub view Timeline() {
   live others_in_sun = state.window_lights.count(it => it == :sunny)
     - (if state.window_light == :sunny { 1 } else { 0 })
+
+  action slide(to: Int) {
+    restart if running
+
+    if await presses.is_meant() { state.set_minute(to) }
+  }
 
   <div class="timeline">
     <button
@@ -52,7 +59,7 @@ pub view Timeline() {
         min="0"
         max={minutes_in_day - 1}
         value={Int(state.minute)}
-        on.input={state.set_minute(value)}
+        on.input={slide(value)}
       />
       <div class="hours" aria-hidden="true">
         for hour in 0..=24 by 3 { <span>"{hour}"</span> }

@@ -1,6 +1,7 @@
 // The fields for the buyer's wish.
 import icons { Icon }
 import widgets/range_slider { Range }
+import ../presses
 import ../rules/calendar { Span, minutes_in_day }
 import ../rules/wish { Hours, Season, all_day }
 import ../state
@@ -108,8 +109,10 @@ view HoursField(place: Place, hours: Hours, on.change: Hours, on.remove) {
   }
 
   // The thumbs can meet, but a wish needs some time between them.
-  fn store() {
-    if @thumbs.low == @thumbs.high {
+  action store() {
+    restart if running
+
+    if not await presses.is_meant() or @thumbs.low == @thumbs.high {
       @thumbs = Range { low: hours.from, high: hours.to }
       return
     }

@@ -1,0 +1,42 @@
+// Tells a press that's meant to change something from a finger that's only scrolling the page.
+import browser
+import ./drawing/path { Spot }
+
+// A browser waits for a finger to move up to 15 pixels, and then scrolls unless it went sideways.
+const sideways_pixels = 16.0
+
+// Where each finger landed, for as long as it could still turn out to be scrolling.
+var undecided = Map<Int, Spot>()
+var is_scrolling = false
+
+// These hear each event before any control does.
+task watch_presses {
+  window.on_pointerdown(event => note_press(event), capture: true)
+  window.on_pointermove(event => note_move(event), capture: true)
+  window.on_pointerup(event => _ = @undecided.swap_remove(event.pointer_id), capture: true)
+  window.on_pointercancel(_ => (@undecided, @is_scrolling) = (Map(), true), capture: true)
+
+  // A slider still hears a finger after the browser has taken it over.
+  window.on_touchend(event => if event.touches.is_empty() { @is_scrolling = false }, capture: true)
+  window.on_keydown(_ => @is_scrolling = false, capture: true)
+}
+
+// A pen scrolls as a finger does.
+fn note_press(event: browser.PointerEvent) {
+  @is_scrolling = false
+  if event.pointer_type == "mouse" { return }
+  @undecided[event.pointer_id] = Spot { x: event.client_x, y: event.client_y }
+}
+
+fn note_move(event: browser.PointerEvent) {
+  start = @undecided.get(event.pointer_id) else return
+  (across, down) = ((event.client_x - start.x).abs(), (event.client_y - start.y).abs())
+  if across >= sideways_pixels and across > down { _ = @undecided.swap_remove(event.pointer_id) }
+}
+
+// A control that acts before a click has to ask this first. With a finger, it waits until that has
+// lifted, gone sideways or begun to scroll.
+pub fn is_meant() -> Bool {
+  await until @undecided.is_empty()
+  not @is_scrolling
+}
