@@ -6,6 +6,8 @@ import ./views/steps { answer, enter, enter_two_spans, moment, open_phone, swipe
 
 with test_tabs
 
+const pictures = [".floors", ".shading", ".daily", ".skyline"]
+
 test "a swipe from a neighbor's slider only scrolls, but a tap or a sideways drag sets it" {
   set_time_limit(120s)
   tab = open_phone()
@@ -46,6 +48,16 @@ test "a swipe from the wish's hours or the time of day only scrolls" {
     == ["At least 4 h of direct sun, on every day from 1 December to 29 February."]
   expect (tab.value("Earliest time"), tab.value("Latest time")) == ("0", "1440")
   expect moment(tab) == "21 Dec, 12:30, Floor 12"
+}
+
+test "a swipe from the floors' bars, a chart or the skyline only scrolls, but a tap chooses" {
+  set_time_limit(120s)
+  tab = open_phone()
+  for picture in pictures { swipe_up(tab, css(picture), 0.5) }
+  expect moment(tab) == "21 Dec, 12:30, Floor 12"
+  tab.finger_down(css(".floors"), 50.0, 4.5)
+  tab.finger_up()
+  expect moment(tab) == "21 Dec, 12:30, Floor 28"
 }
 
 // The last two begin sideways, by less than it takes for the browser to rule out a scroll, and end
