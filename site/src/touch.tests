@@ -2,7 +2,9 @@
 import test_tabs { BrowserTab, css, role }
 import ./drawing/shapes { number }
 import ./rules/wish { Hours }
-import ./views/steps { answer, enter, enter_two_spans, moment, open_phone, swipe_up, tap, touch }
+import ./views/steps {
+  answer, enter, enter_two_spans, moment, open_phone, size_in_own_units, swipe_up, tap, touch,
+}
 
 with test_tabs
 
@@ -129,4 +131,40 @@ test "every slider is set by a tap, follows a sideways drag, and has its keys af
     tab.press_in(slider, "right")
     expect number(tab.value(slider)) > start
   }
+}
+
+test "no swipe that scrolls changes anything, whichever picture it begins on" {
+  set_time_limit(300s)
+  tab = open_phone()
+
+  // The other is the plan, where a finger drags and never scrolls.
+  expect tab.count(css("svg[aria-label]")) == pictures.size + 1
+  for picture in pictures { expect_only_scrolls(tab, css(picture), 0.4) }
+}
+
+test "on every picture, a sideways drag chooses as it goes, and ends as a tap there would" {
+  set_time_limit(300s)
+  (tab, picture) = (open_phone(), css(pictures[each(0..pictures.size)]))
+  start = moment(tab)
+  tap(tab, picture, 0.7)
+  tapped = moment(tab)
+  expect tapped != start
+
+  tab.store(:local, "study", none)
+  tab.reload()
+  (width, height) = size_in_own_units(tab, picture)
+  tab.finger_down(picture, 0.3 * width, 0.4 * height)
+  tab.finger_move(picture, 0.7 * width, 0.5 * height)
+  expect moment(tab) == tapped
+  tab.finger_up()
+  expect moment(tab) == tapped
+}
+
+test "a swipe doesn't stop the day from playing" {
+  set_time_limit(120s)
+  tab = open_phone()
+  tab.set_frame_rate(2)
+  tab.tap("Play the day")
+  swipe_up(tab, each("Solar time", css(".skyline")), 0.5)
+  expect tab.is_visible("Pause")
 }

@@ -57,6 +57,14 @@ pub fn open_phone() -> BrowserTab {
   tab
 }
 
+// The steps measure a picture by its viewBox, and anything else in pixels.
+pub fn size_in_own_units(tab: BrowserTab, target: Str) -> (F64, F64) {
+  box = tab.bounding_box(target)
+  view_box = tab.attribute(target, "viewBox") else return (box.width, box.height)
+  numbers = view_box.words().list().map(it => number(it))
+  (numbers[2], numbers[3])
+}
+
 // Puts a finger on the middle of the target's height, a share of the way across. It then goes
 // through `way`, which is in pixels from there, and lifts. Returns how far the page scrolled.
 pub fn touch(tab: BrowserTab, target: Str, across: F64, way: [(F64, F64)] = []) -> F64 {
@@ -64,13 +72,7 @@ pub fn touch(tab: BrowserTab, target: Str, across: F64, way: [(F64, F64)] = []) 
   tab.scroll_by(target, 0.0, 0.0)
   tab.scroll_by(target, 0.0, tab.bounding_box(target).y - 350.0)
   box = tab.bounding_box(target)
-
-  // The steps measure a picture in its own units.
-  (width, height) = match tab.attribute(target, "viewBox") {
-    some(text) => (number(text.words().list()[2]), number(text.words().list()[3]))
-    none => (box.width, box.height)
-  }
-
+  (width, height) = size_in_own_units(tab, target)
   tab.finger_down(target, across * width, height / 2.0)
   top = tab.bounding_box(target).y
   for (right, down) in way {
