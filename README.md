@@ -36,8 +36,9 @@ it to the buyer.
 
 ### Fingers, presses and typing
 
-- A swipe that scrolls the page changes nothing. A finger sets a slider once it lifts, or has gone
-  16 pixels sideways. A pen counts as a finger.
+- A swipe that scrolls the page changes nothing. A finger sets a slider, or chooses on the floors'
+  bars, the charts or the skyline, once it lifts or has gone 16 pixels sideways. A pen counts as a
+  finger. On the plan, a finger drags and doesn't scroll.
 
 ### Several windows
 

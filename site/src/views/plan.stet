@@ -56,7 +56,7 @@ pub view Plan() {
     role="img"
     aria-label="The site from above"
     on.grab={grab(value)}
-    on.point={move_to(value)}
+    on.drag={move_to(value)}
     on.release={release()}
   >
     <Shadows frame={@frame}/>

@@ -1,15 +1,19 @@
 // A picture that can be pressed and dragged on.
 import ../drawing/path { Spot }
+import ../presses
 
 // The handlers get the pointer's place in the picture's own units. `on.grab` comes first, then
-// `on.point` for as long as the pointer is down, and then `on.release`, however the press ends.
+// `on.drag` at each move, and then `on.release`, however the press ends. Those don't tell a scroll
+// from a drag, so a picture that lets the page scroll uses `on.point`. That gets the press and its
+// moves too, but only once they're known to be meant.
 pub view Surface(
   width: F64,
   height: F64,
   children: view(),
   on.grab: Spot,
-  on.point: Spot,
+  on.drag: Spot,
   on.release,
+  on.point: Spot,
   ...svg,
 ) {
   var held_pointer: Int? = none
@@ -27,13 +31,19 @@ pub view Surface(
     if event.button != 0 or is_second_finger { return }
     (@held_pointer, @top) = (event.id, event.client_y - event.y)
     on.grab(spot(event))
-
-    // A finger may only be starting to scroll the page, so it counts once it moves or lifts.
-    if not event.touch { follow(event) }
+    point(spot(event))
   }
 
   fn follow(event: PointerEvent) {
-    if @held_pointer == event.id { on.point(spot(event)) }
+    if @held_pointer != event.id { return }
+    on.drag(spot(event))
+    point(spot(event))
+  }
+
+  action point(at: Spot) {
+    restart if running
+
+    if await presses.is_meant() { on.point(at) }
   }
 
   fn release(event: PointerEvent) {
@@ -47,10 +57,7 @@ pub view Surface(
     viewBox="0 0 {width} {height}"
     on.pointerdown={press(event)}
     on.pointermove={follow(event)}
-    on.pointerup={
-      if event.touch { follow(event) }
-      release(event)
-    }
+    on.pointerup={release(event)}
     on.pointercancel={release(event)}
     on.lostpointercapture={release(event)}
   >
