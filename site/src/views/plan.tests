@@ -270,3 +270,33 @@ test "a number that's left unfinished doesn't go to a window that's then pressed
   tab.click(css(".plan .arrow", text: "B"))
   expect (tab.value("Window name"), tab.value("Overhang width")) == ("Kitchen", "4")
 }
+
+fn middle_of(tab: BrowserTab, target: Str) -> Spot {
+  tab.hover(target)
+  box = tab.bounding_box(target)
+  Spot { x: box.x + box.width / 2.0, y: box.y + box.height / 2.0 }
+}
+
+// The place on the plan that's now at this pixel of the screen.
+fn under(tab: BrowserTab, pixel: Spot) -> Spot {
+  box = tab.bounding_box(css(".plan"))
+  Spot { x: (pixel.x - box.x) / box.width * width, y: (pixel.y - box.y) / box.height * height }
+}
+
+// A test's scroll bars take up no room. So where one would go at the press, and leave the plan 15
+// pixels wider, a narrow window is widened by that much.
+test "a click that slips a pixel only chooses a neighbor, though the plan grows under it" {
+  set_time_limit(120s)
+  tab = open_tab("/")
+  (wide, widened) = each((1440, 1440), (375, 390))
+  (number, fields) = each(("2", "The Maltings, 212, 55"), ("3", "Quay House, 128, 48"))
+  tab.resize(wide, 790)
+  pixel = middle_of(tab, css(".plan .label", text: number))
+  tab.pointer_down()
+  tab.resize(widened, 790)
+  slipped = under(tab, Spot { x: pixel.x + 1.0, y: pixel.y })
+  tab.point_at(css(".plan"), slipped.x, slipped.y)
+  tab.pointer_up()
+  expect ["Name", "Direction", "Distance"].map(it => tab.value(it)).join(", ") == fields
+  expect tab.is_visible("Floor 16 is the lowest that meets the wish") and notices(tab) == []
+}
