@@ -300,3 +300,39 @@ test "a click that slips a pixel only chooses a neighbor, though the plan grows 
   expect ["Name", "Direction", "Distance"].map(it => tab.value(it)).join(", ") == fields
   expect tab.is_visible("Floor 16 is the lowest that meets the wish") and notices(tab) == []
 }
+
+// Presses the middle of the target, runs `meanwhile`, moves by `slip` pixels of the screen, and
+// lets go.
+fn press(tab: BrowserTab, target: Str, is_finger: Bool, slip: Point, meanwhile: fn()) {
+  (plan, pixel) = (css(".plan"), middle_of(tab, target))
+  from = under(tab, pixel)
+  if is_finger { tab.finger_down(plan, from.x, from.y) } else { tab.pointer_down() }
+  meanwhile()
+  to = under(tab, Spot { x: pixel.x + slip.east, y: pixel.y - slip.north })
+  if is_finger {
+    tab.finger_move(plan, to.x, to.y)
+    tab.finger_up()
+  } else {
+    tab.point_at(plan, to.x, to.y)
+    tab.pointer_up()
+  }
+}
+
+test "on any screen, a press that hardly moves changes nothing, and one that goes further drags" {
+  set_time_limit(300s)
+  study = Study { ..example, site: with_window(example.site, kitchen) }
+  (tab, wide, is_finger) = (open_study(study), each(280, 390, 640, 820, 1440), each(false, true))
+  slack = if is_finger { 9.0 } else { 4.0 }
+  for i, (kind, text) in [("label", "1"), ("label", "4"), ("arrow", "A"), ("arrow", "B")] {
+    target = css(".plan .{kind}", text: text)
+    for change in [0, 15, -40] {
+      tab.resize(wide, 900)
+      slip = toward(F64(i * 100 + change)) * slack
+      press(tab, target, is_finger, slip, () => tab.resize(wide + change, 900))
+      expect tab.stored(:local, "study") == json.encode(study) and notices(tab) == []
+    }
+  }
+
+  press(tab, css(".plan .label", text: "1"), is_finger, toward(90.0) * (slack + 2.0), () => {})
+  expect notices(tab) == ["Moved Harbor Tower."]
+}
