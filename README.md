@@ -39,6 +39,7 @@ it to the buyer.
 - A swipe that scrolls the page changes nothing. A finger sets a slider, or chooses on the floors'
   bars, the charts or the skyline, once it lifts or has gone 16 pixels sideways. A pen counts as a
   finger. On the plan, a finger drags and doesn't scroll.
+- A press on the plan only chooses, until the mouse has moved 5 pixels on the screen, or a finger 10.
 
 ### Several windows
 

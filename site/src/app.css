@@ -38,6 +38,9 @@ aside {
     align-self: start;
     max-height: calc(100dvh - 1.5rem);
     overflow-y: auto;
+
+    /* A press on the plan can open a shorter form, and the plan mustn't grow under the drag. */
+    scrollbar-gutter: stable;
   }
 }
 

@@ -17,7 +17,7 @@ import ./surface { Surface }
 type Held = arrow(index: Int) | building(index: Int, grip: Point)
 
 // The frame stays as it was when the drag began, or the map would slide about under the pointer.
-data Drag { held: Held, frame: Frame, start: Spot, has_moved: Bool = false }
+data Drag { held: Held, frame: Frame }
 
 pub view Plan() {
   var drag: Drag? = none
@@ -28,19 +28,15 @@ pub view Plan() {
 
   fn grab(spot: Spot) {
     held = held_at(@frame, @knobs, @tags, spot) else return
-    @drag = Drag { held, frame: @frame, start: spot }
+    @drag = Drag { held, frame: @frame }
     match held {
       :arrow(index) => editing.select_window(index)
       :building(index, _) => editing.select(index)
     }
   }
 
-  // A press that hardly moves only chooses a neighbor, and leaves its measurements as they are.
   fn move_to(spot: Spot) {
     current = copy (@drag else return)
-    if not current.has_moved and spot.distance_to(current.start) < 4.0 { return }
-
-    @drag = Drag { ..current, has_moved: true }
     place(current.held, current.frame.point(spot))
   }
 

@@ -271,7 +271,9 @@ test "a number that's left unfinished doesn't go to a window that's then pressed
   expect (tab.value("Window name"), tab.value("Overhang width")) == ("Kitchen", "4")
 }
 
+// The whole plan is brought into sight first, or putting a finger on it would scroll the page.
 fn middle_of(tab: BrowserTab, target: Str) -> Spot {
+  tab.hover(css(".plan"))
   tab.hover(target)
   box = tab.bounding_box(target)
   Spot { x: box.x + box.width / 2.0, y: box.y + box.height / 2.0 }

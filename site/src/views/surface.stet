@@ -1,11 +1,21 @@
 // A picture that can be pressed and dragged on.
+import page { Rect }
 import ../drawing/path { Spot }
 import ../presses
 
+// `box` is where the picture was when it was pressed. A press can change what's around it, which
+// shifts or resizes it, and that mustn't count as a move. `box` and `start` are in pixels.
+data Press { pointer: Int, box: Rect, start: Spot, is_drag: Bool = false }
+
+fn pixel(event: PointerEvent) -> Spot { Spot { x: event.client_x, y: event.client_y } }
+
+// How many pixels a pointer has to move before its press is a drag.
+fn slack(event: PointerEvent) -> F64 { if event.touch or event.pen { 10.0 } else { 5.0 } }
+
 // The handlers get the pointer's place in the picture's own units. `on.grab` comes first, then
-// `on.drag` at each move, and then `on.release`, however the press ends. Those don't tell a scroll
-// from a drag, so a picture that lets the page scroll uses `on.point`. That gets the press and its
-// moves too, but only once they're known to be meant.
+// `on.drag` at each move once the press is a drag, and then `on.release`, however it ends. Those
+// don't tell a scroll from a drag, so a picture that lets the page scroll uses `on.point`. That
+// gets the press and all its moves, but only once they're known to be meant.
 pub view Surface(
   width: F64,
   height: F64,
@@ -16,28 +26,34 @@ pub view Surface(
   on.point: Spot,
   ...svg,
 ) {
-  var held_pointer: Int? = none
+  var held: Press? = none
 
-  // Where the picture's top was when it was pressed. A drag can change the answer above it, which
-  // pushes it up or down, and that mustn't count as a move.
-  var top = 0.0
-
-  fn spot(event: PointerEvent) -> Spot {
-    Spot { x: event.x / event.width * width, y: (event.client_y - @top) / event.height * height }
+  fn spot(box: Rect, event: PointerEvent) -> Spot {
+    Spot {
+      x: (event.client_x - box.x) / box.width * width,
+      y: (event.client_y - box.y) / box.height * height,
+    }
   }
 
   fn press(event: PointerEvent) {
-    is_second_finger = event.touch and @held_pointer is not none
+    is_second_finger = event.touch and @held is not none
     if event.button != 0 or is_second_finger { return }
-    (@held_pointer, @top) = (event.id, event.client_y - event.y)
-    on.grab(spot(event))
-    point(spot(event))
+    (left, top) = (event.client_x - event.x, event.client_y - event.y)
+    box = Rect { x: left, y: top, width: event.width, height: event.height }
+    @held = Press { pointer: event.id, box, start: pixel(event) }
+    on.grab(spot(box, event))
+    point(spot(box, event))
   }
 
   fn follow(event: PointerEvent) {
-    if @held_pointer != event.id { return }
-    on.drag(spot(event))
-    point(spot(event))
+    current = copy (@held else return)
+    if current.pointer != event.id { return }
+    if current.is_drag or pixel(event).distance_to(current.start) >= slack(event) {
+      @held = Press { ..current, is_drag: true }
+      on.drag(spot(current.box, event))
+    }
+
+    point(spot(current.box, event))
   }
 
   action point(at: Spot) {
@@ -47,8 +63,8 @@ pub view Surface(
   }
 
   fn release(event: PointerEvent) {
-    if @held_pointer != event.id { return }
-    @held_pointer = none
+    if @held?.pointer != event.id { return }
+    @held = none
     on.release()
   }
 
