@@ -1,6 +1,9 @@
 // However a number's field is left, its number is used, or the page says that it wasn't.
+import json
 import test_tabs { BrowserTab, css, open_tab, role }
-import ./views/steps { answer, open_phone }
+import ./rules/samples { kitchen, with_window }
+import ./rules/study { Study, example }
+import ./views/steps { answer, open_phone, open_study, tap }
 
 with test_tabs
 
@@ -47,4 +50,81 @@ test "a wish that isn't finished is used when the arrow is clicked" {
   tab.click(css(".plan .arrow"))
   expect answer(tab) == "Floor 19 is the lowest that meets the wish"
   expect tab.value("Window faces") == "195"
+}
+
+const two_windows = Study { ..example, site: with_window(example.site, kitchen) }
+
+// A field from each form.
+table Sample | topic: Str     | owner: Str?    | label: Str       | in_use: Str {
+  latitude   | "Apartment"    | none           | "Latitude"       | "43.7"
+  overhang   | "Apartment"    | "Kitchen"      | "Overhang width" | "4"
+  height     | "Neighbors"    | "The Maltings" | "Height"         | "64"
+  sun        | "Buyer’s wish" | none           | "Sun each day"   | "4"
+}
+
+fn Sample.type(self, tab: BrowserTab, text: Str) {
+  tab.click(role(:tab, @topic))
+  if @owner is some(name) { tab.click(role(:button, name)) }
+  tab.type(@label, text)
+}
+
+fn Sample.set_to(self, number: Int) -> Study {
+  var study = two_windows
+  match self {
+    :latitude => study.site.latitude = F64(number)
+    :overhang => study.site.windows[1].balcony.width = F64(number)
+    :height => study.site.buildings[1].height = F64(number)
+    :sun => study.wish.minutes = number * 60
+  }
+
+  study
+}
+
+// Each kind of control, of those that change no entry.
+fn ways_out(sample: Sample) -> List<Text> {
+  [
+    on_plan(1),
+    css(".plan .arrow", text: "A"),
+    css(".skyline"),
+    css(".daily"),
+    "Solar time",
+    "View from Window 1",
+    role(:tab, if sample.topic == "Neighbors" { "Apartment" } else { "Neighbors" }),
+  ]
+}
+
+test "whatever is pressed next, a typed number is used for its own field and no other" {
+  set_time_limit(300s)
+  (sample, is_finger) = (Sample.all[each(0..Sample.all.size)], each(false, true))
+  tab = open_study(two_windows)
+  for i, way in ways_out(sample) {
+    sample.type(tab, "{i + 5}")
+    if is_finger { tab.tap(way) } else { tab.click(way) }
+    expect tab.stored(:local, "study") == json.encode(sample.set_to(i + 5))
+  }
+}
+
+test "a typed number is used before the press that follows it, which may depend on it" {
+  set_time_limit(120s)
+  tab = open_phone()
+  tab.type("Top floor", "40")
+  tap(tab, "Floor slider", 0.99)
+  expect (tab.value("Top floor"), tab.value("Floor")) == ("40", "32")
+  tab.type("Floor", "30")
+  tap(tab, "Top floor slider", 0.25)
+  expect (tab.value("Top floor"), tab.value("Floor")) == ("18", "18")
+  tab.type("Floor", "5")
+  tab.finger_down(css(".floors"), 50.0, 0.5)
+  tab.finger_up()
+  expect tab.value("Floor") == "18"
+}
+
+test "a press chooses the neighbor that was under it, though a typed distance redraws the plan" {
+  tab = open_tab("/")
+  tab.click(on_plan(2))
+  tab.type("Distance", "400")
+  tab.click(on_plan(4))
+  expect (tab.value("Name"), tab.value("Distance")) == ("Beacon Point", "84")
+  tab.click(role(:button, "The Maltings"))
+  expect tab.value("Distance") == "400"
 }
