@@ -40,6 +40,8 @@ it to the buyer.
   bars, the charts or the skyline, once it lifts or has gone 16 pixels sideways. A pen counts as a
   finger. On the plan, a finger drags and doesn't scroll.
 - A press on the plan only chooses, until the mouse has moved 5 pixels on the screen, or a finger 10.
+- A typed number is finished by Enter, by leaving its field, or by a press on a slider or a picture.
+  It's used before that press is, and the press is for what was drawn under it.
 
 ### Several windows
 

@@ -1,4 +1,5 @@
-// Tells a press that's meant to change something from a finger that's only scrolling the page.
+// Says when a press may act: not if it's a finger that's only scrolling the page, and not before a
+// number that's being typed has been finished.
 import browser
 import ./drawing/path { Spot }
 
@@ -38,5 +39,15 @@ fn note_move(event: browser.PointerEvent) {
 // lifted, gone sideways or begun to scroll.
 pub fn is_meant() -> Bool {
   await until @undecided.is_empty()
-  not @is_scrolling
+  if @is_scrolling { return false }
+  await finish_typing()
+  true
+}
+
+// The browser only finishes a field when the focus leaves it. That's after a press has been heard,
+// which may have taken the field away or changed its number.
+pub fn finish_typing() {
+  field = document.query_selector("input[inputmode]:focus") else return
+  field.blur()
+  await next_draw()
 }

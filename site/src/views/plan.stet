@@ -4,6 +4,7 @@ import ../drawing/map { Frame, height, width }
 import ../drawing/path { Spot }
 import ../drawing/tags { Tag }
 import ../editing
+import ../presses
 import ../rules/block { Block, moved_to }
 import ../rules/compass { Point, nearest_bearing }
 import ../rules/drags { Undoable }
@@ -26,9 +27,13 @@ pub view Plan() {
   live knobs = @frame.knobs(state.site.windows)
   live tags = @frame.tags(state.blocks, @knobs.map(it => it.spot))
 
-  fn grab(spot: Spot) {
+  // What's held is found first, since a typed number can redraw the plan.
+  action grab(spot: Spot) {
+    restart if running
+
     held = held_at(@frame, @knobs, @tags, spot) else return
     @drag = Drag { held, frame: @frame }
+    await presses.finish_typing()
     match held {
       :arrow(index) => editing.select_window(index)
       :building(index, _) => editing.select(index)
