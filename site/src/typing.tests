@@ -128,3 +128,32 @@ test "a press chooses the neighbor that was under it, though a typed distance re
   tab.click(role(:button, "The Maltings"))
   expect tab.value("Distance") == "400"
 }
+
+// What's said of refused numbers, under a field or in a notice, and is on a screen this high.
+fn readable(tab: BrowserTab, screen_height: F64 = 800.0) -> List<Text> {
+  messages = css(".number-field [role=alert], [data-kind=error] > :first-child")
+  var found = List<Text>()
+  for i, text in tab.texts(messages) {
+    box = tab.bounding_boxes(messages)[i]
+    if 0.0 <= box.y + box.height / 2.0 < screen_height { found.push(text) }
+  }
+
+  found
+}
+
+test "a refused latitude is still told of once another tab has opened" {
+  tab = open_tab("/")
+  tab.type("Latitude", "51,5")
+  tab.click(role(:tab, "Neighbors"))
+  expect tab.value("Name") == "Harbor Tower"
+  expect readable(tab) == ["Latitude: That wasn’t used, and 43.7 is still in use."]
+}
+
+test "a refused height is told of by its neighbor's name, once another has been chosen" {
+  tab = open_tab("/")
+  tab.click(role(:tab, "Neighbors"))
+  tab.type("Height", "1200")
+  tab.click(each(role(:button, "The Maltings"), on_plan(2)))
+  expect (tab.value("Name"), tab.value("Height")) == ("The Maltings", "64")
+  expect readable(tab) == ["Harbor Tower’s Height: 1200 wasn’t used, and 112 is still in use."]
+}
