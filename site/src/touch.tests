@@ -3,7 +3,7 @@ import test_tabs { BrowserTab, css, role }
 import ./drawing/shapes { number }
 import ./rules/wish { Hours }
 import ./views/steps {
-  answer, enter, enter_two_spans, moment, open_phone, size_in_own_units, swipe_up, tap, touch,
+  answer, enter, enter_two_spans, moment, open_phone, size_in_own_units, sliders, swipe_up, tap, touch,
 }
 
 with test_tabs
@@ -81,14 +81,6 @@ fn expect_only_scrolls(tab: BrowserTab, target: Str, across: F64) {
     expect touch(tab, target, across, way: way).abs() > 50.0
     expect all_that_is_known(tab) == before
   }
-}
-
-// These are read off the page, so that a new slider is tried too.
-fn sliders(tab: BrowserTab) -> List<Text> {
-  labels = tab.screen().split('<').list()[1..].map(field => "{field.cut(':').0}")
-  found = labels.filter(label => tab.attribute(label, "type") == "range")
-  expect found.size == tab.count(css("input[type=range]"))
-  found
 }
 
 fn open_every_field(topic: Str) -> BrowserTab {

@@ -1,9 +1,9 @@
 // However a number's field is left, its number is used, or the page says that it wasn't.
 import json
-import test_tabs { BrowserTab, css, open_tab, role }
+import test_tabs { BrowserTab, css, open_tab, role, wait }
 import ./rules/samples { kitchen, with_window }
 import ./rules/study { Study, example }
-import ./views/steps { answer, open_phone, open_study, tap }
+import ./views/steps { answer, enter, open_phone, open_study, sliders, tap }
 
 with test_tabs
 
@@ -156,4 +156,81 @@ test "a refused height is told of by its neighbor's name, once another has been 
   tab.click(each(role(:button, "The Maltings"), on_plan(2)))
   expect (tab.value("Name"), tab.value("Height")) == ("The Maltings", "64")
   expect readable(tab) == ["Harbor Tower’s Height: 1200 wasn’t used, and 112 is still in use."]
+}
+
+// Under its field, a message needs no name, and says what the field takes.
+fn expect_told(tab: BrowserTab, sample: Sample, entry: Str) {
+  words = "{entry} wasn’t used, and {sample.in_use} is still in use."
+  name = if sample.owner is some(owner) { "{owner}’s {sample.label}" } else { "{sample.label}" }
+  messages = readable(tab)
+  expect messages.size == 1
+  if messages[0] == "{name}: {words}" { return }
+  expect messages[0].starts_with("{words} Enter ") and tab.value(sample.label) == sample.in_use
+}
+
+test "whatever is pressed next, a refused number is told of where that can be read" {
+  set_time_limit(300s)
+  (sample, is_phone) = (Sample.all[each(0..Sample.all.size)], each(false, true))
+  tab = open_study(two_windows)
+  if is_phone { tab.resize(390, 800) }
+  for i, way in ways_out(sample) {
+    sample.type(tab, "{i + 2000}")
+    if is_phone { tab.tap(way) } else { tab.click(way) }
+    expect_told(tab, sample, "{i + 2000}")
+    expect tab.stored(:local, "study") == json.encode(two_windows)
+    if tab.is_visible("OK") { tab.click("OK") }
+  }
+}
+
+test "every field's notice names it, and has its own number" {
+  set_time_limit(300s)
+  tab = open_study(two_windows)
+  sample = Sample.all[each(1..Sample.all.size)]
+  sample.type(tab, sample.in_use)
+  for slider in sliders(tab) {
+    label = slider.strip_suffix(" slider") else continue
+    sample.type(tab, sample.in_use)
+    in_use = tab.value(label)
+    tab.type(label, "-100")
+    tab.click(role(:tab, if sample.topic == "Neighbors" { "Apartment" } else { "Neighbors" }))
+    is_shared = ["Latitude", "Floor", "Top floor", "Floor to floor"].has(label)
+    owner = if sample.owner is some(name) and not is_shared { "{name}’s " } else { "" }
+    expect readable(tab) == ["{owner}{label}: -100 wasn’t used, and {in_use} is still in use."]
+    tab.click("OK")
+    expect readable(tab) == []
+  }
+}
+
+test "a message outlasts the press that caused it, even if that changes the number" {
+  set_time_limit(120s)
+  tab = open_study(two_windows)
+  (sample, way, message) = each(
+    (Sample.height, "Height slider", "2000 wasn’t used, and 127 is still in use. Enter"),
+    (Sample.height, "Remove The Maltings", "The Maltings’s Height: 2000 wasn’t used."),
+    (Sample.overhang, "Start over", "Kitchen’s Overhang width: 2000 wasn’t used."),
+  )
+  sample.type(tab, "2000")
+  tab.click(way)
+  expect readable(tab).size == 1 and readable(tab)[0].starts_with(message)
+}
+
+test "each message follows the person about until its own number is mended or changed" {
+  set_time_limit(120s)
+  tab = open_tab("/")
+  enter(tab, "Latitude", "100")
+  enter(tab, "Floor", "99")
+  tab.click(role(:tab, "Neighbors"))
+  enter(tab, "Width", "40")
+  wait(10m)
+  latitude = "Latitude: 100 wasn’t used, and 43.7 is still in use."
+  expect readable(tab).sorted() == ["Floor: 99 wasn’t used, and 12 is still in use.", latitude]
+
+  tab.click("Up a floor")
+  expect readable(tab) == [latitude]
+  tab.click(role(:tab, "Apartment"))
+  expect readable(tab)
+    == ["100 wasn’t used, and 43.7 is still in use. Enter a number from -90 to 90."]
+  enter(tab, "Latitude", "51.5")
+  tab.click(role(:tab, "Neighbors"))
+  expect readable(tab) == []
 }

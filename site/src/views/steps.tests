@@ -98,3 +98,11 @@ pub fn answer(tab: BrowserTab) -> Text { tab.texts(css(".verdict h2")).join("") 
 
 // The floor, the day and the time that the page is on.
 pub fn moment(tab: BrowserTab) -> Text { tab.texts(css(".stepper strong, .now strong")).join(", ") }
+
+// These are read off the page, so that a new slider is tried too.
+pub fn sliders(tab: BrowserTab) -> List<Text> {
+  labels = tab.screen().split('<').list()[1..].map(field => "{field.cut(':').0}")
+  found = labels.filter(label => tab.attribute(label, "type") == "range")
+  expect found.size == tab.count(css("input[type=range]"))
+  found
+}
