@@ -42,6 +42,11 @@ it to the buyer.
 - A press on the plan only chooses, until the mouse has moved 5 pixels on the screen, or a finger 10.
 - A typed number is finished by Enter, by leaving its field, or by a press on a slider or a picture.
   It's used before that press is, and the press is for what was drawn under it.
+- If it's refused, a message under its field says so, and which number is still in use. Whenever that
+  message is out of sight, a notice says the same, and names the field and its neighbor or window.
+- The message stays until its notice is dismissed, its field is typed in, its number changes, or its
+  neighbor or window is removed or renamed. If the very press that left the field does one of the
+  last two, it stays, and gives the new number if there is one.
 
 ### Several windows
 

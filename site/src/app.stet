@@ -8,6 +8,7 @@ import ./views/assumptions { Assumptions }
 import ./views/comparison { Comparison }
 import ./views/day { DayReport }
 import ./views/entries { Entries }
+import ./views/fields { RefusalNotices }
 import ./views/ladder { Ladder }
 import ./views/months { Months }
 import ./views/skyline { Skyline }
@@ -41,6 +42,7 @@ view Page() {
     </main>
     <dialog.ConfirmDialog/>
     <toasts.ToastList/>
+    <RefusalNotices/>
   </div>
 }
 

@@ -10,21 +10,26 @@ const sideways_pixels = 16.0
 var undecided = Map<Int, Spot>()
 var is_scrolling = false
 
+// How many presses there have been, of a pointer or a key.
+pub var count = 0
+
 // These hear each event before any control does.
 task watch_presses {
-  window.on_pointerdown(event => note_press(event), capture: true)
+  window.on_pointerdown(event => note_landing(event), capture: true)
   window.on_pointermove(event => note_move(event), capture: true)
   window.on_pointerup(event => _ = @undecided.swap_remove(event.pointer_id), capture: true)
   window.on_pointercancel(_ => (@undecided, @is_scrolling) = (Map(), true), capture: true)
 
   // A slider still hears a finger after the browser has taken it over.
   window.on_touchend(event => if event.touches.is_empty() { @is_scrolling = false }, capture: true)
-  window.on_keydown(_ => @is_scrolling = false, capture: true)
+  window.on_keydown(_ => note_press(), capture: true)
 }
 
+fn note_press() { (@count, @is_scrolling) = (@count + 1, false) }
+
 // A pen scrolls as a finger does.
-fn note_press(event: browser.PointerEvent) {
-  @is_scrolling = false
+fn note_landing(event: browser.PointerEvent) {
+  note_press()
   if event.pointer_type == "mouse" { return }
   @undecided[event.pointer_id] = Spot { x: event.client_x, y: event.client_y }
 }
@@ -49,5 +54,7 @@ pub fn is_meant() -> Bool {
 pub fn finish_typing() {
   field = document.query_selector("input[inputmode]:focus") else return
   field.blur()
-  await next_draw()
+
+  // If the field went any sooner, Stet would add a notice of its own for text that isn't a number.
+  await sleep(0s)
 }

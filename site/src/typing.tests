@@ -141,11 +141,11 @@ fn readable(tab: BrowserTab, screen_height: F64 = 800.0) -> List<Text> {
   found
 }
 
-test "a refused latitude is still told of once another tab has opened" {
+test "a refused latitude is still told of once another tab has opened, and only once" {
   tab = open_tab("/")
   tab.type("Latitude", "51,5")
-  tab.click(role(:tab, "Neighbors"))
-  expect tab.value("Name") == "Harbor Tower"
+  tab.click(each(role(:tab, "Neighbors"), on_plan(1)))
+  expect tab.value("Name") == "Harbor Tower" and tab.count(role(:alert), showing: "Latitude") == 0
   expect readable(tab) == ["Latitude: That wasn’t used, and 43.7 is still in use."]
 }
 

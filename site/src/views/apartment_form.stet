@@ -21,27 +21,23 @@ pub view ApartmentForm() {
 
   <div class="fields">
     <NumberField
-      label="Latitude"
-      number={@site.latitude}
+      quantity={:latitude}
       unit="°"
       limits={latitudes}
       on.change={state.change_site(it => it.latitude = value)}
     />
     <NumberField
-      label="Floor"
-      number={F64(state.floor)}
+      quantity={:floor}
       limits={Limits { low: 1.0, high: @top, slider: (1.0, @top), is_whole: true }}
       on.change={state.set_floor(value.to_int_clamped())}
     />
     <NumberField
-      label="Top floor"
-      number={@top}
+      quantity={:top_floor}
       limits={floor_counts}
       on.change={state.change_site(it => it.floors = value.to_int_clamped())}
     />
     <NumberField
-      label="Floor to floor"
-      number={@site.floor_height}
+      quantity={:floor_height}
       unit="m"
       limits={floor_heights}
       on.change={state.change_site(it => it.floor_height = value)}

@@ -45,6 +45,8 @@ pub view NeighborsForm() {
 }
 
 view BuildingFields(index: Int, building: Building) {
+  live name = state.neighbor_names[index]
+
   // The next neighbor's button takes this one's place, so a double click mustn't count twice.
   fn remove(event: PointerEvent) {
     if event.click_count <= 1 { editing.remove_building(index) }
@@ -58,52 +60,48 @@ view BuildingFields(index: Int, building: Building) {
       value={building.name}
       on.input={editing.change_building(index, it => it.name = copy value)}
     />
-    <button
-      class="icon ghost"
-      aria-label="Remove {state.neighbor_names[index]}"
-      on.click={remove(event)}
-    >
+    <button class="icon ghost" aria-label="Remove {@name}" on.click={remove(event)}>
       <Icon name={icons.trash}/>
     </button>
   </div>
   <NumberField
-    label="Direction"
-    number={F64(building.bearing)}
+    quantity={:direction}
+    owner={@name}
     unit="° {words.compass_point(building.bearing)}"
     limits={bearings}
     on.change={editing.change_building(index, it => it.bearing = nearest_bearing(value))}
   />
   <NumberField
-    label="Distance"
-    number={building.distance}
+    quantity={:distance}
+    owner={@name}
     unit="m"
     limits={distances}
     on.change={editing.change_building(index, it => it.distance = value)}
   />
   <NumberField
-    label="Height"
-    number={building.height}
+    quantity={:height}
+    owner={@name}
     unit="m"
     limits={heights}
     on.change={editing.change_building(index, it => it.height = value)}
   />
   <NumberField
-    label="Width"
-    number={building.width}
+    quantity={:width}
+    owner={@name}
     unit="m"
     limits={sides}
     on.change={editing.change_building(index, it => it.width = value)}
   />
   <NumberField
-    label="Depth"
-    number={building.depth}
+    quantity={:depth}
+    owner={@name}
     unit="m"
     limits={sides}
     on.change={editing.change_building(index, it => it.depth = value)}
   />
   <NumberField
-    label="Rotation"
-    number={F64(building.rotation)}
+    quantity={:rotation}
+    owner={@name}
     unit="°"
     limits={rotations}
     on.change={editing.change_building(index, it => it.rotation = nearest_bearing(value))}

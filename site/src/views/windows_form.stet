@@ -30,6 +30,8 @@ pub view WindowsForm() {
 }
 
 view WindowFields(index: Int, window: Window) {
+  live name = state.window_names[index]
+
   // The next window's button takes this one's place, so a double click mustn't count twice.
   fn remove(event: PointerEvent) {
     if event.click_count <= 1 { editing.remove_window(index) }
@@ -44,47 +46,43 @@ view WindowFields(index: Int, window: Window) {
       on.input={editing.change_window(index, it => it.name = copy value)}
     />
     if index > 0 {
-      <button
-        class="icon ghost"
-        aria-label="Remove {state.window_names[index]}"
-        on.click={remove(event)}
-      >
+      <button class="icon ghost" aria-label="Remove {@name}" on.click={remove(event)}>
         <Icon name={icons.trash}/>
       </button>
     }
   </div>
   <NumberField
-    label="Window faces"
-    number={F64(window.facing)}
+    quantity={:facing}
+    owner={@name}
     unit="° {words.compass_point(window.facing)}"
     limits={bearings}
     on.change={editing.change_window(index, it => it.facing = nearest_bearing(value))}
   />
   <NumberField
-    label="Overhang depth"
-    number={window.balcony.depth}
+    quantity={:overhang_depth}
+    owner={@name}
     unit="m"
     limits={balcony_depths}
     on.change={editing.change_window(index, it => it.balcony.depth = value)}
   />
   <NumberField
-    label="Overhang width"
-    number={window.balcony.width}
+    quantity={:overhang_width}
+    owner={@name}
     unit="m"
     limits={balcony_widths}
     on.change={editing.change_window(index, it => it.balcony.width = value)}
   />
   if index > 0 {
     <NumberField
-      label="Place direction"
-      number={F64(window.bearing)}
+      quantity={:place_direction}
+      owner={@name}
       unit="° {words.compass_point(window.bearing)}"
       limits={bearings}
       on.change={editing.change_window(index, it => it.bearing = nearest_bearing(value))}
     />
     <NumberField
-      label="Place distance"
-      number={window.distance}
+      quantity={:place_distance}
+      owner={@name}
       unit="m"
       limits={distances}
       on.change={editing.change_window(index, it => it.distance = value)}

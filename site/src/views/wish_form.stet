@@ -13,8 +13,7 @@ const amounts = Limits { low: 0.1, high: 24.0, slider: (0.25, 12.0), step: 0.25 
 pub view WishForm() {
   <div class="fields">
     <NumberField
-      label="Sun each day"
-      number={(F64(state.wish.minutes) / 60.0).round_to(2)}
+      quantity={:sun}
       unit="h"
       limits={amounts}
       on.change={state.change_wish(it => it.minutes = (value * 60.0).round().to_int_clamped())}
