@@ -41,7 +41,7 @@ it to the buyer.
   finger. On the plan, a finger drags and doesn't scroll.
 - A press on the plan only chooses, until the mouse has moved 5 pixels on the screen, or a finger 10.
 - A typed number is finished by Enter, by leaving its field, or by a press on a slider or a picture.
-  It's used before that press is, and the press is for what was drawn under it.
+  That press is for what was drawn under it, and has the last word if it sets the same number.
 - If it's refused, a message under its field says so, and which number is still in use. Whenever that
   message is out of sight, a notice says the same, and names the field and its neighbor or window.
 - The message stays until its notice is dismissed, its field is typed in, its number changes, or its

@@ -42,9 +42,14 @@ fn note_move(event: browser.PointerEvent) {
 
 // A control that acts before a click has to ask this first. With a finger, it waits until that has
 // lifted, gone sideways or begun to scroll.
-pub fn is_meant() -> Bool {
+pub fn is_scroll() -> Bool {
   await until @undecided.is_empty()
-  if @is_scrolling { return false }
+  @is_scrolling
+}
+
+// Whether a slider's move counts. If so, any typed number has been dealt with.
+pub fn is_meant() -> Bool {
+  if await is_scroll() { return false }
   await finish_typing()
   true
 }

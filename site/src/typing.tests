@@ -3,7 +3,7 @@ import json
 import test_tabs { BrowserTab, css, open_tab, role, wait }
 import ./rules/samples { kitchen, with_window }
 import ./rules/study { Study, example }
-import ./views/steps { answer, enter, open_phone, open_study, sliders, tap }
+import ./views/steps { answer, enter, moment, open_phone, open_study, sliders, tap }
 
 with test_tabs
 
@@ -233,4 +233,20 @@ test "each message follows the person about until its own number is mended or ch
   enter(tab, "Latitude", "51.5")
   tab.click(role(:tab, "Neighbors"))
   expect readable(tab) == []
+}
+
+test "a press on a picture is for what was drawn, though a typed number redraws it" {
+  set_time_limit(120s)
+  tab = open_tab("/")
+  (label, typed, picture, x, y, expected) = each(
+    ("Top floor", "40", ".floors", 50.0, 4.5, "Floor 28"),
+
+    // The chart begins at 04:00, and at this latitude it will begin at midnight.
+    ("Latitude", "70", ".shading", 172.5, 12.5 * 60.0, "21 Jun, 16:"),
+  )
+  tab.type(label, typed)
+  tab.point_at(css(picture), x, y)
+  tab.pointer_down()
+  tab.pointer_up()
+  expect moment(tab).contains(expected) and tab.value(label) == typed
 }

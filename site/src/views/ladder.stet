@@ -1,5 +1,6 @@
 // The building from the side, with a bar for each floor's darkest day. It also chooses the floor.
 import icons { Icon }
+import ../presses
 import ../state
 import ../words
 import ./surface { Surface }
@@ -44,7 +45,7 @@ pub view Ladder() {
         aria-valuemin="1"
         aria-valuemax={@floors}
         aria-valuenow={state.floor}
-        on.point={state.set_floor(@floors - value.y.floor().to_int_clamped(0, @floors))}
+        on.point={choose(@floors - value.y.floor().to_int_clamped(0, @floors))}
         on.keydown={move_by_key(event)}
       >
         for rating in state.advice.ratings key rating.floor {
@@ -64,6 +65,14 @@ pub view Ladder() {
       "Sun on each floor’s darkest day{state.scope}. The dashed line is the wish, {words.duration(state.wish.minutes)}."
     </p>
   </div>
+}
+
+// A floor that was typed before the press mustn't be dropped, or overrule it.
+action choose(floor: Int) {
+  restart if running
+
+  await presses.finish_typing()
+  state.set_floor(floor)
 }
 
 // The floors that matter most are numbered first, and the others only if there's room.

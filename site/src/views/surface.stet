@@ -15,7 +15,7 @@ fn slack(event: PointerEvent) -> F64 { if event.touch or event.pen { 10.0 } else
 // The handlers get the pointer's place in the picture's own units. `on.grab` comes first, then
 // `on.drag` at each move once the press is a drag, and then `on.release`, however it ends. Those
 // don't tell a scroll from a drag, so a picture that lets the page scroll uses `on.point`. That
-// gets the press and all its moves, but only once they're known to be meant.
+// gets the press and all its moves, but only once they're known not to be a scroll.
 pub view Surface(
   width: F64,
   height: F64,
@@ -56,10 +56,13 @@ pub view Surface(
     point(spot(current.box, event))
   }
 
+  // A typed number can redraw the picture, so the handler comes first.
   action point(at: Spot) {
     restart if running
 
-    if await presses.is_meant() { on.point(at) }
+    if await presses.is_scroll() { return }
+    on.point(at)
+    await presses.finish_typing()
   }
 
   fn release(event: PointerEvent) {
