@@ -152,7 +152,12 @@ given. These are only tested:
 - **That the page gives the rules what was entered.** Studies are typed into the fields and read
   back. After each event of each page test, the claims in `state.stet` check that the day is that of
   the entered site and floor, and that the year, the moment and the advice agree with it. Those
-  tests miss some ways in which an entry is lost or changed, which REVIEWS.md lists.
+  tests miss some bugs that are still open, which REVIEWS.md lists.
+- **That nothing is changed or dropped unasked.** Every slider, and every picture but the plan, is
+  swiped in four ways, and tapped and dragged. A field of each form is left by seven controls, with a
+  number that's used and one that's refused. The plan is pressed on five sizes of screen. Touch is
+  emulated, and no pen was tried. The tests' scroll bars take up no room, so they resize the window
+  during a press instead.
 - **That the page asks the rules the right question.** The reasons have to be for the top floor's
   darkest day, they and the warning that the sun can't fit have to use the wish's hours, and the day
   has to be brought into the season at the right times.
@@ -228,7 +233,8 @@ browser's storage.
 
 In site/src, `rules/` has the rules and their claims, `drawing/` turns them into shapes, and
 `views/` has the markup. `state.stet` holds what's entered and all that follows from it, and
-`names.stet` tells the obstacles and the windows apart. `rules/outlook.stet` judges one window,
+`names.stet` tells the obstacles and the windows apart. `presses.stet` says when a press may act, and
+`refusals.stet` keeps the typed numbers that weren't used. `rules/outlook.stet` judges one window,
 `rules/apartment.stet` joins them, and `rules/promises.stet` states the main rules from end to end.
 The second model is `rules/model.tests`, `rules/reckoning.tests` adds up its minutes, and
 `figures.tests` compares the page with them.

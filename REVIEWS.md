@@ -1,5 +1,8 @@
 # Reviews
 
+The first review's bugs 1 to 3 and the second's bugs 1 and 2 have been fixed, and the others are
+open. The owner has settled all five questions: each of those things stays as it is.
+
 ## 9 January 2027, of 13d4a1e
 
 I drove the built page in Chromium with mouse, key and touch events. The answer, the chosen floor's
