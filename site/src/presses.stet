@@ -27,9 +27,13 @@ task watch_presses {
 
 fn note_press() { (@count, @is_scrolling) = (@count + 1, false) }
 
-// A pen scrolls as a finger does.
 fn note_landing(event: browser.PointerEvent) {
   note_press()
+
+  // A pen that opens a menu may never be heard to lift, and mustn't hold up later presses.
+  if event.is_primary { @undecided = Map() }
+
+  // A pen scrolls as a finger does.
   if event.pointer_type == "mouse" { return }
   @undecided[event.pointer_id] = Spot { x: event.client_x, y: event.client_y }
 }

@@ -3,7 +3,8 @@ import ./presses
 import ./quantities { Field, in_use }
 import ./state
 
-// `number` is the one that's in use instead, and `press` is the press or key that finished the entry.
+// `number` is the one that's in use instead, and `press` is the press or key that finished the
+// entry.
 pub data Refusal { key id: Int, field: Field, entry: Text, number: F64?, press: Int }
 
 pub fn Refusal.words(self) -> Text {
@@ -16,7 +17,14 @@ var next_id = 0
 
 pub fn refuse(field: Field, entry: Text) {
   withdraw(field)
-  @standing.push(Refusal { id: @next_id, field, entry, number: in_use(field), press: presses.count })
+  @standing.push(Refusal {
+    id: @next_id,
+    field,
+    entry,
+    number: in_use(field),
+    press: presses.count,
+  })
+
   @next_id += 1
 }
 

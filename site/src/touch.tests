@@ -3,7 +3,8 @@ import test_tabs { BrowserTab, css, role }
 import ./drawing/shapes { number }
 import ./rules/wish { Hours }
 import ./views/steps {
-  answer, enter, enter_two_spans, moment, open_phone, size_in_own_units, sliders, swipe_up, tap, touch,
+  answer, enter, enter_two_spans, moment, open_phone, size_in_own_units, sliders, swipe_up, tap,
+  touch,
 }
 
 with test_tabs

@@ -10,7 +10,9 @@ data Press { pointer: Int, box: Rect, start: Spot, is_drag: Bool = false }
 fn pixel(event: PointerEvent) -> Spot { Spot { x: event.client_x, y: event.client_y } }
 
 // How many pixels a pointer has to move before its press is a drag.
-fn slack(event: PointerEvent) -> F64 { if event.touch or event.pen { 10.0 } else { 5.0 } }
+fn slack(event: PointerEvent) -> F64 {
+  if event.touch or event.pen { 10.0 } else { 5.0 }
+}
 
 // The handlers get the pointer's place in the picture's own units. `on.grab` comes first, then
 // `on.drag` at each move once the press is a drag, and then `on.release`, however it ends. Those
