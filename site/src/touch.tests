@@ -161,3 +161,21 @@ test "a swipe doesn't stop the day from playing" {
   swipe_up(tab, each("Solar time", css(".skyline")), 0.5)
   expect tab.is_visible("Pause")
 }
+
+test "a swipe with two fingers changes nothing, though the browser doesn't take it over" {
+  set_time_limit(120s)
+  (tab, target) = (open_phone(), each("Top floor slider", css(".floors")))
+  swipe_up(tab, target, 0.3)
+  before = all_that_is_known(tab)
+  (width, height) = size_in_own_units(tab, target)
+  for finger in [1, 2] {
+    tab.finger_down(target, 0.3 * F64(finger) * width, height / 2.0, finger: finger)
+  }
+
+  for finger in [1, 2] {
+    tab.finger_move(target, 0.3 * F64(finger) * width, -10.0, finger: finger)
+  }
+
+  for finger in [1, 2] { tab.finger_up(finger: finger) }
+  expect all_that_is_known(tab) == before
+}
