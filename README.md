@@ -36,9 +36,9 @@ it to the buyer.
 
 ### Fingers, presses and typing
 
-- A swipe that scrolls the page changes nothing. A finger sets a slider, or chooses on the floors'
-  bars, the charts or the skyline, once it lifts or has gone 16 pixels sideways. A pen counts as a
-  finger. On the plan, a finger drags and doesn't scroll.
+- A swipe that scrolls the page changes nothing, and nor does one with two fingers. A finger sets a
+  slider, or chooses on the floors' bars, the charts or the skyline, once it lifts or has gone 16
+  pixels sideways. A pen counts as a finger. On the plan, a finger drags and doesn't scroll.
 - A press on the plan only chooses, until the mouse has moved 5 pixels on the screen, or a finger 10.
 - A typed number is finished by Enter, by leaving its field, or by a press on a slider or a picture.
   That press is for what was drawn under it, and has the last word if it sets the same number.

@@ -33,6 +33,9 @@ fn note_landing(event: browser.PointerEvent) {
   // A pen that opens a menu may never be heard to lift, and mustn't hold up later presses.
   if event.is_primary { @undecided = Map() }
 
+  // Two fingers mean a scroll or a pinch, even where the browser won't do either.
+  @is_scrolling = not @undecided.is_empty()
+
   // A pen scrolls as a finger does.
   if event.pointer_type == "mouse" { return }
   @undecided[event.pointer_id] = Spot { x: event.client_x, y: event.client_y }
