@@ -16,7 +16,7 @@ import ./rules/samples { facing, first_view, one_window, spire_site }
 import ./rules/site { Balcony, Building, Site, Window }
 import ./rules/study { Study, example }
 import ./rules/wish { Hours, Wish, all_day }
-import ./views/steps { compared, enter, open_study }
+import ./views/steps { compared, enter, open_study, outline }
 
 with test_tabs
 
@@ -58,10 +58,6 @@ fn shades(study: Study) -> List<Shade> {
 
 fn floor_shown(study: Study) -> Text {
   "floor {study.floor}{if study.site.windows.size > 1 { ", at any window" } else { "" }}"
-}
-
-fn outline(tab: BrowserTab, selector: Str) -> Text {
-  if tab.count(css(selector)) == 0 { "" } else { tab.attribute(css(selector), "d") else "" }
 }
 
 // Returns the floor that's recommended.

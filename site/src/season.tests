@@ -1,11 +1,10 @@
 // The day that's shown follows the season.
-import codec
 import json
 import test_tabs { BrowserTab, css, open_tab, role }
 import ./rules/calendar { Span }
 import ./rules/study { Study, example }
 import ./rules/wish { Wish }
-import ./views/steps { enter, open_study }
+import ./views/steps { enter, link_to, open_study }
 
 with test_tabs
 
@@ -66,8 +65,7 @@ test "a study opens on a day of its season, from storage, a link, a fresh start 
   expect day_shown(tab) == "21 Dec"
   tab.click("Undo")
   expect day_shown(tab) == "21 Jun"
-  link = "/#study={codec.base64_url(json.encode(summer))}"
-  expect day_shown(open_tab(link, browser: "phone")) == "21 Jun"
+  expect day_shown(open_tab(link_to(json.encode(summer)), browser: "phone")) == "21 Jun"
 }
 
 test "a fresh start goes back to the season, even if the entries were the example's" {

@@ -1,11 +1,7 @@
 import test_tabs { BrowserTab, css, open_blank_tab, open_tab, role, wait }
-import ./views/steps { enter, open_saved }
+import ./views/steps { enter, link_to, notices, oldest_undo, open_copied_link, open_saved }
 
 with test_tabs
-
-fn link_to(study_json: Str) -> Text { "/#study={codec.base64_url(study_json)}" }
-
-const oldest_undo = css("[data-kind]:last-child button", text: "Undo")
 
 test "what's entered is still there after a reload, and in another tab" {
   (tab, other) = (open_tab("/"), open_tab("/"))
@@ -31,10 +27,8 @@ test "a copied link shows the same answer on the buyer's phone, and their change
   tab.click(role(:tab, "Neighbors"))
   tab.type("Name", "Tour Élan & #2")
   enter(tab, "Height", "40")
-  tab.click("Copy link")
-  fragment = (tab.copied() else "").cut('#').1 else panic("no link was copied")
 
-  phone = open_tab("/#{fragment}", browser: "phone")
+  phone = open_copied_link(tab)
   shown = css(".verdict, .skyline .name, .key")
   expect phone.texts(shown) == tab.texts(shown)
   expect phone.texts(css(".key li"))[0] == "1 Tour Élan & #2"
@@ -139,7 +133,7 @@ test "a fresh start withdraws the Undo of every removal" {
   tab.click("Remove The Maltings")
   expect tab.count("Undo") == 2
   tab.click("Start over")
-  expect tab.texts(css("[data-kind] > :first-child")) == ["Went back to the example."]
+  expect notices(tab) == ["Went back to the example."]
 }
 
 test "the page still works when nothing can be saved" {

@@ -1,9 +1,10 @@
 // Wishes with two spans of hours. The figures are the owner's.
-import codec
 import test_tabs { BrowserTab, css, open_tab, role }
 import ./rules/samples { study_window }
 import ./rules/wish { Hours }
-import ./views/steps { add_window, compared, enter, enter_two_spans, open_saved }
+import ./views/steps {
+  add_window, answer, compared, enter, enter_two_spans, link_to, open_copied_link, open_saved,
+}
 
 with test_tabs
 
@@ -19,8 +20,6 @@ fn open_wish(first: Hours, second: Hours) -> BrowserTab {
   enter_two_spans(tab, first, second)
   tab
 }
-
-fn answer(tab: BrowserTab) -> Text { tab.texts(css(".verdict h2")).join("") }
 
 fn expect_floor_15(tab: BrowserTab) {
   expect tab.texts(css(".verdict h2, #wish, #this-floor, #clearance strong, #day h2, #year h2"))
@@ -41,10 +40,7 @@ test "sun before work and after it needs floor 15, in either order, after a relo
   expect_floor_15(tab)
   tab.reload()
   expect_floor_15(tab)
-
-  tab.click("Copy link")
-  fragment = (tab.copied() else "").cut('#').1 else panic("no link was copied")
-  expect_floor_15(open_tab("/#{fragment}", browser: "phone"))
+  expect_floor_15(open_copied_link(tab))
 }
 
 test "a printout gives both spans" {
@@ -121,7 +117,7 @@ const one_span_study = """
 
 test "a link or a saved study from before there were two spans has one, and its answer" {
   tab = if each(true, false) {
-    open_tab("/#study={codec.base64_url(one_span_study)}")
+    open_tab(link_to(one_span_study))
   } else {
     open_saved(one_span_study)
   }

@@ -1,10 +1,9 @@
 // The switch for the top floor's overhang. The figures are the owner's.
-import codec
 import test_tabs { BrowserTab, css, open_tab }
 import ./rules/samples { spire_site }
 import ./rules/study { Study, example }
 import ./rules/wish { Wish }
-import ./views/steps { enter, open_saved, open_study }
+import ./views/steps { enter, link_to, open_copied_link, open_saved, open_study }
 
 with test_tabs
 
@@ -31,10 +30,7 @@ test "a penthouse meets a wish for summer sun, also after a reload and from a li
   expect_penthouse(tab)
   tab.reload()
   expect_penthouse(tab)
-
-  tab.click("Copy link")
-  fragment = (tab.copied() else "").cut('#').1 else panic("no link was copied")
-  expect_penthouse(open_tab("/#{fragment}", browser: "phone"))
+  expect_penthouse(open_copied_link(tab))
 }
 
 test "an open top floor that loses sun to a spire isn't said to clear the neighbors" {
@@ -60,7 +56,7 @@ test "a link or a saved study from before there was a switch has it on" {
     """
 
   is_link = each(true, false)
-  tab = if is_link { open_tab("/#study={codec.base64_url(earlier)}") } else { open_saved(earlier) }
+  tab = if is_link { open_tab(link_to(earlier)) } else { open_saved(earlier) }
   expect tab.value("Top floor") == "20" and tab.is_checked(switch)
   expect tab.is_visible("No floor meets the wish")
 }

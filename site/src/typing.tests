@@ -1,20 +1,15 @@
 // However a number's field is left, its number is used, or the page says that it wasn't.
 import json
 import test_tabs { BrowserTab, css, open_tab, role, wait }
-import ./rules/samples { kitchen, with_window }
+import ./drawing/map { Frame }
+import ./drawing/path { Spot }
+import ./rules/samples { first_view, kitchen, with_window }
 import ./rules/study { Study, example }
-import ./views/steps { answer, enter, moment, open_phone, open_study, sliders, tap }
+import ./views/steps { answer, drag_on_plan, enter, moment, open_phone, open_study, sliders, tap }
 
 with test_tabs
 
 fn on_plan(number: Int) -> Text { css(".plan .label", text: "{number}") }
-
-fn drag_away(tab: BrowserTab, target: Str) {
-  tab.hover(target)
-  tab.pointer_down()
-  tab.point_at(css(".plan"), 300.0, 60.0)
-  tab.pointer_up()
-}
 
 test "a height that isn't finished is used when another neighbor is pressed on the plan" {
   set_time_limit(120s)
@@ -22,7 +17,8 @@ test "a height that isn't finished is used when another neighbor is pressed on t
   tab.click(on_plan(2))
   tab.type("Height", "120")
   if each(false, true) {
-    drag_away(tab, on_plan(1))
+    blocks = first_view(example.site).blocks
+    drag_on_plan(tab, [Frame.around(blocks).spot(blocks[0].center), Spot { x: 300.0, y: 60.0 }])
     tab.click("Undo")
   } else {
     tab.click(on_plan(1))

@@ -1,12 +1,12 @@
 // Presses each Undo late, after each kind of change in the same tab or in another.
-import codec
 import json
-import test_tabs { BrowserTab, css, open_blank_tab, open_tab, role }
+import test_tabs { BrowserTab, css, open_tab, role }
 import ./drawing/map { Frame }
+import ./drawing/path { Spot }
 import ./rules/samples { first_view, open_site, slab, tower }
 import ./rules/site { Site }
 import ./rules/study { Study, example }
-import ./views/steps { enter, open_study }
+import ./views/steps { drag_on_plan, enter, link_to, newest_undo, oldest_undo, open_study }
 
 with test_tabs
 
@@ -15,9 +15,6 @@ type Step = remove | start_over | open_link | measure
 const own = Study { ..example, site: Site { ..open_site, buildings: [tower, slab] } }
 const linked = Study { ..example, site: Site { ..open_site, latitude: 60.0, buildings: [slab] } }
 
-const newest_undo = css("[data-kind]:first-child button", text: "Undo")
-const oldest_undo = css("[data-kind]:last-child button", text: "Undo")
-
 fn perform(tab: BrowserTab, step: Step) {
   tab.click(role(:tab, "Neighbors"))
   match step {
@@ -25,7 +22,7 @@ fn perform(tab: BrowserTab, step: Step) {
     :start_over => tab.click("Start over")
     :open_link => {
       has_entries = entered(tab) != example and entered(tab) != linked
-      tab.visit("/#study={codec.base64_url(json.encode(linked))}")
+      tab.visit(link_to(json.encode(linked)))
       if has_entries { tab.click("Open the link") }
     }
     :measure => enter(tab, "Height", "77")
@@ -38,9 +35,7 @@ fn entered(tab: BrowserTab) -> Study {
 
 // Returns the tab that took the first step, and whether the second was taken there too.
 fn take_steps(first: Step, second: Step) -> (BrowserTab, Bool) {
-  (tab, is_same_tab) = (open_blank_tab(), each(true, false))
-  tab.store(:local, "study", json.encode(own))
-  tab.visit("/")
+  (tab, is_same_tab) = (open_study(own), each(true, false))
   perform(tab, first)
   perform(if is_same_tab { tab } else { open_tab("/") }, second)
   (tab, is_same_tab)
@@ -76,10 +71,7 @@ test "undoing a fresh start or a link brings the entries back, and loses no newe
 fn drag_slab(tab: BrowserTab) {
   blocks = first_view(own.site).blocks
   from = Frame.around(blocks).spot(blocks[1].center)
-  tab.point_at(css(".plan"), from.x, from.y)
-  tab.pointer_down()
-  tab.point_at(css(".plan"), from.x + 30.0, from.y - 20.0)
-  tab.pointer_up()
+  drag_on_plan(tab, [from, Spot { x: from.x + 30.0, y: from.y - 20.0 }])
 }
 
 test "a drag's Undo only ever moves its own neighbor, on its own site" {

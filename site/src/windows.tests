@@ -4,11 +4,10 @@ import ./rules/samples { kitchen, spire_site, study_window, with_window }
 import ./rules/site { Balcony, Window }
 import ./rules/study { Study, example }
 import ./rules/wish { Wish }
-import ./views/steps { add_window, compared, enter, open_study }
+import ./views/steps { add_window, answer, compared, enter, open_copied_link, open_study }
 
 with test_tabs
 
-fn answer(tab: BrowserTab) -> Text { tab.texts(css(".verdict h2")).join("") }
 fn periods(tab: BrowserTab) -> List<Text> { tab.texts(css(".periods strong")) }
 fn shares(tab: BrowserTab) -> List<Text> { tab.texts(css(".shares li")) }
 
@@ -36,10 +35,7 @@ test "a kitchen adds less than its own sun, also after a reload and from a link"
   expect_kitchen(tab)
   tab.reload()
   expect_kitchen(tab)
-
-  tab.click("Copy link")
-  fragment = (tab.copied() else "").cut('#').1 else panic("no link was copied")
-  expect_kitchen(open_tab("/#{fragment}", browser: "phone"))
+  expect_kitchen(open_copied_link(tab))
 }
 
 test "two windows together meet the wish far below where either does alone" {

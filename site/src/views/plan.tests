@@ -6,24 +6,23 @@ import ../rules/compass { origin, toward }
 import ../rules/samples { first_view, kitchen, study_window, with_window }
 import ../rules/site { Building, Site }
 import ../rules/study { Study, example }
-import ./steps { enter, open_study }
+import ./steps { drag_on_plan, enter, notices, oldest_undo, open_study, outline }
 
 with test_tabs
 
 const blocks = first_view(example.site).blocks
 const first_frame = Frame.around(blocks)
+const knob_point = toward(195.0) * (arrow_length / first_frame.scale)
 
-fn point_at(tab: BrowserTab, point: Point) {
-  spot = first_frame.spot(point)
-  tab.point_at(css(".plan"), spot.x, spot.y)
-}
+// `way` is in meters, on the example's plan.
+fn drag(tab: BrowserTab, way: [Point]) { drag_on_plan(tab, way.map(it => first_frame.spot(it))) }
 
 test "a press on a neighbor opens its fields, and doesn't move it" {
   tab = open_tab("/")
-  point_at(tab, blocks[1].center + Point { east: 9.0, north: 0.0 })
-  tab.pointer_down()
-  point_at(tab, blocks[1].center + Point { east: 11.0, north: 0.0 })
-  tab.pointer_up()
+  drag(tab, [
+    blocks[1].center + Point { east: 9.0, north: 0.0 },
+    blocks[1].center + Point { east: 11.0, north: 0.0 },
+  ])
   expect ["Name", "Direction", "Distance"].map(it => tab.value(it)) == ["The Maltings", "212", "55"]
 }
 
@@ -39,32 +38,23 @@ test "a press on a number chooses its neighbor, even where another stands" {
 
 test "a dragged neighbor lands where it's dropped, and stays there" {
   tab = open_tab("/")
-  point_at(tab, blocks[0].center)
-  tab.pointer_down()
-  point_at(tab, toward(100.0) * 90.0)
 
-  // Its back wall faces this way, 13 m from its middle.
-  point_at(tab, toward(195.0) * 53.0)
-  tab.pointer_up()
-  point_at(tab, toward(100.0) * 40.0)
+  // Its back wall faces 195°, 13 m from its middle.
+  drag(tab, [blocks[0].center, toward(100.0) * 90.0, toward(195.0) * 53.0])
+  elsewhere = first_frame.spot(toward(100.0) * 40.0)
+  tab.point_at(css(".plan"), elsewhere.x, elsewhere.y)
   expect (tab.value("Direction"), tab.value("Distance")) == ("195", "40")
 }
 
 test "a neighbor that's dropped on the window stops a meter short of it" {
   tab = open_tab("/")
-  point_at(tab, blocks[0].center)
-  tab.pointer_down()
-  point_at(tab, origin)
-  tab.pointer_up()
+  drag(tab, [blocks[0].center, origin])
   expect tab.value("Distance") == "1"
 }
 
 test "the arrow turns the window" {
   tab = open_tab("/")
-  point_at(tab, toward(195.0) * (arrow_length / first_frame.scale))
-  tab.pointer_down()
-  point_at(tab, toward(90.0) * 70.0)
-  tab.pointer_up()
+  drag(tab, [knob_point, toward(90.0) * 70.0])
   expect tab.value("Window faces") == "90"
   expect tab.texts(css(".skyline .bearing")) == ["N", "NE", "E", "SE", "S"]
 }
@@ -98,25 +88,14 @@ test "a second finger doesn't take over a drag, or end it" {
 test "the sun's ray points at the sun, and shadows are cast by what's higher than the window" {
   tab = open_tab("/")
   tab.type("Solar time", "720")
-  ray = spots_of(tab.attribute(css(".sun-ray.blocked"), "d") else "")
+  ray = spots_of(outline(tab, ".sun-ray.blocked"))
   expect ray[1].x.is_near(ray[0].x, 1.0) and ray[1].y > ray[0].y
 
   // Each tower has two walls that face away from the sun. Only Harbor Tower is above floor 32.
-  expect (tab.attribute(css(".shadows"), "d") else "").count("Z") == 8
+  expect outline(tab, ".shadows").count("Z") == 8
   tab.type("Floor slider", "32")
-  expect (tab.attribute(css(".shadows"), "d") else "").count("Z") == 2
+  expect outline(tab, ".shadows").count("Z") == 2
 }
-
-fn drag(tab: BrowserTab, way: [Point]) {
-  point_at(tab, way[0])
-  tab.pointer_down()
-  for point in way[1..] { point_at(tab, point) }
-  tab.pointer_up()
-}
-
-const knob_point = toward(195.0) * (arrow_length / first_frame.scale)
-
-fn notices(tab: BrowserTab) -> List<Text> { tab.texts(css("[data-kind] > :first-child")) }
 
 test "a finger's drag can be undone, which keeps a height that's been entered since" {
   set_time_limit(120s)
@@ -203,10 +182,7 @@ test "a drag ends in the same place on any screen, though the answer above the p
 fn turn_south(tab: BrowserTab, site: Site, index: Int) {
   frame = Frame.around(blocks, places: site.windows.map(it => it.place()))
   (from, place) = (frame.knobs(site.windows)[index].spot, frame.spot(site.windows[index].place()))
-  tab.point_at(css(".plan"), from.x, from.y)
-  tab.pointer_down()
-  tab.point_at(css(".plan"), place.x, place.y + 140.0)
-  tab.pointer_up()
+  drag_on_plan(tab, [from, Spot { x: place.x, y: place.y + 140.0 }])
 }
 
 fn expect_saved(tab: BrowserTab, site: Site) {
@@ -245,7 +221,7 @@ test "a turn's Undo follows its window up the list, and goes if that's removed" 
   tab.click("Remove {removed}")
   expect tab.is_visible("Turned Study.") == (removed == "Kitchen")
   if removed == "Study" { return }
-  tab.click(css("[data-kind]:last-child button", text: "Undo"))
+  tab.click(oldest_undo)
   expect_saved(tab, with_window(example.site, study_window))
 }
 

@@ -1,10 +1,9 @@
-import json
-import test_tabs { BrowserTab, css, open_blank_tab, open_tab }
+import test_tabs { BrowserTab, css, open_tab }
 import ../drawing/shapes { number, spots_of }
 import ../rules/samples { kitchen, open_site, slab, tower, with_window }
 import ../rules/site { Site }
 import ../rules/study { Study, example }
-import ./steps { open_study }
+import ./steps { open_study, outline }
 
 with test_tabs
 
@@ -17,10 +16,7 @@ test "the skyline names the neighbors, and the directions from left to right" {
 }
 
 test "a tower that's hidden behind a long slab is painted over" {
-  tab = open_blank_tab()
-  site = Site { ..open_site, buildings: [tower, slab] }
-  tab.store(:local, "study", json.encode(Study { ..example, site }))
-  tab.visit("/")
+  tab = open_study(Study { ..example, site: Site { ..open_site, buildings: [tower, slab] } })
   expect tab.count(css("[data-tone=building-0] ~ .neighbor[data-tone=building-1]")) > 0
   expect tab.count(css("[data-tone=building-1] ~ .neighbor[data-tone=building-0]")) == 0
 }
@@ -64,7 +60,7 @@ test "a neighbor keeps its number when another is out of sight" {
 
 test "the gold of the path runs from where the sun comes out to where it goes in" {
   tab = open_tab("/")
-  gold = spots_of(tab.attribute(css(".path-name + .shaded-path + .sunny-path"), "d") else "")
+  gold = spots_of(outline(tab, ".path-name + .shaded-path + .sunny-path"))
   for (minute, spot) in [(520, gold[0]), (607, gold[gold.size - 1])] {
     tab.type("Solar time", "{minute}")
     expect sun_at(tab).0.is_near(spot.x, 0.1) and sun_at(tab).1.is_near(spot.y, 0.1)
@@ -76,7 +72,7 @@ test "the overhang is drawn as low as it reaches, and not at all if there's none
   tab = open_tab("/")
 
   // Its corners are 1.8 m up, 1.2 m out and 2 m to each side, which is 37.66° high.
-  edge = spots_of(tab.attribute(css(".overhang"), "d") else "")
+  edge = spots_of(outline(tab, ".overhang"))
   expect (edge.map(spot => spot.y).max() else 0.0).is_near(y_of(37.66), 0.1)
   tab.type("Overhang depth slider", "0")
   expect tab.count(css(".overhang")) == 0

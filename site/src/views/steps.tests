@@ -1,6 +1,8 @@
 // Steps that the page's tests share.
+import codec
 import json
-import test_tabs { BrowserTab, css, open_blank_tab }
+import test_tabs { BrowserTab, css, open_blank_tab, open_tab }
+import ../drawing/path { Spot }
 import ../drawing/shapes { number }
 import ../rules/site { Window }
 import ../rules/study { Study }
@@ -14,6 +16,15 @@ pub fn open_saved(text: Str) -> BrowserTab {
 }
 
 pub fn open_study(study: Study) -> BrowserTab { open_saved(json.encode(study)) }
+
+pub fn link_to(study_json: Str) -> Text { "/#study={codec.base64_url(study_json)}" }
+
+// Copies this tab's link, and opens it in a browser that has nothing saved.
+pub fn open_copied_link(tab: BrowserTab) -> BrowserTab {
+  tab.click("Copy link")
+  fragment = (tab.copied() else "").cut('#').1 else panic("no link was copied")
+  open_tab("/#{fragment}", browser: "phone")
+}
 
 pub fn enter(tab: BrowserTab, label: Str, text: Str) {
   tab.type(label, text)
@@ -39,6 +50,25 @@ pub fn enter_two_spans(tab: BrowserTab, first: Hours, second: Hours) {
   tab.type("Second span’s end", "1440")
   tab.type("Second span’s start", "{second.from}")
   tab.type("Second span’s end", "{second.to}")
+}
+
+// Presses the mouse at the first of these spots on the plan, and lets go at the last.
+pub fn drag_on_plan(tab: BrowserTab, way: [Spot]) {
+  tab.point_at(css(".plan"), way[0].x, way[0].y)
+  tab.pointer_down()
+  for spot in way[1..] { tab.point_at(css(".plan"), spot.x, spot.y) }
+  tab.pointer_up()
+}
+
+// What the toasts say, newest first.
+pub fn notices(tab: BrowserTab) -> List<Text> { tab.texts(css("[data-kind] > :first-child")) }
+
+pub const newest_undo = css("[data-kind]:first-child button", text: "Undo")
+pub const oldest_undo = css("[data-kind]:last-child button", text: "Undo")
+
+// The shape of a path in a picture. It's empty if that isn't drawn.
+pub fn outline(tab: BrowserTab, selector: Str) -> Text {
+  if tab.count(css(selector)) == 0 { "" } else { tab.attribute(css(selector), "d") else "" }
 }
 
 // The cells of the table that compares the windows, row by row.

@@ -1,6 +1,6 @@
 // The figures were worked out by a separate program, and not copied from the page.
 import test_tabs { BrowserTab, css, open_tab, role }
-import ./steps { enter, enter_two_spans }
+import ./steps { answer, enter, enter_two_spans }
 
 with test_tabs
 
@@ -10,17 +10,17 @@ fn open_wish() -> BrowserTab {
   tab
 }
 
-fn answer(tab: BrowserTab) -> List<Text> { tab.texts(css(".verdict h2, #wish")) }
+fn answer_and_wish(tab: BrowserTab) -> List<Text> { tab.texts(css(".verdict h2, #wish")) }
 
 test "a smaller wish is met on a lower floor" {
   tab = open_wish()
   enter(tab, "Sun each day", "2.5")
-  expect answer(tab) == [
+  expect answer_and_wish(tab) == [
     "Floor 12 is the lowest that meets the wish",
     "At least 2 h 30 min of direct sun, on every day from 1 December to 29 February.",
   ]
   enter(tab, "Sun each day", "1.5")
-  expect answer(tab)[0] == "Every floor meets the wish"
+  expect answer(tab) == "Every floor meets the wish"
 }
 
 test "a wish isn't a minute less than what was typed" {
@@ -33,7 +33,7 @@ test "a wish isn't a minute less than what was typed" {
 test "no floor is recommended for summer, when the balcony is what's in the way" {
   tab = open_wish()
   tab.click("Summer")
-  expect answer(tab) == [
+  expect answer_and_wish(tab) == [
     "No floor meets the wish",
     "At least 4 h of direct sun, on every day from 1 June to 31 August.",
   ]
@@ -44,7 +44,7 @@ test "no floor is recommended for summer, when the balcony is what's in the way"
 test "changing one date keeps the season's other one" {
   tab = open_wish()
   tab.type("First day, month", "February")
-  expect answer(tab) == [
+  expect answer_and_wish(tab) == [
     "Floor 13 is the lowest that meets the wish",
     "At least 4 h of direct sun, on every day from 1 February to 29 February.",
   ]
@@ -52,7 +52,7 @@ test "changing one date keeps the season's other one" {
   expect tab.attribute("Winter", "aria-pressed") == "false"
 
   tab.type("Last day, day", "1")
-  expect answer(tab)[1] == "At least 4 h of direct sun, on 1 February."
+  expect answer_and_wish(tab)[1] == "At least 4 h of direct sun, on 1 February."
 }
 
 test "changing the last day keeps the season's first" {
@@ -65,7 +65,7 @@ test "a wish for afternoon sun counts only that, and is boxed on the chart" {
   tab = open_wish()
   enter(tab, "Sun each day", "2")
   tab.type("Earliest time", "780")
-  expect answer(tab) == [
+  expect answer_and_wish(tab) == [
     "Floor 18 is the lowest that meets the wish",
     "At least 2 h of direct sun between 13:00 and 24:00, on every day from 1 December to 29 February.",
   ]
@@ -80,7 +80,7 @@ test "when no floor will do, the most that any gets is said to be within the wis
   // The top floor has 8 h 44 min of sun at midwinter, but the sun sets at 16:22.
   tab = open_wish()
   tab.type("Earliest time", "780")
-  expect answer(tab)[0] == "No floor meets the wish"
+  expect answer(tab) == "No floor meets the wish"
   expect tab.has_text(css("#clearance"), "any floor gets every day is 3 h 22 min in those hours.")
 }
 

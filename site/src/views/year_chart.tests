@@ -1,9 +1,8 @@
 // The figures for the example were worked out by a separate program, and not copied from the page.
-import test_tabs { BrowserTab, css, open_tab }
+import test_tabs { css, open_tab }
+import ./steps { outline }
 
 with test_tabs
-
-fn outline(tab: BrowserTab, selector: Str) -> Text { tab.attribute(css(selector), "d") else "" }
 
 test "the chart shades each day's periods in the color of what blocks them" {
   tab = open_tab("/")
