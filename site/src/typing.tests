@@ -76,11 +76,13 @@ fn Sample.set_to(self, number: Int) -> Study {
   study
 }
 
+const first_arrow = css(".plan .arrow", text: "A")
+
 // Each kind of control, of those that change no entry.
 fn ways_out(sample: Sample) -> List<Text> {
   [
     on_plan(1),
-    css(".plan .arrow", text: "A"),
+    first_arrow,
     css(".skyline"),
     css(".daily"),
     "Solar time",
@@ -97,6 +99,9 @@ test "whatever is pressed next, a typed number is used for its own field and no 
     sample.type(tab, "{i + 5}")
     if is_finger { tab.tap(way) } else { tab.click(way) }
     expect tab.stored(:local, "study") == json.encode(sample.set_to(i + 5))
+    if way == first_arrow {
+      expect (tab.value("Window name"), tab.value("Overhang width")) == ("Window 1", "4")
+    }
   }
 }
 

@@ -238,15 +238,6 @@ test "each window is drawn at its place, facing its own way, and lit if it has t
   }
 }
 
-test "a number that's left unfinished doesn't go to a window that's then pressed on the plan" {
-  set_time_limit(120s)
-  tab = open_study(Study { ..example, site: with_window(example.site, kitchen) })
-  tab.resize(1400, 1000)
-  tab.type("Overhang width", "9")
-  tab.click(css(".plan .arrow", text: "B"))
-  expect (tab.value("Window name"), tab.value("Overhang width")) == ("Kitchen", "4")
-}
-
 // The whole plan is brought into sight first, or putting a finger on it would scroll the page.
 fn middle_of(tab: BrowserTab, target: Str) -> Spot {
   tab.hover(css(".plan"))
