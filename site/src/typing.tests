@@ -5,7 +5,9 @@ import ./drawing/map { Frame }
 import ./drawing/path { Spot }
 import ./rules/samples { first_view, kitchen, with_window }
 import ./rules/study { Study, example }
-import ./views/steps { answer, drag_on_plan, enter, moment, open_phone, open_study, sliders, tap }
+import ./views/steps {
+  answer, drag_on_plan, enter, moment, notices, open_phone, open_study, sliders, tap,
+}
 
 with test_tabs
 
@@ -157,6 +159,31 @@ test "a refused height is told of by its neighbor's name, once another has been 
   tab.click(each(role(:button, "The Maltings"), on_plan(2)))
   expect (tab.value("Name"), tab.value("Height")) == ("The Maltings", "64")
   expect readable(tab) == ["Harbor Tower’s Height: 1200 wasn’t used, and 112 is still in use."]
+}
+
+test "a window's refusal has nothing to do with a neighbor of the same name" {
+  set_time_limit(120s)
+  tab = open_tab("/")
+  tab.type("Window name", "Harbor Tower")
+  enter(tab, "Overhang width", "2000")
+  tab.click(role(:tab, "Neighbors"))
+  notice = "Harbor Tower’s Overhang width: 2000 wasn’t used, and 4 is still in use."
+  expect readable(tab) == [notice] and tab.value("Width") == "30"
+  enter(tab, "Width", "20")
+  expect readable(tab) == [notice]
+  expect answer(tab) == "Floor 15 is the lowest that meets the wish"
+  expect tab.texts(css("#day h2")) == ["2 h 57 min of sun on 21 December"]
+}
+
+test "a refusal goes when its neighbor is renamed" {
+  set_time_limit(120s)
+  tab = open_tab("/")
+  tab.click(role(:tab, "Neighbors"))
+  enter(tab, "Height", "1200")
+  expect tab.texts(role(:alert))
+    == ["1200 wasn’t used, and 112 is still in use. Enter a number from 1 to 1000."]
+  tab.type("Name", "The Spike")
+  expect tab.count(role(:alert)) == 0 and notices(tab) == [] and tab.value("Height") == "112"
 }
 
 // Under its field, a message needs no name, and says what the field takes.

@@ -123,6 +123,21 @@ test "a window within a neighbor is warned of, and has sun only above that roof"
   expect tab.count(role(:alert)) == 0 and tab.count(css(".hint.danger")) == 0
 }
 
+test "a window within two neighbors is warned of both, and has to be above the higher" {
+  set_time_limit(120s)
+  tab = open_tab("/")
+  tab.click(role(:tab, "Neighbors"))
+  tab.click(role(:button, "Beacon Point"))
+  enter(tab, "Direction", "128")
+  enter(tab, "Distance", "45")
+  tab.click(role(:tab, "Apartment"))
+  add_window(tab, Window { ..study_window, name: "Window 2", bearing: 128, distance: 50.0 })
+  expect tab.texts(role(:alert)) == [
+    "Window 2 is within Quay House and Beacon Point, so it has no sun until it’s above the roof.",
+  ]
+  expect compared(tab).map(row => row[3]) == ["Floor 19", "Floor 30", "Floor 19"]
+}
+
 test "the page says that its answers are the apartment's, only if there are several windows" {
   tab = open_tab("/")
   headings = css(".ladder > p, #day .halves > :first-child h3, #year h2, #months h2")

@@ -42,6 +42,16 @@ test "a shorter building brings the floor down with it, and has no floor to reco
     == ["No floor clears the neighbors. The most that any floor gets every day is 1 h 41 min."]
 }
 
+test "the floor doesn't go back up when the building gets taller again" {
+  tab = open_tab("/")
+  enter(tab, "Floor", "30")
+  enter(tab, "Top floor", "27")
+  enter(tab, "Top floor", "32")
+  expect tab.value("Floor") == "27"
+  expect tab.texts(css("#this-floor"))
+    == ["Floor 27 meets it. Its darkest day is 17 December, with 6 h 51 min."]
+}
+
 test "a number that's half typed changes nothing" {
   tab = open_tab("/")
   tab.type("Top floor", "4")

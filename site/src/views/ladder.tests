@@ -25,6 +25,15 @@ test "the keys move between floors, and stop at the ends" {
   expect tab.texts(css(".stepper strong")) == ["Floor 32"] and tab.is_disabled("Up a floor")
 }
 
+test "Home goes to floor 1, Down stops there, and Right and Left go up and down" {
+  tab = open_tab("/")
+  tab.focus("Choose a floor")
+  for (key, floor) in [("home", 1), ("down", 1), ("right", 2), ("left", 1)] {
+    tab.press(key)
+    expect tab.texts(css(".stepper strong")) == ["Floor {floor}"]
+  }
+}
+
 test "pressing a bar chooses its floor, and dragging past the street stops at floor 1" {
   tab = open_tab("/")
   tab.resize(1280, 1000)

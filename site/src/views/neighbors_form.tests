@@ -1,6 +1,6 @@
 // The figures were worked out by a separate program, and not copied from the page.
 import test_tabs { BrowserTab, css, open_tab, role }
-import ./steps { enter }
+import ./steps { answer, enter, newest_undo }
 
 with test_tabs
 
@@ -55,6 +55,20 @@ test "a removed neighbor gives its sun back, until that's undone" {
   expect tab.texts(css("#day h2")) == ["2 h 31 min of sun on 21 December"]
 }
 
+test "two removals that are undone, the newer first, leave the list as it was" {
+  set_time_limit(120s)
+  tab = open_neighbors()
+  tab.click("Remove Harbor Tower")
+  tab.click("Remove The Maltings")
+  expect answer(tab) == "Every floor meets the wish"
+  tab.click(newest_undo)
+  expect names(tab) == ["The Maltings", "Quay House", "Beacon Point"]
+  expect answer(tab) == "Floor 11 is the lowest that meets the wish"
+  tab.click("Undo")
+  expect names(tab) == ["Harbor Tower", "The Maltings", "Quay House", "Beacon Point"]
+  expect answer(tab) == "Floor 16 is the lowest that meets the wish"
+}
+
 test "a double click removes only one" {
   tab = open_neighbors()
   tab.double_click("Remove Harbor Tower")
@@ -67,6 +81,18 @@ test "with no neighbors every floor is clear, and a new one stands straight ahea
   expect tab.texts(css("#clearance strong")) == ["Every floor clears the neighbors."]
   tab.click("Add a neighbor")
   expect (tab.value("Name"), tab.value("Direction")) == ("Building 1", "195")
+}
+
+test "each new neighbor has the usual size, and stands in the emptiest part of the view" {
+  tab = open_neighbors()
+  for (name, direction) in [("Building 5", "195"), ("Building 6", "145")] {
+    tab.click("Add a neighbor")
+    labels = ["Name", "Direction", "Distance", "Height", "Width", "Depth", "Rotation"]
+    expect labels.map(it => tab.value(it)) == [name, direction, "60", "50", "24", "20", "15"]
+  }
+
+  expect tab.texts(css("#day h2")) == ["1 h 39 min of sun on 21 December"]
+  expect tab.texts(css(".shares [data-tone=building-5]")) == ["Building 6 52 min"]
 }
 
 test "there's room for ten, and Undo can't bring back an eleventh" {

@@ -30,6 +30,19 @@ test "a wish isn't a minute less than what was typed" {
   expect tab.has_text(css("#wish"), "At least 4 h 6 min of")
 }
 
+test "a wish is kept in whole minutes, which its field and its message give in hours" {
+  tab = open_wish()
+  enter(tab, "Sun each day", "4.11")
+  expect tab.value("Sun each day") == "4.12"
+  expect answer_and_wish(tab) == [
+    "Floor 16 is the lowest that meets the wish",
+    "At least 4 h 7 min of direct sun, on every day from 1 December to 29 February.",
+  ]
+  enter(tab, "Sun each day", "25")
+  expect tab.texts(role(:alert))
+    == ["25 wasn’t used, and 4.12 is still in use. Enter a number from 0.1 to 24."]
+}
+
 test "no floor is recommended for summer, when the balcony is what's in the way" {
   tab = open_wish()
   tab.click("Summer")
