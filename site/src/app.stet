@@ -8,9 +8,9 @@ import ./views/assumptions { Assumptions }
 import ./views/comparison { Comparison }
 import ./views/day { DayReport }
 import ./views/entries { Entries }
-import ./views/fields { RefusalNotices }
 import ./views/ladder { Ladder }
 import ./views/months { Months }
+import ./views/refusals
 import ./views/skyline { Skyline }
 import ./views/timeline { Timeline }
 import ./views/verdict { Verdict }
@@ -42,7 +42,7 @@ view Page() {
     </main>
     <dialog.ConfirmDialog/>
     <toasts.ToastList/>
-    <RefusalNotices/>
+    <refusals.Notices/>
   </div>
 }
 

@@ -6,6 +6,8 @@ import ./rules/apartment { Apartment }
 import ./rules/calendar { Day, Minute, Month, days_in_year, minutes_in_day }
 import ./rules/daylight { Daylight }
 import ./rules/drags { Drags }
+import ./rules/parts { Kind }
+import ./rules/quantities { Quantity }
 import ./rules/site { Building, Site }
 import ./rules/study { Study, example }
 import ./rules/sun
@@ -38,6 +40,13 @@ pub live wish = @study.wish
 pub live window_names = names.of_windows(@site.windows)
 pub live has_several_windows = @site.windows.size > 1
 pub live neighbor_names = names.of_neighbors(@site.buildings)
+
+pub fn shown_names(kind: Kind) -> List<Text> {
+  match kind {
+    :window => @window_names
+    :neighbor => @neighbor_names
+  }
+}
 
 // This goes after a heading, to say whose sun it is.
 pub live scope = if @has_several_windows { ", at any window" } else { "" }
@@ -112,6 +121,14 @@ fn edit_site(change: fn(edit Site)) -> Site {
 // This can't add or remove a window or a neighbor.
 pub fn change_site(change: fn(edit Site)) {
   before = edit_site(change)
+  @drags.note_entry(before, @site)
+}
+
+pub fn set_number(quantity: Quantity, index: Int, number: F64) {
+  before = copy @site
+  var changed = copy @study
+  quantity.set_in(edit changed, index, number)
+  set_study(changed)
   @drags.note_entry(before, @site)
 }
 

@@ -1,6 +1,6 @@
 // A neighbor, laid out on the ground so that rays can be aimed at it.
 import ./compass { Point, nearest_bearing, origin, toward }
-import ./site { Building }
+import ./site { Building, lengths }
 import ./sun { Ray }
 
 // `across` is the direction of the block's width, and `back` is that of its depth.
@@ -31,7 +31,7 @@ pub fn moved_to(building: Building, center: Point) -> Building {
 
   bearing = nearest_bearing(center.degrees())
   distance = center.length() - reach(building, toward(F64(bearing)))
-  Building { ..building, bearing, distance: distance.round().clamp(1.0, 1000.0) }
+  Building { ..building, bearing, distance: distance.round().clamp(lengths.low, lengths.high) }
 }
 
 // How far it is from the middle of a building to its wall, in this direction.

@@ -2,6 +2,7 @@
 // buildings stand on the same level ground.
 import json { Json }
 import ./compass { Bearing, Point, toward }
+import ./limits { Limits }
 import ./sun { Latitude }
 
 pub const most_floors = 120
@@ -14,11 +15,17 @@ pub const window_height = 1.2
 // Floor 1 is at street level.
 pub type Floor = Int where 1 <= it <= most_floors
 
-pub type FloorHeight = F64 where 2.0 <= it <= 8.0
-pub type BalconyDepth = F64 where 0.0 <= it <= 10.0
-pub type BalconyWidth = F64 where 1.0 <= it <= 100.0
-pub type WindowDistance = F64 where 0.0 <= it <= 50.0
-pub type Length = F64 where 1.0 <= it <= 1000.0
+pub const floor_heights = Limits { low: 2.0, high: 8.0 }
+pub const balcony_depths = Limits { low: 0.0, high: 10.0 }
+pub const balcony_widths = Limits { low: 1.0, high: 100.0 }
+pub const window_distances = Limits { low: 0.0, high: 50.0 }
+pub const lengths = Limits { low: 1.0, high: 1000.0 }
+
+pub type FloorHeight = F64 where floor_heights.low <= it <= floor_heights.high
+pub type BalconyDepth = F64 where balcony_depths.low <= it <= balcony_depths.high
+pub type BalconyWidth = F64 where balcony_widths.low <= it <= balcony_widths.high
+pub type WindowDistance = F64 where window_distances.low <= it <= window_distances.high
+pub type Length = F64 where lengths.low <= it <= lengths.high
 
 // A neighbor is a box. From the first window, its middle lies at `bearing`, and `distance` is how
 // far it is to its wall along that line, so no entry can put that window inside it. With a

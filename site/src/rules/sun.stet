@@ -1,9 +1,12 @@
 // Where the sun is. Times are solar, so the sun is highest at 12:00 wherever you are.
 import ./calendar { Day, Minute, minutes_in_day, noon }
 import ./compass { Point }
+import ./limits { Limits }
+
+pub const latitudes = Limits { low: -90.0, high: 90.0 }
 
 // Degrees north of the equator.
-pub type Latitude = F64 where -90.0 <= it <= 90.0
+pub type Latitude = F64 where latitudes.low <= it <= latitudes.high
 
 // The direction from the window to the middle of the sun. Its length is 1.
 pub data Ray { level: Point, up: F64 }

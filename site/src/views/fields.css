@@ -14,4 +14,4 @@
 .number-field .input input { width: 100%; min-width: 0; padding-inline: 0; text-align: end; }
 .number-field .input span { margin: 0; padding: 0; }
 .number-field .input span:not(.degrees) { margin-left: 0.2rem; }
-.number-field small { grid-column: 1 / -1; }
+.number-field :global(small) { grid-column: 1 / -1; }

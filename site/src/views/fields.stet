@@ -1,11 +1,11 @@
 // The kinds of field that the page's forms are made of.
-import browser
-import page
-import widgets/toasts
 import ../presses
-import ../quantities { Field, Quantity, in_use }
-import ../refusals { Refusal }
 import ../rules/calendar { Day, Month, date_of, month_of }
+import ../rules/compass { nearest_bearing }
+import ../rules/quantities { Quantity, Unit }
+import ../state
+import ../words
+import ./refusals { Field }
 
 // A date with no year.
 pub view DayField(label: Str, day: Day, on.change: Day) {
@@ -25,25 +25,13 @@ pub view DayField(label: Str, day: Day, on.change: Day) {
   </div>
 }
 
-// What a number may be. Its slider covers just the usual part of that, in steps that suit a drag.
-pub data Limits { low: F64, high: F64, slider: (F64, F64), step: F64 = 1.0, is_whole: Bool = false }
-
-fn Limits.allows(self, number: F64) -> Bool {
-  @low <= number <= @high and (not @is_whole or number == number.round())
-}
-
-pub const bearings = Limits { low: 0.0, high: 360.0, slider: (0.0, 359.0), is_whole: true }
-
 // A number to type or slide. A typed one counts once it's finished, and only if it's within limits.
-pub view NumberField(
-  quantity: Quantity,
-  owner: Text? = none,
-  unit: Str = "",
-  limits: Limits,
-  on.change: F64,
-) {
-  live field = Field { quantity, owner }
-  live number = in_use(@field)
+// `index` says which window or neighbor it belongs to, if any.
+pub view NumberField(quantity: Quantity, index: Int = 0) {
+  live field = Field(quantity, index)
+  live number = quantity.number_in(state.study, index)
+  live limits = quantity.limits(state.site)
+  live travel = quantity.travel(state.site)
 
   // This is none while the field's text doesn't read as a number.
   var typed: F64? = @number
@@ -56,8 +44,8 @@ pub view NumberField(
 
   fn enter(entry: F64?) {
     @typed = @number
-    if entry is some(it) and limits.allows(it) { return on.change(it) }
-    refusals.refuse(@field, entry.map(it => "{it}") else "That")
+    if entry is some(it) and @limits.allows(it) { return state.set_number(quantity, index, it) }
+    refusals.refuse(@field, entry)
   }
 
   action slide(to: F64) {
@@ -68,22 +56,23 @@ pub view NumberField(
 
   label = quantity.label
   current = @number else return
+  unit = unit_text(quantity.unit, current)
 
   <div class="number-field">
     <span aria-hidden="true">{label}</span>
     <input
       type="range"
       aria-label="{label} slider"
-      min={limits.slider.0}
-      max={limits.slider.1}
-      step={limits.step}
+      min={@travel.low}
+      max={@travel.high}
+      step={@travel.step}
       value={current}
       on.input={slide(value)}
     />
     <span class="input">
       <input
         aria-label={label}
-        inputmode={if limits.low < 0.0 { "text" } else { "decimal" }}
+        inputmode={if @limits.low < 0.0 { "text" } else { "decimal" }}
         autocomplete="off"
         value={edit @typed}
         on.input={refusals.withdraw(@field)}
@@ -91,40 +80,16 @@ pub view NumberField(
       />
       <span class.degrees={unit.starts_with("°")}>{unit}</span>
     </span>
-    if refusals.standing.first_where(it => it.field == @field) is some(refusal) {
-      kind = if limits.is_whole { "a whole number" } else { "a number" }
-      <small id="refusal-{refusal.id}" class="danger" role="alert">
-        "{refusal.words()} Enter {kind} from {limits.low} to {limits.high}."
-      </small>
-    }
+    <refusals.Message field={@field}/>
   </div>
 }
 
-// Gives a notice for each refused number whose message can't be seen under its field.
-pub view RefusalNotices() {
-  for refusal in refusals.standing { <RefusalNotice refusal={refusal}/> }
-}
-
-view RefusalNotice(refusal: Refusal) {
-  var is_in_sight = true
-
-  task watch_message {
-    message = "#refusal-{refusal.id}"
-    await page.watch_rect(message, box => @is_in_sight = box is some(it) and is_on_top(message, it))
+fn unit_text(unit: Unit, number: F64) -> Text {
+  match unit {
+    :plain => ""
+    :degrees => "°"
+    :direction => "° {words.compass_point(nearest_bearing(number))}"
+    :meters => "m"
+    :hours => "h"
   }
-
-  task notify {
-    run while not @is_in_sight
-    restart on refusal.number
-
-    notice = "{refusal.field.name()}: {refusal.words()}"
-    _ = await toasts.show_with_button(notice, "OK", kind: :error, duration: 0s)
-    refusals.withdraw(refusal.field)
-  }
-}
-
-// This is false if its middle is off the screen, or has been scrolled under the plan.
-fn is_on_top(selector: Str, box: page.Rect) -> Bool {
-  found = document.element_from_point(box.x + box.width / 2.0, box.y + box.height / 2.0)
-  found is some(element) and element.matches(selector)
 }

@@ -1,16 +1,10 @@
 // The list of neighbors, and the fields for one of them.
 import icons { Icon }
 import ../editing
-import ../rules/compass { nearest_bearing }
 import ../rules/site { Building, most_buildings }
 import ../state
 import ../words
-import ./fields { Limits, NumberField, bearings }
-
-const distances = Limits { low: 1.0, high: 1000.0, slider: (5.0, 250.0) }
-const heights = Limits { low: 1.0, high: 1000.0, slider: (3.0, 250.0) }
-const sides = Limits { low: 1.0, high: 1000.0, slider: (5.0, 120.0) }
-const rotations = Limits { ..bearings, slider: (0.0, 179.0) }
+import ./fields { NumberField }
 
 pub view NeighborsForm() {
   <div class="fields">
@@ -64,48 +58,12 @@ view BuildingFields(index: Int, building: Building) {
       <Icon name={icons.trash}/>
     </button>
   </div>
-  <NumberField
-    quantity={:direction}
-    owner={@name}
-    unit="° {words.compass_point(building.bearing)}"
-    limits={bearings}
-    on.change={editing.change_building(index, it => it.bearing = nearest_bearing(value))}
-  />
-  <NumberField
-    quantity={:distance}
-    owner={@name}
-    unit="m"
-    limits={distances}
-    on.change={editing.change_building(index, it => it.distance = value)}
-  />
-  <NumberField
-    quantity={:height}
-    owner={@name}
-    unit="m"
-    limits={heights}
-    on.change={editing.change_building(index, it => it.height = value)}
-  />
-  <NumberField
-    quantity={:width}
-    owner={@name}
-    unit="m"
-    limits={sides}
-    on.change={editing.change_building(index, it => it.width = value)}
-  />
-  <NumberField
-    quantity={:depth}
-    owner={@name}
-    unit="m"
-    limits={sides}
-    on.change={editing.change_building(index, it => it.depth = value)}
-  />
-  <NumberField
-    quantity={:rotation}
-    owner={@name}
-    unit="°"
-    limits={rotations}
-    on.change={editing.change_building(index, it => it.rotation = nearest_bearing(value))}
-  />
+  <NumberField quantity={:direction} index={index}/>
+  <NumberField quantity={:distance} index={index}/>
+  <NumberField quantity={:height} index={index}/>
+  <NumberField quantity={:width} index={index}/>
+  <NumberField quantity={:depth} index={index}/>
+  <NumberField quantity={:rotation} index={index}/>
   <p class="hint">
     "Aim from {if state.has_several_windows { state.window_names[0] } else { "the window" }} "
     "at the building’s middle, and measure to its wall. Height is from the street."

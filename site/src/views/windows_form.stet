@@ -1,16 +1,10 @@
 // The list of windows, and the fields for one of them.
 import icons { Icon }
 import ../editing
-import ../rules/compass { nearest_bearing }
 import ../rules/site { Window, most_windows }
 import ../state
-import ../words
-import ./fields { Limits, NumberField, bearings }
+import ./fields { NumberField }
 import ./window_buttons { WindowButtons }
-
-const balcony_depths = Limits { low: 0.0, high: 10.0, slider: (0.0, 4.0), step: 0.1 }
-const balcony_widths = Limits { low: 1.0, high: 100.0, slider: (1.0, 15.0), step: 0.5 }
-const distances = Limits { low: 0.0, high: 50.0, slider: (0.0, 50.0), step: 0.5 }
 
 pub view WindowsForm() {
   <div class="windows">
@@ -51,42 +45,12 @@ view WindowFields(index: Int, window: Window) {
       </button>
     }
   </div>
-  <NumberField
-    quantity={:facing}
-    owner={@name}
-    unit="° {words.compass_point(window.facing)}"
-    limits={bearings}
-    on.change={editing.change_window(index, it => it.facing = nearest_bearing(value))}
-  />
-  <NumberField
-    quantity={:overhang_depth}
-    owner={@name}
-    unit="m"
-    limits={balcony_depths}
-    on.change={editing.change_window(index, it => it.balcony.depth = value)}
-  />
-  <NumberField
-    quantity={:overhang_width}
-    owner={@name}
-    unit="m"
-    limits={balcony_widths}
-    on.change={editing.change_window(index, it => it.balcony.width = value)}
-  />
+  <NumberField quantity={:facing} index={index}/>
+  <NumberField quantity={:overhang_depth} index={index}/>
+  <NumberField quantity={:overhang_width} index={index}/>
   if index > 0 {
-    <NumberField
-      quantity={:place_direction}
-      owner={@name}
-      unit="° {words.compass_point(window.bearing)}"
-      limits={bearings}
-      on.change={editing.change_window(index, it => it.bearing = nearest_bearing(value))}
-    />
-    <NumberField
-      quantity={:place_distance}
-      owner={@name}
-      unit="m"
-      limits={distances}
-      on.change={editing.change_window(index, it => it.distance = value)}
-    />
+    <NumberField quantity={:place_direction} index={index}/>
+    <NumberField quantity={:place_distance} index={index}/>
     if state.place_warnings[index] is some(warning) { <p class="hint danger">{warning}</p> }
     <p class="hint">"Its place is measured from {state.window_names[0]}, as the neighbors are."</p>
   }

@@ -6,18 +6,11 @@ import ../rules/calendar { Span, minutes_in_day }
 import ../rules/wish { Hours, Season, all_day }
 import ../state
 import ../words
-import ./fields { DayField, Limits, NumberField }
-
-const amounts = Limits { low: 0.1, high: 24.0, slider: (0.25, 12.0), step: 0.25 }
+import ./fields { DayField, NumberField }
 
 pub view WishForm() {
   <div class="fields">
-    <NumberField
-      quantity={:sun}
-      unit="h"
-      limits={amounts}
-      on.change={state.change_wish(it => it.minutes = (value * 60.0).round().to_int_clamped())}
-    />
+    <NumberField quantity={:sun}/>
     <div class="segmented seasons" role="group" aria-label="Season">
       for season in Season.all if season != :dates {
         <button aria-pressed={season == state.wish.season} on.click={state.choose_season(season)}>
