@@ -6,9 +6,9 @@ import ./rules/apartment { Apartment }
 import ./rules/calendar { Day, Minute, Month, days_in_year, minutes_in_day }
 import ./rules/daylight { Daylight }
 import ./rules/drags { Drags }
-import ./rules/parts { Kind }
+import ./rules/parts { Kind, Loose, Part }
 import ./rules/quantities { Quantity }
-import ./rules/site { Building, Site }
+import ./rules/site { Site }
 import ./rules/study { Study, example }
 import ./rules/sun
 import ./rules/wish { Season, Wish }
@@ -48,15 +48,24 @@ pub fn shown_names(kind: Kind) -> List<Text> {
   }
 }
 
+pub fn shown_name(part: Part) -> Text { shown_names(part.kind)[part.index] }
+
 // This goes after a heading, to say whose sun it is.
 pub live scope = if @has_several_windows { ", at any window" } else { "" }
 pub live span = @wish.span(@site.latitude)
 
 var chosen_window = 0
+var chosen_neighbor = 0
 
-// The window whose fields and view are shown. It stays valid however the list changes.
+// The window and the neighbor whose fields are shown. These stay valid however the lists change.
 pub live window_index = min(@chosen_window, @site.windows.size - 1)
 pub live window = @site.windows[@window_index]
+
+pub live neighbor_index: Int? = if @site.buildings.is_empty() {
+  none
+} else {
+  min(@chosen_neighbor, @site.buildings.size - 1)
+}
 
 // The moment that's being looked at.
 pub var day: Day = @wish.day_in_season(@site.latitude, Month.december.day(21))
@@ -132,30 +141,25 @@ pub fn set_number(quantity: Quantity, index: Int, number: F64) {
   @drags.note_entry(before, @site)
 }
 
-pub fn insert_building(index: Int, building: Building) {
-  _ = edit_site(it => it.buildings.insert(index, building))
-  @drags.note_insertion(:neighbor(index))
+pub fn insert_part(index: Int, loose: Loose) {
+  _ = edit_site(it => loose.insert_in(edit it, index))
+  @drags.note_insertion(Part(loose.kind(), index))
 }
 
-pub fn remove_building(index: Int) {
-  _ = edit_site(it => _ = it.buildings.remove(index))
-  @drags.note_removal(:neighbor(index))
+pub fn remove_part(part: Part) -> Loose {
+  var changed = copy @site
+  removed = part.remove_from(edit changed)
+  set_study(@study.with_site(changed))
+  @drags.note_removal(part)
+  removed
 }
 
-pub fn insert_window(index: Int, new_window: site.Window) {
-  _ = edit_site(it => it.windows.insert(index, new_window))
-  @drags.note_insertion(:window(index))
+pub fn choose(part: Part) {
+  match part.kind {
+    :window => @chosen_window = part.index
+    :neighbor => @chosen_neighbor = part.index
+  }
 }
-
-// The first window can't be removed, since everything is measured from it.
-pub fn remove_window(index: Int) {
-  require index > 0
-
-  _ = edit_site(it => _ = it.windows.remove(index))
-  @drags.note_removal(:window(index))
-}
-
-pub fn choose_window(index: Int) { @chosen_window = index }
 
 pub fn drag_site(change: fn(edit Site)) {
   before = edit_site(change)

@@ -1,17 +1,15 @@
 // What each drag on the plan has changed, so that it can be undone and nothing else is lost.
 import ./compass { nearest_bearing }
+import ./parts { Part }
 import ./site { Building, Site, Window }
-
-// What can be dragged. Each is known by its position in the site's list.
-pub type Part = window(Int) | neighbor(Int)
 
 // A number that a drag can change.
 type Measure = facing(Int) | direction(Int) | distance(Int)
 
 fn Measure.part(self) -> Part {
   match self {
-    :facing(index) => :window(index)
-    :direction(index) | :distance(index) => :neighbor(index)
+    :facing(index) => Part(:window, index)
+    :direction(index) | :distance(index) => Part(:neighbor, index)
   }
 }
 
@@ -68,11 +66,12 @@ pub fn Drags.note_removal(edit self, part: Part) {
 
 fn Drags.shift(edit self, from: Part, places: Int) {
   for edit change in @changes {
-    change.measure = match (change.measure, from) {
-      (:facing(index), :window(first)) if index >= first => :facing(index + places)
-      (:direction(index), :neighbor(first)) if index >= first => :direction(index + places)
-      (:distance(index), :neighbor(first)) if index >= first => :distance(index + places)
-      else => continue
+    part = change.measure.part()
+    if part.kind != from.kind or part.index < from.index { continue }
+    change.measure = match change.measure {
+      :facing(index) => :facing(index + places)
+      :direction(index) => :direction(index + places)
+      :distance(index) => :distance(index + places)
     }
   }
 }

@@ -98,19 +98,19 @@ test "an Undo puts back just what its drag changed, whatever has been done since
         enter(edit drags, edit site, it => it.buildings[i].height = to.distance)
       :add(i) if i <= size and size < most_buildings => {
         site.buildings.insert(i, Building { ..tower, name: "{number}" })
-        drags.note_insertion(:neighbor(i))
+        drags.note_insertion(Part(:neighbor, i))
       }
       :remove(i) if i < size => {
         site.buildings.remove(i)
-        drags.note_removal(:neighbor(i))
+        drags.note_removal(Part(:neighbor, i))
       }
       :add_window(i) if i < windows < most_windows => {
         site.windows.insert(i + 1, Window { ..site.windows[0], name: "{number}" })
-        drags.note_insertion(:window(i + 1))
+        drags.note_insertion(Part(:window, i + 1))
       }
       :remove_window(i) if i + 1 < windows => {
         site.windows.remove(i + 1)
-        drags.note_removal(:window(i + 1))
+        drags.note_removal(Part(:window, i + 1))
       }
       :undo(i) if i < offers.size => {
         drags.undo(offers[i].drag, edit site)

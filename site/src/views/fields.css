@@ -1,6 +1,9 @@
 .day-field { display: flex; gap: 0.375rem; }
 .day-field select { width: auto; min-width: 0; }
 
+.name { display: flex; gap: 0.4rem; }
+.name input { flex: 1; min-width: 0; }
+
 .number-field {
   display: grid;
   grid-template-columns: 6.9rem minmax(0, 1fr) 5.9rem;

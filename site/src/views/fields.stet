@@ -1,7 +1,10 @@
 // The kinds of field that the page's forms are made of.
+import icons { Icon }
+import ../editing
 import ../presses
 import ../rules/calendar { Day, Month, date_of, month_of }
 import ../rules/compass { nearest_bearing }
+import ../rules/parts { Part }
 import ../rules/quantities { Quantity, Unit }
 import ../state
 import ../words
@@ -22,6 +25,31 @@ pub view DayField(label: Str, day: Day, on.change: Day) {
     >
       for choice in Month.all { <option value={choice.name}>{choice.label}</option> }
     </select>
+  </div>
+}
+
+// A window's or a neighbor's name as it was typed, with a button to remove it.
+pub view NameField(label: Str, part: Part, name: Str) {
+  live shown_name = state.shown_name(part)
+
+  // The next one's button takes this one's place, so a double click mustn't count twice.
+  fn remove(event: PointerEvent) {
+    if event.click_count <= 1 { editing.remove(part) }
+  }
+
+  <div class="name">
+    <input
+      aria-label={label}
+      placeholder="Name"
+      maxlength="40"
+      value={name}
+      on.input={state.change_site(it => part.rename_in(edit it, value))}
+    />
+    if part.is_removable() {
+      <button class="icon ghost" aria-label="Remove {@shown_name}" on.click={remove(event)}>
+        <Icon name={icons.trash}/>
+      </button>
+    }
   </div>
 }
 

@@ -13,6 +13,3 @@
 
 .neighbors [aria-pressed="true"] { background: var(--tone); color: white; }
 .neighbors [aria-pressed="true"]::before { background: white; }
-
-.name { display: flex; gap: 0.4rem; }
-.name input { flex: 1; min-width: 0; }

@@ -1,10 +1,11 @@
 // The list of neighbors, and the fields for one of them.
 import icons { Icon }
 import ../editing
+import ../rules/parts { Part }
 import ../rules/site { Building, most_buildings }
 import ../state
 import ../words
-import ./fields { NumberField }
+import ./fields { NameField, NumberField }
 
 pub view NeighborsForm() {
   <div class="fields">
@@ -13,8 +14,8 @@ pub view NeighborsForm() {
         <button
           class="small"
           data-tone={words.tone(:blocked(:building(index)))}
-          aria-pressed={editing.selected == index}
-          on.click={editing.select(index)}
+          aria-pressed={state.neighbor_index == index}
+          on.click={state.choose(Part(:neighbor, index))}
         >
           <span>{state.neighbor_names[index]}</span>
         </button>
@@ -23,41 +24,23 @@ pub view NeighborsForm() {
         class="small"
         id="add-neighbor"
         aria-label="Add a neighbor"
-        disabled={editing.is_full}
-        on.click={editing.add_building()}
+        disabled={editing.is_full(:neighbor)}
+        on.click={editing.add(:neighbor)}
       >
         <Icon name={icons.plus}/>
-        if editing.is_full { "{most_buildings} at most" } else { "Add" }
+        if editing.is_full(:neighbor) { "{most_buildings} at most" } else { "Add" }
       </button>
     </div>
-    if editing.selected is some(index) and state.site.buildings.get(index) is some(building) {
-      <BuildingFields key={index} index={index} building={building}/>
+    if state.neighbor_index is some(index) and state.site.buildings.get(index) is some(building) {
+      <NeighborFields key={index} index={index} building={building}/>
     } else {
       <p class="hint">"The view is open. Add each building that stands in front of the window."</p>
     }
   </div>
 }
 
-view BuildingFields(index: Int, building: Building) {
-  live name = state.neighbor_names[index]
-
-  // The next neighbor's button takes this one's place, so a double click mustn't count twice.
-  fn remove(event: PointerEvent) {
-    if event.click_count <= 1 { editing.remove_building(index) }
-  }
-
-  <div class="name">
-    <input
-      aria-label="Name"
-      placeholder="Name"
-      maxlength="40"
-      value={building.name}
-      on.input={editing.change_building(index, it => it.name = copy value)}
-    />
-    <button class="icon ghost" aria-label="Remove {@name}" on.click={remove(event)}>
-      <Icon name={icons.trash}/>
-    </button>
-  </div>
+view NeighborFields(index: Int, building: Building) {
+  <NameField label="Name" part={Part(:neighbor, index)} name={building.name}/>
   <NumberField quantity={:direction} index={index}/>
   <NumberField quantity={:distance} index={index}/>
   <NumberField quantity={:height} index={index}/>

@@ -6,16 +6,17 @@ import ../drawing/tags { Tag }
 import ../editing
 import ../presses
 import ../rules/block { Block, moved_to }
-import ../rules/compass { Point, nearest_bearing }
+import ../rules/compass { Point, nearest_bearing, origin }
 import ../rules/drags { Undoable }
+import ../rules/parts { Part }
 import ../rules/site { Window }
 import ../state
 import ../words
 import ./key
 import ./surface { Surface }
 
-// `grip` is where a building's middle is from the pointer.
-type Held = arrow(index: Int) | building(index: Int, grip: Point)
+// A window is held by its arrow. `grip` is where a neighbor's middle is from the pointer.
+data Held { part: Part, grip: Point = origin }
 
 // The frame stays as it was when the drag began, or the map would slide about under the pointer.
 data Drag { held: Held, frame: Frame }
@@ -34,10 +35,7 @@ pub view Plan() {
     held = held_at(@frame, @knobs, @tags, spot) else return
     @drag = Drag { held, frame: @frame }
     await presses.finish_typing()
-    match held {
-      :arrow(index) => editing.select_window(index)
-      :building(index, _) => editing.select(index)
-    }
+    editing.show_fields(held.part)
   }
 
   fn move_to(spot: Spot) {
@@ -87,10 +85,11 @@ pub view Plan() {
 // Its toast goes when it does, which is as soon as the drag has nothing left to put back.
 view UndoOffer(undoable: Undoable) {
   task offer {
-    notice = match undoable.part {
-      :neighbor(index) => "Moved {state.neighbor_names[index]}."
-      :window(index) if state.has_several_windows => "Turned {state.window_names[index]}."
-      :window(_) => "Turned the window."
+    name = state.shown_name(undoable.part)
+    notice = match undoable.part.kind {
+      :neighbor => "Moved {name}."
+      :window if state.has_several_windows => "Turned {name}."
+      :window => "Turned the window."
     }
 
     if await toasts.show_with_button(notice, "Undo") {
@@ -103,7 +102,7 @@ view UndoOffer(undoable: Undoable) {
 
 fn held_at(frame: Frame, knobs: [Tag], tags: [Tag], spot: Spot) -> Held? {
   knob = try knobs.min_by(it => spot.distance_to(it.spot))
-  if spot.distance_to(knob.spot) < 14.0 { return :arrow(knob.index) }
+  if spot.distance_to(knob.spot) < 14.0 { return Held { part: Part(:window, knob.index) } }
 
   // A number stands for its own neighbor, even if it had to go on top of another.
   (point, blocks) = (frame.point(spot), state.blocks)
@@ -112,16 +111,16 @@ fn held_at(frame: Frame, knobs: [Tag], tags: [Tag], spot: Spot) -> Held? {
     none => try blocks.find_last_where(block => block.is_within(6.0 / frame.scale, point))
   }
 
-  :building(index, blocks[index].center - point)
+  Held { part: Part(:neighbor, index), grip: blocks[index].center - point }
 }
 
 fn place(held: Held, point: Point) {
-  state.drag_site(site => match held {
-    :arrow(index) => if edit site.windows.get(index) is some(window) {
+  state.drag_site(site => match held.part.kind {
+    :window => if edit site.windows.get(held.part.index) is some(window) {
       window.facing = nearest_bearing((point - window.place()).degrees())
     }
-    :building(index, grip) => if edit site.buildings.get(index) is some(building) {
-      building = moved_to(building, point + grip)
+    :neighbor => if edit site.buildings.get(held.part.index) is some(building) {
+      building = moved_to(building, point + held.grip)
     }
   })
 }
@@ -186,7 +185,7 @@ view Arrows(frame: Frame, knobs: List<Tag>) {
 view Footprint(frame: Frame, index: Int, block: Block) {
   <path
     class="footprint"
-    class.selected={editing.topic == :neighbors and editing.selected == index}
+    class.selected={editing.topic == :neighbors and state.neighbor_index == index}
     data-tone={words.tone(:blocked(:building(index)))}
     d={frame.outline(block.corners())}
   />

@@ -1,4 +1,5 @@
 // A button to choose each window. The skyline and the fields both show the one that's chosen.
+import ../rules/parts { Part }
 import ../state
 import ./key { Letter }
 
@@ -10,7 +11,7 @@ pub view WindowButtons(label: Str, prefix: Str = "", children: view() = view() {
         class="small"
         aria-label="{prefix}{name}"
         aria-pressed={state.window_index == index}
-        on.click={state.choose_window(index)}
+        on.click={state.choose(Part(:window, index))}
       >
         if state.has_several_windows { <Letter index={index}/> }
         <span>{name}</span>

@@ -1,9 +1,10 @@
 // The list of windows, and the fields for one of them.
 import icons { Icon }
 import ../editing
+import ../rules/parts { Part }
 import ../rules/site { Window, most_windows }
 import ../state
-import ./fields { NumberField }
+import ./fields { NameField, NumberField }
 import ./window_buttons { WindowButtons }
 
 pub view WindowsForm() {
@@ -12,11 +13,11 @@ pub view WindowsForm() {
       <button
         class="small"
         aria-label="Add a window"
-        disabled={editing.has_most_windows}
-        on.click={editing.add_window()}
+        disabled={editing.is_full(:window)}
+        on.click={editing.add(:window)}
       >
         <Icon name={icons.plus}/>
-        if editing.has_most_windows { "{most_windows} at most" } else { "Add a window" }
+        if editing.is_full(:window) { "{most_windows} at most" } else { "Add a window" }
       </button>
     </WindowButtons>
   </div>
@@ -24,27 +25,7 @@ pub view WindowsForm() {
 }
 
 view WindowFields(index: Int, window: Window) {
-  live name = state.window_names[index]
-
-  // The next window's button takes this one's place, so a double click mustn't count twice.
-  fn remove(event: PointerEvent) {
-    if event.click_count <= 1 { editing.remove_window(index) }
-  }
-
-  <div class="name">
-    <input
-      aria-label="Window name"
-      placeholder="Name"
-      maxlength="40"
-      value={window.name}
-      on.input={editing.change_window(index, it => it.name = copy value)}
-    />
-    if index > 0 {
-      <button class="icon ghost" aria-label="Remove {@name}" on.click={remove(event)}>
-        <Icon name={icons.trash}/>
-      </button>
-    }
-  </div>
+  <NameField label="Window name" part={Part(:window, index)} name={window.name}/>
   <NumberField quantity={:facing} index={index}/>
   <NumberField quantity={:overhang_depth} index={index}/>
   <NumberField quantity={:overhang_width} index={index}/>
