@@ -278,3 +278,39 @@ test "a press on a picture is for what was drawn, though a typed number redraws 
   tab.pointer_up()
   expect moment(tab).contains(expected) and tab.value(label) == typed
 }
+
+test "a latitude that's finished by a press on the chart then brings that day into the season" {
+  set_time_limit(120s)
+  tab = open_tab("/")
+  tab.type("Latitude", "-33.9")
+  tab.point_at(css(".daily"), 10.5, 100.0)
+  tab.pointer_down()
+  tab.pointer_up()
+  expect moment(tab) == "21 Jun, 12:30, Floor 12"
+}
+
+test "one finger on the plan's open ground finishes a typed number when it lifts, and two don't" {
+  set_time_limit(120s)
+  (tab, fingers) = (open_phone(), each(1, 2))
+  tab.type("Latitude", "51.5")
+  for finger in 1..=fingers {
+    tab.finger_down(css(".plan"), 20.0 * F64(finger), 60.0, finger: finger)
+  }
+
+  for finger in 1..=fingers {
+    tab.finger_move(css(".plan"), 20.0 * F64(finger), 100.0, finger: finger)
+  }
+
+  expect answer(tab) == "Floor 16 is the lowest that meets the wish"
+  for finger in 1..=fingers { tab.finger_up(finger: finger) }
+  expect answer(tab)
+    == "Floor {if fingers == 1 { 19 } else { 16 }} is the lowest that meets the wish"
+}
+
+test "a press on the floor's slider stops at a lower top floor that has just been typed" {
+  set_time_limit(120s)
+  tab = open_phone()
+  tab.type("Top floor", "20")
+  tap(tab, "Floor slider", 0.99)
+  expect tab.value("Floor") == "20" and tab.count(role(:alert)) == 0
+}

@@ -87,13 +87,14 @@ pub fn Quantity.number_in(self, study: Study, index: Int) -> F64? {
 }
 
 // The reverse of `number_in`. A test checks that each is read back from where this puts it.
+// A floor above the top becomes the top one, since that can drop while a slider is being pressed.
 pub fn Quantity.set_in(self, edit study: Study, index: Int, number: F64) {
-  require @limits(study.site).allows(number)
+  require @widest.allows(number)
 
   var site = copy study.site
   match self {
     :latitude => site.latitude = number
-    :floor => study.floor = number.to_int_clamped()
+    :floor => study.floor = min(number.to_int_clamped(), site.floors)
     :top_floor => site.floors = number.to_int_clamped()
     :floor_height => site.floor_height = number
     :facing => site.windows[index].facing = nearest_bearing(number)

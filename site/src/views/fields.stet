@@ -70,16 +70,21 @@ pub view NumberField(quantity: Quantity, index: Int = 0) {
     @typed = @number
   }
 
-  fn enter(entry: F64?) {
+  fn use(new_number: F64) {
     @typed = @number
-    if entry is some(it) and @limits.allows(it) { return state.set_number(quantity, index, it) }
+    state.set_number(quantity, index, new_number)
+  }
+
+  fn enter(entry: F64?) {
+    if entry is some(it) and @limits.allows(it) { return use(it) }
+    @typed = @number
     refusals.refuse(@field, entry)
   }
 
   action slide(to: F64) {
     restart if running
 
-    if await presses.is_meant() { enter(to) }
+    if await presses.is_meant() { use(to) }
   }
 
   label = quantity.label
