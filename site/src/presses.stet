@@ -1,5 +1,13 @@
-// Says when a press may act: not if it's a finger that's only scrolling the page, and not before a
-// number that's being typed has been finished.
+// Says when a press may act. A button or a switch waits for its click, and needs none of this. A
+// slider or a picture acts sooner, so each of its presses and moves takes these steps, in order:
+//
+// 1. Wait until it's known not to be a finger that's scrolling the page.
+// 2. Read what's under the pointer, since the next step can redraw it.
+// 3. Finish any number that's being typed, since the next step can take its field away.
+// 4. Change the entries, so that the press has the last word.
+//
+// A new control gets all that by being a `Slider` or a `RangeSlider` from views/sliders.stet, or a
+// `Picture` from views/picture.stet. Only the plan, where a finger drags, takes the steps itself.
 import browser
 import ./drawing/path { Spot }
 
@@ -47,23 +55,25 @@ fn note_move(event: browser.PointerEvent) {
   if across >= sideways_pixels and across > down { _ = @undecided.swap_remove(event.pointer_id) }
 }
 
-// A control that acts before a click has to ask this first. With a finger, it waits until that has
-// lifted, gone sideways or begun to scroll.
-pub fn is_scroll() -> Bool {
-  await until @undecided.is_empty()
-  @is_scrolling
-}
-
-// Whether a slider's move counts. If so, any typed number has been dealt with.
-pub fn is_meant() -> Bool {
-  if await is_scroll() { return false }
+// Takes the first three steps, where `read` is the second. Returns whether to take the fourth.
+pub fn finish_typing_unless_scroll(can_scroll: Bool = true, read: fn() = read_nothing) -> Bool {
+  if can_scroll and await is_scroll() { return false }
+  read()
   await finish_typing()
   true
 }
 
+pub fn read_nothing() {}
+
+// With a finger, this waits until that has lifted, gone sideways or begun to scroll.
+fn is_scroll() -> Bool {
+  await until @undecided.is_empty()
+  @is_scrolling
+}
+
 // The browser only finishes a field when the focus leaves it. That's after a press has been heard,
 // which may have taken the field away or changed its number.
-pub fn finish_typing() {
+fn finish_typing() {
   field = document.query_selector("input[inputmode]:focus") else return
   field.blur()
 

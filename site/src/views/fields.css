@@ -12,7 +12,7 @@
 }
 
 .number-field > span:first-child { font-size: 0.9rem; line-height: 1.15; }
-.number-field [type="range"] { width: 100%; min-width: 0; margin: 0; }
+.number-field .number-slider { width: 100%; min-width: 0; margin: 0; }
 .number-field .input { gap: 0; padding-inline: 0.45rem; font-size: 0.85rem; white-space: nowrap; }
 .number-field .input input { width: 100%; min-width: 0; padding-inline: 0; text-align: end; }
 .number-field .input span { margin: 0; padding: 0; }

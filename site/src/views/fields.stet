@@ -1,7 +1,6 @@
 // The kinds of field that the page's forms are made of.
 import icons { Icon }
 import ../editing
-import ../presses
 import ../rules/calendar { Day, Month, date_of, month_of }
 import ../rules/compass { nearest_bearing }
 import ../rules/parts { Part }
@@ -9,6 +8,7 @@ import ../rules/quantities { Quantity, Unit }
 import ../state
 import ../words
 import ./refusals { Field }
+import ./sliders { Slider }
 
 // A date with no year.
 pub view DayField(label: Str, day: Day, on.change: Day) {
@@ -81,26 +81,20 @@ pub view NumberField(quantity: Quantity, index: Int = 0) {
     refusals.refuse(@field, entry)
   }
 
-  action slide(to: F64) {
-    restart if running
-
-    if await presses.is_meant() { use(to) }
-  }
-
   label = quantity.label
   current = @number else return
   unit = unit_text(quantity.unit, current)
 
   <div class="number-field">
     <span aria-hidden="true">{label}</span>
-    <input
-      type="range"
+    <Slider
+      class="number-slider"
       aria-label="{label} slider"
       min={@travel.low}
       max={@travel.high}
       step={@travel.step}
-      value={current}
-      on.input={slide(value)}
+      number={current}
+      on.slide={use(value)}
     />
     <span class="input">
       <input

@@ -1,13 +1,13 @@
 // The building from the side, with a bar for each floor's darkest day. It also chooses the floor.
 import icons { Icon }
-import ../presses
 import ../state
 import ../words
-import ./surface { Surface }
+import ./picture { Picture }
 
 const width = 100.0
 
 pub view Ladder() {
+  var pressed_floor = 1
   live floors = state.site.floors
   live longest = max(state.advice.ratings[@floors - 1].least, state.wish.minutes)
   live scale = 0.94 * width / F64(@longest)
@@ -33,7 +33,7 @@ pub view Ladder() {
       </button>
     </div>
     <div class="tower">
-      <Surface
+      <Picture
         class="floors"
         width={width}
         height={F64(@floors)}
@@ -45,7 +45,8 @@ pub view Ladder() {
         aria-valuemin="1"
         aria-valuemax={@floors}
         aria-valuenow={state.floor}
-        on.point={choose(@floors - value.y.floor().to_int_clamped(0, @floors))}
+        on.point={@pressed_floor = @floors - value.y.floor().to_int_clamped(0, @floors)}
+        on.enter={state.set_floor(@pressed_floor)}
         on.keydown={move_by_key(event)}
       >
         for rating in state.advice.ratings key rating.floor {
@@ -58,21 +59,13 @@ pub view Ladder() {
         }
         <path class="wished" d="M{F64(state.wish.minutes) * @scale},0V{@floors}"/>
         <rect class="current" y={@floors - state.floor} width={width} height="1"/>
-      </Surface>
+      </Picture>
       <FloorNumbers/>
     </div>
     <p>
       "Sun on each floor’s darkest day{state.scope}. The dashed line is the wish, {words.duration(state.wish.minutes)}."
     </p>
   </div>
-}
-
-// A floor that was typed before the press mustn't be dropped, or overrule it.
-action choose(floor: Int) {
-  restart if running
-
-  await presses.finish_typing()
-  state.set_floor(floor)
 }
 
 // The floors that matter most are numbered first, and the others only if there's room.

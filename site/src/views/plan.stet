@@ -28,14 +28,15 @@ pub view Plan() {
   live knobs = @frame.knobs(state.site.windows)
   live tags = @frame.tags(state.blocks, @knobs.map(it => it.spot))
 
-  // What's held is found first, since a typed number can redraw the plan.
+  // This follows the steps in presses.stet. A finger that holds something isn't scrolling, so only
+  // one on open ground has to wait.
   action grab(spot: Spot) {
     restart if running
 
-    held = held_at(@frame, @knobs, @tags, spot) else return
-    @drag = Drag { held, frame: @frame }
-    await presses.finish_typing()
-    editing.show_fields(held.part)
+    held = held_at(@frame, @knobs, @tags, spot)
+    if held is some(it) { @drag = Drag { held: it, frame: @frame } }
+    _ = await presses.finish_typing_unless_scroll(can_scroll: held is none)
+    if held is some(it) { editing.show_fields(it.part) }
   }
 
   fn move_to(spot: Spot) {
@@ -52,6 +53,7 @@ pub view Plan() {
     class="plan"
     width={width}
     height={height}
+    has_slack={true}
     role="img"
     aria-label="The site from above"
     on.grab={grab(value)}

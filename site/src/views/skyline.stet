@@ -6,7 +6,7 @@ import ../rules/compass { toward }
 import ../drawing/path { Spot }
 import ../drawing/sky { Color, Sky }
 import ./key
-import ./surface { Surface }
+import ./picture { Picture }
 import ./window_buttons { WindowButtons }
 import ../state
 import ../words
@@ -22,7 +22,7 @@ pub view Skyline() {
   live sun = panorama.sun_spot(state.outlook, state.ray)
 
   <Viewpoint/>
-  <Surface
+  <Picture
     class="skyline"
     width={width}
     height={height}
@@ -52,7 +52,7 @@ pub view Skyline() {
     }
     <Numbers tags={@in_sight}/>
     <Scales/>
-  </Surface>
+  </Picture>
   <key.Key/>
 }
 

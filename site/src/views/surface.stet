@@ -1,7 +1,6 @@
-// A picture that can be pressed and dragged on.
+// Follows one pointer over a drawing. `Picture` adds the care that scrolling and typing need.
 import page { Rect }
 import ../drawing/path { Spot }
-import ../presses
 
 // `box` is where the picture was when it was pressed. A press can change what's around it, which
 // shifts or resizes it, and that mustn't count as a move. `box` and `start` are in pixels.
@@ -15,17 +14,16 @@ fn slack(event: PointerEvent) -> F64 {
 }
 
 // The handlers get the pointer's place in the picture's own units. `on.grab` comes first, then
-// `on.drag` at each move once the press is a drag, and then `on.release`, however it ends. Those
-// don't tell a scroll from a drag, so a picture that lets the page scroll uses `on.point`. That
-// gets the press and all its moves, but only once they're known not to be a scroll.
+// `on.drag` at each move, and then `on.release`, however it ends. With `has_slack`, the moves only
+// count once the pointer has gone further than a click would slip.
 pub view Surface(
   width: F64,
   height: F64,
+  has_slack: Bool = false,
   children: view(),
   on.grab: Spot,
   on.drag: Spot,
   on.release,
-  on.point: Spot,
   ...svg,
 ) {
   var held: Press? = none
@@ -42,9 +40,8 @@ pub view Surface(
     if event.button != 0 or is_second_finger { return }
     (left, top) = (event.client_x - event.x, event.client_y - event.y)
     box = Rect { x: left, y: top, width: event.width, height: event.height }
-    @held = Press { pointer: event.id, box, start: pixel(event) }
+    @held = Press { pointer: event.id, box, start: pixel(event), is_drag: not has_slack }
     on.grab(spot(box, event))
-    point(spot(box, event))
   }
 
   fn follow(event: PointerEvent) {
@@ -54,17 +51,6 @@ pub view Surface(
       @held = Press { ..current, is_drag: true }
       on.drag(spot(current.box, event))
     }
-
-    point(spot(current.box, event))
-  }
-
-  // A typed number can redraw the picture, so the handler comes first.
-  action point(at: Spot) {
-    restart if running
-
-    if await presses.is_scroll() { return }
-    on.point(at)
-    await presses.finish_typing()
   }
 
   fn release(event: PointerEvent) {

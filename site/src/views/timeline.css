@@ -19,7 +19,7 @@
 .strip rect { fill: var(--tone); shape-rendering: crispEdges; }
 
 /* The slider lies over the strip, and sticks out by half a thumb so that the two line up. */
-.strip input {
+.time-slider {
   position: absolute;
   inset: -0.3rem -5px auto;
   width: calc(100% + 10px);
@@ -31,11 +31,11 @@
   cursor: ew-resize;
 }
 
-.strip input::-webkit-slider-runnable-track { height: 2rem; background: none; }
-.strip input::-moz-range-track { background: none; }
-.strip input::-moz-range-progress { background: none; }
+.time-slider::-webkit-slider-runnable-track { height: 2rem; background: none; }
+.time-slider::-moz-range-track { background: none; }
+.time-slider::-moz-range-progress { background: none; }
 
-.strip input::-webkit-slider-thumb {
+.time-slider::-webkit-slider-thumb {
   width: 10px;
   height: 2rem;
   margin: 0;
@@ -46,7 +46,7 @@
   appearance: none;
 }
 
-.strip input::-moz-range-thumb {
+.time-slider::-moz-range-thumb {
   box-sizing: border-box;
   width: 10px;
   height: 2rem;

@@ -1,19 +1,13 @@
 // The chosen window's day as a strip under the skyline, which is also the slider for the time.
 import icons { Icon }
-import ../presses
 import ../rules/calendar { minutes_in_day }
 import ../state
 import ../words
+import ./sliders { Slider }
 
 pub view Timeline() {
   live others_in_sun = state.window_lights.count(it => it == :sunny)
     - (if state.window_light == :sunny { 1 } else { 0 })
-
-  action slide(to: Int) {
-    restart if running
-
-    if await presses.is_meant() { state.set_minute(to) }
-  }
 
   <div class="timeline">
     <button
@@ -52,14 +46,14 @@ pub view Timeline() {
           />
         }
       </svg>
-      <input
-        type="range"
+      <Slider
+        class="time-slider"
         aria-label="Solar time"
         aria-valuetext={words.clock(state.minute)}
         min="0"
         max={minutes_in_day - 1}
-        value={Int(state.minute)}
-        on.input={slide(value)}
+        number={F64(state.minute)}
+        on.slide={state.set_minute(value.to_int_clamped())}
       />
       <div class="hours" aria-hidden="true">
         for hour in 0..=24 by 3 { <span>"{hour}"</span> }

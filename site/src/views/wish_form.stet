@@ -1,12 +1,12 @@
 // The fields for the buyer's wish.
 import icons { Icon }
 import widgets/range_slider { Range }
-import ../presses
 import ../rules/calendar { Span, minutes_in_day }
 import ../rules/wish { Hours, Season, all_day }
 import ../state
 import ../words
 import ./fields { DayField, NumberField }
+import ./sliders { RangeSlider }
 
 pub view WishForm() {
   <div class="fields">
@@ -92,26 +92,6 @@ view HoursFields() {
 }
 
 view HoursField(place: Place, hours: Hours, on.change: Hours, on.remove) {
-  var thumbs = Range { low: hours.from, high: hours.to }
-
-  task follow_wish {
-    restart on hours
-
-    @thumbs = Range { low: hours.from, high: hours.to }
-  }
-
-  // The thumbs can meet, but a wish needs some time between them.
-  action store() {
-    restart if running
-
-    if not await presses.is_meant() or @thumbs.low == @thumbs.high {
-      @thumbs = Range { low: hours.from, high: hours.to }
-      return
-    }
-
-    on.change(Hours { from: @thumbs.low, to: @thumbs.high })
-  }
-
   <div class="labeled span">
     <span>{place.label}</span>
     <output>
@@ -131,15 +111,14 @@ view HoursField(place: Place, hours: Hours, on.change: Hours, on.remove) {
       </button>
     }
   </div>
-  <range_slider.Slider
+  <RangeSlider
     id="span-{place.name}"
     aria-label={place.whole}
     low_label={place.low}
     high_label={place.high}
-    min={0}
     max={minutes_in_day}
     step={30}
-    value={edit @thumbs}
-    on.input={store()}
+    range={Range { low: hours.from, high: hours.to }}
+    on.slide={on.change(Hours { from: value.low, to: value.high })}
   />
 }

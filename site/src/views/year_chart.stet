@@ -4,7 +4,7 @@ import ../drawing/year_shapes { Region }
 import ../rules/calendar { Month, days_in_year, minutes_in_day }
 import ../state
 import ../words
-import ./surface { Surface }
+import ./picture { Picture }
 
 const width = F64(days_in_year)
 
@@ -57,7 +57,7 @@ view Shading(regions: List<Region>) {
   }
 
   <div class="plot tall">
-    <Surface
+    <Picture
       class="chart shading"
       data-tone="night"
       width={width}
@@ -79,7 +79,7 @@ view Shading(regions: List<Region>) {
         <path class="dot-edge" d="M{F64(state.day) + 0.5},{state.minute}h0.001"/>
         <path class="dot" d="M{F64(state.day) + 0.5},{state.minute}h0.001"/>
       </g>
-    </Surface>
+    </Picture>
     for time in 0..=minutes_in_day by 120 {
       if time < @top or time > @top + @height { continue }
       <span class="tick" style.top="{100.0 * F64(time - @top) / F64(@height)}%">
@@ -106,7 +106,7 @@ view DailyHours() {
   live height = @longest.ceil_div(240) * 240
 
   <div class="plot">
-    <Surface
+    <Picture
       class="chart daily"
       width={width}
       height={F64(@height)}
@@ -129,7 +129,7 @@ view DailyHours() {
         }
       }
       <path class="cursor" d="M{F64(state.day) + 0.5},0V{@height}"/>
-    </Surface>
+    </Picture>
     for minutes in 0..=@height by 240 {
       <span class="tick" style.top="{100.0 - 100.0 * F64(minutes) / F64(@height)}%">
         "{minutes / 60} h"
