@@ -1,7 +1,7 @@
 // The day that's shown follows the season.
 import json
 import test_tabs { BrowserTab, css, open_tab, role }
-import ./rules/calendar { Span }
+import ./rules/calendar { DateRange }
 import ./rules/study { Study, example }
 import ./rules/wish { Wish }
 import ./views/steps { enter, link_to, open_study }
@@ -77,7 +77,7 @@ test "a fresh start goes back to the season, even if the entries were the exampl
 }
 
 test "chosen dates leave the day alone" {
-  wish = Wish { ..example.wish, season: :dates, dates: Span { first: 100, last: 120 } }
+  wish = Wish { ..example.wish, season: :dates, dates: DateRange { first: 100, last: 120 } }
   tab = open_study(Study { ..example, wish })
   enter(tab, "Latitude", "-33.9")
   tab.click(role(:tab, "Buyer’s wish"))

@@ -52,9 +52,9 @@ test "a printout gives both spans" {
 
 test "without the afternoon no floor will do, whichever span that was" {
   set_time_limit(120s)
-  (first, second, place) = each((morning, afternoon, "second"), (afternoon, morning, "first"))
+  (first, second, which) = each((morning, afternoon, "second"), (afternoon, morning, "first"))
   tab = open_wish(first, second)
-  tab.click("Remove the {place} span")
+  tab.click("Remove the {which} span")
   expect tab.texts(css(".verdict h2, #wish, #this-floor strong, #clearance")) == [
     "No floor meets the wish",
     "At least 2 h of direct sun between 07:00 and 09:30, on every day from 1 December to 29 February.",

@@ -52,7 +52,7 @@ pub fn shown_name(part: Part) -> Text { shown_names(part.kind)[part.index] }
 
 // This goes after a heading, to say whose sun it is.
 pub live scope = if @has_several_windows { ", at any window" } else { "" }
-pub live span = @wish.span(@site.latitude)
+pub live date_range = @wish.date_range(@site.latitude)
 
 var chosen_window = 0
 var chosen_neighbor = 0
@@ -104,7 +104,7 @@ tested claim @daylight.periods.any(it => it.from <= @minute < it.to and it.light
 tested claim @window_day.periods.any(it => it.from <= @minute < it.to and it.light == @window_light)
 tested claim (@light == :sunny) == @window_lights.has(:sunny)
 
-tested claim if @study.wish.is_all_day() and @span.has(@day) {
+tested claim if @study.wish.is_all_day() and @date_range.has(@day) {
   @advice.ratings[@study.floor - 1].least <= @daylight.sunny
     and (@daylight.sunny >= @study.wish.minutes
       or not (@advice.lowest_floor is some(lowest) and lowest <= @study.floor))
@@ -185,7 +185,7 @@ pub fn show_season() { @day = @wish.day_in_season(@site.latitude, @day) }
 
 // The season moves when the latitude crosses the equator, and another tab can move it too.
 task follow_season {
-  restart on @span
+  restart on @date_range
 
   show_season()
 }

@@ -1,7 +1,7 @@
 // How the page writes times, dates, directions and names.
 import ./names
 import ./rules/block { Block }
-import ./rules/calendar { Day, Span, date_of, days_in_year, month_of }
+import ./rules/calendar { DateRange, Day, date_of, days_in_year, month_of }
 import ./rules/compass { Bearing }
 import ./rules/outlook { Light, Obstacle }
 import ./rules/wish { Hours, Wish, all_day }
@@ -21,18 +21,18 @@ pub fn whole_hours(minutes: Int) -> Text { "{((minutes + 30) / 60).with_commas()
 pub fn date(day: Day) -> Text { "{date_of(day)} {month_of(day).label}" }
 pub fn short_date(day: Day) -> Text { "{date_of(day)} {month_of(day).label.first_bytes(3)}" }
 
-pub fn wish_sentence(wish: Wish, span: Span) -> Text {
+pub fn wish_sentence(wish: Wish, dates: DateRange) -> Text {
   hours = match wish.hours_in_order() {
     [earlier, later] => " in all, {between(earlier)} and {between(later)}"
     else => if wish.hours == all_day { "" } else { " {between(wish.hours)}" }
   }
 
-  days = if span.first == span.last {
-    "on {date(span.first)}"
-  } else if span.days().size == days_in_year {
+  days = if dates.first == dates.last {
+    "on {date(dates.first)}"
+  } else if dates.days().size == days_in_year {
     "on every day of the year"
   } else {
-    "on every day from {date(span.first)} to {date(span.last)}"
+    "on every day from {date(dates.first)} to {date(dates.last)}"
   }
 
   "At least {duration(wish.minutes)} of direct sun{hours}, {days}."

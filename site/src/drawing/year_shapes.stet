@@ -1,5 +1,5 @@
 // The shapes of the year's charts. One unit across is a day, and one unit down is a minute.
-import ../rules/calendar { Span, days_in_year }
+import ../rules/calendar { DateRange, days_in_year }
 import ../rules/outlook { Light }
 import ../rules/year { Year }
 
@@ -42,10 +42,13 @@ pub fn area(minutes: [Int], baseline: Int) -> Text {
   text + "V{baseline}Z"
 }
 
-// A span that passes New Year is drawn in two pieces.
-pub fn pieces(span: Span) -> List<Span> {
-  if span.first <= span.last { return [span] }
-  [Span { first: 0, last: span.last }, Span { first: span.first, last: days_in_year - 1 }]
+// A range that passes New Year is drawn in two pieces.
+pub fn pieces(dates: DateRange) -> List<DateRange> {
+  if dates.first <= dates.last { return [dates] }
+  [
+    DateRange { first: 0, last: dates.last },
+    DateRange { first: dates.first, last: days_in_year - 1 },
+  ]
 }
 
 expect area([3, 5], 10) == "M0,10V7h1V5h1V10Z"

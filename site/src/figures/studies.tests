@@ -1,5 +1,5 @@
 // Studies that are unlike the example. The generated ones are in rules/reckoning.tests.
-import ../rules/calendar { Span }
+import ../rules/calendar { DateRange }
 import ../rules/samples { facing, one_window }
 import ../rules/site { Balcony, Building, Site, Window }
 import ../rules/study { Study, example }
@@ -82,7 +82,7 @@ pub fn tallest(window_count: Int) -> Study {
       minutes: 300,
       hours: all_day,
       season: :dates,
-      dates: Span { first: 364, last: 1 },
+      dates: DateRange { first: 364, last: 1 },
     },
   }
 

@@ -1,6 +1,6 @@
 // Which floors meet the buyer's wish, and the lowest of them.
 import ./apartment { Apartment }
-import ./calendar { Day, Span, days_in_year }
+import ./calendar { DateRange, Day, days_in_year }
 import ./floors { SunByFloor, is_clear, sun_minutes }
 import ./site { Floor }
 import ./wish { Wish }
@@ -66,7 +66,7 @@ pub fn Advice.new(apartment: Apartment, wish: Wish) -> Advice {
 
   claim result.ratings.size == apartment.floors
   claim every i, rating in result.ratings {
-    rating.floor == i + 1 and is_true(rating, apartment, wish)
+    rating.floor == i + 1 and has_right_outcome_and_darkest_day(rating, apartment, wish)
   }
 
   // Each day of the season on which a floor falls short is counted, and only once.
@@ -88,11 +88,11 @@ pub fn Advice.new(apartment: Apartment, wish: Wish) -> Advice {
     }
 
     rating = rate(season, floor, wish.minutes)
-    prove is_true(rating, apartment, wish)
+    prove has_right_outcome_and_darkest_day(rating, apartment, wish)
     prove rating.days_short == days_short(apartment, floor, wish) by {
       prove rating.days_short
         == season.map(it => it.day).count(day => falls_short(apartment, floor, wish, day))
-      short_days_are_in_the_span(apartment, floor, wish, days_in_year)
+      short_days_are_in_the_season(apartment, floor, wish, days_in_year)
     }
 
     if lowest_floor is some(lowest) {
@@ -167,9 +167,13 @@ pub proof fn follows_the_times(apartment: Apartment, wish: Wish, other: Wish) {
   }
 }
 
-// A rating's darkest day is in the season, has the sun that it says, and no day has less. Of days
-// that are equally dark, it's the year's first.
-spec fn is_true(rating: Rating, apartment: Apartment, wish: Wish) -> Bool {
+// A rating has no days short just when its floor meets the wish. Its darkest day is in the season,
+// has the sun that it says, and no day has less. Of equally dark days, it's the year's first.
+spec fn has_right_outcome_and_darkest_day(
+  rating: Rating,
+  apartment: Apartment,
+  wish: Wish,
+) -> Bool {
   (rating.days_short == 0) == meets(apartment, rating.floor, wish)
     and wish.covers(apartment.latitude, rating.darkest_day)
     and rating.least == sun_minutes(apartment, rating.floor, rating.darkest_day, wish.times())
@@ -207,24 +211,26 @@ fn survey(apartment: Apartment, wish: Wish) -> List<SunByFloor> {
   }
 
   claim every it in result { it.tells_clear_floors(apartment, wish.times()) }
-  claim result.map(it => it.day) == wish.span(apartment.latitude).days()
+  claim result.map(it => it.day) == wish.date_range(apartment.latitude).days()
   claim are_in_order(result)
 
   times = wish.times()
-  wish.span(apartment.latitude).days().map(day => SunByFloor(apartment, day, times))
+  wish.date_range(apartment.latitude).days().map(day => SunByFloor(apartment, day, times))
 }
 
-// Counting a floor's short days among the span's is the same as counting them in the whole year.
-proof fn short_days_are_in_the_span(apartment: Apartment, floor: Floor, wish: Wish, end: Int) {
+// Counting a floor's short days among the season's is the same as counting them in the whole year.
+proof fn short_days_are_in_the_season(apartment: Apartment, floor: Floor, wish: Wish, end: Int) {
   require 0 <= end <= days_in_year
 
-  spec span = wish.span(apartment.latitude)
+  spec dates = wish.date_range(apartment.latitude)
   claim range_list(0, end)
-      .filter(day => span.has(day))
+      .filter(day => dates.has(day))
       .count(day => falls_short(apartment, floor, wish, day))
     == range_list(0, end).count(day => falls_short(apartment, floor, wish, day))
 
-  if end > 0 { short_days_are_in_the_span(apartment, floor, wish, end - 1) }
+  if end > 0 {
+    short_days_are_in_the_season(apartment, floor, wish, end - 1)
+  }
 }
 
 spec fn are_in_order(season: [SunByFloor]) -> Bool {

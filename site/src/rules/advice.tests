@@ -4,7 +4,7 @@ import ./samples { midwinter, open_site, shaded_site, spire_site }
 import ./site { Site }
 import ./wish { Amount, Hours, all_day }
 
-const shortest_day = Span { first: midwinter, last: midwinter }
+const shortest_day = DateRange { first: midwinter, last: midwinter }
 
 fn winter(minutes: Amount) -> Wish {
   Wish { minutes, hours: all_day, season: :winter, dates: shortest_day }
@@ -58,11 +58,18 @@ test "one dark day at either end of the season rules a floor out" {
   // At 70° north, the sun stays down while it's more than 20° south of the equator.
   apartment = Apartment(Site { ..open_site, latitude: 70.0 })
   (last_light, first_light) = (Month.november.day(20), Month.january.day(21))
-  wish = Wish { ..winter(1), season: :dates, dates: Span { first: first_light, last: last_light } }
+  wish = Wish {
+    ..winter(1),
+    season: :dates,
+    dates: DateRange { first: first_light, last: last_light },
+  }
+
   expect Advice(apartment, wish).lowest_floor == 1
 
-  dates =
-    each(Span { ..wish.dates, first: first_light - 1 }, Span { ..wish.dates, last: last_light + 1 })
+  dates = each(
+    DateRange { ..wish.dates, first: first_light - 1 },
+    DateRange { ..wish.dates, last: last_light + 1 },
+  )
   advice = Advice(apartment, Wish { ..wish, dates })
   expect advice.lowest_floor is none and advice.ratings[0].days_short == 1
 }
@@ -89,7 +96,7 @@ test "each rating agrees with counting that floor's minutes" (
 ) {
   site = each(crowded_site(seed), corner_site(seed))
   apartment = Apartment(each(site, with_open_top(site)))
-  dates = Span { first, last: (first + 2) % 366 }
+  dates = DateRange { first, last: (first + 2) % 366 }
   advice = Advice(apartment, Wish { minutes, hours, second_hours, season: :dates, dates })
   times = Set.of([hours, second_hours else hours].flat_map(it => {
     List.filled_by(it.to - it.from, i => it.from + i)

@@ -52,9 +52,9 @@ pub fn month_of(day: Day) -> Month {
 pub fn date_of(day: Day) -> Int { day - month_of(day).first + 1 }
 
 // A run of days that includes both of its ends. It passes New Year if `last` is before `first`.
-pub data Span { first: Day, last: Day }
+pub data DateRange { first: Day, last: Day }
 
-pub fn Span.has(self, day: Int) -> Bool {
+pub fn DateRange.has(self, day: Int) -> Bool {
   // Counting on from the first day, this one comes no later than the last.
   claim if 0 <= day < days_in_year {
     result == ((day - @first).floor_mod(days_in_year) <= (@last - @first).floor_mod(days_in_year))
@@ -63,7 +63,7 @@ pub fn Span.has(self, day: Int) -> Bool {
   if @first <= @last { @first <= day <= @last } else { day >= @first or day <= @last }
 }
 
-pub fn Span.days(self) -> List<Day> {
+pub fn DateRange.days(self) -> List<Day> {
   claim every day: Day { result.has(day) == @has(day) }
   claim result == range_list(0, days_in_year).filter(day => @has(day))
   claim result.size == (@last - @first).floor_mod(days_in_year) + 1

@@ -11,9 +11,9 @@ test "every day has the date that it has in a leap year" {
 
 expect Month.april.day(31) == Month.april.last
 
-test "a span includes both of its ends, and may pass New Year" {
-  expect Span { first: 10, last: 12 }.days() == [10, 11, 12]
-  expect Span { first: 364, last: 1 }.days() == [0, 1, 364, 365]
-  expect Span { first: 59, last: 59 }.days() == [59]
-  expect Span { first: 60, last: 59 }.days().size == 366
+test "a range of dates includes both of its ends, and may pass New Year" {
+  expect DateRange { first: 10, last: 12 }.days() == [10, 11, 12]
+  expect DateRange { first: 364, last: 1 }.days() == [0, 1, 364, 365]
+  expect DateRange { first: 59, last: 59 }.days() == [59]
+  expect DateRange { first: 60, last: 59 }.days().size == 366
 }

@@ -3,7 +3,7 @@
 // searches.
 import random
 import time
-import ./calendar { Day, Span }
+import ./calendar { DateRange, Day }
 import ./model { modeled_day, modeled_window, with_more_windows }
 import ./outlook { Light }
 import ./samples { one_window }
@@ -125,7 +125,7 @@ pub fn close_study(seed: u32) -> Study {
       minutes: 1,
       hours: if rng.below(2) == 0 { all_day } else { part_of_day },
       season: Season.all[Int(seed) % Season.all.size],
-      dates: Span { first: rng.below(366), last: rng.below(366) },
+      dates: DateRange { first: rng.below(366), last: rng.below(366) },
     },
   }
 

@@ -1,6 +1,6 @@
 // Everything that's entered for one buyer.
 import json { Json }
-import ./calendar { Month, Span }
+import ./calendar { DateRange, Month }
 import ./site { Balcony, Building, Floor, Site, Window }
 import ./wish { Wish, all_day }
 
@@ -68,6 +68,6 @@ pub const example = Study {
     minutes: 240,
     hours: all_day,
     season: :winter,
-    dates: Span { first: Month.november.first, last: Month.march.last },
+    dates: DateRange { first: Month.november.first, last: Month.march.last },
   },
 }

@@ -1,5 +1,5 @@
 // What the buyer asks for: so much sun a day, between certain hours, all through a season.
-import ./calendar { Day, Minute, Month, Span, Time, minutes_in_day, month_of, noon }
+import ./calendar { DateRange, Day, Minute, Month, Time, minutes_in_day, month_of, noon }
 import ./sun { Latitude }
 
 pub table Season | label: Str {
@@ -25,7 +25,7 @@ pub data Wish {
   hours: Hours,
   second_hours: Hours? = none,
   season: Season,
-  dates: Span,
+  dates: DateRange,
 }
 
 // Whether sun in this minute counts toward the wish.
@@ -87,7 +87,7 @@ pub spec fn Wish.covers(self, latitude: Latitude, day: Day) -> Bool {
 }
 
 // A season is three whole months, and comes half a year later south of the equator.
-pub fn Wish.span(self, latitude: Latitude) -> Span {
+pub fn Wish.date_range(self, latitude: Latitude) -> DateRange {
   claim every day: Day { result.has(day) == @covers(latitude, day) }
 
   match (@season, latitude >= 0.0) {
@@ -105,36 +105,50 @@ pub fn Wish.day_in_season(self, latitude: Latitude, day: Day) -> Day {
   claim if @season == :dates or @covers(latitude, day) {
     result == day
   } else {
-    @covers(latitude, result) and result == @span(latitude).first + 20
+    @covers(latitude, result) and result == @date_range(latitude).first + 20
   }
 
-  span = @span(latitude)
-  if @season == :dates or span.has(day) { day } else { month_of(span.first).day(21) }
+  dates = @date_range(latitude)
+  if @season == :dates or dates.has(day) { day } else { month_of(dates.first).day(21) }
 }
 
-fn months(first: Month, last: Month) -> Span { Span { first: first.first, last: last.last } }
+fn months(first: Month, last: Month) -> DateRange {
+  DateRange { first: first.first, last: last.last }
+}
 
 // No day falls between two seasons, where it could be dark without any wish noticing.
 pub proof fn each_day_is_in_one_season(wish: Wish, latitude: Latitude, day: Day) {
   claim [Season.winter, :spring, :summer, :autumn].count(
-    season => Wish { ..wish, season }.span(latitude).has(day)
+    season => Wish { ..wish, season }.date_range(latitude).has(day)
   ) == 1
 }
 
 test "winter is December to February in the north, and June to August in the south" {
-  wish = Wish { minutes: 60, hours: all_day, season: :winter, dates: Span { first: 3, last: 4 } }
-  expect wish.span(51.5) == Span { first: 335, last: 59 }
-  expect wish.span(-33.9) == Span { first: 152, last: 243 }
-  expect Wish { ..wish, season: :spring }.span(51.5) == Span { first: 60, last: 151 }
-  expect Wish { ..wish, season: :spring }.span(-33.9) == Span { first: 244, last: 334 }
-  expect Wish { ..wish, season: :summer }.span(51.5) == wish.span(-33.9)
-  expect Wish { ..wish, season: :autumn }.span(-33.9) == Span { first: 60, last: 151 }
-  expect Wish { ..wish, season: :year }.span(-33.9).days().size == 366
-  expect Wish { ..wish, season: :dates }.span(-33.9) == wish.dates
+  wish = Wish {
+    minutes: 60,
+    hours: all_day,
+    season: :winter,
+    dates: DateRange { first: 3, last: 4 },
+  }
+
+  expect wish.date_range(51.5) == DateRange { first: 335, last: 59 }
+  expect wish.date_range(-33.9) == DateRange { first: 152, last: 243 }
+  expect Wish { ..wish, season: :spring }.date_range(51.5) == DateRange { first: 60, last: 151 }
+  expect Wish { ..wish, season: :spring }.date_range(-33.9) == DateRange { first: 244, last: 334 }
+  expect Wish { ..wish, season: :summer }.date_range(51.5) == wish.date_range(-33.9)
+  expect Wish { ..wish, season: :autumn }.date_range(-33.9) == DateRange { first: 60, last: 151 }
+  expect Wish { ..wish, season: :year }.date_range(-33.9).days().size == 366
+  expect Wish { ..wish, season: :dates }.date_range(-33.9) == wish.dates
 }
 
 test "autumn is September to November in the north, which includes the equator" {
-  wish = Wish { minutes: 60, hours: all_day, season: :autumn, dates: Span { first: 3, last: 4 } }
-  expect wish.span(each(90.0, 0.1, 0.0, -0.0)) == Span { first: 244, last: 334 }
-  expect wish.span(each(-0.1, -90.0)) == Span { first: 60, last: 151 }
+  wish = Wish {
+    minutes: 60,
+    hours: all_day,
+    season: :autumn,
+    dates: DateRange { first: 3, last: 4 },
+  }
+
+  expect wish.date_range(each(90.0, 0.1, 0.0, -0.0)) == DateRange { first: 244, last: 334 }
+  expect wish.date_range(each(-0.1, -90.0)) == DateRange { first: 60, last: 151 }
 }

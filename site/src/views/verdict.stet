@@ -16,7 +16,7 @@ pub view Verdict() {
           }
         }
       </h2>
-      <p id="wish">{words.wish_sentence(state.wish, state.span)}</p>
+      <p id="wish">{words.wish_sentence(state.wish, state.date_range)}</p>
       if state.has_several_windows {
         <p id="scope">
           "This is for the whole apartment, and counts sun at any of its {state.site.windows.size} windows."
@@ -52,7 +52,7 @@ fn in_those_hours() -> Text {
 fn least_sun(rating: Rating) -> Text { words.duration(rating.least) + in_those_hours() }
 
 view ThisFloor(rating: Rating) {
-  live days = state.span.days().size
+  live days = state.date_range.days().size
 
   <li id="this-floor" class={if rating.days_short == 0 { "met" } else { "short" }}>
     <strong>

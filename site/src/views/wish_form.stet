@@ -1,7 +1,7 @@
 // The fields for the buyer's wish.
 import icons { Icon }
 import widgets/range_slider { Range }
-import ../rules/calendar { Span, minutes_in_day }
+import ../rules/calendar { DateRange, minutes_in_day }
 import ../rules/wish { Hours, Season, all_day }
 import ../state
 import ../words
@@ -22,30 +22,30 @@ pub view WishForm() {
       <span aria-hidden="true">"First day"</span>
       <DayField
         label="First day"
-        day={state.span.first}
-        on.change={set_dates(Span { ..state.span, first: value })}
+        day={state.date_range.first}
+        on.change={set_dates(DateRange { ..state.date_range, first: value })}
       />
     </div>
     <div class="labeled">
       <span aria-hidden="true">"Last day"</span>
       <DayField
         label="Last day"
-        day={state.span.last}
-        on.change={set_dates(Span { ..state.span, last: value })}
+        day={state.date_range.last}
+        on.change={set_dates(DateRange { ..state.date_range, last: value })}
       />
     </div>
     <HoursFields/>
   </div>
 }
 
-fn set_dates(dates: Span) {
+fn set_dates(dates: DateRange) {
   state.change_wish(it => (it.season, it.dates) = (:dates, dates))
 }
 
 // What each span is called, on the page and by a screen reader.
-table Place | label: Str      | whole: Str         | low: Str              | high: Str {
-  first     | "Count the sun" | "Hours that count" | "Earliest time"       | "Latest time"
-  second    | "And also"      | "Second span"      | "Second span’s start" | "Second span’s end"
+table WhichSpan | label: Str      | whole: Str         | low: Str              | high: Str {
+  first         | "Count the sun" | "Hours that count" | "Earliest time"       | "Latest time"
+  second        | "And also"      | "Second span"      | "Second span’s start" | "Second span’s end"
 }
 
 view HoursFields() {
@@ -61,14 +61,14 @@ view HoursFields() {
   }
 
   <HoursField
-    place={:first}
+    span={:first}
     hours={state.wish.hours}
     on.change={state.change_wish(it => it.hours = value)}
     on.remove={if state.wish.second_hours is some(second) { keep_only(second) }}
   />
   if state.wish.second_hours is some(second) {
     <HoursField
-      place={:second}
+      span={:second}
       hours={second}
       on.change={state.change_wish(it => it.second_hours = value)}
       on.remove={keep_only(state.wish.hours)}
@@ -91,9 +91,9 @@ view HoursFields() {
   }
 }
 
-view HoursField(place: Place, hours: Hours, on.change: Hours, on.remove) {
+view HoursField(span: WhichSpan, hours: Hours, on.change: Hours, on.remove) {
   <div class="labeled span">
-    <span>{place.label}</span>
+    <span>{span.label}</span>
     <output>
       if hours == all_day {
         "at any time of day"
@@ -104,7 +104,7 @@ view HoursField(place: Place, hours: Hours, on.change: Hours, on.remove) {
     if state.wish.second_hours is not none {
       <button
         class="icon ghost small"
-        aria-label="Remove the {place.name} span"
+        aria-label="Remove the {span.name} span"
         on.click={on.remove()}
       >
         <Icon name={icons.trash}/>
@@ -112,10 +112,10 @@ view HoursField(place: Place, hours: Hours, on.change: Hours, on.remove) {
     }
   </div>
   <RangeSlider
-    id="span-{place.name}"
-    aria-label={place.whole}
-    low_label={place.low}
-    high_label={place.high}
+    id="span-{span.name}"
+    aria-label={span.whole}
+    low_label={span.low}
+    high_label={span.high}
     max={minutes_in_day}
     step={30}
     range={Range { low: hours.from, high: hours.to }}

@@ -90,7 +90,7 @@ view Shading(regions: List<Region>) {
 }
 
 view WishedHours(from: Int, to: Int) {
-  for piece in year_shapes.pieces(state.span) key piece.first {
+  for piece in year_shapes.pieces(state.date_range) key piece.first {
     <rect
       class="wished-hours"
       x={piece.first}
@@ -121,7 +121,7 @@ view DailyHours() {
 
       // This graph counts the whole day, so a wish for certain hours can't be read off it.
       if state.wish.is_all_day() {
-        for piece in year_shapes.pieces(state.span) key piece.first {
+        for piece in year_shapes.pieces(state.date_range) key piece.first {
           <path
             class="wished-amount"
             d="M{piece.first},{@height - state.wish.minutes}H{piece.last + 1}"
