@@ -20,7 +20,8 @@ test "a height that isn't finished is used when another neighbor is pressed on t
   tab.type("Height", "120")
   if each(false, true) {
     blocks = first_view(example.site).blocks
-    drag_on_plan(tab, [Frame.around(blocks).spot(blocks[0].center), Spot { x: 300.0, y: 60.0 }])
+    tower = Frame.around(blocks, example.site.windows).spot(blocks[0].center)
+    drag_on_plan(tab, [tower, Spot { x: 300.0, y: 60.0 }])
     tab.click("Undo")
   } else {
     tab.click(on_plan(1))

@@ -70,7 +70,7 @@ test "undoing a fresh start or a link brings the entries back, and loses no newe
 // The slab is second in the list, so it moves up when the tower is removed.
 fn drag_slab(tab: BrowserTab) {
   blocks = first_view(own.site).blocks
-  from = Frame.around(blocks).spot(blocks[1].center)
+  from = Frame.around(blocks, own.site.windows).spot(blocks[1].center)
   drag_on_plan(tab, [from, Spot { x: from.x + 30.0, y: from.y - 20.0 }])
 }
 

@@ -1,6 +1,6 @@
 // The site from above, with north at the top.
 import ../rules/block { Block }
-import ../rules/compass { Point, origin, toward }
+import ../rules/compass { Point, toward }
 import ../rules/site { Window }
 import ../rules/sun { Ray }
 import ./path { Spot }
@@ -13,11 +13,11 @@ pub const height = 240.0
 pub data Frame { middle: Point, scale: F64 }
 
 // Fits the neighbors in, with room around each window's place for its own building and its arrow.
-pub fn Frame.around(blocks: [Block], places: [Point] = [origin]) -> Frame {
+pub fn Frame.around(blocks: [Block], windows: [Window]) -> Frame {
   corners = blocks.flat_map(block => block.corners())
   room = max(corners.map(corner => corner.length()).max() else 0.0, 60.0) * 0.3
   margin = Point { east: room, north: room }
-  points = corners + places.flat_map(place => [place + margin, place - margin].list())
+  points = corners + windows.flat_map(it => [it.place() + margin, it.place() - margin].list())
   (easts, norths) = (points.map(it => it.east).sorted(), points.map(it => it.north).sorted())
   low = Point { east: easts[0], north: norths[0] }
   high = Point { east: easts[points.size - 1], north: norths[points.size - 1] }

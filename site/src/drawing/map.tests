@@ -11,7 +11,7 @@ test "a shadow lies on the window just when a neighbor is said to block the sun"
 ) {
   site = crowded_site(seed)
   outlook = first_view(site)
-  frame = Frame.around(outlook.blocks)
+  frame = Frame.around(outlook.blocks, site.windows)
   for minute in 0..minutes_in_day by 7 {
     ray = outlook.ray_at(day, minute)
     light = outlook.light(site.floors, ray)
@@ -27,7 +27,7 @@ test "a shadow lies on the window just when a neighbor is said to block the sun"
 test "every window and every neighbor are in the picture" (site: Site) {
   blocks = first_view(site).blocks
   places = site.windows.map(it => it.place())
-  frame = Frame.around(blocks, places: places)
+  frame = Frame.around(blocks, site.windows)
   for point in blocks.flat_map(block => block.corners()) + places {
     spot = frame.spot(point)
     expect 0.0 < spot.x < width and 0.0 < spot.y < height

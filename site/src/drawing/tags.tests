@@ -34,7 +34,7 @@ test "on any site, the tags are apart and inside their pictures" (
   on_skyline = towers.in_sight(outlook, site.elevation(floor)).map(tag => tag.spot)
   expect_legible(on_skyline, 1.6 * 32.0, panorama.width, panorama.height)
 
-  frame = Frame.around(outlook.blocks, places: site.windows.map(it => it.place()))
+  frame = Frame.around(outlook.blocks, site.windows)
   knobs = each([frame.spot(compass.origin)].list(), frame.knobs(site.windows).map(it => it.spot))
   on_plan = frame.tags(outlook.blocks, knobs)
   expect_legible(on_plan.map(tag => tag.spot) + knobs, 1.6 * 10.5, map.width, map.height)
@@ -69,7 +69,7 @@ test "each window's arrow points its way, and has a knob to itself, even if they
     site.windows = [site.windows[0]] + List.filled(3, site.windows[each(0, 1)])
   }
 
-  frame = Frame.around(first_view(site).blocks, places: site.windows.map(it => it.place()))
+  frame = Frame.around(first_view(site).blocks, site.windows)
   knobs = frame.knobs(site.windows)
   expect knobs.size == site.windows.size
   expect_legible(knobs.map(it => it.spot), 22.0, map.width, map.height)

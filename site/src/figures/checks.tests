@@ -162,7 +162,7 @@ fn expect_viewpoint(tab: BrowserTab, study: Study) {
   // The page opens at 12:30, on 21 December unless that's outside a named season.
   days = season_days(study)
   day = if study.wish.season == :dates or days.has(355) { 355 } else { days[20] }
-  frame = map.Frame.around(outlook.blocks, places: study.site.windows.map(it => it.place()))
+  frame = map.Frame.around(outlook.blocks, study.site.windows)
   ray = outlook.ray_at(day, 750)
   pieces = outlook.blocks.flat_map(block => map.shadow(block, ray, eye))
   expect outline(tab, ".shadows") == pieces.map(piece => frame.outline(piece)).join("")

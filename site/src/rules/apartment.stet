@@ -49,7 +49,8 @@ pub fn Apartment.only(self, index: Int) -> Apartment {
   Apartment { ..self, outlooks: [@outlooks[index]] }
 }
 
-pub fn Apartment.has_overhang(self, floor: Floor) -> Bool { floor < @floors or @has_top_overhang }
+// It's the same at every window.
+pub fn Apartment.has_overhang(self, floor: Floor) -> Bool { @outlooks[0].has_overhang(floor) }
 
 pub fn Apartment.light_at(self, floor: Floor, day: Day, minute: Minute) -> Light {
   @light(floor, sun.track(@latitude, day).ray(minute))

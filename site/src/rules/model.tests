@@ -6,7 +6,7 @@ import time
 import ./apartment { Apartment }
 import ./calendar { Day, days_in_year, minutes_in_day }
 import ./outlook { Light, Outlook }
-import ./samples { first_view, one_window }
+import ./samples { first_view, light_at, one_window }
 import ./site { Balcony, Building, Floor, Site, Window }
 import ./sun
 
@@ -180,7 +180,7 @@ fn expect_agreement(site: Site, floor: Floor, day: Day) {
   for window in site.windows {
     outlook = Outlook(site, window)
     for minute, light in modeled_window(site, window, floor, day) {
-      expect outlook.light_at(floor, day, minute) == light
+      expect light_at(outlook, floor, day, minute) == light
     }
   }
 
@@ -223,6 +223,6 @@ test "every minute agrees with the model under its own sun, unless that's on an 
     lights = [-leeway, 0.0, leeway].map(
       it => modeled_light(site, site.windows[0], site.floors, tilt + it, minute)
     )
-    expect lights.has(outlook.light_at(site.floors, day, minute))
+    expect lights.has(light_at(outlook, site.floors, day, minute))
   }
 }

@@ -52,10 +52,6 @@ pub fn Outlook.ray_at(self, day: Day, minute: Minute) -> Ray {
   sun.track(@latitude, day).ray(minute)
 }
 
-pub fn Outlook.light_at(self, floor: Floor, day: Day, minute: Minute) -> Light {
-  @light(floor, @ray_at(day, minute))
-}
-
 // If several things are in the way, the nearest is the one that's named.
 pub fn Outlook.light(self, floor: Floor, ray: Ray) -> Light {
   claim (result == :night) == not (ray.up > 0.0)

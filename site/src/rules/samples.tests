@@ -1,8 +1,8 @@
 // Sites for the tests of the rules.
-import ./calendar { Month }
+import ./calendar { Day, Minute, Month }
 import ./compass { Bearing }
-import ./outlook { Outlook }
-import ./site { Balcony, Building, Site, Window }
+import ./outlook { Light, Outlook }
+import ./site { Balcony, Building, Floor, Site, Window }
 
 pub const midsummer = Month.june.day(20)
 pub const midwinter = Month.december.day(21)
@@ -17,6 +17,10 @@ pub fn facing(site: Site, bearing: Bearing) -> Site {
 }
 
 pub fn first_view(site: Site) -> Outlook { Outlook(site, site.windows[0]) }
+
+pub fn light_at(outlook: Outlook, floor: Floor, day: Day, minute: Minute) -> Light {
+  outlook.light(floor, outlook.ray_at(day, minute))
+}
 
 // The owner's second windows for the example.
 pub const kitchen = Window {

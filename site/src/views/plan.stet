@@ -23,8 +23,7 @@ data Drag { held: Held, frame: Frame }
 
 pub view Plan() {
   var drag: Drag? = none
-  live frame =
-    @drag?.frame else Frame.around(state.blocks, places: state.site.windows.map(it => it.place()))
+  live frame = @drag?.frame else Frame.around(state.blocks, state.site.windows)
   live knobs = @frame.knobs(state.site.windows)
   live tags = @frame.tags(state.blocks, @knobs.map(it => it.spot))
 

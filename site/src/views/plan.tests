@@ -11,7 +11,7 @@ import ./steps { drag_on_plan, enter, notices, oldest_undo, open_study, outline 
 with test_tabs
 
 const blocks = first_view(example.site).blocks
-const first_frame = Frame.around(blocks)
+const first_frame = Frame.around(blocks, example.site.windows)
 const knob_point = toward(195.0) * (arrow_length / first_frame.scale)
 
 // `way` is in meters, on the example's plan.
@@ -180,7 +180,7 @@ test "a drag ends in the same place on any screen, though the answer above the p
 
 // Drags a window's knob until it's due south of that window's place.
 fn turn_south(tab: BrowserTab, site: Site, index: Int) {
-  frame = Frame.around(blocks, places: site.windows.map(it => it.place()))
+  frame = Frame.around(blocks, site.windows)
   (from, place) = (frame.knobs(site.windows)[index].spot, frame.spot(site.windows[index].place()))
   drag_on_plan(tab, [from, Spot { x: place.x, y: place.y + 140.0 }])
 }
@@ -228,7 +228,7 @@ test "a turn's Undo follows its window up the list, and goes if that's removed" 
 test "each window is drawn at its place, facing its own way, and lit if it has the sun" {
   site = with_window(example.site, Window { ..study_window, facing: 200 })
   tab = open_study(Study { ..example, site })
-  frame = Frame.around(blocks, places: site.windows.map(it => it.place()))
+  frame = Frame.around(blocks, site.windows)
   for (pane, place, facing) in [
     (".pane.lit", origin, 195),
     (".pane:not(.lit)", toward(285.0) * 20.0, 200),
