@@ -1,7 +1,16 @@
 import test_tabs { css, open_tab, role }
-import ./views/steps { enter }
+import ./views/steps { answer, enter, open_copied_link }
 
 with test_tabs
+
+test "the README's example runs as shown" {
+  tab = open_tab("/")
+  expect answer(tab) == "Floor 16 is the lowest that meets the wish"
+  enter(tab, "Latitude", "51.5")
+  expect answer(tab) == "Floor 19 is the lowest that meets the wish"
+  tab.click("Go to floor 19")
+  expect open_copied_link(tab).texts(css("#this-floor strong")) == ["Floor 19 meets it."]
+}
 
 test "nothing spills off a phone, a tablet or a laptop" {
   tab = open_tab("/")
