@@ -1,4 +1,4 @@
-import test_tabs { BrowserTab, css, open_blank_tab, open_tab, role, wait }
+import test_tabs { css, open_blank_tab, open_tab, role, wait }
 import ./views/steps { enter, link_to, notices, oldest_undo, open_copied_link, open_saved }
 
 with test_tabs

@@ -1,6 +1,6 @@
 // Presses each Undo late, after each kind of change in the same tab or in another.
 import json
-import test_tabs { BrowserTab, css, open_tab, role }
+import test_tabs { BrowserTab, open_tab, role }
 import ./drawing/map { Frame }
 import ./drawing/path { Spot }
 import ./rules/samples { first_view, open_site, slab, tower }

@@ -1,6 +1,6 @@
 // Which floors meet the buyer's wish, and the lowest of them.
 import ./apartment { Apartment }
-import ./calendar { DateRange, Day, days_in_year }
+import ./calendar { Day, days_in_year }
 import ./floors { SunByFloor, is_clear, sun_minutes }
 import ./site { Floor }
 import ./wish { Wish }

@@ -1,4 +1,4 @@
-import ./calendar { Month }
+import ./calendar { DateRange, Month }
 import ./model { corner_site, crowded_site, with_open_top }
 import ./samples { midwinter, open_site, shaded_site, spire_site }
 import ./site { Site }
